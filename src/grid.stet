@@ -24,6 +24,10 @@ pub fn Heading.is_vertical(self) -> Bool { self is :north | :south }
 
 pub data Square { column: Coordinate, row: Coordinate }
 
+pub fn all_squares() -> List<Square> {
+  List.filled_by(width * width, i => Square { column: i % width, row: i / width })
+}
+
 // Returns none at the edge of the grid.
 pub fn Square.neighbor(self, heading: Heading) -> Square? {
   match heading {

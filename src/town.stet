@@ -1,0 +1,69 @@
+// Makes up a town.
+import random
+import ./grid { Heading, Pose, Square }
+import ./streets { Streets }
+
+// Every walker starts this far from the destination, so that trials can be compared.
+pub const route_length = 12
+
+const road_closure_chance = 0.3
+
+pub table Landmark | symbol: Char {
+  bakery           | 'b'
+  church           | 'c'
+  museum           | 'm'
+  park             | 'p'
+}
+
+pub data Site { landmark: Landmark, square: Square }
+
+pub type Town {
+  pub readonly streets: Streets,
+  pub readonly start: Pose,
+  pub readonly sites: List<Site>,
+}
+  claim @streets.distance(@start.square) == route_length
+
+// The same seed always gives the same town.
+pub fn Town.new(seed: u64) -> Town {
+  var rng = random.new(seed)
+  loop {
+    streets = lay_streets(edit rng)
+    starts = grid.all_squares().filter(square => streets.distance(square) == route_length)
+    square = rng.choice(starts) else continue
+    facing = Heading.all[rng.below(Heading.all.size)]
+    return Town { streets, start: Pose { square, facing }, sites: place_landmarks(edit rng) }
+  }
+}
+
+// Roads run along every other row and column, from one crossing to the next, around the blocks.
+type Plot = crossing | road | block
+
+fn plot_at(square: Square) -> Plot {
+  match (square.column % 2, square.row % 2) {
+    (0, 0) => :crossing
+    (1, 1) => :block
+    else => :road
+  }
+}
+
+fn lay_streets(edit rng: random.Rng) -> Streets {
+  var open = List<Square>()
+  for square in grid.all_squares() {
+    is_open = match plot_at(square) {
+      :crossing => true
+      :road => not rng.chance(road_closure_chance)
+      :block => false
+    }
+
+    if is_open { open.push(square) }
+  }
+
+  Streets(rng.choice(open) else panic("the crossings are open"), open)
+}
+
+fn place_landmarks(edit rng: random.Rng) -> List<Site> {
+  var blocks = grid.all_squares().filter(square => plot_at(square) is :block)
+  rng.shuffle(edit blocks)
+  Landmark.all.map(landmark => Site { landmark, square: blocks[Int(landmark)] })
+}

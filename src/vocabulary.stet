@@ -60,9 +60,9 @@ fn parse_side(phrase: Str) -> Term? {
 }
 
 fn parse_reference(phrase: Str) -> Term? {
-  match phrase.words().list() {
-    ["row", number] => :row(try grid.parse_row(number))
-    ["column", letter] => :column(try grid.parse_column(letter))
+  match phrase.cut(' ') {
+    ("row", some(number)) => :row(try grid.parse_row(number.trim_start()))
+    ("column", some(letter)) => :column(try grid.parse_column(letter.trim_start()))
     else => :square(try grid.parse_square(phrase))
   }
 }

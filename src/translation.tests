@@ -1,0 +1,56 @@
+// North becomes east, left becomes right, and B1 becomes I8.
+const flipped = View { turns: 1, is_mirrored: true }
+
+fn flip(message: Str, left_alone: List<Kind> = []) -> Text {
+  Translation { view: flipped, left_alone }.message(message)
+}
+
+test "each kind of direction can be left alone" {
+  message = "Go north, then left to B1."
+  expect flip(message) == "Go east, then right to I8."
+  expect flip(message, [:compass]) == "Go north, then right to I8."
+  expect flip(message, [:sides]) == "Go east, then left to I8."
+  expect flip(message, [:grid]) == "Go east, then right to B1."
+  expect flip(message, [:compass, :sides, :grid]) == message
+}
+
+test "a direction inside a longer word is no direction" {
+  message =
+    "At least bright Northampton has leftovers: B12, AB1, éleft, lefté, left\u{301}, 北north"
+  expect flip(message) == message
+}
+
+test "punctuation and spacing around a direction are kept" {
+  expect flip("  “north”—left…\t(B1)  ") == "  “east”—right…\t(I8)  "
+  expect flip("the left-hand road, ⬆\u{fe0f}north") == "the right-hand road, ⬆\u{fe0f}east"
+  expect flip("row 1 ") == "column I "
+}
+
+test "directions of two words" {
+  expect flip("along row 1 to column B") == "along column I to row 8"
+  expect flip("the north-west corner") == "the south-east corner"
+  expect flip("a north-south road") == "a east-west road"
+  expect flip("a row of houses, row 12") == "a row of houses, row 12"
+}
+
+test "steps that are joined by hyphens or spaces keep their order" {
+  expect flip("north-west-north-west") == "east-south-east-south"
+  expect flip("north west") == "east south"
+}
+
+test "any text survives a view that changes nothing" (message: Text) {
+  expect Translation { view: View {} }.message(message) == message
+}
+
+const samples: List<Text> = [
+  "north", "West", "SOUTHERN", "south-east", "left", "Rights", "c4", "I9", "row 2", "Column H",
+  "church", "naïve", "12",
+]
+
+type Sample = Int where 0 <= it < 13
+
+test "a message that's read back to its writer is what they wrote" (picks: [Sample], view: View) {
+  message = picks.map(pick => samples[pick]).join(each(" ", ", ", "—"))
+  heard = Translation { view }.message(message)
+  expect Translation { view: view.inverse() }.message(heard) == message
+}

@@ -2,6 +2,7 @@
 //
 // A mistake is a move that brings the walker no closer, and a run of them is one wrong turn. A
 // mistake begins a detour, which lasts until the walker is closer than they've ever been.
+import server/store
 
 // `distance` is how far the walker had to go when they went wrong.
 data Detour { distance: Size, messages: Size = 0 }
@@ -31,6 +32,8 @@ pub type Score {
   } else {
     not @was_last_move_wrong
   }
+
+pub Score is store.Row
 
 pub fn Score.new(shortest: Size) -> Score { Score { shortest, distance: shortest } }
 

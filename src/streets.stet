@@ -1,14 +1,21 @@
 // A town's streets, each with its distance from the destination. Any other square is a building.
+import server/store
 import ./grid { Heading, Move, Pose, Square }
 
 pub type Streets { pub readonly destination: Square, distances: Map<Square, Size> }
   claim @distances.get(@destination) == 0
+
+  // allow(slow-guard): a square has only four neighbors
   claim every square, distance in @distances {
     square == @destination or has_neighbor_at(@distances, square, distance - 1)
   }
+
+  // allow(slow-guard): a square has only four neighbors
   claim every square, distance in @distances {
     not has_neighbor_below(@distances, square, distance - 1)
   }
+
+pub Streets is store.Row
 
 fn neighbor_distance(distances: Map<Square, Size>, square: Square, heading: Heading) -> Size? {
   try distances.get(try square.neighbor(heading))

@@ -18,7 +18,8 @@ pub fn handle_connection(edit connection: listener.Connection) {
 
   // Any other line closes the connection, since the caller may be speaking another protocol.
   if connection.read_line(max_line_size) != "JOIN" { return connection.send("ERR unknown\n") }
-  seat = database.change(rules.no_caller(), (state, tx) => state.join(tx.now)) catch e {
+  seed = Random.bytes(8).load_le64(0)
+  seat = database.change(rules.no_caller(), (state, tx) => state.join(seed, tx.now)) catch e {
     Log.line("can't save a change: {e}")
     return connection.send("ERR down\n")
   }

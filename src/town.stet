@@ -1,5 +1,6 @@
 // Makes up a town.
 import random
+import server/store
 import ./grid { Heading, Pose, Square }
 import ./streets { Streets }
 
@@ -23,6 +24,8 @@ pub type Town {
   pub readonly sites: List<Site>,
 }
   claim @streets.distance(@start.square) == route_length
+
+pub Town is store.Row
 
 // The same seed always gives the same town.
 pub fn Town.new(seed: u64) -> Town {

@@ -1,4 +1,104 @@
-// One pair's walk through one town.
+// One pair's walk through one town. Places are kept as they are on the town's original map, and
+// are turned on their way to or from a volunteer.
+import random
+import server/store
+import ./condition { Condition }
+import ./grid { Move, Pose }
+import ./score { Score }
+import ./town { Town }
+import ./translation { Translation }
+import ./view { View }
+
 pub type Role = guide | walker
 
-pub data Trial { started: Moment }
+pub type Outcome =
+  | arrived
+  | guide_left
+  | walker_left
+  | timed_out
+  | interrupted  // The relay stopped.
+
+pub data Ending { outcome: Outcome, at: Moment }
+
+pub type Trial {
+  pub readonly condition: Condition,
+  pub readonly town: Town,
+  pub readonly guide_view: View,
+  pub readonly twist: View,  // from the guide's map to the walker's
+  pub readonly started: Moment,
+  pub readonly walker: Pose,
+  pub readonly score: Score,
+  pub readonly ending: Ending? = none,
+}
+  claim @twist != View {} and @twist.is_mirrored == @condition.is_mirrored
+
+  // The walker is always on a street, and is scored by its distance.
+  claim @town.streets.distance(@walker.square) == @score.distance
+  claim @town.streets.distance(@town.start.square) == @score.shortest
+  claim (@ending?.outcome == :arrived) == (@score.distance == 0)
+
+pub Trial is store.Row
+
+pub fn Trial.new(condition: Condition, edit rng: random.Rng, now: Moment) -> Trial {
+  new_town = Town(rng.next())
+  Trial {
+    condition,
+    guide_view: View { turns: rng.below(4), is_mirrored: rng.chance(0.5) },
+    twist: condition.draw_twist(edit rng),
+    started: now,
+    walker: new_town.start,
+    score: Score(town.route_length),
+    town: new_town,
+  }
+}
+
+pub fn Trial.is_running(self) -> Bool { @ending is none }
+
+// The view that leads from the town's original map to this volunteer's.
+pub fn Trial.view_of(self, role: Role) -> View {
+  match role {
+    :guide => @guide_view
+    :walker => @guide_view.then(@twist)
+  }
+}
+
+// **Different maps.** Partners never hold the town the same way round.
+pub proof fn maps_differ(trial: Trial) { claim trial.view_of(:guide) != trial.view_of(:walker) }
+
+pub fn Trial.translation_from(self, writer: Role) -> Translation {
+  Translation {
+    view: if writer is :guide { @twist } else { @twist.inverse() },
+    left_alone: @condition.left_alone,
+  }
+}
+
+// Counts a message, and returns it as the writer's partner is to read it.
+pub fn Trial.say(edit self, writer: Role, message: Str) -> Text {
+  require @is_running()
+
+  @score.message()
+  @translation_from(writer).message(message)
+}
+
+// Makes a move that's given by the walker's map. Returns false if it was blocked.
+pub fn Trial.go(edit self, move: Move, now: Moment) -> Bool {
+  require @is_running()
+
+  streets = @town.streets
+  next = streets.step(@walker, @view_of(:walker).inverse().move(move)) else {
+    @score.move(none)
+    return false
+  }
+
+  @walker = next
+  @score.move(streets.distance(next.square))
+  if @score.distance == 0 { @ending = Ending { outcome: :arrived, at: now } }
+  true
+}
+
+// Ends the trial before the walker has arrived. One that's already over stays as it is.
+pub fn Trial.stop(edit self, outcome: Outcome, now: Moment) {
+  require outcome is not :arrived
+
+  if @is_running() { @ending = Ending { outcome, at: now } }
+}

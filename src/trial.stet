@@ -4,6 +4,7 @@ import random
 import server/store
 import ./condition { Condition }
 import ./grid { Move, Pose }
+import ./routes
 import ./score { Score }
 import ./town { Town }
 import ./translation { Translation }
@@ -72,6 +73,19 @@ pub fn Trial.translation_from(self, writer: Role) -> Translation {
   }
 }
 
+// **Correct routes.** From anywhere in the town, a route that's correct on the guide's map is
+// correct on the walker's once each of its moves has been translated, and a wrong one stays wrong.
+pub proof fn keeps_routes(trial: Trial, from: Pose, route: [Move]) {
+  spec streets = trial.town.streets
+  spec guides = trial.view_of(:guide)
+  spec walkers = trial.view_of(:walker)
+  spec twist = trial.translation_from(:guide).view
+  claim routes.is_correct(streets, guides, guides.pose(from), route)
+    == routes.is_correct(streets, walkers, walkers.pose(from), route.map(move => twist.move(move)))
+
+  routes.survives_twist(streets, guides, twist, guides.pose(from), route)
+}
+
 // Counts a message, and returns it as the writer's partner is to read it.
 pub fn Trial.say(edit self, writer: Role, message: Str) -> Text {
   require @is_running()
@@ -83,6 +97,15 @@ pub fn Trial.say(edit self, writer: Role, message: Str) -> Text {
 // Makes a move that's given by the walker's map. Returns false if it was blocked.
 pub fn Trial.go(edit self, move: Move, now: Moment) -> Bool {
   require @is_running()
+
+  // The walker goes just where their own map says that the move leads.
+  spec view = old @view_of(:walker)
+  spec expected = routes.step_on_map(old @town.streets, view, view.pose(old @walker), move)
+  claim if result {
+    expected == view.pose(@walker)
+  } else {
+    expected is none and @walker == old @walker
+  }
 
   streets = @town.streets
   next = streets.step(@walker, @view_of(:walker).inverse().move(move)) else {

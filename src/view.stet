@@ -48,6 +48,7 @@ pub fn View.move(self, move: Move) -> Move {
 // The view that leads from the copy back to the original.
 pub fn View.inverse(self) -> View {
   claim every square: Square { result.square(@square(square)) == square }
+  claim every move: Move { @move(result.move(move)) == move }
 
   if @is_mirrored { self } else { View { turns: (4 - @turns) % 4 } }
 }

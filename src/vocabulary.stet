@@ -1,5 +1,5 @@
 // The direction vocabulary: which phrases are directions, and how each is written in another view.
-import ./grid { Coordinate, Heading, Side, Square }
+import ./grid { Coordinate, Heading, Move, Side, Square }
 import ./view { View }
 
 // A trial can leave any of these kinds of direction untranslated.
@@ -22,6 +22,16 @@ pub fn Term.kind(self) -> Kind {
     :heading(_, _) | :diagonal(_, _, _, _) => :compass
     :side(_, _) => :sides
     :square(_) | :row(_) | :column(_) => :grid
+  }
+}
+
+// Returns none for a term that can't be walked, such as a diagonal or a whole row.
+pub fn Term.as_move(self) -> Move? {
+  match self {
+    :heading(heading, _) => :toward(heading)
+    :side(side, _) => :turn(side)
+    :square(square) => :onto(square)
+    :diagonal(_, _, _, _) | :row(_) | :column(_) => none
   }
 }
 
@@ -68,6 +78,8 @@ fn parse_reference(phrase: Str) -> Term? {
 }
 
 pub fn Term.seen_in(self, view: View) -> Term {
+  claim result.as_move() == @as_move().map(move => view.move(move))
+
   match self {
     :heading(heading, ending) => :heading(view.heading(heading), ending)
     :diagonal(vertical, joint, horizontal, ending) => {

@@ -1,6 +1,6 @@
 // These tests run the real main on a simulated network, disk and clock.
 import tasks
-import server/scenarios { write_bytes }
+import server/scenarios { close, wait, write_bytes }
 
 with scenarios
 
@@ -13,17 +13,95 @@ fn send(connection: Str, line: Str) -> Text {
   write_bytes(connection, "{line}\n", 1s).bytes().utf8_lossy()
 }
 
-test "callers who join at once are half guides and half walkers" {
+fn receive(connection: Str) -> Text { write_bytes(connection, "", 1s).bytes().utf8_lossy() }
+
+// Joins as "guide" and "walker", and returns their briefings.
+fn pair_up() -> (Text, Text) {
+  expect send("guide", "JOIN") == "WAIT for a partner\n"
+  walkers = send("walker", "JOIN")
+  (receive("guide"), walkers)
+}
+
+fn is_refused(reply: Str, reason: Str) -> Bool { reply.starts_with("ERR {reason} ") }
+
+// ## Joining and leaving
+
+test "each of a pair gets a map, and only the guide's has the destination" {
   with_server(() => {
-    replies = simulate(only: [], () => tasks.map_index(4, i => send("caller-{i}", "JOIN")))
-    expect replies.sorted() == ["ROLE guide\n", "ROLE guide\n", "ROLE walker\n", "ROLE walker\n"]
+    (guides, walkers) = pair_up()
+    expect guides.starts_with("START guide in trial 1\n")
+    expect walkers.starts_with("START walker in trial 1\n")
+    expect not walkers.has('*')
+
+    map = send("guide", "map")
+    expect map.lines().size == 10 and map.count("*") == 1
+    expect guides.ends_with(map)
+  })
+}
+
+test "callers who join at once each get a seat of their own" {
+  with_server(() => {
+    replies = simulate(
+      only: [],
+      () => tasks.map_index(4, i => send("caller-{i}", "JOIN") + receive("caller-{i}")),
+    )
+    starts = replies.join("").lines().filter(line => line.starts_with("START")).sorted().join(", ")
+    expect starts
+      == "START guide in trial 1, START guide in trial 2, "
+        + "START walker in trial 1, START walker in trial 2"
+  })
+}
+
+test "a caller who leaves while waiting is paired with nobody" {
+  with_server(() => {
+    _ = send("early", "JOIN")
+    expect is_refused(send("early", "MAP"), "waiting")
+    close("early")
+    wait(1s)
+    expect pair_up().0.starts_with("START guide in trial 1\n")
+  })
+}
+
+test "a volunteer is told when their partner quits" {
+  with_server(() => {
+    _ = pair_up()
+    expect send("guide", "QUIT") == "BYE\n"
+    expect receive("walker") == "END guide_left\n"
+  })
+}
+
+test "a volunteer is told when their partner hangs up" {
+  with_server(() => {
+    _ = pair_up()
+    close("walker")
+    expect receive("guide") == "END walker_left\n"
+  })
+}
+
+test "an hour's silence counts as leaving" {
+  with_server(() => {
+    _ = pair_up()
+    wait(55m)
+    expect send("walker", "MAP").starts_with("MAP")
+    wait(6m)
+    expect is_refused(receive("guide"), "idle")
+    expect receive("walker") == "END guide_left\n"
+  })
+}
+
+test "a bad line doesn't end a trial" {
+  with_server(() => {
+    _ = pair_up()
+    expect is_refused(send("guide", "MPA"), "unknown")
+    expect is_refused(send("guide", "x".repeat(5_000)), "long")
+    expect send("guide", "MAP\r").starts_with("MAP")
   })
 }
 
 test "a first line that isn't a command closes the connection" {
   with_server(() => {
     reply = write_bytes("stranger", "HELLO\nJOIN\n", 1s)
-    expect reply.bytes() == "ERR unknown\n"
+    expect reply.bytes() == "ERR unknown That isn't a command here.\n"
     expect reply.is_closed()
   })
 }

@@ -1,13 +1,24 @@
 // The experiment's saved records, and the rules that every change to them has to follow.
 import random
+import uuid
 import server/saved_state
 import server/store
 import ./condition { Condition }
-import ./trial { Role, Trial }
+import ./rejection { Rejection }
+import ./trial { Outcome, Role, Trial }
+
+// Stands for one connection, and is never sent to anyone.
+pub type CallerId = uuid.Uuid
 
 // A volunteer's place in the experiment. Trials are numbered from 1, and a guide who is waiting
 // has a seat in the one that will begin next.
 pub data Seat { trial: Int, role: Role }
+
+data SeatIndexes { trial: store.Index<Int> }
+
+SeatIndexes is store.Indexes<CallerId, Seat> {
+  fn add_keys(edit self, _caller: CallerId, seat: Seat) { @trial.add(seat.trial) }
+}
 
 pub data TrialIndexes { condition: store.Index<Text> }
 
@@ -16,7 +27,7 @@ pub TrialIndexes is store.Indexes<Int, Trial> {
 }
 
 pub type State {
-  is_guide_waiting: Bool = false,
+  seats: store.Table<CallerId, Seat, store.InMemory, SeatIndexes> = store.Table(),
   pub readonly trials: store.Table<Int, Trial, store.InMemory, TrialIndexes> = store.Table(),
 }
 
@@ -36,16 +47,28 @@ fn State.pair_counts(self) -> condition.Counts {
 }
 
 // The first of each two callers waits as the guide, and the second begins the trial as its walker.
-pub fn State.join(edit self, seed: u64, now: Moment) -> Seat {
+pub fn State.join(edit self, caller: CallerId, seed: u64, now: Moment) -> Seat {
   number = @trials.size() + 1
-  if not @is_guide_waiting {
-    @is_guide_waiting = true
-    return Seat { trial: number, role: :guide }
+  is_guide_waiting = @seats.count_by(it => it.trial, number) > 0
+  if is_guide_waiting {
+    var rng = random.new(seed)
+    assigned = condition.assign(@pair_counts(), edit rng)
+    @trials.insert(number, Trial(assigned, edit rng, now))
   }
 
-  @is_guide_waiting = false
-  var rng = random.new(seed)
-  assigned = condition.assign(@pair_counts(), edit rng)
-  @trials.insert(number, Trial(assigned, edit rng, now))
-  Seat { trial: number, role: :walker }
+  seat = Seat { trial: number, role: if is_guide_waiting { :walker } else { :guide } }
+  @seats.insert(caller, seat)
+  seat
+}
+
+// Gives up the caller's seat if they still have one, which ends their trial if it has begun.
+pub fn State.leave(edit self, caller: CallerId, now: Moment) {
+  seat = @seats.get(caller) else return
+  @seats.remove(caller)
+  outcome: Outcome = if seat.role is :guide { :guide_left } else { :walker_left }
+  _ = @trials.update(seat.trial, trial => trial.stop(outcome, now))
+}
+
+pub fn State.trial_of(self, seat: Seat) -> Trial {
+  @trials.get(seat.trial) else fail Rejection.waiting
 }

@@ -1,0 +1,50 @@
+// All that a volunteer is shown of their trial. Nothing here may give away its condition.
+import ./drawing { Marks }
+import ./state { Seat, State }
+import ./trial { Role, Trial }
+
+// How much of the trial one volunteer has been sent.
+pub type Feed { seat: Seat, is_briefed: Bool = false, pub readonly is_over: Bool = false }
+
+pub fn Feed.new(seat: Seat) -> Feed { Feed { seat } }
+
+pub fn Feed.is_behind(self, state: State) -> Bool {
+  trial = state.trials.get(@seat.trial) else return false
+  not @is_briefed or not trial.is_running()
+}
+
+// Returns the next lines to send.
+pub fn Feed.advance(edit self, state: State) -> Text {
+  trial = state.trials.get(@seat.trial) else return ""
+  var lines = if @is_briefed { "" } else { briefing(trial, @seat) }
+  @is_briefed = true
+
+  if trial.ending is some(ending) {
+    lines.add("END {ending.outcome.name}\n")
+    @is_over = true
+  }
+
+  lines
+}
+
+fn briefing(trial: Trial, seat: Seat) -> Text {
+  "START {seat.role.name} in trial {seat.trial}\n"
+    + "INFO {task_of(seat.role)}\n"
+    + "INFO North is up. {drawing.key()}.\n"
+    + map_of(trial, seat.role)
+}
+
+table task_of(role: Role) -> Str {
+  :guide  => "Talk your partner to the *, which they can't see. They start at the arrow."
+  :walker => "You are the arrow. Your partner knows where you have to go."
+}
+
+// The guide isn't shown where the walker has got to, so the pair has to talk to find a mistake.
+pub fn map_of(trial: Trial, role: Role) -> Text {
+  marks = match role {
+    :guide => Marks { walker: trial.town.start, destination: trial.town.streets.destination }
+    :walker => Marks { walker: trial.walker, destination: none }
+  }
+
+  drawing.draw(trial.town, trial.view_of(role), marks).map(line => "MAP {line}\n").join("")
+}

@@ -1,0 +1,36 @@
+// Parses the lines that callers send. README.md lists the commands.
+import ./rejection { Rejection }
+
+pub const max_line_size = 1_024
+
+// A connection's first line.
+pub type Opening = | join
+
+pub type Command = map | quit
+
+pub fn parse_opening(line: [u8]) -> Opening {
+  (verb, rest) = cut_verb(line)
+  match (verb[..], rest.trim()) {
+    ("JOIN", "") => :join
+    else => fail Rejection.unknown
+  }
+}
+
+pub fn parse_command(line: [u8]) -> Command {
+  (verb, rest) = cut_verb(line)
+  match (verb[..], rest.trim()) {
+    ("MAP", "") => :map
+    ("QUIT", "") => :quit
+    else => fail Rejection.unknown
+  }
+}
+
+// Returns the first word in capitals, and all that follows the space after it.
+fn cut_verb(line: [u8]) -> (Text, Str) {
+  text = line.utf8() else fail Rejection.text
+
+  // With a control character, a message could redraw a partner's map or pass for the relay's words.
+  if text.chars.any(c => c != '\t' and c.is_unsafe_to_print()) { fail Rejection.text }
+  (verb, rest) = text.trim_start().cut(' ')
+  (verb.upper_ascii(), rest else "")
+}

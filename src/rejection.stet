@@ -1,0 +1,21 @@
+// Why a line was refused. The caller gets "ERR", the case's name and its advice.
+import error
+
+pub table Rejection | advice: Str {
+  unknown           | "That isn't a command here."
+  long              | "That line is too long."
+  text              | "Send UTF-8 text without control characters."
+  waiting           | "Your partner hasn't joined yet."
+  idle              | "You were silent for too long."
+  full              | "The relay has no room for another caller."
+  down              | "The relay couldn't save that. Try again."
+  unsure            | "The relay may or may not have saved that."
+}
+
+pub fn Rejection.reply(self) -> Text { "ERR {@name} {@advice}\n" }
+
+// Logs a failure of the store, and returns what to tell the caller.
+pub fn of_store_failure(failure: error.Error) -> Rejection {
+  Log.line("can't save a change: {failure}")
+  if failure.had_no_effect() { :down } else { :unsure }
+}

@@ -3,14 +3,22 @@ import ./drawing { Marks }
 import ./state { Seat, State }
 import ./trial { Role, Trial }
 
+// A connection that has fallen behind catches up in batches, so that it needs little memory.
+const entries_per_batch = 8
+
 // How much of the trial one volunteer has been sent.
-pub type Feed { seat: Seat, is_briefed: Bool = false, pub readonly is_over: Bool = false }
+pub type Feed {
+  seat: Seat,
+  is_briefed: Bool = false,
+  entries_read: Int = 0,
+  pub readonly is_over: Bool = false,
+}
 
 pub fn Feed.new(seat: Seat) -> Feed { Feed { seat } }
 
 pub fn Feed.is_behind(self, state: State) -> Bool {
   trial = state.trials.get(@seat.trial) else return false
-  not @is_briefed or not trial.is_running()
+  not @is_briefed or @entries_read < trial.actions() or not trial.is_running()
 }
 
 // Returns the next lines to send.
@@ -19,7 +27,15 @@ pub fn Feed.advance(edit self, state: State) -> Text {
   var lines = if @is_briefed { "" } else { briefing(trial, @seat) }
   @is_briefed = true
 
-  if trial.ending is some(ending) {
+  unread = state.entries.all().under(@seat.trial).after((@seat.trial, @entries_read))
+  for entry in unread.limit(entries_per_batch).values() {
+    @entries_read += 1
+    if entry.action is :said(writer, _, heard) and writer != @seat.role {
+      lines.add("HEARD {heard}\n")
+    }
+  }
+
+  if trial.ending is some(ending) and @entries_read == trial.actions() {
     lines.add("END {ending.outcome.name}\n")
     @is_over = true
   }
@@ -30,13 +46,20 @@ pub fn Feed.advance(edit self, state: State) -> Text {
 fn briefing(trial: Trial, seat: Seat) -> Text {
   "START {seat.role.name} in trial {seat.trial}\n"
     + "INFO {task_of(seat.role)}\n"
-    + "INFO North is up. {drawing.key()}.\n"
+    + "INFO {commands_of(seat.role)}\n"
+    + "INFO Write compass words in full, and squares like C4. Left and right are the walker's own.\n"
+    + "INFO North is up. Key: {drawing.key()}\n"
     + map_of(trial, seat.role)
 }
 
 table task_of(role: Role) -> Str {
   :guide  => "Talk your partner to the *, which they can't see. They start at the arrow."
   :walker => "You are the arrow. Your partner knows where you have to go."
+}
+
+table commands_of(role: Role) -> Str {
+  :guide  => "Send SAY and a message, MAP or QUIT."
+  :walker => "Send GO and a direction for each step, SAY and a message, MAP or QUIT."
 }
 
 // The guide isn't shown where the walker has got to, so the pair has to talk to find a mistake.

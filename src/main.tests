@@ -105,3 +105,53 @@ test "a first line that isn't a command closes the connection" {
     expect reply.is_closed()
   })
 }
+
+// ## Talking and walking
+
+test "a message reaches only its writer's partner, with its spacing" {
+  with_server(() => {
+    _ = pair_up()
+    _ = send("next", "JOIN")
+    expect send("guide", "SAY  Ça va?\tFind the church. ") == "OK\n"
+    expect receive("walker") == "HEARD  Ça va?\tFind the church. \n"
+    expect send("walker", "say ok") == "OK\n"
+    expect receive("guide") == "HEARD ok\n"
+    expect receive("next") == ""
+  })
+}
+
+test "a guide can't move, and nobody can send a control character" {
+  with_server(() => {
+    _ = pair_up()
+    expect is_refused(send("guide", "GO north"), "role")
+    expect is_refused(send("walker", "GO northeast"), "move")
+    expect is_refused(send("guide", "SAY hi\rEND arrived"), "text")
+    expect is_refused(send("guide", "SAY \u{1b}[2J"), "text")
+    expect receive("walker") == ""
+  })
+}
+
+test "when both talk at once, each hears all that the other said, in order" {
+  with_server(() => {
+    _ = pair_up()
+    burst = List.filled_by(10, i => "SAY {i}").join("\n")
+    replies = simulate(
+      only: [],
+      () => tasks.map(["guide", "walker"], name => send(name, burst) + receive(name)),
+    )
+    for reply in replies {
+      heard = reply.lines().filter(line => line != "OK")
+      expect heard.join("\n") == burst.replace("SAY", "HEARD")
+    }
+  })
+}
+
+test "a walker who is slow to read gets every message before the ending" {
+  with_server(() => {
+    _ = pair_up()
+    message = "x".repeat(1_020)
+    _ = send("guide", "SAY {message}\n".repeat(100) + "QUIT")
+    wait(10s)
+    expect receive("walker") == "HEARD {message}\n".repeat(100) + "END guide_left\n"
+  })
+}

@@ -1,12 +1,14 @@
 // Parses the lines that callers send. README.md lists the commands.
+import ./grid { Move }
 import ./rejection { Rejection }
+import ./vocabulary
 
 pub const max_line_size = 1_024
 
 // A connection's first line.
 pub type Opening = | join
 
-pub type Command = map | quit
+pub type Command = say(Text) | go(Move) | map | quit
 
 pub fn parse_opening(line: [u8]) -> Opening {
   (verb, rest) = cut_verb(line)
@@ -19,9 +21,20 @@ pub fn parse_opening(line: [u8]) -> Opening {
 pub fn parse_command(line: [u8]) -> Command {
   (verb, rest) = cut_verb(line)
   match (verb[..], rest.trim()) {
+    ("SAY", message) if message != "" => :say(rest)
+    ("GO", way) => :go(parse_move(way) else fail Rejection.move)
     ("MAP", "") => :map
     ("QUIT", "") => :quit
     else => fail Rejection.unknown
+  }
+}
+
+// A move is either a direction that the relay translates, or a word that's the same on every map.
+fn parse_move(way: Str) -> Move? {
+  match way.lower_ascii() {
+    "forward" => :forward
+    "back" => :back
+    else => (try vocabulary.parse(way)).as_move()
   }
 }
 

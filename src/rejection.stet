@@ -6,6 +6,9 @@ pub table Rejection | advice: Str {
   long              | "That line is too long."
   text              | "Send UTF-8 text without control characters."
   waiting           | "Your partner hasn't joined yet."
+  over              | "The trial is over."
+  role              | "Only the walker can move."
+  move              | "GO takes north, east, south, west, left, right, forward, back or a square."
   idle              | "You were silent for too long."
   full              | "The relay has no room for another caller."
   down              | "The relay couldn't save that. Try again."

@@ -4,8 +4,12 @@ import uuid
 import server/saved_state
 import server/store
 import ./condition { Condition }
+import ./grid { Move, Pose }
 import ./rejection { Rejection }
 import ./trial { Outcome, Role, Trial }
+
+// This bounds what one pair can make the relay store. A walk needs a few dozen.
+pub const max_actions = 2_000
 
 // Stands for one connection, and is never sent to anyone.
 pub type CallerId = uuid.Uuid
@@ -13,6 +17,15 @@ pub type CallerId = uuid.Uuid
 // A volunteer's place in the experiment. Trials are numbered from 1, and a guide who is waiting
 // has a seat in the one that will begin next.
 pub data Seat { trial: Int, role: Role }
+
+// A move is given as the walker asked for it, and `reached` as it is on the walker's map.
+pub type Action =
+  | said(writer: Role, sent: Text, heard: Text)
+  | stepped(move: Move, reached: Pose, distance: Size)
+  | bumped(move: Move)
+
+// One line of a trial's transcript.
+pub data Entry { at: Moment, action: Action }
 
 data SeatIndexes { trial: store.Index<Int> }
 
@@ -29,6 +42,9 @@ pub TrialIndexes is store.Indexes<Int, Trial> {
 pub type State {
   seats: store.Table<CallerId, Seat, store.InMemory, SeatIndexes> = store.Table(),
   pub readonly trials: store.Table<Int, Trial, store.InMemory, TrialIndexes> = store.Table(),
+
+  // The key is the trial's number and then the entry's, which also counts from 1.
+  pub readonly entries: store.Table<(Int, Int), Entry> = store.Table(),
 }
 
 pub State is store.Tables
@@ -36,15 +52,23 @@ pub State is store.Tables
 pub const database = saved_state.Database<State>.new()
 
 pub State is saved_state.Stored {
-  fn rules(_before: State, after: State, edit tx: saved_state.Tx) {
+  fn rules(before: State, after: State, edit tx: saved_state.Tx) {
     is_balanced = condition.is_balanced(after.pair_counts())
     tx.guard_rule("no condition has two more pairs than another", is_balanced)
+
+    only_running = after.trials.all_old_rows(before.trials, trial => trial.is_running())
+    tx.guard_rule("a finished trial never changes", only_running)
+
+    entries_are_fixed = after.entries.all_old_rows(before.entries, _ => false)
+    tx.guard_rule("a transcript's entry is never changed or removed", entries_are_fixed)
   }
 }
 
 fn State.pair_counts(self) -> condition.Counts {
   Condition.all.map(each => @trials.count_by(it => it.condition, each.name))
 }
+
+// ## Seats
 
 // The first of each two callers waits as the guide, and the second begins the trial as its walker.
 pub fn State.join(edit self, caller: CallerId, seed: u64, now: Moment) -> Seat {
@@ -71,4 +95,40 @@ pub fn State.leave(edit self, caller: CallerId, now: Moment) {
 
 pub fn State.trial_of(self, seat: Seat) -> Trial {
   @trials.get(seat.trial) else fail Rejection.waiting
+}
+
+// ## Actions
+
+pub fn State.say(edit self, seat: Seat, message: Str, now: Moment) {
+  var trial = @running_trial_of(seat)
+  heard = trial.say(seat.role, message)
+  @record(seat.trial, trial, Entry { at: now, action: :said(seat.role, message, heard) })
+}
+
+// Returns where the move led on the walker's map, or none if it was blocked.
+pub fn State.go(edit self, seat: Seat, move: Move, now: Moment) -> Pose? {
+  if seat.role is not :walker { fail Rejection.role }
+  var trial = @running_trial_of(seat)
+  if not trial.go(move, now) {
+    @record(seat.trial, trial, Entry { at: now, action: :bumped(move) })
+    return none
+  }
+
+  reached = trial.view_of(:walker).pose(trial.walker)
+  action = Action.stepped(move, reached, trial.score.distance)
+  @record(seat.trial, trial, Entry { at: now, action })
+  reached
+}
+
+fn State.running_trial_of(self, seat: Seat) -> Trial {
+  trial = @trial_of(seat)
+  if not trial.is_running() { fail Rejection.over }
+  trial
+}
+
+// Saves a trial along with the entry for the action that it has just counted.
+fn State.record(edit self, number: Int, take trial: Trial, take entry: Entry) {
+  if trial.actions() >= max_actions { trial.stop(:exhausted, entry.at) }
+  @entries.insert((number, trial.actions()), entry)
+  @trials.put(number, trial)
 }

@@ -12,3 +12,23 @@ test "every nine pairs in a row fill the nine conditions" (seed: u32) {
   expect assigned.size == 27
   for block in assigned.chunks(9) { expect Set.of(block).size == 9 }
 }
+
+const guide = Seat { trial: 1, role: :guide }
+const walker = Seat { trial: 1, role: :walker }
+
+fn one_pair() -> State {
+  var state = State {}
+  for caller in 0..2 { _ = state.join(caller_id(caller), 1, now) }
+
+  state
+}
+
+test "a trial ends with its last allowed action" {
+  var state = one_pair()
+  for _ in 0..max_actions { state.say(guide, "hello", now) }
+
+  expect state.trial_of(guide).ending?.outcome == :exhausted
+  expect state.say(guide, "hello", now) fails :over
+  expect state.go(walker, :forward, now) fails :over
+  expect state.entries.size() == max_actions
+}

@@ -16,7 +16,7 @@ pub type Outcome =
   | arrived
   | guide_left
   | walker_left
-  | timed_out
+  | exhausted    // The pair used up its moves and messages.
   | interrupted  // The relay stopped.
 
 pub data Ending { outcome: Outcome, at: Moment }
@@ -54,6 +54,9 @@ pub fn Trial.new(condition: Condition, edit rng: random.Rng, now: Moment) -> Tri
 }
 
 pub fn Trial.is_running(self) -> Bool { @ending is none }
+
+// The number of moves and messages so far.
+pub fn Trial.actions(self) -> Int { @score.steps + @score.bumps + @score.messages }
 
 // The view that leads from the town's original map to this volunteer's.
 pub fn Trial.view_of(self, role: Role) -> View {

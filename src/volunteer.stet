@@ -1,5 +1,6 @@
 // A volunteer's connection, from joining until their trial ends. A reply is sent only once its
 // change is on disk, and a partner is told only of what's on disk.
+import error
 import tasks
 import uuid
 import server/listener
@@ -49,7 +50,13 @@ fn follow_trial(edit connection: listener.Connection, seat: Seat) {
     }
 
     // A typing mistake mustn't cost the lab a trial, so a refusal leaves the connection open.
-    reply = respond(seat, line else continue) catch reason { reason.reply() }
+    reply = respond(seat, line else continue) catch e {
+      match e {
+        Rejection(reason) => reason.reply()
+        error.Error(failure) => rejection.of_store_failure(failure).reply()
+      }
+    }
+
     connection.send(reply else return connection.send("BYE\n"))
   }
 }
@@ -57,6 +64,15 @@ fn follow_trial(edit connection: listener.Connection, seat: Seat) {
 // Returns none if the volunteer has asked to leave.
 fn respond(seat: Seat, line: [u8]) -> Text? {
   match protocol.parse_command(line) {
+    :say(message) => {
+      database.change(rules.no_caller(), (state, tx) => state.say(seat, message, tx.now))
+      "OK\n"
+    }
+    :go(move) => {
+      reached = database.change(rules.no_caller(), (state, tx) => state.go(seat, move, tx.now))
+      pose = reached else return "BLOCKED\n"
+      "AT {pose.square.name()} facing {pose.facing.name}\n"
+    }
     :map => feed.map_of(database.state().trial_of(seat), seat.role)
     :quit => none
   }

@@ -9,6 +9,7 @@ import server/listener
 import server/saved_state
 import ./state { database }
 import ./talk
+import ./volunteer
 
 data Options is cli.Cli {
   listen: net.Address,  // where callers connect
@@ -31,6 +32,7 @@ fn main() {
   system.private_file_modes()  // so that this machine's other users can't read what it saves
   options = cli.read<Options>("relay")
   with saved_state.Store = database.open_in(options.data.path(), saved_state.Options {}) {
+    volunteer.clear_seats()
     database.upkeep().run(() => serve(options.listen))
   }
 }

@@ -1,6 +1,8 @@
 // These tests run the real main on a simulated network, disk and clock.
 import tasks
-import server/scenarios { close, wait, write_bytes }
+import server/scenarios {
+  checkpoint, close, power_loss, send_sigterm, set_disk_fault, start, wait, write_bytes,
+}
 
 with scenarios
 
@@ -153,5 +155,50 @@ test "a walker who is slow to read gets every message before the ending" {
     _ = send("guide", "SAY {message}\n".repeat(100) + "QUIT")
     wait(10s)
     expect receive("walker") == "HEARD {message}\n".repeat(100) + "END guide_left\n"
+  })
+}
+
+// ## Failures
+
+test "a shutdown tells both of a pair, and doesn't wait for them" {
+  with_server(() => {
+    _ = pair_up()
+    since = checkpoint()
+    send_sigterm()
+    expect since.exit_codes() == [0]
+    expect checkpoint().at - since.at < 1_000
+    for name in ["guide", "walker"] { expect receive(name) == "END interrupted\n" }
+  })
+}
+
+test "a caller who was waiting at a crash is paired with nobody" {
+  with_server(() => {
+    _ = send("early", "JOIN")
+    power_loss()
+    start([])
+    expect pair_up().0.starts_with("START guide in trial 1\n")
+  })
+}
+
+test "a message that can't be saved isn't relayed" {
+  with_server(() => {
+    _ = pair_up()
+    set_disk_fault(:full)
+    expect is_refused(send("guide", "SAY one"), "down")
+    set_disk_fault(:ok)
+    expect send("guide", "SAY two") == "OK\n"
+    expect receive("walker") == "HEARD two\n"
+  })
+}
+
+test "a departure while the disk is full is passed on once there's room" {
+  with_server(() => {
+    _ = pair_up()
+    set_disk_fault(:full)
+    close("guide")
+    wait(20s)
+    set_disk_fault(:ok)
+    wait(2s)
+    expect receive("walker") == "END guide_left\n"
   })
 }

@@ -93,6 +93,14 @@ pub fn State.leave(edit self, caller: CallerId, now: Moment) {
   _ = @trials.update(seat.trial, trial => trial.stop(outcome, now))
 }
 
+// No connection outlives the relay, so a stop frees every seat and ends every trial.
+pub fn State.interrupt(edit self, now: Moment) {
+  for (caller, seat) in @seats.all().to_list() {
+    @seats.remove(caller)
+    _ = @trials.update(seat.trial, trial => trial.stop(:interrupted, now))
+  }
+}
+
 pub fn State.trial_of(self, seat: Seat) -> Trial {
   @trials.get(seat.trial) else fail Rejection.waiting
 }

@@ -29,6 +29,7 @@ pub fn send_goodbye(socket: net.Conn, reason: listener.EndReason) {
     :full => _ = Net.write(socket, Rejection.full.reply())
     :idle => _ = Net.write(socket, Rejection.idle.reply())
     :too_long => _ = Net.write(socket, Rejection.long.reply())
-    :draining | :stopped(_) | :closed | :aborted => {}
+    :draining => _ = Net.write(socket, "END interrupted\n")
+    :stopped(_) | :closed | :aborted => {}
   }
 }

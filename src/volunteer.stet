@@ -78,6 +78,14 @@ fn respond(seat: Seat, line: [u8]) -> Text? {
   }
 }
 
+// Ends the trials that a crash left running. Call it before anyone can join.
+pub fn clear_seats() {
+  database.change(rules.no_caller(), (state, tx) => {
+    tx.allow_when_full()
+    state.interrupt(tx.now)
+  })
+}
+
 // This keeps trying, since the partner isn't told until it's saved.
 fn leave(id: CallerId) {
   while not save_departure(id) {
@@ -86,9 +94,10 @@ fn leave(id: CallerId) {
 }
 
 fn save_departure(id: CallerId) -> Bool {
+  is_stopping = listener.is_stopping()
   database.change(rules.no_caller(), (state, tx) => {
     tx.allow_when_full()
-    state.leave(id, tx.now)
+    if is_stopping { state.interrupt(tx.now) } else { state.leave(id, tx.now) }
   }) catch e {
     Log.line("can't save that a volunteer left: {e}")
     return false

@@ -1,10 +1,11 @@
-// relay --listen HOST:PORT --data DIR
+// LAB_TOKENS=NAME:TOKEN relay --listen HOST:PORT --data DIR
 //
 // Pairs guides with walkers whose maps are turned. README.md describes the protocol.
 import cli
 import net
 import system
 import tasks
+import server/config
 import server/listener
 import server/saved_state
 import ./state { database }
@@ -16,13 +17,13 @@ data Options is cli.Cli {
   data: cli.File,       // the folder that holds the experiment's records
 }
 
-fn serve(address: net.Address) {
+fn serve(address: net.Address, tokens: config.Tokens) {
   has_listened = listener.serve(
     address.host,
     address.port,
     talk.options,
     port => Console.line("listening on {address.line_with_port(port)}"),
-    connection => talk.handle_connection(edit connection),
+    connection => talk.handle_connection(edit connection, tokens),
     talk.send_goodbye,
   )
   if not has_listened { tasks.quit(1) }
@@ -31,8 +32,9 @@ fn serve(address: net.Address) {
 fn main() {
   system.private_file_modes()  // so that this machine's other users can't read what it saves
   options = cli.read<Options>("relay")
+  tokens = config.tokens_from_env("LAB_TOKENS")
   with saved_state.Store = database.open_in(options.data.path(), saved_state.Options {}) {
     volunteer.clear_seats()
-    database.upkeep().run(() => serve(options.listen))
+    database.upkeep().run(() => serve(options.listen, tokens))
   }
 }

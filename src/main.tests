@@ -6,8 +6,14 @@ import server/scenarios {
 
 with scenarios
 
+const token = "0123456789abcdef0123456789abcdef"
+
 fn with_server(scenario: fn()) {
-  scenarios.run(main, settings: ["--listen", "127.0.0.1:8090", "--data", "data"], scenario)
+  scenarios.run(
+    main,
+    settings: ["LAB_TOKENS=ann:{token}", "--listen", "127.0.0.1:8090", "--data", "data"],
+    scenario,
+  )
 }
 
 // Sends a line on the named connection, which stays open, and returns what arrives within a second.
@@ -200,5 +206,38 @@ test "a departure while the disk is full is passed on once there's room" {
     set_disk_fault(:ok)
     wait(2s)
     expect receive("walker") == "END guide_left\n"
+  })
+}
+
+// ## Results
+
+// Asks on a new connection, and returns the table's rows.
+fn ask_lab(query: Str) -> List<Text> {
+  expect send("lab", "LAB {token}") == "OK\n"
+  reply = send("lab", query)
+  close("lab")
+  lines = reply.lines()
+  expect lines[0] == "OK {lines.size - 1}"
+  lines[2..].map(line => "{line}")
+}
+
+test "results need the lab's token" {
+  with_server(() => {
+    reply = write_bytes("stranger", "LAB {each("", "guess")}\nREPORT\n", 1s)
+    expect reply.bytes() == "ERR token That isn't one of the lab's tokens.\n"
+    expect reply.is_closed()
+
+    _ = pair_up()
+    expect is_refused(send("walker", "REPORT"), "unknown")
+  })
+}
+
+test "conditions stay balanced when callers join at once, and through a restart" {
+  with_server(() => {
+    _ = tasks.map_index(10, i => send("before-{i}", "JOIN"))
+    power_loss()
+    start([])
+    _ = tasks.map_index(8, i => send("after-{i}", "JOIN"))
+    expect ask_lab("REPORT").map(row => row.split(',').get(1) == "1") == [true; 9]
   })
 }

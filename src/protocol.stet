@@ -6,14 +6,19 @@ import ./vocabulary
 pub const max_line_size = 1_024
 
 // A connection's first line.
-pub type Opening = | join
+pub type Opening = join | lab(token: Text)
 
+// A volunteer's later lines.
 pub type Command = say(Text) | go(Move) | map | quit
+
+// A researcher's later lines.
+pub type Query = report | quit
 
 pub fn parse_opening(line: [u8]) -> Opening {
   (verb, rest) = cut_verb(line)
   match (verb[..], rest.trim()) {
     ("JOIN", "") => :join
+    ("LAB", token) => :lab(token)
     else => fail Rejection.unknown
   }
 }
@@ -24,6 +29,15 @@ pub fn parse_command(line: [u8]) -> Command {
     ("SAY", message) if message != "" => :say(rest)
     ("GO", way) => :go(parse_move(way) else fail Rejection.move)
     ("MAP", "") => :map
+    ("QUIT", "") => :quit
+    else => fail Rejection.unknown
+  }
+}
+
+pub fn parse_query(line: [u8]) -> Query {
+  (verb, rest) = cut_verb(line)
+  match (verb[..], rest.trim()) {
+    ("REPORT", "") => :report
     ("QUIT", "") => :quit
     else => fail Rejection.unknown
   }

@@ -9,6 +9,8 @@ pub table Rejection | advice: Str {
   over              | "The trial is over."
   role              | "Only the walker can move."
   move              | "GO takes north, east, south, west, left, right, forward, back or a square."
+  token             | "That isn't one of the lab's tokens."
+  later             | "There have been too many wrong tokens. Try again later."
   idle              | "You were silent for too long."
   full              | "The relay has no room for another caller."
   down              | "The relay couldn't save that. Try again."

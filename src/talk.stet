@@ -1,7 +1,9 @@
 // Takes each new connection, and finds out from its first line who is calling.
 import net
 import tasks
+import server/config
 import server/listener
+import ./lab
 import ./protocol
 import ./rejection { Rejection }
 import ./volunteer
@@ -13,7 +15,7 @@ pub const options: listener.Options = listener.Options {
   limits: tasks.Limits { cpu: :per_slice(10s), memory: 16 << 20 },
 }
 
-pub fn handle_connection(edit connection: listener.Connection) {
+pub fn handle_connection(edit connection: listener.Connection, tokens: config.Tokens) {
   connection.mark_idle()
   line = connection.read_line(protocol.max_line_size)
 
@@ -21,6 +23,7 @@ pub fn handle_connection(edit connection: listener.Connection) {
   opening = protocol.parse_opening(line) catch reason { return connection.send(reason.reply()) }
   match opening {
     :join => volunteer.take_part(edit connection)
+    :lab(token) => lab.answer_queries(edit connection, token, tokens)
   }
 }
 

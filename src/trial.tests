@@ -1,3 +1,5 @@
+import ./walking { best_heading }
+
 const now = Moment.epoch()
 
 fn sample(condition: Condition, seed: u64) -> Trial {
@@ -5,19 +7,9 @@ fn sample(condition: Condition, seed: u64) -> Trial {
   Trial(condition, edit rng, now)
 }
 
-// The heading, on the walker's map, of a step along a shortest route.
-fn Trial.best_heading(self) -> grid.Heading {
-  heading = grid.Heading.all.first_where(heading => {
-    @walker.square.neighbor(heading) is some(next)
-      and @town.streets.distance(next) == @score.distance - 1
-  }) else panic("every street leads to the destination")
-
-  @view_of(:walker).heading(heading)
-}
-
 test "a shortest route arrives, and nothing undoes that" (condition: Condition, seed: u64) {
   var trial = sample(condition, seed)
-  for _ in 0..town.route_length { expect trial.go(:toward(trial.best_heading()), now) }
+  for _ in 0..town.route_length { expect trial.go(:toward(best_heading(trial)), now) }
 
   trial.stop(:guide_left, now + 1s)
   expect trial.ending == Ending { outcome: :arrived, at: now }

@@ -1,0 +1,56 @@
+import uuid
+import ./grid { Heading }
+import ./walking { best_heading }
+
+const now = Moment.epoch()
+
+// Runs one pair's trial: + is a step closer, - retraces one, m a message and q the guide quitting.
+fn play(edit state: State, walk: Str) {
+  number = state.trials.size()
+  guide_id = uuid.v4(List.filled(16, u8(2 * number)))
+  guide = state.join(guide_id, 0, now)
+  walker = state.join(uuid.v4(List.filled(16, u8(2 * number + 1))), u64(number), now)
+  var trail = List<Heading>()
+  for i, event in walk.bytes {
+    at = now + 1s * (i + 1)
+    match event {
+      'm' => state.say(guide, "hello", at)
+      'q' => state.leave(guide_id, at)
+      '+' => {
+        heading = best_heading(state.trial_of(walker))
+        trail.push(heading)
+        _ = state.go(walker, :toward(heading), at)
+      }
+      else => {
+        heading = trail.pop() else panic("there's no step to retrace")
+        _ = state.go(walker, :toward(heading.opposite()), at)
+      }
+    }
+  }
+}
+
+test "a condition's means are of the pairs that arrived" {
+  var state = State.new()
+  for walk in ["mm++++++++++++", "+++--mm+++-m+++++++++", "++-mmmm+++++++++++", "+-mq", "+"] {
+    for _ in Condition.all { play(edit state, walk) }
+  }
+
+  for condition in Condition.all {
+    expect condition_row(state, condition) == ConditionRow {
+      condition: condition.name,
+      pairs: 5,
+      running: 1,
+      arrived: 3,
+      mean_wrong_turns: 1.00,
+      mean_extra_steps: 2.67,
+      mean_messages: 3.00,
+      recoveries: 3,
+      messages_per_recovery: 2.33,
+    }
+  }
+}
+
+test "a condition with no arrivals has no means" {
+  row = condition_row(State.new(), :rotated_full)
+  expect row.mean_wrong_turns is none and row.messages_per_recovery is none
+}

@@ -5,10 +5,12 @@ import server/auth_throttle
 import server/config
 import server/listener
 import ./condition { Condition }
-import ./protocol
+import ./feed
+import ./protocol { Query }
 import ./rejection { Rejection }
 import ./report
 import ./state { State, database }
+import ./trial { Trial }
 
 const batch_size = 16 << 10
 
@@ -22,19 +24,45 @@ pub fn answer_queries(edit connection: listener.Connection, token: Str, tokens: 
   loop {
     connection.mark_idle()
     line = connection.read_line(protocol.max_line_size)
-    query = protocol.parse_query(line) catch reason { return connection.send(reason.reply()) }
-
-    // Each table comes from one snapshot, so it adds up even while pairs are walking.
-    match query {
-      :report => send_report(edit connection, database.state())
-      :quit => return connection.send("BYE\n")
+    {
+      query = protocol.parse_query(line)
+      answer(edit connection, database.state(), query)
+      if query is :quit { return }
+    } catch Rejection(reason) {
+      connection.send(reason.reply())
     }
   }
 }
 
-fn send_report(edit connection: listener.Connection, state: State) {
-  conditions = Condition.all
-  send_table(edit connection, conditions.size, i => report.condition_row(state, conditions[i]))
+// Each answer comes from one snapshot, so it adds up even while pairs are walking.
+fn answer(edit connection: listener.Connection, state: State, query: Query) {
+  match query {
+    :report => {
+      conditions = Condition.all
+      send_table(edit connection, conditions.size, i => report.condition_row(state, conditions[i]))
+    }
+    :trials => send_table(edit connection, state.trials.size(), i => {
+      trial = state.trials.get(i + 1) else panic("trials are numbered without gaps")
+      report.trial_row(i + 1, trial)
+    })
+    :transcript(number) => {
+      trial = find_trial(state, number)
+      send_table(edit connection, trial.actions(), i => {
+        entry = state.entries.get((number, i + 1)) else panic("each action has an entry")
+        report.entry_row(trial, entry)
+      })
+    }
+    :maps(number) => {
+      trial = find_trial(state, number)
+      maps = feed.map_of(trial, :guide) + feed.map_of(trial, :walker)
+      connection.send("OK {maps.lines().size}\n{maps}")
+    }
+    :quit => connection.send("BYE\n")
+  }
+}
+
+fn find_trial(state: State, number: Int) -> Trial {
+  state.trials.get(number) else fail Rejection.missing
 }
 
 // Sends "OK" and the number of lines to come, and then a CSV header and its rows.

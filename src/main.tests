@@ -241,3 +241,48 @@ test "conditions stay balanced when callers join at once, and through a restart"
     expect ask_lab("REPORT").map(row => row.split(',').get(1) == "1") == [true; 9]
   })
 }
+
+fn without_time(row: Str) -> Text { row.cut(',').1 else panic("a row has several cells") }
+
+test "the lab can see a trial's maps and transcript, where no message is a formula" {
+  with_server(() => {
+    _ = pair_up()
+    _ = send("guide", "SAY =1+1")
+    expect send("walker", "GO B2") == "HEARD =1+1\nBLOCKED\n"  // B2 is a building in every town.
+    expect ask_lab("TRANSCRIPT 1").map(row => without_time(row))
+      == [`"guide","say","'=1+1","'=1+1",""`, "walker,bump,B2,,"]
+
+    _ = send("lab", "LAB {token}")
+    for number in ["0", "2", "-1", "one", "99999999999999999999"] {
+      expect is_refused(send("lab", "TRANSCRIPT {number}"), "missing")
+    }
+
+    expect send("lab", "MAPS 1") == "OK 20\n" + send("guide", "MAP") + send("walker", "MAP")
+  })
+}
+
+test "a stop or a crash isn't blamed on the volunteers" {
+  with_server(() => {
+    _ = pair_up()
+    if each(true, false) { power_loss() } else { send_sigterm() }
+    start([])
+    expect ask_lab("TRIALS")[0].contains(",interrupted,")
+  })
+}
+
+// This runs many times, with a crash, a power loss or a bad disk at each write in turn.
+test "whatever fails, what was confirmed or relayed is in the transcript" {
+  with_server(() => {
+    _ = pair_up()
+    (guides, walkers) =
+      simulate(() => tasks.all(() => send("guide", "SAY hello"), () => send("walker", "GO B2")))
+
+    transcript = ask_lab("TRANSCRIPT 1").map(row => without_time(row))
+    if guides.contains("OK") or walkers.contains("HEARD") {
+      expect transcript.has("guide,say,hello,hello,")
+    }
+
+    if walkers.contains("BLOCKED") { expect transcript.has("walker,bump,B2,,") }
+    expect Set.of(transcript).size == transcript.size
+  })
+}

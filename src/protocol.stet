@@ -12,7 +12,7 @@ pub type Opening = join | lab(token: Text)
 pub type Command = say(Text) | go(Move) | map | quit
 
 // A researcher's later lines.
-pub type Query = report | quit
+pub type Query = report | trials | transcript(trial: Int) | maps(trial: Int) | quit
 
 pub fn parse_opening(line: [u8]) -> Opening {
   (verb, rest) = cut_verb(line)
@@ -38,10 +38,15 @@ pub fn parse_query(line: [u8]) -> Query {
   (verb, rest) = cut_verb(line)
   match (verb[..], rest.trim()) {
     ("REPORT", "") => :report
+    ("TRIALS", "") => :trials
+    ("TRANSCRIPT", number) => :transcript(parse_trial_number(number))
+    ("MAPS", number) => :maps(parse_trial_number(number))
     ("QUIT", "") => :quit
     else => fail Rejection.unknown
   }
 }
+
+fn parse_trial_number(word: Str) -> Int { word.parse_digits(10) else fail Rejection.missing }
 
 // A move is either a direction that the relay translates, or a word that's the same on every map.
 fn parse_move(way: Str) -> Move? {

@@ -11,6 +11,7 @@ pub table Rejection | advice: Str {
   move              | "GO takes north, east, south, west, left, right, forward, back or a square."
   token             | "That isn't one of the lab's tokens."
   later             | "There have been too many wrong tokens. Try again later."
+  missing           | "No trial has that number."
   idle              | "You were silent for too long."
   full              | "The relay has no room for another caller."
   down              | "The relay couldn't save that. Try again."

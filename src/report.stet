@@ -1,8 +1,12 @@
 // The rows of the tables that the lab can ask for.
 import csv
 import ./condition { Condition }
+import ./grid { Move }
 import ./score { Score }
-import ./state { State }
+import ./state { Entry, State }
+import ./trial { Role, Trial }
+
+// ## Conditions
 
 type Mean = Decimal(2)
 
@@ -48,4 +52,97 @@ pub fn condition_row(state: State, condition: Condition) -> ConditionRow {
 // A mean of nothing is none, and not 0.
 fn mean(total: Int, count: Int) -> Mean? {
   if count == 0 { none } else { Mean.from_ratio(total, count, :half_even) }
+}
+
+// ## Trials
+
+pub data TrialRow {
+  trial: Int,
+  condition: Text,
+  degrees: Int,  // how far the walker's map is turned clockwise from the guide's, after any mirror
+  outcome: Text,
+  started: Text,
+  duration_ms: Int?,
+  steps: Int,
+  extra_steps: Int,
+  bumps: Int,
+  wrong_turns: Int,
+  messages: Int,
+  recoveries: Int,
+  recovery_messages: Int,
+  unrecovered_messages: Int,
+}
+
+pub TrialRow is csv.Csv
+
+pub fn trial_row(number: Int, trial: Trial) -> TrialRow {
+  score = trial.score
+  TrialRow {
+    trial: number,
+    condition: trial.condition.name,
+    degrees: 90 * trial.twist.turns,
+    outcome: if trial.ending is some(ending) { ending.outcome.name } else { "running" },
+    started: "{trial.started}",
+    duration_ms: duration_ms(trial),
+    steps: score.steps,
+    extra_steps: score.extra_steps(),
+    bumps: score.bumps,
+    wrong_turns: score.wrong_turns,
+    messages: score.messages,
+    recoveries: score.recoveries,
+    recovery_messages: score.recovery_messages,
+    unrecovered_messages: score.unrecovered_messages(),
+  }
+}
+
+// After a crash, an interrupted trial's ending has the time of the restart, which would mislead.
+fn duration_ms(trial: Trial) -> Int? {
+  ending = try trial.ending
+  if ending.outcome is :interrupted { none } else { (ending.at - trial.started).ms() }
+}
+
+// ## Transcripts
+
+// `received` is the message that the partner read, or the square that the walker reached.
+pub data EntryRow {
+  ms: Int,
+  role: Role,
+  action: Text,
+  sent: Text,
+  received: Text,
+  distance: Int? = none,
+}
+
+pub EntryRow is csv.Csv
+
+pub fn entry_row(trial: Trial, entry: Entry) -> EntryRow {
+  ms = (entry.at - trial.started).ms()
+  match entry.action {
+    :said(role, sent, received) => EntryRow { ms, role, action: "say", sent, received }
+    :stepped(move, reached, distance) => EntryRow {
+      ms,
+      role: :walker,
+      action: "step",
+      sent: move_name(move),
+      received: reached.square.name(),
+      distance,
+    }
+    :bumped(move) => EntryRow {
+      ms,
+      role: :walker,
+      action: "bump",
+      sent: move_name(move),
+      received: "",
+    }
+  }
+}
+
+fn move_name(move: Move) -> Text {
+  match move {
+    :toward(heading) => heading.name
+    :turn(side) => side.name
+    :forward => "forward"
+    :back => "back"
+    :onto(square) => square.name()
+  }
 }

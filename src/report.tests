@@ -54,3 +54,25 @@ test "a condition with no arrivals has no means" {
   row = condition_row(State.new(), :rotated_full)
   expect row.mean_wrong_turns is none and row.messages_per_recovery is none
 }
+
+test "a trial's row has its score, even if it wasn't finished" {
+  var state = State.new()
+  play(edit state, "m+++--mmm+++-mmq")
+  trial = state.trials.get(1) else panic("it was played")
+  expect trial_row(1, trial) == TrialRow {
+    trial: 1,
+    condition: trial.condition.name,
+    degrees: [0, 90, 180, 270][trial.twist.turns],
+    outcome: "guide_left",
+    started: "1970-01-01T00:00:00.000Z",
+    duration_ms: 16_000,
+    steps: 9,
+    extra_steps: 6,
+    bumps: 0,
+    wrong_turns: 2,
+    messages: 6,
+    recoveries: 1,
+    recovery_messages: 3,
+    unrecovered_messages: 2,
+  }
+}

@@ -32,11 +32,19 @@ pub fn Town.new(seed: u64) -> Town {
   var rng = random.new(seed)
   loop {
     streets = lay_streets(edit rng)
-    starts = grid.all_squares().filter(square => streets.distance(square) == route_length)
+    starts = grid.all_squares().filter(square => is_good_start(streets, square))
     square = rng.choice(starts) else continue
     facing = Heading.all[rng.below(Heading.all.size)]
     return Town { streets, start: Pose { square, facing }, sites: place_landmarks(edit rng) }
   }
+}
+
+// If the start shared a row, a column or a diagonal with the destination, a route's mirror image
+// could arrive too, and an untranslated direction would do no harm for the lab to measure.
+fn is_good_start(streets: Streets, square: Square) -> Bool {
+  across = (square.column - streets.destination.column).abs()
+  down = (square.row - streets.destination.row).abs()
+  streets.distance(square) == route_length and across != 0 and down != 0 and across != down
 }
 
 // Roads run along every other row and column, from one crossing to the next, around the blocks.

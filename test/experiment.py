@@ -1,0 +1,133 @@
+#!/usr/bin/env python3
+"""Runs an experiment on the built relay: many pairs at once, the largest trial, and a kill."""
+import csv
+import os
+import socket
+import subprocess
+from concurrent.futures import ThreadPoolExecutor
+
+PORT = int(os.environ["PORT"])
+TOKEN = os.urandom(16).hex()
+PAIRS = 200
+STEPS = {"north": (0, -1), "east": (1, 0), "south": (0, 1), "west": (-1, 0)}
+
+
+class Caller:
+    def __init__(self):
+        self.socket = socket.create_connection(("127.0.0.1", PORT), timeout=60)
+        self.lines = self.socket.makefile(encoding="utf-8")
+
+    def read(self):
+        line = self.lines.readline()
+        assert line, "the relay hung up"
+        return line.rstrip("\n")
+
+    def ask(self, line):
+        self.socket.sendall(f"{line}\n".encode())
+        return self.read()
+
+    def read_map(self):
+        while not self.read().startswith("MAP"):
+            pass
+        rows = [self.read().split()[2:] for _ in range(9)]
+        return {(x, y): symbol for y, row in enumerate(rows) for x, symbol in enumerate(row)}
+
+
+def start_relay():
+    relay = subprocess.Popen(
+        [os.environ["PROGRAM"], "--listen", f"127.0.0.1:{PORT}", "--data", "data"],
+        env={**os.environ, "LAB_TOKENS": f"ann:{TOKEN}"},
+        stdout=subprocess.PIPE,
+    )
+    assert relay.stdout.readline().startswith(b"listening")
+    return relay
+
+
+def ask_lab(query):
+    lab = Caller()
+    assert lab.ask(f"LAB {TOKEN}") == "OK"
+    count = int(lab.ask(query).removeprefix("OK "))
+    return list(csv.DictReader(lab.read() for _ in range(count)))
+
+
+def pair_up():
+    guide, walker = Caller(), Caller()
+    assert guide.ask("JOIN").startswith("WAIT")
+    assert walker.ask("JOIN").startswith("START walker")
+    walker.read_map()
+    return guide, walker, guide.read_map()
+
+
+def find_route(town):
+    queue = [(square, []) for square in town if town[square] in "^>v<"]
+    unseen = {square for square in town if town[square] in ".*"}
+    for (x, y), route in queue:
+        if town[x, y] == "*":
+            return route
+        for word, (across, down) in STEPS.items():
+            square = (x + across, y + down)
+            if square in unseen:
+                unseen.remove(square)
+                queue.append((square, route + [word]))
+    raise AssertionError("the map has no route")
+
+
+def walk(pair):
+    """The guide says the route in compass words, and the walker does just as they hear."""
+    guide, walker, town = pair
+    assert guide.ask("SAY " + " ".join(find_route(town))) == "OK"
+    for word in walker.read().removeprefix("HEARD ").split():
+        assert walker.ask(f"GO {word}").startswith(("AT ", "BLOCKED"))
+    has_arrived = walker.ask("QUIT") == "END arrived"
+    assert guide.read() == ("END arrived" if has_arrived else "END walker_left")
+
+
+def check_many_pairs():
+    pairs = [pair_up() for _ in range(PAIRS)]
+    with ThreadPoolExecutor(PAIRS) as pool:
+        list(pool.map(walk, pairs))
+
+    counts = [int(row["pairs"]) for row in ask_lab("REPORT")]
+    assert sum(counts) == PAIRS and max(counts) - min(counts) == 1, counts
+    trials = ask_lab("TRIALS")
+    assert len(trials) == PAIRS
+    for trial in trials:
+        is_translated = not trial["condition"].endswith(("raw_compass", "raw_all"))
+        was_perfect = (trial["outcome"], trial["wrong_turns"]) == ("arrived", "0")
+        assert was_perfect == is_translated, trial
+        assert was_perfect or int(trial["wrong_turns"]) > 0, trial
+
+
+def check_largest_trial():
+    guide, walker, _ = pair_up()
+    message = '"row 1"' * 145 + '"""""'  # With "SAY ", that's the longest line.
+    heard = []
+    for _ in range(2000):
+        assert guide.ask(f"SAY {message}") == "OK"
+        heard.append(walker.read().removeprefix("HEARD "))
+    assert guide.read() == walker.read() == "END exhausted"
+    transcript = ask_lab(f"TRANSCRIPT {PAIRS + 1}")
+    assert [(row["sent"], row["received"]) for row in transcript] == [(message, h) for h in heard]
+
+
+def main():
+    relay = start_relay()
+    try:
+        check_many_pairs()
+        check_largest_trial()
+
+        queries = ["REPORT", "TRIALS", "TRANSCRIPT 1", "MAPS 1"]
+        before = [ask_lab(query) for query in queries]
+        relay.kill()
+        relay.wait()
+        relay = start_relay()
+        assert [ask_lab(query) for query in queries] == before
+
+        relay.terminate()
+        assert relay.wait(10) == 0
+    finally:
+        relay.kill()
+
+
+if __name__ == "__main__":
+    main()

@@ -9,7 +9,7 @@ const entries_per_batch = 8
 // How much of the trial one volunteer has been sent.
 pub type Feed {
   seat: Seat,
-  is_briefed: Bool = false,
+  pub readonly is_briefed: Bool = false,
   entries_read: Int = 0,
   pub readonly is_over: Bool = false,
 }

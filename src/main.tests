@@ -97,6 +97,20 @@ test "an hour's silence counts as leaving" {
   })
 }
 
+test "a guide who has waited as long as they may still has time to read their map" {
+  with_server(() => {
+    _ = send("early", "JOIN")
+    wait(31m)
+    expect is_refused(receive("early"), "idle")
+
+    _ = send("guide", "JOIN")
+    wait(29m)
+    _ = send("walker", "JOIN")
+    wait(29m)
+    expect send("guide", "SAY ready").ends_with("\nOK\n")
+  })
+}
+
 test "a bad line doesn't end a trial" {
   with_server(() => {
     _ = pair_up()

@@ -10,8 +10,10 @@ import ./protocol { max_line_size }
 import ./rejection { Rejection }
 import ./state { CallerId, Seat, database }
 
-// A volunteer may wait a long time for a partner, or only listen.
-const idle_timeout = 1h
+// Silence counts from a caller's last line, so the first of these has to be well under the second,
+// or a guide who had waited long could be dropped just as their trial began.
+const max_silence_waiting = 30m
+const max_silence_in_trial = 1h
 
 // However the connection ends, even in a panic, dropping this gives up the caller's seat.
 unique type Caller { id: CallerId } cleanup leave(id)
@@ -26,7 +28,6 @@ pub fn take_part(edit connection: listener.Connection) {
     return connection.send(rejection.of_store_failure(e).reply())
   }
 
-  connection.idle_timeout = idle_timeout
   if seat.role is :guide { connection.send("WAIT for a partner\n") }
   follow_trial(edit connection, seat)
 }
@@ -37,6 +38,11 @@ fn follow_trial(edit connection: listener.Connection, seat: Seat) {
     lines = shown.advance(database.state())
     connection.send(lines)
     if shown.is_over { return }
+    connection.idle_timeout = if shown.is_briefed {
+      max_silence_in_trial
+    } else {
+      max_silence_waiting
+    }
 
     news = database.watch(state => shown.is_behind(state)) catch _ {
       fail listener.EndReason.aborted

@@ -1,3 +1,7 @@
+import error
+import system { FakeDisk }
+import server/rules
+
 const now = Moment.epoch()
 
 fn caller_id(number: Int) -> CallerId { uuid.v4(List.filled(16, u8(number))) }
@@ -31,4 +35,27 @@ test "a trial ends with its last allowed action" {
   expect state.say(guide, "hello", now) fails :over
   expect state.go(walker, :forward, now) fails :over
   expect state.entries.size() == max_actions
+}
+
+type Tampering = extra_pair | revived_trial | removed_entry
+
+test "the store refuses a change that breaks a rule"
+    with Fs, Disk, FileInfo, FileControl = FakeDisk.new() {
+  tampering = each(Tampering.all)
+  with saved_state.Store = database.open_in("data", saved_state.Options {}) {
+    running = database.change(rules.no_caller(), (state, _) => {
+      for caller in 0..2 { _ = state.join(caller_id(caller), 1, now) }
+
+      state.say(guide, "hello", now)
+      trial = state.trial_of(guide)
+      state.leave(caller_id(0), now)
+      trial
+    })
+
+    expect database.change(rules.no_caller(), (state, _) => match tampering {
+      :extra_pair => state.trials.insert(2, running)
+      :revived_trial => state.trials.put(1, running)
+      :removed_entry => state.entries.remove((1, 1))
+    }) fails error.Error { status: 500, .. }
+  }
 }

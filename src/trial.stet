@@ -110,6 +110,10 @@ pub fn Trial.go(edit self, move: Move, now: Moment) -> Bool {
     expected is none and @walker == old @walker
   }
 
+  // The move counts once, as a step or as a bump.
+  claim @score.steps == old @score.steps + if result { 1 } else { 0 }
+  claim @score.bumps == old @score.bumps + if result { 0 } else { 1 }
+
   streets = @town.streets
   next = streets.step(@walker, @view_of(:walker).inverse().move(move)) else {
     @score.move(none)

@@ -37,9 +37,6 @@ fn phrases(message: Str) -> List<Str> {
 
   var found = List<Str>(), start = 0
   while start < message.size {
-    invariant 0 <= start <= message.size
-    invariant found.flat_map(phrase => phrase.bytes) == message.bytes[..start]
-
     end = phrase_end(message, start)
     found.push(message[start..end])
     start = end

@@ -58,7 +58,7 @@ A researcher's first line is `LAB` and one of the tokens in LAB_TOKENS, which li
 - A **recovery** lasts from a wrong turn until the walker is closer than ever before. Both partners' messages in that time are **recovery messages**, or **unrecovered messages** if the walker never gets closer.
 
 ## What's proved
-- A route is correct on the guide's map exactly when its translated moves are correct on the walker's, and a walker's step goes where their own map says. Reading and spelling the words, and drawing the maps, are only tested.
+- With full translation, a route is correct on the guide's map exactly when its translated moves are correct on the walker's, and a walker's step goes where their own map says. Reading and spelling the words, and drawing the maps, are only tested.
 - A message is cut into phrases with nothing lost, and a phrase passes unchanged unless it's a direction of a kind that's being translated. Where the cuts fall, and which phrases are directions, is only tested.
 - The walker is always on a street, and the destination can be reached from every street. The distances that are used for scoring are the shortest.
 - Given balanced counts, assigning a pair leaves them balanced. Counting the saved trials is only tested.

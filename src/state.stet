@@ -6,6 +6,7 @@ import server/store
 import ./condition { Condition }
 import ./grid { Move, Pose }
 import ./rejection { Rejection }
+import ./routes
 import ./trial { Outcome, Role, Trial }
 
 // This bounds what one pair can make the relay store. A walk needs a few dozen.
@@ -109,7 +110,30 @@ pub fn State.trial_of(self, seat: Seat) -> Trial {
 
 // ## Actions
 
+spec fn State.is_running(self, seat: Seat) -> Bool {
+  @trials.row(seat.trial) is some(trial) and trial.is_running()
+}
+
+// The last line of the transcript of this seat's trial.
+spec fn State.last_entry(self, seat: Seat) -> Entry? {
+  score = (try @trials.row(seat.trial)).score
+  @entries.row((seat.trial, score.steps + score.bumps + score.messages))
+}
+
 pub fn State.say(edit self, seat: Seat, message: Str, now: Moment) {
+  claim succeeds == (old self).is_running(seat)
+
+  // **Messages.** The transcript gets the message as it was sent, and as it's translated from its
+  // writer's map.
+  claim if succeeds and (old self).trials.row(seat.trial) is some(before) {
+    @last_entry(seat) is some(entry)
+      and entry.at == now
+      and entry.action is :said(writer, sent, heard)
+      and writer == seat.role
+      and sent == message
+      and heard == before.translation_from(seat.role).message(message)
+  }
+
   var trial = @running_trial_of(seat)
   heard = trial.say(seat.role, message)
   @record(seat.trial, trial, Entry { at: now, action: :said(seat.role, message, heard) })
@@ -117,6 +141,31 @@ pub fn State.say(edit self, seat: Seat, message: Str, now: Moment) {
 
 // Returns where the move led on the walker's map, or none if it was blocked.
 pub fn State.go(edit self, seat: Seat, move: Move, now: Moment) -> Pose? {
+  claim succeeds == (seat.role is :walker and (old self).is_running(seat))
+
+  // **Steps.** The walker goes where the move leads on their own map, and that's what they're told.
+  claim if succeeds and (old self).trials.row(seat.trial) is some(before) {
+    result == routes.step_on_map(
+      before.town.streets,
+      before.view_of(:walker),
+      before.walker_on_own_map(),
+      move,
+    )
+      and @trials.row(seat.trial) is some(after)
+      and after.walker_on_own_map() == (result else before.walker_on_own_map())
+  }
+
+  // The transcript gets the same place, and its distance from the destination.
+  claim if succeeds and @trials.row(seat.trial) is some(after) {
+    @last_entry(seat) is some(entry) and entry.at == now and match entry.action {
+      :stepped(asked, reached, distance) => asked == move
+        and result == reached
+        and after.town.streets.distance(after.walker.square) == distance
+      :bumped(asked) => asked == move and result is none
+      :said(_, _, _) => false
+    }
+  }
+
   if seat.role is not :walker { fail Rejection.role }
   var trial = @running_trial_of(seat)
   if not trial.go(move, now) {

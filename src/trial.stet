@@ -12,6 +12,10 @@ import ./view { View }
 
 pub type Role = guide | walker
 
+pub spec fn Role.partner(self) -> Role {
+  if self is :guide { :walker } else { :guide }
+}
+
 pub type Outcome =
   | arrived
   | guide_left
@@ -66,10 +70,16 @@ pub fn Trial.view_of(self, role: Role) -> View {
   }
 }
 
+pub spec fn Trial.walker_on_own_map(self) -> Pose { @view_of(:walker).pose(@walker) }
+
 // **Different maps.** Partners never hold the town the same way round.
 pub proof fn maps_differ(trial: Trial) { claim trial.view_of(:guide) != trial.view_of(:walker) }
 
 pub fn Trial.translation_from(self, writer: Role) -> Translation {
+  // It leads from the writer's map to their partner's, whichever of them is writing.
+  claim @view_of(writer).then(result.view) == @view_of(writer.partner())
+  claim result.left_alone == @condition.left_alone
+
   Translation {
     view: if writer is :guide { @twist } else { @twist.inverse() },
     left_alone: @condition.left_alone,
@@ -92,6 +102,7 @@ pub proof fn keeps_routes(trial: Trial, from: Pose, route: [Move]) {
 // Counts a message, and returns it as the writer's partner is to read it.
 pub fn Trial.say(edit self, writer: Role, message: Str) -> Text {
   require @is_running()
+  claim result == (old self).translation_from(writer).message(message)
 
   @score.message()
   @translation_from(writer).message(message)

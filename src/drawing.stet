@@ -6,21 +6,56 @@ import ./view { View }
 // What's marked on a map besides the town. Both are given as on the original, and not in the view.
 pub data Marks { walker: Pose, destination: Square? }
 
+// "MAP", a row's number and its symbols, with a space or a newline after each.
+const line_size = 6 + 2 * grid.width
+
+// The symbol that a reader finds at this square of a drawn map.
+pub spec fn shown_at(map: [u8], square: Square) -> u8? {
+  map.get(line_size * (square.row + 1) + 6 + 2 * square.column)
+}
+
 // Returns a line of column letters, and then a line for each row. A1 is in the top left of every
 // view, so the same place has different names on different maps.
-pub fn draw(town: Town, view: View, marks: Marks) -> List<Text> {
-  header = List.filled_by(grid.width, column => grid.column_name(column)).join(" ")
-  var lines: List<Text> = ["  {header}"]
-  for row in 0..grid.width {
-    var line = grid.row_name(row)
-    for column in 0..grid.width {
-      line.add(" {symbol_at(town, view, marks, Square { column, row })}")
-    }
-
-    lines.push(line)
+pub fn draw(town: Town, view: View, marks: Marks) -> Text {
+  claim every square: Square {
+    shown_at(result, square) == symbol_at(town, view, marks, square)
   }
 
-  lines
+  lay_out(grid.all_squares().map(square => symbol_at(town, view, marks, square)))
+}
+
+fn lay_out(symbols: [Ascii]) -> Text {
+  require symbols.size == grid.width * grid.width
+  claim every square: Square {
+    shown_at(result, square) == symbols[grid.width * square.row + square.column]
+  }
+
+  var map = "MAP   A B C D E F G H I\n"
+  for row in 0..grid.width {
+    invariant map.size == line_size * (row + 1)
+    invariant every square: Square {
+      if square.row < row {
+        shown_at(map, square) == symbols[grid.width * square.row + square.column]
+      }
+    }
+
+    map.add("MAP {grid.row_name(row)}")
+    for column in 0..grid.width {
+      invariant map.size == line_size * (row + 1) + 5 + 2 * column
+      invariant every square: Square {
+        if square.row < row or (square.row == row and square.column < column) {
+          shown_at(map, square) == symbols[grid.width * square.row + square.column]
+        }
+      }
+
+      map.push(' ')
+      map.push(symbols[grid.width * row + column])
+    }
+
+    map.push('\n')
+  }
+
+  map
 }
 
 pub fn key() -> Text {
@@ -28,16 +63,16 @@ pub fn key() -> Text {
   ". street, # building, {landmarks}"
 }
 
-fn symbol_at(town: Town, view: View, marks: Marks, shown: Square) -> Char {
+fn symbol_at(town: Town, view: View, marks: Marks, shown: Square) -> Ascii {
   square = view.inverse().square(shown)
   if square == marks.walker.square { return arrow(view.heading(marks.walker.facing)) }
   if square == marks.destination { return '*' }
   if town.streets.has(square) { return '.' }
   site = town.sites.first_where(each => each.square == square) else return '#'
-  site.landmark.symbol
+  u8(Int(site.landmark.symbol))
 }
 
-table arrow(facing: Heading) -> Char {
+table arrow(facing: Heading) -> Ascii {
   :north => '^'
   :east  => '>'
   :south => 'v'

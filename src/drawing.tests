@@ -1,6 +1,7 @@
 fn picture(view: View) -> Text {
   town = Town(1)
-  draw(town, view, Marks { walker: town.start, destination: town.streets.destination }).join("\n")
+  map = draw(town, view, Marks { walker: town.start, destination: town.streets.destination })
+  map.lines().map(line => line.strip_prefix("MAP ") else panic("each line is marked")).join("\n")
 }
 
 test "the original map" {

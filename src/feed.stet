@@ -1,5 +1,6 @@
 // All that a volunteer is shown of their trial. Nothing here may give away its condition.
 import ./drawing { Marks }
+import ./grid { Heading, Square }
 import ./state { Seat, State }
 import ./trial { Role, Trial }
 
@@ -62,12 +63,36 @@ table commands_of(role: Role) -> Str {
   :walker => "Send GO and a direction for each step, SAY and a message, MAP or QUIT."
 }
 
+spec fn pointing(symbol: u8) -> Heading? {
+  match symbol {
+    '^' => :north
+    '>' => :east
+    'v' => :south
+    '<' => :west
+    else => none
+  }
+}
+
 // The guide isn't shown where the walker has got to, so the pair has to talk to find a mistake.
 pub fn map_of(trial: Trial, role: Role) -> Text {
+  spec view = trial.view_of(role)
+  spec streets = trial.town.streets
+  spec arrow = view.pose(if role is :guide { trial.town.start } else { trial.walker })
+
+  // **True maps.** The map has the town's streets as this volunteer holds them. Its one arrow is at
+  // the start for the guide, and where the walker is now for the walker. Only the guide's has a *.
+  claim every square: Square {
+    drawing.shown_at(result, square) is some(symbol)
+      and (symbol is '.' | '*' | '^' | '>' | 'v' | '<')
+        == streets.has(view.inverse().square(square))
+      and pointing(symbol) == (if square == arrow.square { some(arrow.facing) } else { none })
+      and (symbol == '*') == (role is :guide and square == view.square(streets.destination))
+  }
+
   marks = match role {
     :guide => Marks { walker: trial.town.start, destination: trial.town.streets.destination }
     :walker => Marks { walker: trial.walker, destination: none }
   }
 
-  drawing.draw(trial.town, trial.view_of(role), marks).map(line => "MAP {line}\n").join("")
+  drawing.draw(trial.town, trial.view_of(role), marks)
 }

@@ -1,4 +1,4 @@
-// All that a volunteer is shown of their trial. Nothing here may give away its condition.
+// All that a volunteer is shown of their trial. privacy.stet proves that it gives nothing away.
 import ./drawing { Marks }
 import ./grid { Heading, Square }
 import ./state { Seat, State }
@@ -9,7 +9,7 @@ const entries_per_batch = 8
 
 // How much of the trial one volunteer has been sent.
 pub type Feed {
-  seat: Seat,
+  pub readonly seat: Seat,
   pub readonly is_briefed: Bool = false,
   entries_read: Int = 0,
   pub readonly is_over: Bool = false,
@@ -28,13 +28,9 @@ pub fn Feed.advance(edit self, state: State) -> Text {
   var lines = if @is_briefed { "" } else { briefing(trial, @seat) }
   @is_briefed = true
 
-  unread = state.entries.all().under(@seat.trial).after((@seat.trial, @entries_read))
-  for entry in unread.limit(entries_per_batch).values() {
-    @entries_read += 1
-    if entry.action is :said(writer, _, heard) and writer != @seat.role {
-      lines.add("HEARD {heard}\n")
-    }
-  }
+  count = (trial.actions() - @entries_read).clamp(0, entries_per_batch)
+  lines.add(List.filled_by(count, i => news_in(state, @seat, @entries_read + 1 + i)).join(""))
+  @entries_read += count
 
   if trial.ending is some(ending) and @entries_read == trial.actions() {
     lines.add("END {ending.outcome.name}\n")
@@ -42,6 +38,16 @@ pub fn Feed.advance(edit self, state: State) -> Text {
   }
 
   lines
+}
+
+// What this entry of the transcript tells a volunteer, which is nothing unless their partner spoke.
+fn news_in(state: State, seat: Seat, number: Int) -> Text {
+  entry = state.entries.get((seat.trial, number)) else panic("each action has an entry")
+  if entry.action is :said(writer, _, heard) and writer != seat.role {
+    "HEARD {heard}\n"
+  } else {
+    ""
+  }
 }
 
 fn briefing(trial: Trial, seat: Seat) -> Text {

@@ -25,6 +25,11 @@ fn Translation.phrase(self, phrase: Str) -> Text {
   // **Unchanged.** Nothing is rewritten but a direction of a kind that's being translated.
   claim if @leaves_alone(phrase) { result == phrase }
 
+  // **Rewritten.** Any other phrase comes out as one that reads as the turned direction.
+  claim if vocabulary.parse(phrase) is some(term) and not @left_alone.has(term.kind()) {
+    vocabulary.parse(result) == term.seen_in(@view)
+  }
+
   term = vocabulary.parse(phrase) else return phrase
   seen = term.seen_in(@view)
   if @left_alone.has(term.kind()) or seen == term { phrase } else { seen.written_like(phrase) }

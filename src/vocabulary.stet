@@ -17,6 +17,19 @@ pub type Term =
   | row(Coordinate)
   | column(Coordinate)
 
+// True of the terms that have a spelling.
+pub spec fn Term.is_listed(self) -> Bool {
+  match self {
+    :heading(_, ending) => compass_endings.has(ending)
+    :diagonal(vertical, joint, horizontal, ending) => vertical.is_vertical()
+      and not horizontal.is_vertical()
+      and (joint == "" or joint == "-")
+      and compass_endings.has(ending)
+    :side(_, ending) => side_endings.has(ending)
+    :square(_) | :row(_) | :column(_) => true
+  }
+}
+
 pub fn Term.kind(self) -> Kind {
   match self {
     :heading(_, _) | :diagonal(_, _, _, _) => :compass
@@ -35,10 +48,27 @@ pub fn Term.as_move(self) -> Move? {
   }
 }
 
+// There may be several spaces after "row" or "column".
+spec fn is_spelling_of(lower: Str, term: Term) -> Bool {
+  match term {
+    :row(row) => lower.starts_with("row ") and lower[4..].trim_start() == grid.row_name(row)
+    :column(column) => lower.starts_with("column ")
+      and lower[7..].trim_start() == grid.column_name(column).lower_ascii()
+    else => lower == term.spelling()
+  }
+}
+
 // Returns none unless the whole phrase is one direction, in any mix of upper and lower case.
 pub fn parse(phrase: Str) -> Term? {
-  lower = phrase.lower_ascii()
-  parse_compass(lower) else parse_side(lower) else parse_reference(lower)
+  claim if result is some(term) {
+    term.is_listed() and is_spelling_of(phrase.lower_ascii(), term)
+  }
+
+  parse_lower(phrase.lower_ascii())
+}
+
+fn parse_lower(phrase: Str) -> Term? {
+  parse_compass(phrase) else parse_side(phrase) else parse_reference(phrase)
 }
 
 fn parse_compass(phrase: Str) -> Term? {
@@ -79,6 +109,7 @@ fn parse_reference(phrase: Str) -> Term? {
 
 pub fn Term.seen_in(self, view: View) -> Term {
   claim result.as_move() == @as_move().map(move => view.move(move))
+  claim if @is_listed() { result.is_listed() }
 
   match self {
     :heading(heading, ending) => :heading(view.heading(heading), ending)
@@ -104,6 +135,10 @@ fn line_through(square: Square, along: Heading) -> Term {
 
 // Writes the term in capitals, with a capital first letter, or in lower case, as `model` is.
 pub fn Term.written_like(self, model: Str) -> Text {
+  // **Reads back.** Whatever its case, what's written is read as this same direction.
+  claim result.lower_ascii() == @spelling().lower_ascii()
+  claim if @is_listed() { parse(result) == self } by { spelling_reads_back(self) }
+
   plain = @spelling()
   if model == model.upper_ascii() { return plain.upper_ascii() }
   if model[0] is 'A'..='Z' { plain[..1].upper_ascii() + plain[1..] } else { plain }
@@ -119,4 +154,25 @@ fn Term.spelling(self) -> Text {
     :row(row) => "row {grid.row_name(row)}"
     :column(column) => "column {grid.column_name(column)}"
   }
+}
+
+proof fn spelling_reads_back(term: Term) {
+  require term.is_listed()
+  claim parse(term.spelling()) == term
+
+  match term {
+    :diagonal(_, _, _, _) => diagonal_reads_back(term)
+    :side(_, _) => side_reads_back(term)
+    else => prove parse(term.spelling()) == term by { cases term }
+  }
+}
+
+proof fn diagonal_reads_back(term: Term) {
+  require term.is_listed() and term is :diagonal(_, _, _, _)
+  claim parse(term.spelling()) == term
+}
+
+proof fn side_reads_back(term: Term) {
+  require term.is_listed() and term is :side(_, _)
+  claim parse(term.spelling()) == term
 }

@@ -12,6 +12,7 @@ import ./privacy
 import ./state { database }
 import ./talk
 import ./volunteer
+import ./wording
 
 data Options is cli.Cli {
   listen: net.Address,  // where callers connect

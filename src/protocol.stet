@@ -49,7 +49,7 @@ pub fn parse_query(line: [u8]) -> Query {
 fn parse_trial_number(word: Str) -> Int { word.parse_digits(10) else fail Rejection.missing }
 
 // A move is either a direction that the relay translates, or a word that's the same on every map.
-fn parse_move(way: Str) -> Move? {
+pub fn parse_move(way: Str) -> Move? {
   match way.lower_ascii() {
     "forward" => :forward
     "back" => :back

@@ -21,7 +21,7 @@ spec fn Translation.leaves_alone(self, phrase: Str) -> Bool {
   @left_alone.has(term.kind())
 }
 
-fn Translation.phrase(self, phrase: Str) -> Text {
+pub fn Translation.phrase(self, phrase: Str) -> Text {
   // **Unchanged.** Nothing is rewritten but a direction of a kind that's being translated.
   claim if @leaves_alone(phrase) { result == phrase }
 
@@ -37,7 +37,7 @@ fn Translation.phrase(self, phrase: Str) -> Text {
 
 // Cuts a message into its words and the gaps between them. A direction of two words, such as
 // "row 3" or "north-east", stays in one piece.
-fn phrases(message: Str) -> List<Str> {
+pub fn phrases(message: Str) -> List<Str> {
   claim result.flat_map(phrase => phrase.bytes) == message.bytes
 
   var found = List<Str>(), start = 0

@@ -40,8 +40,16 @@ pub fn Translation.phrase(self, phrase: Str) -> Text {
 pub fn phrases(message: Str) -> List<Str> {
   claim result.flat_map(phrase => phrase.bytes) == message.bytes
 
+  // **Whole words.** No cut falls inside a word, and no word is hidden inside a longer phrase
+  // unless that's a direction too.
+  claim are_whole(message, result)
+
   var found = List<Str>(), start = 0
   while start < message.size {
+    invariant 0 <= start <= message.size and is_edge(message, start)
+    invariant found.sum(phrase => phrase.size) == start
+    invariant are_whole(message, found)
+
     end = phrase_end(message, start)
     found.push(message[start..end])
     start = end
@@ -50,7 +58,39 @@ pub fn phrases(message: Str) -> List<Str> {
   found
 }
 
+spec fn are_whole(message: Str, found: [Str]) -> Bool {
+  last = found.last() else return true
+  earlier = found[..found.size - 1]
+  start = earlier.sum(phrase => phrase.size)
+  are_whole(message, earlier)
+    and is_edge(message, start + last.size)
+    and (is_one_run(message, start, start + last.size) or vocabulary.parse(last) is not none)
+}
+
+// True where a word begins or ends, and at both ends of the message.
+spec fn is_edge(message: Str, at: Int) -> Bool {
+  at == 0 or at == message.size or is_word_byte(message, at - 1) != is_word_byte(message, at)
+}
+
+spec fn is_one_run(message: Str, start: Int, end: Int) -> Bool {
+  every at in start..end { is_word_byte(message, at) == is_word_byte(message, start) }
+}
+
+// A character's later bytes go with its first.
+spec fn is_word_byte(message: Str, at: Int) -> Bool {
+  if not 0 <= at < message.size { return false }
+  (c, _) = message.bytes.decode_char(at) else return is_word_byte(message, at - 1)
+  is_in_word(c)
+}
+
 fn phrase_end(message: Str, start: Int) -> Int {
+  claim if 0 <= start < message.size {
+    start < result <= message.size
+      and is_edge(message, result)
+      and (is_one_run(message, start, result)
+        or vocabulary.parse(message[start..result]) is not none)
+  }
+
   word_end = run_end(message, start)
   pair_end = run_end(message, run_end(message, word_end))
   pair = message[start..pair_end]
@@ -63,9 +103,26 @@ fn phrase_end(message: Str, start: Int) -> Int {
 
 // Returns where the word or the gap that begins at `start` ends.
 fn run_end(message: Str, start: Int) -> Int {
+  require 0 <= start <= message.size and message.is_boundary(start)
+  claim start <= result <= message.size and (start < result or start == message.size)
+  claim message.is_boundary(result)
+    and is_edge(message, result)
+    and is_one_run(message, start, result)
+
   (first, _) = message.bytes.decode_char(start) else return message.size
-  (run, _) = unicode.split_prefix_where(message[start..], c => is_in_word(c) == is_in_word(first))
-  start + run.size
+  var end = start
+  while message.bytes.decode_char(end) is some((c, size)) and is_in_word(c) == is_in_word(first) {
+    invariant start <= end <= message.size and message.is_boundary(end)
+    invariant is_one_run(message, start, end)
+
+    prove every at in end..end + size { is_word_byte(message, at) == is_in_word(c) }
+    proof utf8_chars_cut(message, end)
+    proof utf8_rest(message[end..])
+    prove message.is_boundary(end + size)
+    end += size
+  }
+
+  end
 }
 
 // An accent that's sent as a character of its own is a part of its word too.

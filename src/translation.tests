@@ -54,3 +54,33 @@ test "a message that's read back to its writer is what they wrote" (picks: [Samp
   heard = Translation { view }.message(message)
   expect Translation { view: view.inverse() }.message(heard) == message
 }
+
+// What each of the samples becomes, and its kind if it's a direction.
+const flipped_samples: List<(Text, Kind?)> = [
+  ("east", :compass),
+  ("South", :compass),
+  ("WESTERN", :compass),
+  ("north-west", :compass),
+  ("right", :sides),
+  ("Lefts", :sides),
+  ("f7", :grid),
+  ("A1", :grid),
+  ("column H", :grid),
+  ("Row 2", :grid),
+  ("church", none),
+  ("naïve", none),
+  ("12", none),
+]
+
+test "each direction is rewritten where it stands, whatever is around it" (
+  picks: [Sample],
+  left_alone: List<Kind>,
+) {
+  gap = each(" ", ", ", "—", "/", "\t", " - ", "_", "🙂")
+  expected = picks.map(pick => {
+    (word, kind) = flipped_samples[pick]
+    if kind is some(known) and left_alone.has(known) { samples[pick] } else { word }
+  })
+
+  expect flip(picks.map(pick => samples[pick]).join(gap), left_alone) == expected.join(gap)
+}

@@ -27,7 +27,7 @@ pub ConditionRow is csv.Csv
 
 pub fn condition_row(state: State, condition: Condition) -> ConditionRow {
   var pairs = 0, running = 0, arrivals = List<Score>()
-  for row in state.trials.all_with_key(it => it.condition, condition.name) {
+  for row in state.trials.all_with_key(it => it.condition, Int(condition)) {
     trial = row.value()
     pairs += 1
     if trial.is_running() { running += 1 }

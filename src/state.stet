@@ -34,10 +34,10 @@ SeatIndexes is store.Indexes<CallerId, Seat> {
   fn add_keys(edit self, _caller: CallerId, seat: Seat) { @trial.add(seat.trial) }
 }
 
-pub data TrialIndexes { condition: store.Index<Text> }
+pub data TrialIndexes { condition: store.Index<Int> }
 
 pub TrialIndexes is store.Indexes<Int, Trial> {
-  fn add_keys(edit self, _number: Int, trial: Trial) { @condition.add(trial.condition.name) }
+  fn add_keys(edit self, _number: Int, trial: Trial) { @condition.add(Int(trial.condition)) }
 }
 
 pub type State {
@@ -60,28 +60,94 @@ pub State is saved_state.Stored {
     tx.guard_rule("no condition has two more pairs than another", is_balanced)
 
     only_running = after.trials.all_old_rows(before.trials, trial => trial.is_running())
-    tx.guard_rule("a finished trial never changes", only_running)
+    kept_only_running = tx.keeps_rule("a finished trial never changes", only_running)
+    proved require kept_only_running
 
     entries_are_fixed = after.entries.all_old_rows(before.entries, _ => false)
-    tx.guard_rule("a transcript's entry is never changed or removed", entries_are_fixed)
+    kept_entries =
+      tx.keeps_rule("a transcript's entry is never changed or removed", entries_are_fixed)
+    proved require kept_entries
+
+    // **Balance.** No change unbalances the saved trials, so the guard above never refuses one.
+    if not tx.skips_proof {
+      proved require if before.is_balanced() { after.is_balanced() }
+      proved require if before.is_balanced() { is_balanced }
+    }
   }
 }
 
+// ## Balance
+
+// An index counts no further than this, which is far more trials than fit in memory.
+const max_count = 1 << 50
+
 fn State.pair_counts(self) -> condition.Counts {
-  Condition.all.map(each => @trials.count_by(it => it.condition, each.name))
+  claim every each: Condition { result[Int(each)] == min(@trials_in(each).size(), max_count) }
+
+  Condition.all.map(each => @pair_count(each))
+}
+
+fn State.pair_count(self, condition: Condition) -> Int {
+  claim result == min(@trials_in(condition).size(), max_count)
+
+  @trials.count_by(it => it.condition, Int(condition))
+}
+
+// These are picked by each trial's own condition, so that the proof doesn't trust the index.
+spec fn State.trials_in(self, condition: Condition) -> SpecMap<Int, Trial> {
+  @trials.contents().filter((_, trial) => trial.condition == condition)
+}
+
+spec fn State.is_balanced(self) -> Bool {
+  every first: Condition {
+    every second: Condition { @trials_in(first).size() - @trials_in(second).size() <= 1 }
+  }
+}
+
+spec fn State.has_counts_of(self, other: State) -> Bool {
+  every each: Condition { @trials_in(each).size() == other.trials_in(each).size() }
+}
+
+pub proof fn begins_balanced() { claim State {}.is_balanced() }
+
+// Changing one trial moves only that trial from one count to another.
+proof fn counts_follow(before: State, after: State, number: Int) {
+  require after.trials.differs_only_at(before.trials, number)
+  claim every each: Condition {
+    after.trials_in(each).size() - Int(after.trials.row(number)?.condition == each)
+      == before.trials_in(each).size() - Int(before.trials.row(number)?.condition == each)
+  } by {
+    prove after.trials_in(each).without(number) == before.trials_in(each).without(number)
+  }
+}
+
+fn State.begin_trial(edit self, number: Int, seed: u64, now: Moment) {
+  claim if (old self).is_balanced() { @is_balanced() }
+
+  if @trials.size() >= max_count { panic("the index can count every trial") }
+  var rng = random.new(seed)
+  assigned = condition.assign(@pair_counts(), edit rng)
+  @trials.insert(number, Trial(assigned, edit rng, now))
+  proof counts_follow(old self, self, number)
+}
+
+fn State.stop_trial(edit self, number: Int, outcome: Outcome, now: Moment) {
+  require outcome is not :arrived
+  claim @has_counts_of(old self)
+
+  _ = @trials.update(number, trial => trial.stop(outcome, now))
+  proof counts_follow(old self, self, number)
 }
 
 // ## Seats
 
 // The first of each two callers waits as the guide, and the second begins the trial as its walker.
 pub fn State.join(edit self, caller: CallerId, seed: u64, now: Moment) -> Seat {
+  claim if (old self).is_balanced() { @is_balanced() }
+
   number = @trials.size() + 1
   is_guide_waiting = @seats.count_by(it => it.trial, number) > 0
-  if is_guide_waiting {
-    var rng = random.new(seed)
-    assigned = condition.assign(@pair_counts(), edit rng)
-    @trials.insert(number, Trial(assigned, edit rng, now))
-  }
+  if is_guide_waiting { @begin_trial(number, seed, now) }
 
   seat = Seat { trial: number, role: if is_guide_waiting { :walker } else { :guide } }
   @seats.insert(caller, seat)
@@ -90,17 +156,23 @@ pub fn State.join(edit self, caller: CallerId, seed: u64, now: Moment) -> Seat {
 
 // Gives up the caller's seat if they still have one, which ends their trial if it has begun.
 pub fn State.leave(edit self, caller: CallerId, now: Moment) {
+  claim @has_counts_of(old self)
+
   seat = @seats.get(caller) else return
   @seats.remove(caller)
   outcome: Outcome = if seat.role is :guide { :guide_left } else { :walker_left }
-  _ = @trials.update(seat.trial, trial => trial.stop(outcome, now))
+  @stop_trial(seat.trial, outcome, now)
 }
 
 // No connection outlives the relay, so a stop frees every seat and ends every trial.
 pub fn State.interrupt(edit self, now: Moment) {
+  claim @has_counts_of(old self)
+
   for (caller, seat) in @seats.all().to_list() {
+    invariant @has_counts_of(old self)
+
     @seats.remove(caller)
-    _ = @trials.update(seat.trial, trial => trial.stop(:interrupted, now))
+    @stop_trial(seat.trial, :interrupted, now)
   }
 }
 
@@ -122,6 +194,7 @@ spec fn State.last_entry(self, seat: Seat) -> Entry? {
 
 pub fn State.say(edit self, seat: Seat, message: Str, now: Moment) {
   claim succeeds == (old self).is_running(seat)
+  claim @has_counts_of(old self)
 
   // **Messages.** The transcript gets the message as it was sent, and as it's translated from its
   // writer's map.
@@ -142,6 +215,7 @@ pub fn State.say(edit self, seat: Seat, message: Str, now: Moment) {
 // Returns where the move led on the walker's map, or none if it was blocked.
 pub fn State.go(edit self, seat: Seat, move: Move, now: Moment) -> Pose? {
   claim succeeds == (seat.role is :walker and (old self).is_running(seat))
+  claim @has_counts_of(old self)
 
   // **Steps.** The walker goes where the move leads on their own map, and that's what they're told.
   claim if succeeds and (old self).trials.row(seat.trial) is some(before) {
@@ -187,7 +261,10 @@ fn State.running_trial_of(self, seat: Seat) -> Trial {
 
 // Saves a trial along with the entry for the action that it has just counted.
 fn State.record(edit self, number: Int, take trial: Trial, take entry: Entry) {
+  claim if (old @trials).row(number)?.condition == trial.condition { @has_counts_of(old self) }
+
   if trial.actions() >= max_actions { trial.stop(:exhausted, entry.at) }
   @entries.insert((number, trial.actions()), entry)
   @trials.put(number, trial)
+  proof counts_follow(old self, self, number)
 }

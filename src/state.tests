@@ -52,10 +52,13 @@ test "the store refuses a change that breaks a rule"
       trial
     })
 
-    expect database.change(rules.no_caller(), (state, _) => match tampering {
-      :extra_pair => state.trials.insert(2, running)
-      :revived_trial => state.trials.put(1, running)
-      :removed_entry => state.entries.remove((1, 1))
+    expect database.change(rules.no_caller(), (state, tx) => {
+      tx.skip_proof()
+      match tampering {
+        :extra_pair => state.trials.insert(2, running)
+        :revived_trial => state.trials.put(1, running)
+        :removed_entry => state.entries.remove((1, 1))
+      }
     }) fails error.Error { status: 500, .. }
   }
 }

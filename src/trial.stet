@@ -45,6 +45,8 @@ pub type Trial {
 pub Trial is store.Row
 
 pub fn Trial.new(condition: Condition, edit rng: random.Rng, now: Moment) -> Trial {
+  claim result.condition == condition
+
   new_town = Town(rng.next())
   Trial {
     condition,

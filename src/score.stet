@@ -2,6 +2,8 @@
 //
 // A mistake is a move that brings the walker no closer, and a run of them is one wrong turn. A
 // mistake begins a detour, which lasts until the walker is closer than they've ever been.
+part measures
+
 import server/store
 
 // `distance` is how far the walker had to go when they went wrong.

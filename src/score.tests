@@ -41,3 +41,8 @@ test "messages that led to no recovery are counted apart" {
   score = play("-m++-mm+")
   expect (score.recoveries, score.recovery_messages, score.unrecovered_messages()) == (1, 1, 2)
 }
+
+test "a list of events is scored as it would be while it happened" {
+  events: List<Event> = [:step(6), :message, :step(5), :bump, :step(4), :step(5), :message]
+  expect Walk { shortest: 5, events }.score() == play("-m+x+-m")
+}

@@ -7,12 +7,14 @@ pub type Event = step(Size) | bump | message
 
 pub data Walk { shortest: Size, events: List<Event> }
 
-pub fn Score.after(self, event: Event) -> Score {
+// Returns none if the event can't happen next, as with a move after arriving.
+pub fn Score.after(self, event: Event) -> Score? {
   var next = self
   match event {
-    :step(distance) => next.move(distance)
-    :bump => next.move(none)
+    :step(distance) if 0 < @distance <= distance + 1 => next.move(distance)
+    :bump if 0 < @distance => next.move(none)
     :message => next.message()
+    else => return none
   }
 
   next
@@ -90,7 +92,7 @@ pub fn Walk.score(self) -> Score {
     invariant (score.detour is not none) == @is_lost(at)
     invariant (score.detour?.distance else score.distance) == @closest(at)
 
-    score = score.after(event)
+    score = score.after(event) else panic("each event can follow those before it")
     proof lost_follows(self, at)
     proof messages_follow(self, at)
   }

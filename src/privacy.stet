@@ -39,12 +39,10 @@ spec fn heard_in(state: State, seat: Seat, number: Int) -> Text? {
 
 // The transcripts are as long as each other only so that they're sent in the same batches.
 spec fn has_same_messages(a: State, b: State, seat: Seat) -> Bool {
-  a.trials.row(seat.trial).map(trial => length(trial))
-      == b.trials.row(seat.trial).map(trial => length(trial))
+  a.trials.row(seat.trial).map(trial => trial.length())
+      == b.trials.row(seat.trial).map(trial => trial.length())
     and every number: Int { heard_in(a, seat, number) == heard_in(b, seat, number) }
 }
-
-spec fn length(trial: Trial) -> Int { trial.score.steps + trial.score.bumps + trial.score.messages }
 
 // ## What they're told
 

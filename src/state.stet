@@ -7,6 +7,8 @@ import ./condition { Condition }
 import ./grid { Move, Pose }
 import ./rejection { Rejection }
 import ./routes
+import ./score { Event, Score }
+import ./town
 import ./trial { Outcome, Role, Trial }
 
 // This bounds what one pair can make the relay store. A walk needs a few dozen.
@@ -68,11 +70,50 @@ pub State is saved_state.Stored {
       tx.keeps_rule("a transcript's entry is never changed or removed", entries_are_fixed)
     proved require kept_entries
 
-    // **Balance.** No change unbalances the saved trials, so the guard above never refuses one.
     if not tx.skips_proof {
+      // **Balance.** No change unbalances the saved trials, so the guard above never refuses one.
       proved require if before.is_balanced() { after.is_balanced() }
       proved require if before.is_balanced() { is_balanced }
+
+      // **True records.** A trial's score and its walker's place are those of its transcript.
+      proved require after.follows_from(before)
     }
+  }
+}
+
+// ## Records
+
+spec fn State.follows_from(self, before: State) -> Bool {
+  every number: Int {
+    @trial_follows_from(before, number) and every at: Int {
+      if @entries.row((number, at)) != before.entries.row((number, at)) {
+        @trials.row(number) is some(trial)
+          and before.trials.row(number) is some(was)
+          and at == trial.length() == was.length() + 1
+      }
+    }
+  }
+}
+
+// A trial begins with nothing counted, and is never removed or set up again. After that, a change
+// either leaves its score and its walker alone, or counts its transcript's new last line.
+spec fn State.trial_follows_from(self, before: State, number: Int) -> Bool {
+  trial = @trials.row(number) else return before.trials.row(number) is none
+  was = before.trials.row(number)
+    else return trial.score == Score(town.route_length) and trial.walker == trial.town.start
+  if not trial.has_setup_of(was) { return false }
+  if trial.score == was.score { return trial.walker == was.walker }
+  entry = @last_entry(number) else return false
+  was.score.after(entry.action.event()) == trial.score
+    and trial.walker_on_own_map()
+      == if entry.action is :stepped(_, reached, _) { reached } else { was.walker_on_own_map() }
+}
+
+spec fn Action.event(self) -> Event {
+  match self {
+    :said(_, _, _) => :message
+    :stepped(_, _, distance) => :step(distance)
+    :bumped(_) => :bump
   }
 }
 
@@ -186,10 +227,9 @@ spec fn State.is_running(self, seat: Seat) -> Bool {
   @trials.row(seat.trial) is some(trial) and trial.is_running()
 }
 
-// The last line of the transcript of this seat's trial.
-spec fn State.last_entry(self, seat: Seat) -> Entry? {
-  score = (try @trials.row(seat.trial)).score
-  @entries.row((seat.trial, score.steps + score.bumps + score.messages))
+// The last line of this trial's transcript.
+spec fn State.last_entry(self, number: Int) -> Entry? {
+  @entries.row((number, (try @trials.row(number)).length()))
 }
 
 pub fn State.say(edit self, seat: Seat, message: Str, now: Moment) {
@@ -199,7 +239,7 @@ pub fn State.say(edit self, seat: Seat, message: Str, now: Moment) {
   // **Messages.** The transcript gets the message as it was sent, and as it's translated from its
   // writer's map.
   claim if succeeds and (old self).trials.row(seat.trial) is some(before) {
-    @last_entry(seat) is some(entry)
+    @last_entry(seat.trial) is some(entry)
       and entry.at == now
       and entry.action is :said(writer, sent, heard)
       and writer == seat.role
@@ -231,7 +271,7 @@ pub fn State.go(edit self, seat: Seat, move: Move, now: Moment) -> Pose? {
 
   // The transcript gets the same place, and its distance from the destination.
   claim if succeeds and @trials.row(seat.trial) is some(after) {
-    @last_entry(seat) is some(entry) and entry.at == now and match entry.action {
+    @last_entry(seat.trial) is some(entry) and entry.at == now and match entry.action {
       :stepped(asked, reached, distance) => asked == move
         and result == reached
         and after.town.streets.distance(after.walker.square) == distance

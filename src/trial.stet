@@ -61,8 +61,19 @@ pub fn Trial.new(condition: Condition, edit rng: random.Rng, now: Moment) -> Tri
 
 pub fn Trial.is_running(self) -> Bool { @ending is none }
 
+pub spec fn Trial.has_setup_of(self, other: Trial) -> Bool {
+  @condition == other.condition
+    and identical(@town, other.town)
+    and @guide_view == other.guide_view
+    and @twist == other.twist
+    and @started == other.started
+}
+
 // The number of moves and messages so far.
 pub fn Trial.actions(self) -> Int { @score.steps + @score.bumps + @score.messages }
+
+// The same for claims, which have no limit on a sum.
+pub spec fn Trial.length(self) -> Int { @score.steps + @score.bumps + @score.messages }
 
 // The view that leads from the town's original map to this volunteer's.
 pub fn Trial.view_of(self, role: Role) -> View {

@@ -39,18 +39,33 @@ fn answer(edit connection: listener.Connection, state: State, query: Query) {
   match query {
     :report => {
       conditions = Condition.all
-      send_table(edit connection, conditions.size, i => report.condition_row(state, conditions[i]))
+      send_table(
+        edit connection,
+        conditions.size,
+        _ => false,
+        i => report.condition_row(state, conditions[i]),
+      )
     }
-    :trials => send_table(edit connection, state.trials.size(), i => {
-      trial = state.trials.get(i + 1) else panic("trials are numbered without gaps")
-      report.trial_row(i + 1, trial)
-    })
+    :trials => send_table(
+      edit connection,
+      state.trials.size(),
+      _ => false,
+      i => {
+        trial = state.trials.get(i + 1) else panic("trials are numbered without gaps")
+        report.trial_row(i + 1, trial)
+      },
+    )
     :transcript(number) => {
       trial = find_trial(state, number)
-      send_table(edit connection, trial.actions(), i => {
-        entry = state.entries.get((number, i + 1)) else panic("each action has an entry")
-        report.entry_row(trial, entry)
-      })
+      send_table(
+        edit connection,
+        trial.actions(),
+        row => row.action == "say",
+        i => {
+          entry = state.entries.get((number, i + 1)) else panic("each action has an entry")
+          report.entry_row(trial, entry)
+        },
+      )
     }
     :maps(number) => {
       trial = find_trial(state, number)
@@ -65,19 +80,27 @@ fn find_trial(state: State, number: Int) -> Trial {
   state.trials.get(number) else fail Rejection.missing
 }
 
-// Sends "OK" and the number of lines to come, and then a CSV header and its rows.
+// Sends "OK" and the number of lines to come, and then a CSV header and its rows. Only a row with a
+// volunteer's message is guarded against spreadsheets, since that would also mark squares like E1.
 fn send_table<Row: csv.Csv + Owned>(
   edit connection: listener.Connection,
   size: Int,
+  has_message: fn(Row) -> Bool,
   row_at: fn(Int) -> Row,
 ) {
   connection.send("OK {size + 1}\n")
-  var writer = csv.Writer.for_people(',', line_ending: :lf)
-  writer.write_header<Row>()
+  var guarded = csv.Writer.for_people(',', line_ending: :lf)
+  var exact = csv.Writer.for_programs(',', line_ending: :lf)
+  guarded.use_header(csv.column_names<Row>())
+  exact.write_header<Row>()
+  var batch = exact.take_text()
   for i in 0..size {
-    writer.write_record(row_at(i)) catch _ { panic("each field fits in a cell") }
-    if writer.pending_bytes() >= batch_size { connection.send(writer.take_text()) }
+    row = row_at(i)
+    edit writer = if has_message(row) { guarded } else { exact }
+    writer.write_record(row) catch _ { panic("each field fits in a cell") }
+    batch.add(writer.take_text())
+    if batch.size >= batch_size { connection.send(replace(edit batch, "")) }
   }
 
-  connection.send(writer.take_text())
+  connection.send(batch)
 }

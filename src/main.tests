@@ -275,6 +275,17 @@ test "the lab can see a trial's maps and transcript, where no message is a formu
   })
 }
 
+// The CSV writer takes "E1" for part of a number, and used to record that square as "'E1".
+test "a move's square is recorded as it is, though a message that looks like a number is marked" {
+  with_server(() => {
+    _ = pair_up()
+    _ = send("guide", "SAY 1E5")
+    _ = send("walker", "GO E1")
+    rows = ask_lab("TRANSCRIPT 1").map(row => row.replace(`"`, "").split(',').map(cell => "{cell}"))
+    expect rows.map(cells => copy cells[3]) == ["'1E5", "E1"]
+  })
+}
+
 test "a stop or a crash isn't blamed on the volunteers" {
   with_server(() => {
     _ = pair_up()

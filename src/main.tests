@@ -3,6 +3,7 @@ import tasks
 import server/scenarios {
   checkpoint, close, power_loss, send_sigterm, set_disk_fault, start, wait, write_bytes,
 }
+import ./plain { Model }
 
 with scenarios
 
@@ -310,4 +311,136 @@ test "whatever fails, what was confirmed or relayed is in the transcript" {
     if walkers.contains("BLOCKED") { expect transcript.has("walker,bump,B2,,") }
     expect Set.of(transcript).size == transcript.size
   })
+}
+
+// ## Whole trials
+// Every byte that a volunteer is sent is compared with what they should get, so nothing else can
+// slip in, such as their condition or their partner's place.
+
+const guides_briefing = """
+  INFO Talk your partner to the *, which they can't see. They start at the arrow.
+  INFO Send SAY and a message, MAP or QUIT.
+  """
+
+const walkers_briefing = """
+  INFO You are the arrow. Your partner knows where you have to go.
+  INFO Send GO and a direction for each step, SAY and a message, MAP or QUIT.
+  """
+
+const shared_briefing = """
+  INFO Write compass words in full, and squares like C4. Left and right are the walker's own.
+  INFO North is up. Key: . street, # building, b bakery, c church, m museum, p park
+  """
+
+// The cells of a row of TRIALS, where the measures count as one.
+data TrialCells { condition: Text, degrees: Int, outcome: Text, measures: Text }
+
+fn trial_cells(number: Int) -> TrialCells {
+  row = ask_lab("TRIALS")[number - 1]
+  cells = row.split(',').list()
+  degrees = cells[2].to_int() else panic("that's a number")
+  TrialCells { condition: cells[1], degrees, outcome: cells[3], measures: cells[6..].join(",") }
+}
+
+// Pairs up, and returns the guide's map and a model of the trial.
+fn begin_trial(number: Int) -> (Text, Model) {
+  (guides, walkers) = pair_up()
+  map = send("guide", "MAP")
+  cells = trial_cells(number)
+  model = Model(map, cells.condition, cells.degrees)
+  expect map.size == model.walkers_map().size and model.distance() == 12
+  expect guides == "START guide in trial {number}\n{guides_briefing}\n{shared_briefing}\n{map}"
+  expect walkers
+    == "START walker in trial {number}\n{walkers_briefing}\n{shared_briefing}\n{model.walkers_map()}"
+  (map, model)
+}
+
+fn expect_say(edit model: Model, writer: Str, message: Str) {
+  expect send(writer, "SAY {message}") == "OK\n"
+  partner = if writer == "guide" { "walker" } else { "guide" }
+  expect receive(partner) == "HEARD {model.say(writer, message)}\n"
+}
+
+fn expect_go(edit model: Model, word: Str) {
+  reply = model.go(word)
+  ending = if model.distance() == 0 { "END arrived\n" } else { "" }
+  expect send("walker", "GO {word}") == reply + ending
+  expect receive("guide") == ending
+}
+
+fn expect_records(model: Model, number: Int, outcome: Str) {
+  expect ask_lab("TRANSCRIPT {number}").map(row => without_time(row))
+    == model.transcript.map(line => copy line.row)
+  expect trial_cells(number) == TrialCells {
+    condition: model.condition,
+    degrees: model.degrees,
+    outcome,
+    measures: model.measures(),
+  }
+}
+
+type Way = Int where 0 <= it < 4
+type Line = Int where 0 <= it < 9
+type Wording = Int where 0 <= it < 3
+
+type Deed =
+  | say(is_guide: Bool, way: Way, column: Line, row: Line)
+  | closer(Wording)
+  | wander(Way, is_turn: Bool)
+  | jump(Line, Line)
+  | look
+
+type Deeds = List<Deed> where it.size <= 24
+
+// Runs nine trials, so one in each condition. Each does the deeds, and then walks to the end.
+fn expect_trials_to_match_model(deeds: [Deed]) {
+  with_server(() => {
+    var conditions = Set<Text>()
+    for number in 1..=9 {
+      (guides_map, begun) = begin_trial(number)
+      var model = begun
+      conditions.add(model.condition)
+      for deed in deeds {
+        if model.distance() == 1 { break }
+        match deed {
+          :say(is_guide, way, column, row) => expect_say(
+            edit model,
+            if is_guide { "guide" } else { "walker" },
+            "go {plain.compass[way]} then {plain.turns[way]} to {plain.name_of((column, row))}",
+          )
+          :closer(wording) => expect_go(edit model, model.words_for(model.best_way())[wording])
+          :wander(way, is_turn) => expect_go(edit model, model.words_for(way)[Int(is_turn)])
+          :jump(column, row) => expect_go(edit model, plain.name_of((column, row)))
+          :look => {
+            expect send("guide", "MAP") == guides_map
+            expect send("walker", "MAP") == model.walkers_map()
+          }
+        }
+      }
+
+      expect_records(model, number, "running")
+      while model.distance() > 0 { expect_go(edit model, plain.compass[model.best_way()]) }
+
+      expect_records(model, number, "arrived")
+      close("guide")
+      close("walker")
+    }
+
+    expect conditions.size == 9
+  })
+}
+
+test "in each condition, a pair that strays and talks is told and scored as the model says" {
+  chat: List<Deed> = [:say(true, 1, 2, 3), :say(false, 3, 0, 7), :say(false, 0, 8, 5), :look]
+  expect_trials_to_match_model(
+    chat
+      + [:closer(0), :closer(1), :closer(2), :look, :jump(1, 1), :say(true, 2, 4, 6), :closer(1)]
+      + List.filled_by(4, way => Deed.wander(way, true))
+      + chat
+      + [:closer(2), :jump(3, 3), :say(false, 2, 1, 0)]
+  )
+}
+
+test "whatever a pair does, they're told and scored as the model says" (deeds: Deeds) {
+  expect_trials_to_match_model(deeds)
 }

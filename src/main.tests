@@ -444,3 +444,75 @@ test "in each condition, a pair that strays and talks is told and scored as the 
 test "whatever a pair does, they're told and scored as the model says" (deeds: Deeds) {
   expect_trials_to_match_model(deeds)
 }
+
+// A bad disk can hold up a reply or a hang-up. Returns all that came, and whether it was cut off.
+fn listen_on(connection: Str, first: scenarios.Reply) -> (Text, Bool) {
+  later = write_bytes(connection, "", 1s)
+  text = (first.bytes() + later.bytes()).utf8_lossy()
+  (
+    text,
+    [first, later].any(reply => reply.end is :truncated or reply.is_closed())
+      and not text.contains("END "),
+  )
+}
+
+// This runs many times, with a crash, a power loss or a bad disk at each write in turn.
+test "whatever fails, a confirmed step or arrival is kept, and the score fits the transcript" {
+  set_time_limit(120s)
+  with_server(() => {
+    var model = begin_trial(1).1
+    while model.distance() > 2 { expect_go(edit model, plain.compass[model.best_way()]) }
+
+    // The message is a recovery message only if it's saved between the bump and the step.
+    expect_go(edit model, "B2")
+    var ahead = copy model, lines = List<Text>()
+    while ahead.distance() > 0 {
+      word = ahead.words_for(ahead.best_way())[2]
+      _ = ahead.go(word)
+      lines.push("GO {word}")
+    }
+
+    (to_guide, to_walker) = simulate(
+      () => tasks.all(
+        () => write_bytes("guide", "SAY north\n", 1s),
+        () => write_bytes("walker", lines.join("\n") + "\n", 1s),
+      )
+    )
+    (guides, is_guide_cut) = listen_on("guide", to_guide)
+    (walkers, is_walker_cut) = listen_on("walker", to_walker)
+    power_loss()
+    start([])
+
+    // The model does what the transcript says was done, which has to include all that was
+    // confirmed.
+    var replies = List<Text>()
+    for row in ask_lab("TRANSCRIPT 1")[model.transcript.size..] {
+      replies.push(match row.split(',').list() {
+        [_, "guide", "say", ..] => "HEARD {model.say("guide", "north")}"
+        [_, "walker", _, word, ..] => model.go(word).trim()
+        else => panic("nobody did that")
+      })
+    }
+
+    expect Set.of(replies).size == replies.size
+    outcome = trial_cells(1).outcome
+    expect_records(model, 1, outcome)
+    for line in walkers.lines() {
+      if not (line.starts_with("ERR ") or line.starts_with("END ")) { expect replies.has(line) }
+    }
+
+    if guides.contains("OK") { expect replies.any(reply => reply.starts_with("HEARD ")) }
+
+    // A fault can cut one connection, which counts as that volunteer leaving.
+    expect (outcome == "arrived") == (model.distance() == 0)
+    expect match outcome {
+      "guide_left" => is_guide_cut
+      "walker_left" => is_walker_cut
+      else => outcome is "arrived" | "interrupted"
+    }
+
+    for line in (guides + walkers).lines() {
+      if line.starts_with("END ") { expect line == "END {outcome}" }
+    }
+  })
+}

@@ -5,14 +5,21 @@ import cli
 import net
 import system
 import tasks
+import server/auth_throttle
 import server/config
 import server/listener
 import server/saved_state
+import ./lab
 import ./privacy
 import ./state { database }
 import ./talk
 import ./volunteer
 import ./wording
+
+// **Results.** A query is answered only on a connection that has given one of the lab's tokens.
+claim before lab.answer(_, _, _) inside talk.handle_connection {
+  auth_throttle.verify_token_text returned :valid(_)
+}
 
 data Options is cli.Cli {
   listen: net.Address,  // where callers connect

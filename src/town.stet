@@ -29,6 +29,11 @@ pub Town is store.Row
 
 // The same seed always gives the same town.
 pub fn Town.new(seed: u64) -> Town {
+  // The start is off the destination's row, column and diagonals.
+  spec across = result.start.square.column - result.streets.destination.column
+  spec down = result.start.square.row - result.streets.destination.row
+  claim across != 0 and down != 0 and across != down and across != -down
+
   var rng = random.new(seed)
   loop {
     streets = lay_streets(edit rng)

@@ -121,6 +121,25 @@ test "a bad line doesn't end a trial" {
   })
 }
 
+test "a line may have 1,024 bytes, and a longer one isn't relayed" {
+  with_server(() => {
+    _ = pair_up()
+    expect is_refused(send("guide", "SAY " + "x".repeat(1_021)), "long")
+    expect receive("walker") == ""
+    expect send("guide", "SAY " + "x".repeat(1_020)) == "OK\n"
+  })
+}
+
+test "a caller who hasn't joined may be silent for a minute" {
+  with_server(() => {
+    expect send("lab", "LAB {token}") == "OK\n"
+    wait(55s)
+    expect receive("lab") == ""
+    wait(5s)
+    expect is_refused(receive("lab"), "idle")
+  })
+}
+
 test "a first line that isn't a command closes the connection" {
   with_server(() => {
     reply = write_bytes("stranger", "HELLO\nJOIN\n", 1s)
@@ -247,6 +266,20 @@ test "results need the lab's token" {
   })
 }
 
+test "each table names its columns" {
+  with_server(() => {
+    _ = pair_up()
+    _ = send("lab", "LAB {token}")
+    expect send("lab", "REPORT").lines()[1]
+      == "condition,pairs,running,arrived,mean_wrong_turns,mean_extra_steps,mean_messages,"
+        + "recoveries,messages_per_recovery"
+    expect send("lab", "TRIALS").lines()[1]
+      == "trial,condition,degrees,outcome,started,duration_ms,steps,extra_steps,bumps,wrong_turns,"
+        + "messages,recoveries,recovery_messages,unrecovered_messages"
+    expect send("lab", "TRANSCRIPT 1") == "OK 1\nms,role,action,sent,received,distance\n"
+  })
+}
+
 test "conditions stay balanced when callers join at once, and through a restart" {
   with_server(() => {
     _ = tasks.map_index(10, i => send("before-{i}", "JOIN"))
@@ -292,7 +325,9 @@ test "a stop or a crash isn't blamed on the volunteers" {
     _ = pair_up()
     if each(true, false) { power_loss() } else { send_sigterm() }
     start([])
-    expect ask_lab("TRIALS")[0].contains(",interrupted,")
+    cells = ask_lab("TRIALS")[0].split(',').map(cell => "{cell}")
+    expect cells[3] == "interrupted"
+    expect cells[5] == ""  // It has no duration.
   })
 }
 

@@ -50,6 +50,25 @@ test "a condition's means are of the pairs that arrived" {
   }
 }
 
+test "each condition's row counts only its own trials" {
+  var state = State.new()
+  for i in 0..9 { play(edit state, "m".repeat(i) + "++++++++++++") }
+
+  for i, trial in state.trials.all().values() {
+    row = condition_row(state, trial.condition)
+    expect row.pairs == 1 and row.mean_messages == Mean.from_ratio(i, 1, :half_even)
+  }
+}
+
+test "a transcript's times count from the start of the trial" {
+  var state = State.new()
+  _ = state.join(uuid.v4(List.filled(16, u8(0))), 0, now)
+  walker = state.join(uuid.v4(List.filled(16, u8(1))), 0, now + 1m)
+  state.say(walker, "hello", now + 1m + 1500ms)
+  entry = state.entries.get((1, 1)) else panic("it was said")
+  expect entry_row(state.trial_of(walker), entry).ms == 1_500
+}
+
 test "a condition with no arrivals has no means" {
   row = condition_row(State.new(), :rotated_full)
   expect row.mean_wrong_turns is none and row.messages_per_recovery is none

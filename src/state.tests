@@ -1,6 +1,8 @@
 import error
 import system { FakeDisk }
 import server/rules
+import ./grid
+import ./walking { best_heading }
 
 const now = Moment.epoch()
 
@@ -35,6 +37,21 @@ test "a trial ends with its last allowed action" {
   expect state.say(guide, "hello", now) fails :over
   expect state.go(walker, :forward, now) fails :over
   expect state.entries.size() == max_actions
+}
+
+test "moves count toward the limit, and arriving with the last one is still arriving" {
+  var state = one_pair()
+  is_in_time = each(true, false)
+  bumps = max_actions - town.route_length + if is_in_time { 0 } else { 1 }
+  building = grid.Square { column: 1, row: 1 }
+  for _ in 0..bumps { _ = state.go(walker, :onto(building), now) }
+
+  while state.trial_of(walker).is_running() {
+    _ = state.go(walker, :toward(best_heading(state.trial_of(walker))), now)
+  }
+
+  expect state.entries.size() == max_actions
+  expect state.trial_of(walker).ending?.outcome == if is_in_time { :arrived } else { :exhausted }
 }
 
 type Tampering = extra_pair | revived_trial | removed_entry

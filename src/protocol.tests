@@ -1,0 +1,17 @@
+test "a line with a control character, a mark of direction or bad UTF-8 is refused" {
+  unsafe = each("\u{0}", "\n", "\r", "\u{7f}", "\u{85}", "\u{9b}", "\u{202e}", "\u{2066}")
+  expect parse_command("SAY a{unsafe}b") fails :text
+  expect parse_command(concat(["SAY a", [u8(0xff)]])) fails :text
+}
+
+test "a message is all that follows SAY and a space" {
+  message = each("a", " a ", "a\tb", "SAY a", "שלום", "👩\u{200d}🔬")
+  expect parse_command("sAy {message}") == :say(message)
+}
+
+test "GO takes a move in any case, and nothing else" {
+  expect parse_command("go Forward") == :go(:forward)
+  expect parse_command("GO BACK ") == :go(:back)
+  expect parse_command("GO  Left") == :go(:turn(:left))
+  expect parse_command("GO {each("", "up", "N", "row 3", "north east", "J1")}") fails :move
+}

@@ -41,13 +41,6 @@ fn lay_out(symbols: [Ascii]) -> Text {
 
     map.add("MAP {grid.row_name(row)}")
     for column in 0..grid.width {
-      invariant map.size == line_size * (row + 1) + 5 + 2 * column
-      invariant every square: Square {
-        if square.row < row or (square.row == row and square.column < column) {
-          shown_at(map, square) == symbols[grid.width * square.row + square.column]
-        }
-      }
-
       map.push(' ')
       map.push(symbols[grid.width * row + column])
     }

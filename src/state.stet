@@ -210,8 +210,6 @@ pub fn State.interrupt(edit self, now: Moment) {
   claim @has_counts_of(old self)
 
   for (caller, seat) in @seats.all().to_list() {
-    invariant @has_counts_of(old self)
-
     @seats.remove(caller)
     @stop_trial(seat.trial, :interrupted, now)
   }

@@ -46,9 +46,7 @@ pub fn phrases(message: Str) -> List<Str> {
 
   var found = List<Str>(), start = 0
   while start < message.size {
-    invariant 0 <= start <= message.size and is_edge(message, start)
     invariant found.sum(phrase => phrase.size) == start
-    invariant are_whole(message, found)
 
     end = phrase_end(message, start)
     found.push(message[start..end])

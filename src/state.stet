@@ -162,24 +162,6 @@ proof fn counts_follow(before: State, after: State, number: Int) {
   }
 }
 
-fn State.begin_trial(edit self, number: Int, seed: u64, now: Moment) {
-  claim if (old self).is_balanced() { @is_balanced() }
-
-  if @trials.size() >= max_count { panic("the index can count every trial") }
-  var rng = random.new(seed)
-  assigned = condition.assign(@pair_counts(), edit rng)
-  @trials.insert(number, Trial(assigned, edit rng, now))
-  proof counts_follow(old self, self, number)
-}
-
-fn State.stop_trial(edit self, number: Int, outcome: Outcome, now: Moment) {
-  require outcome is not :arrived
-  claim @has_counts_of(old self)
-
-  _ = @trials.update(number, trial => trial.stop(outcome, now))
-  proof counts_follow(old self, self, number)
-}
-
 // ## Seats
 
 // The first of each two callers waits as the guide, and the second begins the trial as its walker.
@@ -213,6 +195,24 @@ pub fn State.interrupt(edit self, now: Moment) {
     @seats.remove(caller)
     @stop_trial(seat.trial, :interrupted, now)
   }
+}
+
+fn State.begin_trial(edit self, number: Int, seed: u64, now: Moment) {
+  claim if (old self).is_balanced() { @is_balanced() }
+
+  if @trials.size() >= max_count { panic("the index can count every trial") }
+  var rng = random.new(seed)
+  assigned = condition.assign(@pair_counts(), edit rng)
+  @trials.insert(number, Trial(assigned, edit rng, now))
+  proof counts_follow(old self, self, number)
+}
+
+fn State.stop_trial(edit self, number: Int, outcome: Outcome, now: Moment) {
+  require outcome is not :arrived
+  claim @has_counts_of(old self)
+
+  _ = @trials.update(number, trial => trial.stop(outcome, now))
+  proof counts_follow(old self, self, number)
 }
 
 pub fn State.trial_of(self, seat: Seat) -> Trial {

@@ -3,6 +3,7 @@
 ## Open questions
 - **Whose left and right?** They're taken as the walker's own, as in "turn left", so a mirror swaps them and a rotation doesn't. "The left of the map" is treated the same way, and so is "that's right", since the relay knows words and not meanings.
 - **Are N, S, E and W compass words?** They're taken not to be, since "P.S." has to pass unchanged. Nor are "up", "clockwise" or "the third row" directions. So rule 1 is about routes in the vocabulary that README.md lists, and volunteers are told to write compass words in full.
+- **Is "east-north" two steps?** It's taken to be, since a diagonal begins with north or south. But a quarter turn makes it "south-east", which the partner may read as one diagonal. The relay can't tell them apart without changing the hyphen, which rule 2 forbids.
 - **Does a pair that drops out still count toward the balance?** It does, since the spec balances the pairs that are assigned. So the numbers that finish can differ by more than one.
 
 ## Rules that must always hold
@@ -13,11 +14,12 @@
 5. My map is never the same way round as my partner's.
 6. A walker who takes a shortest route is charged no wrong turn, extra step or recovery message.
 7. A step or a message that the relay has confirmed stays in the lab's record, and a finished trial never changes.
+8. The lab's numbers for a trial are those of its transcript.
+9. I'm never told my condition, or how my own message was rewritten. As the guide, I'm not shown where the walker has got to, and as the walker, I'm not shown the destination.
 
 ## Other rules
 - A pair has one trial, in a new town. Its condition is drawn at random from those with the fewest pairs.
 - The start never shares a row, a column or a diagonal with the destination, so a route's mirror image can't arrive by luck.
-- Volunteers are never told their condition, or how their own message was rewritten.
 - "north-east" is one diagonal, but "north east" and "north-east-north" are separate steps.
 - A step leaves the walker facing the way that they went. A blocked one doesn't turn them.
 - Hanging up counts as leaving, and nobody can rejoin a trial. So does silence for an hour, or for 30 minutes while waiting for a partner. Any other connection may be silent for a minute.

@@ -58,13 +58,27 @@ A researcher's first line is `LAB` and one of the tokens in LAB_TOKENS, which li
 - A **recovery** lasts from a wrong turn until the walker is closer than ever before. Both partners' messages in that time are **recovery messages**, or **unrecovered messages** if the walker never gets closer.
 
 ## What's proved
-- With full translation, a route is correct on the guide's map exactly when its translated moves are correct on the walker's, and a walker's step goes where their own map says. Reading and spelling the words, and drawing the maps, are only tested.
-- A message is cut into phrases with nothing lost, and a phrase passes unchanged unless it's a direction of a kind that's being translated. Where the cuts fall, and which phrases are directions, is only tested.
-- The walker is always on a street, and the destination can be reached from every street. The distances that are used for scoring are the shortest.
-- Given balanced counts, assigning a pair leaves them balanced. Counting the saved trials is only tested.
-- Partners never hold the town the same way round.
-- A walker has no wrong turns exactly when they have no extra steps and no bumps, and then they have no recovery messages. The exact numbers of wrong turns and recoveries are only tested.
+**Directions**
+- A message is cut into phrases with nothing lost. Each is a whole word, the gap between two words, or a direction such as "row 3". Which characters make up a word, and that a direction of two words is kept in one piece, are only tested.
+- A direction of a kind that's being translated comes out as one that reads as the turned direction, and any other phrase passes unchanged. That the relay's vocabulary is the one above is tested word by word. Keeping capitals, and how diagonals, rows and columns turn, are only tested.
+- With full translation, the phrases that GO accepts make a route that's correct on the partner's map exactly when it was correct on the writer's, whichever of them wrote it. This takes the partner to read each phrase in its place. NOTES.md has a case where two could be read as one.
 
-Three rules are checked on every change, which isn't saved if it breaks one: the conditions are balanced, a finished trial never changes, and nor does a transcript's entry.
+**Towns and maps**
+- The walker is always on a street, and the destination can be reached from every street. The distances that are used for scoring are the shortest. No start is on the destination's row, column or diagonals.
+- Partners never hold the town the same way round. Each drawn map has the streets where that volunteer's view puts them, and one arrow: at the start for the guide, and where the walker is now for the walker. Only the guide's has the `*`. Landmarks, and the letters and numbers around a map, are only tested.
+- A step goes where the walker's own map says, and gives the square and facing that they then have on it. Writing those in the `AT` line is only tested.
 
-The rest is only tested. That includes pairing, the protocol, the lab's token, the reports, and that what was confirmed survives a crash or a bad disk.
+**What a volunteer may know**
+- Their briefing, their map, their `HEARD` and `END` lines, and the result of a SAY or a GO depend only on what their own map shows, their partner's translated messages, and the trial's number and outcome. So the relay tells neither of them the condition or the score, the guide where the walker is, or the walker the destination. They may still work something out from what their partner says.
+- For the briefing, `HEARD` and `END`, that proof compares trials with as many actions as each other. That the guide isn't told how many moves were made is only tested, as is that a connection sends nothing else. Timing isn't covered.
+- The lab's queries are answered only on a connection that has given a valid token.
+
+**Records**
+- No change that the relay can make gives a condition two more saved trials than another, alters a finished trial, or alters or removes a transcript's entry. Those three are also checked on every change, which isn't saved if it breaks one.
+- A message in a running trial is accepted, and so is its walker's move. The entry has the message as it was sent and as it's translated from its writer's map, or the move with the square that it reached and that square's distance.
+- A trial keeps its condition, its town and its views. Its score changes only by counting the entry that's added with it.
+- Counting a walk in that way gives exactly the steps, bumps, wrong turns, recoveries, recovery messages and unrecovered messages that are defined above. A walker has no wrong turns exactly when they have no extra steps and no bumps, and then they have no recovery messages.
+
+The proofs take the store's word for how its tables behave, and say nothing of a call that panics.
+
+The rest is only tested. That includes pairing, parsing commands, delivering each message, the limits, the lab's tables and means, and that what was confirmed survives a crash or a bad disk. One test runs whole trials in all nine conditions, and compares every byte that the volunteers get, the transcript and the measures with a plain model. Two others fail each write in turn, for a message, a bump, a step and an arrival.

@@ -69,7 +69,7 @@ A researcher's first line is `LAB` and one of the tokens in LAB_TOKENS, which li
 - A step goes where the walker's own map says, and gives the square and facing that they then have on it. Writing those in the `AT` line is only tested.
 
 **What a volunteer may know**
-- Their briefing, their map, their `HEARD` and `END` lines, and the result of a SAY or a GO depend only on what their own map shows, their partner's translated messages, and the trial's number and outcome. So the relay tells neither of them the condition or the score, the guide where the walker is, or the walker the destination. They may still work something out from what their partner says.
+- Their briefing, their map, their `HEARD` and `END` lines, and the result of a SAY or a GO depend only on their own map and which way round they hold it, their partner's translated messages, and the trial's number and outcome. So the relay tells neither of them the condition or the score, the guide where the walker is, or the walker the destination. They may still work something out from what their partner says.
 - For the briefing, `HEARD` and `END`, that proof compares trials with as many actions as each other. That the guide isn't told how many moves were made is only tested, as is that a connection sends nothing else. Timing isn't covered.
 - The lab's queries are answered only on a connection that has given a valid token.
 

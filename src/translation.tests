@@ -38,6 +38,12 @@ test "steps that are joined by hyphens or spaces keep their order" {
   expect flip("north west") == "east south"
 }
 
+test "two steps that are joined by a hyphen aren't heard as one diagonal" {
+  quarter_turn = Translation { view: View { turns: 1 } }
+  expect quarter_turn.message("north-east") == "south-east"
+  expect quarter_turn.message("east-north") == "south-then-east"
+}
+
 test "any text survives a view that changes nothing" (message: Text) {
   expect Translation { view: View {} }.message(message) == message
 }

@@ -1,3 +1,5 @@
+import ./vocabulary { Term }
+
 // North becomes east, left becomes right, and B1 becomes I8.
 const flipped = View { turns: 1, is_mirrored: true }
 
@@ -89,4 +91,29 @@ test "each direction is rewritten where it stands, whatever is around it" (
   })
 
   expect flip(picks.map(pick => samples[pick]).join(gap), left_alone) == expected.join(gap)
+}
+
+// ## Reading a message afresh
+
+// The directions that a volunteer finds in a text, without knowing where the relay cut it.
+fn directions_in(text: Str) -> List<Term> {
+  text.words().list().flat_map(word => {
+    if vocabulary.parse(word) is some(term) and term is :diagonal(_, _, _, _) { return [term] }
+    word.split('-').filter_map(part => vocabulary.parse(part))
+  })
+}
+
+test "however directions are joined, the partner finds the turned ones in the same order" {
+  view = View { turns: each(0..4), is_mirrored: each(true, false) }
+  words = "north East south west Southern westwards northeast left C4 then".words().list()
+  var messages = words.map(word => "{word}")
+  for _ in 0..2 {
+    messages = messages.flat_map(
+      start => words.map(word => "{start} {word}") + words.map(word => "{start}-{word}")
+    )
+    for message in messages {
+      expect directions_in(Translation { view }.message(message))
+        == directions_in(message).map(term => term.seen_in(view))
+    }
+  }
 }

@@ -37,9 +37,11 @@ With a half turn between the maps, `Go north to row 3, then turn left at C3.` ar
 
 | Kind | Words, in any case |
 |-|-|
-| compass | north, east, south, west, and diagonals such as northeast or north-east. They may end in -ern, -erly, -ward, -wards, -bound, -most or -ernmost. |
+| compass | north, east, south, west, diagonals such as northeast or north-east, and pairs of steps such as east-north. They may end in -ern, -erly, -ward, -wards, -bound, -most or -ernmost. |
 | sides | left and right, which may end in -s, -ward, -wards, -hand or -most |
 | grid | A1 to I9, row 1 to row 9, and column A to column I |
+
+A pair of steps that would come out like a diagonal gets a `then`, so a quarter turn makes `east-north` into `south-then-east`.
 
 There are nine conditions. Each is `rotated_` or `mirrored_`, followed by `full` for full translation, or by what's left alone: `raw_compass`, `raw_sides`, `raw_grid` or `raw_all`. There's no `rotated_raw_sides`, since a rotation doesn't change left and right.
 
@@ -61,7 +63,7 @@ A researcher's first line is `LAB` and one of the tokens in LAB_TOKENS, which li
 **Directions**
 - A message is cut into phrases with nothing lost. Each is a whole word, the gap between two words, or a direction such as "row 3". Which characters make up a word, and that a direction of two words is kept in one piece, are only tested.
 - A direction of a kind that's being translated comes out as one that reads as the turned direction, and any other phrase passes unchanged. That the relay's vocabulary is the one above is tested word by word. Keeping capitals, and how diagonals, rows and columns turn, are only tested.
-- With full translation, the phrases that GO accepts make a route that's correct on the partner's map exactly when it was correct on the writer's, whichever of them wrote it. This takes the partner to read each phrase in its place. NOTES.md has a case where two could be read as one.
+- With full translation, the phrases that GO accepts and the pairs of steps make a route that's correct on the partner's map exactly when it was correct on the writer's, whichever of them wrote it. This takes the partner to read each phrase in its place. That they find the same directions when they read the message afresh is only tested.
 
 **Towns and maps**
 - The walker is always on a street, and the destination can be reached from every street. The distances that are used for scoring are the shortest. No start is on the destination's row, column or diagonals.

@@ -13,5 +13,7 @@ test "GO takes a move in any case, and nothing else" {
   expect parse_command("go Forward") == :go(:forward)
   expect parse_command("GO BACK ") == :go(:back)
   expect parse_command("GO  Left") == :go(:turn(:left))
-  expect parse_command("GO {each("", "up", "N", "row 3", "north east", "J1")}") fails :move
+  expect parse_command(
+    "GO {each("", "up", "N", "row 3", "north east", "east-north", "J1")}"
+  ) fails :move
 }

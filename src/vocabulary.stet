@@ -9,9 +9,12 @@ const compass_endings: List<Text> = ["", "ern", "erly", "ward", "wards", "bound"
 const side_endings: List<Text> = ["", "s", "ward", "wards", "hand", "most"]
 
 // An `ending` is the "wards" of "northwards", and a `joint` is the hyphen of "north-east", if any.
+// `steps` are two at right angles, as in "east-north". If they begin with north or south, they're
+// spelled like "south-then-east", since a hyphen alone would make a diagonal of them.
 pub type Term =
   | heading(heading: Heading, ending: Text)
   | diagonal(vertical: Heading, joint: Text, horizontal: Heading, ending: Text)
+  | steps(first: Heading, second: Heading, ending: Text)
   | side(side: Side, ending: Text)
   | square(Square)
   | row(Coordinate)
@@ -25,6 +28,8 @@ pub spec fn Term.is_listed(self) -> Bool {
       and not horizontal.is_vertical()
       and (joint == "" or joint == "-")
       and compass_endings.has(ending)
+    :steps(first, second, ending) =>
+      first.is_vertical() != second.is_vertical() and compass_endings.has(ending)
     :side(_, ending) => side_endings.has(ending)
     :square(_) | :row(_) | :column(_) => true
   }
@@ -32,19 +37,19 @@ pub spec fn Term.is_listed(self) -> Bool {
 
 pub fn Term.kind(self) -> Kind {
   match self {
-    :heading(_, _) | :diagonal(_, _, _, _) => :compass
+    :heading(_, _) | :diagonal(_, _, _, _) | :steps(_, _, _) => :compass
     :side(_, _) => :sides
     :square(_) | :row(_) | :column(_) => :grid
   }
 }
 
-// Returns none for a term that can't be walked, such as a diagonal or a whole row.
+// Returns none for a term that isn't one move, such as a diagonal or a whole row.
 pub fn Term.as_move(self) -> Move? {
   match self {
     :heading(heading, _) => :toward(heading)
     :side(side, _) => :turn(side)
     :square(square) => :onto(square)
-    :diagonal(_, _, _, _) | :row(_) | :column(_) => none
+    :diagonal(_, _, _, _) | :steps(_, _, _) | :row(_) | :column(_) => none
   }
 }
 
@@ -68,7 +73,10 @@ pub fn parse(phrase: Str) -> Term? {
 }
 
 fn parse_lower(phrase: Str) -> Term? {
-  parse_compass(phrase) else parse_side(phrase) else parse_reference(phrase)
+  parse_compass(phrase)
+    else parse_steps(phrase)
+    else parse_side(phrase)
+    else parse_reference(phrase)
 }
 
 fn parse_compass(phrase: Str) -> Term? {
@@ -79,6 +87,17 @@ fn parse_compass(phrase: Str) -> Term? {
   (second, ending) = try cut_heading(rest.trim_prefix(joint))
   is_diagonal = first.is_vertical() and not second.is_vertical() and compass_endings.has(ending)
   if is_diagonal { :diagonal(first, joint, second, ending) } else { none }
+}
+
+fn parse_steps(phrase: Str) -> Term? {
+  (first, rest) = try cut_heading(phrase)
+  (second, ending) = try cut_heading(try rest.strip_prefix(joint_after_step(first)))
+  is_corner = first.is_vertical() != second.is_vertical() and compass_endings.has(ending)
+  if is_corner { :steps(first, second, ending) } else { none }
+}
+
+fn joint_after_step(first: Heading) -> Str {
+  if first.is_vertical() { "-then-" } else { "-" }
 }
 
 fn cut_heading(phrase: Str) -> (Heading, Str)? {
@@ -122,6 +141,7 @@ pub fn Term.seen_in(self, view: View) -> Term {
         :diagonal(second, joint, first, ending)
       }
     }
+    :steps(first, second, ending) => :steps(view.heading(first), view.heading(second), ending)
     :side(side, ending) => :side(view.side(side), ending)
     :square(square) => :square(view.square(square))
     :row(row) => line_through(view.square(Square { column: 0, row }), view.heading(:east))
@@ -149,6 +169,7 @@ fn Term.spelling(self) -> Text {
     :heading(heading, ending) => "{heading.name}{ending}"
     :diagonal(vertical, joint, horizontal, ending) =>
       "{vertical.name}{joint}{horizontal.name}{ending}"
+    :steps(first, second, ending) => "{first.name}{joint_after_step(first)}{second.name}{ending}"
     :side(side, ending) => "{side.name}{ending}"
     :square(square) => square.name().lower_ascii()
     :row(row) => "row {grid.row_name(row)}"
@@ -162,6 +183,7 @@ proof fn spelling_reads_back(term: Term) {
 
   match term {
     :diagonal(_, _, _, _) => diagonal_reads_back(term)
+    :steps(_, _, _) => steps_read_back(term)
     :side(_, _) => side_reads_back(term)
     else => prove parse(term.spelling()) == term by { cases term }
   }
@@ -170,6 +192,15 @@ proof fn spelling_reads_back(term: Term) {
 proof fn diagonal_reads_back(term: Term) {
   require term.is_listed() and term is :diagonal(_, _, _, _)
   claim parse(term.spelling()) == term
+}
+
+proof fn steps_read_back(term: Term) {
+  require term.is_listed() and term is :steps(_, _, _)
+  claim parse(term.spelling()) == term
+
+  prove term.spelling().lower_ascii() == term.spelling()
+  prove parse_compass(term.spelling()) is none
+  prove parse_steps(term.spelling()) == term
 }
 
 proof fn side_reads_back(term: Term) {

@@ -15,6 +15,11 @@ test "a diagonal still begins with north or south" {
   expect seen("north-east", mirror) == "north-west"
 }
 
+test "two steps keep their order, and are never spelled as a diagonal" {
+  expect seen("East-north", mirror) == "West-north"
+  expect seen("WEST-SOUTHWARDS", quarter_turn) == "NORTH-THEN-WESTWARDS"
+}
+
 test "only a mirror swaps left and right" {
   expect seen("left", quarter_turn) == "left"
   expect seen("Lefts", mirror) == "Rights"
@@ -35,7 +40,7 @@ test "a square stays in its row and its column" (square: Square, view: View) {
 
 test "words that only resemble directions" {
   expect parse(each("", "Easter", "least", "leftover", "rightly", "Southampton", "N")) is none
-  expect parse(each("northsouth", "east-north", "north-", "J1", "A10", "row", "row 0")) is none
+  expect parse(each("northsouth", "eastnorth", "north-", "J1", "A10", "row", "row 0")) is none
 }
 
 // ## Every word that README.md lists

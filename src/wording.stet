@@ -5,9 +5,10 @@ import ./routes { is_correct }
 import ./translation { Translation }
 import ./trial { Role, Trial }
 import ./view { View }
+import ./vocabulary
 
 // **Correct directions.** With full translation, what a partner hears is the message with each
-// phrase in its place. The phrases that GO accepts make a route. From anywhere in the town, the one
+// phrase in its place. The steps that they name make a route. From anywhere in the town, the one
 // that's heard is correct on the partner's map exactly when the written one is on the writer's.
 pub fn heard_route_is_correct(
   edit trial: Trial,
@@ -24,46 +25,49 @@ pub fn heard_route_is_correct(
   translator = trial.translation_from(writer)
   written = translation.phrases(message)
   heard = written.map(phrase => translator.phrase(phrase))
-  written_moves = written.map(phrase => parse_move(phrase))
-  heard_moves = heard.map(phrase => parse_move(phrase))
+  spec written_route = written.flat_map(phrase => moves_in(phrase))
+  spec heard_route = heard.flat_map(phrase => moves_in(phrase))
 
   prove every i in 0..written.size {
-    heard_moves[i] == written_moves[i].map(move => translator.view.move(move))
+    moves_in(heard[i]) == moves_in(written[i]).map(move => translator.view.move(move))
   } by {
-    keeps_move(translator, written[i])
+    keeps_moves(translator, written[i])
   }
 
-  proof keeps_order(translator.view, written_moves, heard_moves)
-  proof routes.survives_twist(
-    streets,
-    writers,
-    translator.view,
-    writers.pose(from),
-    route_of(written_moves),
-  )
+  proof keeps_order(translator.view, written, heard)
+  proof routes.survives_twist(streets, writers, translator.view, writers.pose(from), written_route)
 
   text = trial.say(writer, message)
   proof_only(
     message.bytes == written.flat_map(phrase => phrase.bytes)
       and text.bytes == heard.flat_map(phrase => phrase.bytes)
-      and is_correct(streets, writers, writers.pose(from), route_of(written_moves))
-        == is_correct(streets, readers, readers.pose(from), route_of(heard_moves))
+      and is_correct(streets, writers, writers.pose(from), written_route)
+        == is_correct(streets, readers, readers.pose(from), heard_route)
   )
 }
 
-spec fn route_of(moves: [Move?]) -> [Move] { moves.filter_map(move => move) }
+// A phrase is a step if GO accepts it, and one like "east-north" is two.
+spec fn moves_in(phrase: Str) -> [Move] {
+  if parse_move(phrase) is some(move) { return [move] }
+  some(:steps(first, second, _)) = vocabulary.parse(phrase) else return []
+  [:toward(first), :toward(second)]
+}
 
-proof fn keeps_move(translator: Translation, written: Str) {
+proof fn keeps_moves(translator: Translation, written: Str) {
   require translator.left_alone.is_empty()
   claim if translator.phrase(written) returns heard {
-    parse_move(heard) == parse_move(written).map(move => translator.view.move(move))
+    moves_in(heard) == moves_in(written).map(move => translator.view.move(move))
   }
 }
 
-proof fn keeps_order(view: View, written: [Move?], heard: [Move?]) {
+proof fn keeps_order(view: View, written: [Str], heard: [Text]) {
   require heard.size == written.size
-  require every i in 0..written.size { heard[i] == written[i].map(move => view.move(move)) }
-  claim route_of(heard) == route_of(written).map(move => view.move(move))
+  require every i in 0..written.size {
+    moves_in(heard[i]) == moves_in(written[i]).map(move => view.move(move))
+  }
+
+  claim heard.flat_map(phrase => moves_in(phrase))
+    == written.flat_map(phrase => moves_in(phrase)).map(move => view.move(move))
 
   if written.size > 0 {
     keeps_order(view, written[..written.size - 1], heard[..heard.size - 1])

@@ -22,6 +22,10 @@ test "a direction inside a longer word is no direction" {
   expect flip(message) == message
 }
 
+test "the I of I'm isn't a column" {
+  expect flip("I don't know which column I'm in") == "I don't know which column I'm in"
+}
+
 test "punctuation and spacing around a direction are kept" {
   expect flip("  “north”—left…\t(B1)  ") == "  “east”—right…\t(I8)  "
   expect flip("the left-hand road, ⬆\u{fe0f}north") == "the right-hand road, ⬆\u{fe0f}east"

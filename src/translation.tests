@@ -26,6 +26,25 @@ test "the I of I'm isn't a column" {
   expect flip("I don't know which column I'm in") == "I don't know which column I'm in"
 }
 
+// None of these is a direction, though most begin like the name of a row or a column.
+const ordinary_words =
+  "row column Column is at 12 3rd I'm I'll I've I'd i'm I'M i.e. e.g. c'mon d'you"
+
+test "words that aren't directions pass unchanged, whichever follows which" {
+  words = ordinary_words.replace("'", each("'", "’")).words().map(word => "{word}")
+  for first in words {
+    for second in words {
+      expect flip("{first} {second}") == "{first} {second}"
+      expect flip("north {first} {second} left") == "east {first} {second} right"
+    }
+  }
+}
+
+test "a column is still a direction when punctuation follows it" {
+  after = each("'s end", "’s end", "'", "' maybe", ".", ".Enter it", ", mate")
+  expect flip("column I{after}") == "row 1{after}"
+}
+
 test "punctuation and spacing around a direction are kept" {
   expect flip("  “north”—left…\t(B1)  ") == "  “east”—right…\t(I8)  "
   expect flip("the left-hand road, ⬆\u{fe0f}north") == "the right-hand road, ⬆\u{fe0f}east"

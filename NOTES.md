@@ -3,6 +3,7 @@
 ## Open questions
 - **Whose left and right?** They're taken as the walker's own, as in "turn left", so a mirror swaps them and a rotation doesn't. "The left of the map" is treated the same way, and so is "that's right", since the relay knows words and not meanings.
 - **Are N, S, E and W compass words?** They're taken not to be, since "P.S." has to pass unchanged. Nor are "up", "clockwise" or "the third row" directions. So rule 1 is about routes in the vocabulary that README.md lists, and volunteers are told to write compass words in full.
+- **Is "row 2" always a row?** It's taken to be, and likewise "column a". So after a quarter turn, "follow this row 2 steps" is heard as "follow this column H steps", which spoils the route, and "this column a bit" and "which column I am in" are garbled too. The relay could guess from the next word, but a wrong guess would leave a real reference untranslated. Or the briefing could warn volunteers.
 - **Is "north-east" ever two steps?** It's taken to be one diagonal, so a quarter turn makes it "south-east". If the guide meant north and then east, that's the wrong order. Turning each word in its place would suit both readings, but partners would hear the unnatural "east-south".
 - **Does a pair that drops out still count toward the balance?** It does, since the spec balances the pairs that are assigned. So the numbers that finish can differ by more than one.
 
@@ -21,6 +22,7 @@
 - A pair has one trial, in a new town. Its condition is drawn at random from those with the fewest pairs.
 - The start never shares a row, a column or a diagonal with the destination, so a route's mirror image can't arrive by luck.
 - "north-east" is one diagonal, but "north east", "east-north" and "north-east-north" are separate steps.
+- The first letter of I'm, I'll, I've, I'd, i.e., e.g., c'mon or d'you is never a column.
 - A step leaves the walker facing the way that they went. A blocked one doesn't turn them.
 - Hanging up counts as leaving, and nobody can rejoin a trial. So does silence for an hour, or for 30 minutes while waiting for a partner. Any other connection may be silent for a minute.
 - A line may have 1,024 bytes. One with a control character other than a tab, or a mark that changes the direction of text, is refused and not relayed.

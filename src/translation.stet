@@ -90,13 +90,25 @@ fn phrase_end(message: Str, start: Int) -> Int {
   }
 
   word_end = run_end(message, start)
-  pair_end = run_end(message, run_end(message, word_end))
+  second_start = run_end(message, word_end)
+  pair_end = run_end(message, second_start)
   pair = message[start..pair_end]
+  if vocabulary.parse(pair) is none or begins_punctuated_word(message, second_start) {
+    return word_end
+  }
 
   // "north-east-north" is three steps, and reading a diagonal there could change their order.
   is_in_chain =
     pair.has('-') and (message[..start].ends_with("-") or message[pair_end..].starts_with("-"))
-  if vocabulary.parse(pair) is none or is_in_chain { word_end } else { pair_end }
+  if is_in_chain { word_end } else { pair_end }
+}
+
+// The first letter of each could be taken for a column's, as in "which column I'm in".
+const punctuated_words: List<Text> = ["i'm", "i'll", "i've", "i'd", "i.e", "e.g", "c'mon", "d'you"]
+
+fn begins_punctuated_word(message: Str, start: Int) -> Bool {
+  end = run_end(message, run_end(message, run_end(message, start)))
+  punctuated_words.has(message[start..end].lower_ascii().replace("’", "'"))
 }
 
 // Returns where the word or the gap that begins at `start` ends.

@@ -58,6 +58,10 @@ test "directions of two words" {
   expect flip("a row of houses, row 12") == "a row of houses, row 12"
 }
 
+test "a row is translated with a tab before its number" {
+  expect flip("along row\t1") == "along column I"
+}
+
 test "steps that are joined by hyphens or spaces keep their order" {
   expect flip("north-west-north-west") == "east-south-east-south"
   expect flip("north west") == "east south"

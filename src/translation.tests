@@ -62,6 +62,16 @@ test "a row is translated with a tab before its number" {
   expect flip("along row\t1") == "along column I"
 }
 
+test "a row or a column is translated whatever blank space is inside it" {
+  blanks =
+    List.filled_by(0x10000, code => Char.of(u32(code))).filter_map(c => c).filter(c => c.is_space())
+  for blank in blanks {
+    for gap in ["{blank}", "{blank} ", " {blank}", "{blank}{blank}"] {
+      expect flip("row{gap}1 or Column{gap}B") == "column I or Row 8"
+    }
+  }
+}
+
 test "steps that are joined by hyphens or spaces keep their order" {
   expect flip("north-west-north-west") == "east-south-east-south"
   expect flip("north west") == "east south"

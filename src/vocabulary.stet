@@ -1,4 +1,5 @@
 // The direction vocabulary: which phrases are directions, and how each is written in another view.
+import unicode
 import ./grid { Coordinate, Heading, Move, Side, Square }
 import ./view { View }
 
@@ -53,14 +54,20 @@ pub fn Term.as_move(self) -> Move? {
   }
 }
 
-// There may be several spaces after "row" or "column".
 spec fn is_spelling_of(lower: Str, term: Term) -> Bool {
   match term {
-    :row(row) => lower.starts_with("row ") and lower[4..].trim_start() == grid.row_name(row)
-    :column(column) => lower.starts_with("column ")
-      and lower[7..].trim_start() == grid.column_name(column).lower_ascii()
+    :row(row) => is_two_words(lower, "row", grid.row_name(row))
+    :column(column) => is_two_words(lower, "column", grid.column_name(column).lower_ascii())
     else => lower == term.spelling()
   }
+}
+
+// There may be any blank space between the two.
+spec fn is_two_words(phrase: Str, first: Str, second: Str) -> Bool {
+  phrase.size > first.size + second.size
+    and phrase.ends_with(second)
+    and phrase.strip_prefix(first) is some(rest)
+    and unicode.trim(rest) == second
 }
 
 // Returns none unless the whole phrase is one direction, in any mix of upper and lower case.
@@ -119,11 +126,16 @@ fn parse_side(phrase: Str) -> Term? {
 }
 
 fn parse_reference(phrase: Str) -> Term? {
-  match phrase.cut(' ') {
-    ("row", some(number)) => :row(try grid.parse_row(number.trim_start()))
-    ("column", some(letter)) => :column(try grid.parse_column(letter.trim_start()))
-    else => :square(try grid.parse_square(phrase))
-  }
+  if name_after("row", phrase) is some(number) { return :row(try grid.parse_row(number)) }
+  if name_after("column", phrase) is some(letter) { return :column(try grid.parse_column(letter)) }
+  :square(try grid.parse_square(phrase))
+}
+
+// Returns none unless the phrase begins with this word and then blank space of any kind.
+fn name_after(word: Str, phrase: Str) -> Str? {
+  rest = try phrase.strip_prefix(word)
+  name = unicode.trim(rest)
+  if name.size < rest.size and rest.ends_with(name) { name } else { none }
 }
 
 pub fn Term.seen_in(self, view: View) -> Term {

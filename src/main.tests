@@ -315,8 +315,20 @@ test "a move's square is recorded as it is, though a message that looks like a n
     _ = pair_up()
     _ = send("guide", "SAY 1E5")
     _ = send("walker", "GO E1")
-    rows = ask_lab("TRANSCRIPT 1").map(row => row.replace(`"`, "").split(',').map(cell => "{cell}"))
-    expect rows.map(cells => copy cells[3]) == ["'1E5", "E1"]
+    expect transcript_cells().map(cells => copy cells[3]) == ["'1E5", "E1"]
+  })
+}
+
+// The cells of the first trial's transcript, where no message has a comma or a quote.
+fn transcript_cells() -> List<List<Text>> {
+  ask_lab("TRANSCRIPT 1").map(row => row.replace(`"`, "").split(',').map(cell => "{cell}"))
+}
+
+test "a message that's just a square is recorded as it was sent" {
+  with_server(() => {
+    _ = pair_up()
+    _ = send("guide", "SAY E1")
+    expect transcript_cells()[0][3] == "E1"
   })
 }
 

@@ -332,6 +332,27 @@ test "a message that's just a square is recorded as it was sent" {
   })
 }
 
+test "any square is recorded as it was sent and heard, and is marked only in a formula" {
+  (form, mark) = each(
+    ("_", ""),
+    ("_.", ""),
+    ("(_)", ""),
+    ("_ E5", ""),
+    ("_-E5", ""),
+    ("=_", "'"),
+    ("@_", "'"),
+    ("-_+A1", "'"),
+  )
+  with_server(() => {
+    _ = pair_up()
+    sent = List.filled_by(81, i => form.replace("_", plain.name_of((i % 9, i / 9))))
+    _ = send("guide", sent.map(message => "SAY {message}").join("\n"))
+    heard = receive("walker").lines().map(line => line.replace("HEARD ", ""))
+    rows = transcript_cells()
+    for i in 0..81 { expect rows[i][3..5] == [mark + sent[i], mark + heard[i]] }
+  })
+}
+
 test "a stop or a crash isn't blamed on the volunteers" {
   with_server(() => {
     _ = pair_up()

@@ -27,5 +27,5 @@
 - Hanging up counts as leaving, and nobody can rejoin a trial. So does silence for an hour, or for 30 minutes while waiting for a partner. Any other connection may be silent for a minute.
 - A line may have 1,024 bytes. One with a control character other than a tab, or a mark that changes the direction of text, is refused and not relayed.
 - Commands may be in any case. A refused first line closes the connection, and a volunteer's later ones don't.
-- A message that a spreadsheet might misread, such as one that looks like a formula or is just `E1`, gets a `'` in the lab's CSV. No other cell does.
+- In the lab's CSV, a message gets a `'` where a spreadsheet might run it as a formula. So does one that it might convert, such as `1/2` or `true`, unless it names a square. No other cell does.
 - An interrupted trial has no duration.

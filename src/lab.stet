@@ -6,10 +6,12 @@ import server/config
 import server/listener
 import ./condition { Condition }
 import ./feed
+import ./grid
 import ./protocol { Query }
 import ./rejection { Rejection }
 import ./report
 import ./state { State, database }
+import ./translation
 import ./trial { Trial }
 
 const batch_size = 16 << 10
@@ -60,7 +62,7 @@ fn answer(edit connection: listener.Connection, state: State, query: Query) {
       send_table(
         edit connection,
         trial.actions(),
-        row => row.action == "say",
+        row => not names_square(row.sent) and not names_square(row.received),
         i => {
           entry = state.entries.get((number, i + 1)) else panic("each action has an entry")
           report.entry_row(trial, entry)
@@ -80,23 +82,29 @@ fn find_trial(state: State, number: Int) -> Trial {
   state.trials.get(number) else fail Rejection.missing
 }
 
-// Sends "OK" and the number of lines to come, and then a CSV header and its rows. Only a row with a
-// volunteer's message is guarded against spreadsheets, since that would also mark squares like E1.
+fn names_square(text: Str) -> Bool {
+  translation.phrases(text).any(phrase => grid.parse_square(phrase) is not none)
+}
+
+// Sends "OK" and the number of lines to come, and then a CSV header and its rows. A cell that a
+// spreadsheet would run as a formula gets a '. In a row of prose, so does one that it might change
+// as a number, but the CSV writer takes squares like E1 for those.
 fn send_table<Row: csv.Csv + Owned>(
   edit connection: listener.Connection,
   size: Int,
-  has_message: fn(Row) -> Bool,
+  is_prose: fn(Row) -> Bool,
   row_at: fn(Int) -> Row,
 ) {
   connection.send("OK {size + 1}\n")
-  var guarded = csv.Writer.for_people(',', line_ending: :lf)
-  var exact = csv.Writer.for_programs(',', line_ending: :lf)
-  guarded.use_header(csv.column_names<Row>())
-  exact.write_header<Row>()
-  var batch = exact.take_text()
+  columns = csv.column_names<Row>()
+  var prose = csv.Writer.for_people(',', line_ending: :lf)
+  var general = csv.Writer.for_people(',', List.filled(columns.size, csv.ColumnFormat.general), :lf)
+  prose.use_header(columns)
+  general.write_header<Row>()
+  var batch = general.take_text()
   for i in 0..size {
     row = row_at(i)
-    edit writer = if has_message(row) { guarded } else { exact }
+    edit writer = if is_prose(row) { prose } else { general }
     writer.write_record(row) catch _ { panic("each field fits in a cell") }
     batch.add(writer.take_text())
     if batch.size >= batch_size { connection.send(replace(edit batch, "")) }

@@ -198,6 +198,18 @@ test "a walker who is slow to read gets every message before the ending" {
   })
 }
 
+// Nothing is sent to a volunteer who is partway through a line that's too long.
+fn fall_behind(connection: Str) { _ = write_bytes(connection, "x".repeat(2_000), 1s) }
+
+test "a guide can't count the walker's moves by how late a message comes" {
+  with_server(() => {
+    _ = pair_up()
+    fall_behind("guide")
+    _ = send("walker", "GO B2\n".repeat(16) + "SAY lost")
+    expect send("guide", "\n?\n?\n?").lines().find("HEARD lost") == 1
+  })
+}
+
 // ## Failures
 
 test "a shutdown tells both of a pair, and doesn't wait for them" {

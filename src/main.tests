@@ -210,6 +210,28 @@ test "a guide can't count the walker's moves by how late a message comes" {
   })
 }
 
+type Moves = Int where 0 <= it <= 20
+type Stretches = List<Moves> where it.size <= 12
+
+test "a guide who is behind gets every message before any reply, whatever moves came between" (
+  stretches: Stretches,
+  has_walker_quit: Bool,
+) {
+  with_server(() => {
+    _ = pair_up()
+    fall_behind("guide")
+    var expected = "ERR long That line is too long.\n"
+    for i, moves in stretches {
+      _ = send("walker", "GO B2\n".repeat(moves) + "SAY {i}")
+      expected.add("HEARD {i}\n")
+    }
+
+    if has_walker_quit { _ = send("walker", "QUIT") }
+    expected.add(if has_walker_quit { "END walker_left\n" } else { "OK\nBYE\n" })
+    expect send("guide", "\nSAY hello\nQUIT") == expected
+  })
+}
+
 // ## Failures
 
 test "a shutdown tells both of a pair, and doesn't wait for them" {

@@ -38,6 +38,10 @@ fn follow_trial(edit connection: listener.Connection, seat: Seat) {
     lines = shown.advance(database.state())
     connection.send(lines)
     if shown.is_over { return }
+
+    // A reply between two batches would show a guide how many moves there have been.
+    if shown.is_behind(database.state()) { continue }
+
     connection.idle_timeout = if shown.is_briefed {
       max_silence_in_trial
     } else {

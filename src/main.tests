@@ -618,3 +618,19 @@ test "whatever fails, a confirmed step or arrival is kept, and the score fits th
     }
   })
 }
+
+test "a pair that arrives just as the relay stops is told that they arrived" {
+  with_server(() => {
+    var model = begin_trial(1).1
+    while model.distance() > 1 { expect_go(edit model, plain.compass[model.best_way()]) }
+
+    set_disk_fault(:slow(500ms))
+    _ = write_bytes("walker", "GO {plain.compass[model.best_way()]}\n", 10ms)
+    send_sigterm()
+    told = receive("guide")
+    set_disk_fault(:ok)
+    start([])
+    expect trial_cells(1).outcome == "arrived"
+    expect told == "END arrived\n"
+  })
+}

@@ -619,18 +619,45 @@ test "whatever fails, a confirmed step or arrival is kept, and the score fits th
   })
 }
 
+// ## Stopping partway
+
+// Begins the first trial, and returns the word for the one step that's left.
+fn walk_to_last_step() -> Text {
+  var model = begin_trial(1).1
+  while model.distance() > 1 { expect_go(edit model, plain.compass[model.best_way()]) }
+
+  plain.compass[model.best_way()]
+}
+
 test "a pair that arrives just as the relay stops is told that they arrived" {
   with_server(() => {
-    var model = begin_trial(1).1
-    while model.distance() > 1 { expect_go(edit model, plain.compass[model.best_way()]) }
-
+    last_step = walk_to_last_step()
     set_disk_fault(:slow(500ms))
-    _ = write_bytes("walker", "GO {plain.compass[model.best_way()]}\n", 10ms)
+    _ = write_bytes("walker", "GO {last_step}\n", 10ms)
     send_sigterm()
     told = receive("guide")
     set_disk_fault(:ok)
     start([])
     expect trial_cells(1).outcome == "arrived"
     expect told == "END arrived\n"
+  })
+}
+
+test "whatever is being saved as the relay stops, the partner is told what the record says" {
+  (actor, partner) = each(("guide", "walker"), ("walker", "guide"))
+  line = each("SAY hello", "SAY hello\nSAY again", "SAY hello\nQUIT", "QUIT", "GO B2", "GO _")
+  delay = each(1ms, 100ms, 500ms)
+  with_server(() => {
+    last_step = walk_to_last_step()
+    set_disk_fault(:slow(delay), optional: true)
+    _ = write_bytes(actor, line.replace("_", last_step) + "\n", 10ms)
+    send_sigterm()
+    told = receive(partner)
+    set_disk_fault(:ok)
+    start([])
+
+    messages = transcript_cells().filter(cells => cells[2] == "say")
+    expect told
+      == messages.map(cells => "HEARD {cells[4]}\n").join("") + "END {trial_cells(1).outcome}\n"
   })
 }

@@ -245,6 +245,26 @@ test "a shutdown tells both of a pair, and doesn't wait for them" {
   })
 }
 
+test "a shutdown tells everyone, even if the disk is full or their trial hasn't begun" {
+  with_server(() => {
+    _ = pair_up()
+    _ = send("next", "JOIN")
+    if each(true, false) { set_disk_fault(:full) }
+    send_sigterm()
+    for name in ["guide", "walker", "next"] { expect receive(name) == "END interrupted\n" }
+  })
+}
+
+test "a shutdown tells a volunteer who is partway through a line" {
+  with_server(() => {
+    _ = pair_up()
+    _ = write_bytes("guide", "SAY ha", 1s)
+    fall_behind("walker")
+    send_sigterm()
+    for name in ["guide", "walker"] { expect receive(name) == "END interrupted\n" }
+  })
+}
+
 test "a caller who was waiting at a crash is paired with nobody" {
   with_server(() => {
     _ = send("early", "JOIN")

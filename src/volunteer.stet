@@ -29,19 +29,40 @@ pub fn take_part(edit connection: listener.Connection) {
   }
 
   if seat.role is :guide { connection.send("WAIT for a partner\n") }
-  follow_trial(edit connection, seat)
+  var shown = Feed(seat)
+  follow_trial(edit connection, edit shown) catch :draining {
+    as_cleanup(() => finish_for_shutdown(edit connection, edit shown, caller.id))
+  }
 }
 
-fn follow_trial(edit connection: listener.Connection, seat: Seat) {
-  var shown = Feed(seat)
-  loop {
+// The partner's last line may still be on its way to disk, and could be the step that arrives. So
+// this saves the interruption first, and then sends whatever the record says.
+fn finish_for_shutdown(edit connection: listener.Connection, edit shown: Feed, id: CallerId) {
+  leave(id)
+  is_told = {
+    catch_up(edit connection, edit shown)
+    connection.flush()
+    shown.is_over
+  } catch _ {
+    false  // Nothing can be sent here if the shutdown broke off a read.
+  }
+
+  connection.mark_idle()
+  if not is_told { fail listener.EndReason.draining }
+}
+
+// Sends every batch, since a reply between two would show a guide how many moves there have been.
+fn catch_up(edit connection: listener.Connection, edit shown: Feed) {
+  while not shown.is_over and shown.is_behind(database.state()) {
     lines = shown.advance(database.state())
     connection.send(lines)
+  }
+}
+
+fn follow_trial(edit connection: listener.Connection, edit shown: Feed) {
+  loop {
+    catch_up(edit connection, edit shown)
     if shown.is_over { return }
-
-    // A reply between two batches would show a guide how many moves there have been.
-    if shown.is_behind(database.state()) { continue }
-
     connection.idle_timeout = if shown.is_briefed {
       max_silence_in_trial
     } else {
@@ -60,7 +81,7 @@ fn follow_trial(edit connection: listener.Connection, seat: Seat) {
     }
 
     // A typing mistake mustn't cost the lab a trial, so a refusal leaves the connection open.
-    reply = respond(seat, line else continue) catch e {
+    reply = respond(shown.seat, line else continue) catch e {
       match e {
         Rejection(reason) => reason.reply()
         error.Error(failure) => rejection.of_store_failure(failure).reply()

@@ -681,3 +681,12 @@ test "whatever is being saved as the relay stops, the partner is told what the r
       == messages.map(cells => "HEARD {cells[4]}\n").join("") + "END {trial_cells(1).outcome}\n"
   })
 }
+
+test "a panic in one connection isn't blamed on its volunteer" {
+  with_server(() => {
+    _ = pair_up()
+    reply = simulate(only: [:task_panic], () => write_bytes("guide", "SAY hello\n", 1s))
+    (_, is_cut) = listen_on("guide", reply)
+    expect trial_cells(1).outcome == if is_cut { "interrupted" } else { "running" }
+  })
+}

@@ -600,8 +600,8 @@ test "whatever fails, a confirmed step or arrival is kept, and the score fits th
         () => write_bytes("walker", lines.join("\n") + "\n", 1s),
       )
     )
-    (guides, is_guide_cut) = listen_on("guide", to_guide)
-    (walkers, is_walker_cut) = listen_on("walker", to_walker)
+    (guides, _) = listen_on("guide", to_guide)
+    (walkers, _) = listen_on("walker", to_walker)
     power_loss()
     start([])
 
@@ -625,14 +625,7 @@ test "whatever fails, a confirmed step or arrival is kept, and the score fits th
 
     if guides.contains("OK") { expect replies.any(reply => reply.starts_with("HEARD ")) }
 
-    // A fault can cut one connection, which counts as that volunteer leaving.
-    expect (outcome == "arrived") == (model.distance() == 0)
-    expect match outcome {
-      "guide_left" => is_guide_cut
-      "walker_left" => is_walker_cut
-      else => outcome is "arrived" | "interrupted"
-    }
-
+    expect outcome == if model.distance() == 0 { "arrived" } else { "interrupted" }
     for line in (guides + walkers).lines() {
       if line.starts_with("END ") { expect line == "END {outcome}" }
     }
@@ -688,5 +681,16 @@ test "a panic in one connection isn't blamed on its volunteer" {
     reply = simulate(only: [:task_panic], () => write_bytes("guide", "SAY hello\n", 1s))
     (_, is_cut) = listen_on("guide", reply)
     expect trial_cells(1).outcome == if is_cut { "interrupted" } else { "running" }
+  })
+}
+
+test "whatever fails as a pair joins, neither is recorded as leaving" {
+  with_server(() => {
+    _ = send("guide", "JOIN")
+    _ = simulate(() => send("walker", "JOIN"))
+    wait(2s)
+    for row in ask_lab("TRIALS") {
+      expect row.split(',').get(3) is some("running" | "interrupted")
+    }
   })
 }

@@ -679,7 +679,7 @@ test "a panic in one connection isn't blamed on its volunteer" {
   with_server(() => {
     _ = pair_up()
     reply = simulate(only: [:task_panic], () => write_bytes("guide", "SAY hello\n", 1s))
-    (_, is_cut) = listen_on("guide", reply)
+    is_cut = listen_on("guide", reply).1 or listen_on("walker", write_bytes("walker", "", 1s)).1
     expect trial_cells(1).outcome == if is_cut { "interrupted" } else { "running" }
   })
 }

@@ -15,7 +15,7 @@ fn play(edit state: State, walk: Str) {
     at = now + 1s * (i + 1)
     match event {
       'm' => state.say(guide, "hello", at)
-      'q' => state.leave(guide_id, at)
+      'q' => state.leave(guide_id, :left, at)
       '+' => {
         heading = best_heading(state.trial_of(walker))
         trail.push(heading)

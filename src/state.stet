@@ -177,13 +177,21 @@ pub fn State.join(edit self, caller: CallerId, seed: u64, now: Moment) -> Seat {
   seat
 }
 
+// A volunteer is cut off when the relay ends their connection for a fault of its own.
+pub type Departure = left | cut_off
+
 // Gives up the caller's seat if they still have one, which ends their trial if it has begun.
-pub fn State.leave(edit self, caller: CallerId, now: Moment) {
+pub fn State.leave(edit self, caller: CallerId, departure: Departure, now: Moment) {
   claim @has_counts_of(old self)
 
   seat = @seats.get(caller) else return
   @seats.remove(caller)
-  outcome: Outcome = if seat.role is :guide { :guide_left } else { :walker_left }
+  outcome: Outcome = match (departure, seat.role) {
+    (:left, :guide) => :guide_left
+    (:left, :walker) => :walker_left
+    (:cut_off, _) => :interrupted
+  }
+
   @stop_trial(seat.trial, outcome, now)
 }
 

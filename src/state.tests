@@ -65,7 +65,7 @@ test "the store refuses a change that breaks a rule"
 
       state.say(guide, "hello", now)
       trial = state.trial_of(guide)
-      state.leave(caller_id(0), now)
+      state.leave(caller_id(0), :left, now)
       trial
     })
 

@@ -21,7 +21,7 @@ pub type Outcome =
   | guide_left
   | walker_left
   | exhausted    // The pair used up its moves and messages.
-  | interrupted  // The relay stopped.
+  | interrupted  // The relay stopped, or cut one of the pair off.
 
 pub data Ending { outcome: Outcome, at: Moment }
 

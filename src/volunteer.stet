@@ -8,15 +8,16 @@ import server/rules
 import ./feed { Feed }
 import ./protocol { max_line_size }
 import ./rejection { Rejection }
-import ./state { CallerId, Seat, database }
+import ./state { CallerId, Departure, Seat, database }
 
 // Silence counts from a caller's last line, so the first of these has to be well under the second,
 // or a guide who had waited long could be dropped just as their trial began.
 const max_silence_waiting = 30m
 const max_silence_in_trial = 1h
 
-// However the connection ends, even in a panic, dropping this gives up the caller's seat.
-unique type Caller { id: CallerId } cleanup leave(id)
+// However the connection ends, even in a panic, dropping this gives up the caller's seat. That's
+// put down to the relay, unless the volunteer has already been seen to leave.
+unique type Caller { id: CallerId } cleanup leave(id, :cut_off)
 
 pub fn take_part(edit connection: listener.Connection) {
   caller = Caller { id: uuid.v4(Random.bytes(16)) }
@@ -28,17 +29,23 @@ pub fn take_part(edit connection: listener.Connection) {
     return connection.send(rejection.of_store_failure(e).reply())
   }
 
-  if seat.role is :guide { connection.send("WAIT for a partner\n") }
   var shown = Feed(seat)
-  follow_trial(edit connection, edit shown) catch :draining {
-    as_cleanup(() => finish_for_shutdown(edit connection, edit shown, caller.id))
+  follow_trial(edit connection, edit shown) catch reason {
+    if reason is :draining {
+      return as_cleanup(() => finish_for_shutdown(edit connection, edit shown, caller.id))
+    }
+
+    if reason is :closed | :aborted | :idle and not tasks.is_canceled() { leave(caller.id, :left) }
+    fail reason
   }
+
+  leave(caller.id, :left)
 }
 
 // The partner's last line may still be on its way to disk, and could be the step that arrives. So
 // this saves the interruption first, and then sends whatever the record says.
 fn finish_for_shutdown(edit connection: listener.Connection, edit shown: Feed, id: CallerId) {
-  leave(id)
+  leave(id, :cut_off)
   is_told = {
     catch_up(edit connection, edit shown)
     connection.flush()
@@ -60,6 +67,7 @@ fn catch_up(edit connection: listener.Connection, edit shown: Feed) {
 }
 
 fn follow_trial(edit connection: listener.Connection, edit shown: Feed) {
+  if shown.seat.role is :guide { connection.send("WAIT for a partner\n") }
   loop {
     catch_up(edit connection, edit shown)
     if shown.is_over { return }
@@ -70,7 +78,7 @@ fn follow_trial(edit connection: listener.Connection, edit shown: Feed) {
     }
 
     news = database.watch(state => shown.is_behind(state)) catch _ {
-      fail listener.EndReason.aborted
+      fail listener.EndReason.stopped(:canceled)
     }
 
     connection.mark_idle()
@@ -118,17 +126,17 @@ pub fn clear_seats() {
 }
 
 // This keeps trying, since the partner isn't told until it's saved.
-fn leave(id: CallerId) {
-  while not save_departure(id) {
+fn leave(id: CallerId, departure: Departure) {
+  while not save_departure(id, departure) {
     if listener.is_stopping() or tasks.sleep(1s) is not :woke { return }
   }
 }
 
-fn save_departure(id: CallerId) -> Bool {
+fn save_departure(id: CallerId, departure: Departure) -> Bool {
   is_stopping = listener.is_stopping()
   database.change(rules.no_caller(), (state, tx) => {
     tx.allow_when_full()
-    if is_stopping { state.interrupt(tx.now) } else { state.leave(id, tx.now) }
+    if is_stopping { state.interrupt(tx.now) } else { state.leave(id, departure, tx.now) }
   }) catch e {
     Log.line("can't save that a volunteer left: {e}")
     return false

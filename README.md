@@ -62,7 +62,7 @@ A researcher's first line is `LAB` and one of the tokens in LAB_TOKENS, which li
 ## What's proved
 **Directions**
 - A message is cut into phrases with nothing lost. Each is a whole word, the gap between two words, or a direction such as "row 3". Which characters make up a word, and that a direction of two words is kept in one piece, are only tested.
-- A direction of a kind that's being translated comes out as one that reads as the turned direction, and any other phrase passes unchanged. That the relay's vocabulary is the one above is tested word by word. Keeping capitals, and how diagonals, rows and columns turn, are only tested.
+- A direction of a kind that's being translated comes out as one that reads as the turned direction, and any other phrase passes unchanged. A turned row or column runs through the same places, and a turned diagonal points the same way. That the relay's vocabulary is the one above is tested word by word. Which kind each direction is, and keeping capitals, are only tested.
 - With full translation, the phrases that GO accepts and the pairs of steps make a route that's correct on the partner's map exactly when it was correct on the writer's, whichever of them wrote it. This takes the partner to read each phrase in its place. That they find the same directions when they read the message afresh is only tested.
 
 **Towns and maps**

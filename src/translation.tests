@@ -16,6 +16,20 @@ test "each kind of direction can be left alone" {
   expect flip(message, [:compass, :sides, :grid]) == message
 }
 
+test "every form of direction is left alone with its own kind, and with no other" {
+  left_alone = each(Kind.all)
+  forms: List<(Kind, Text)> = [
+    (:compass, "north,northern,northwest,north-west,east-north"),
+    (:sides, "left,rightwards"),
+    (:grid, "B1,row 1,column B"),
+  ]
+  for (kind, listed) in forms {
+    for form in listed.split(',') {
+      expect (flip(form, [left_alone]) == form) == (kind == left_alone)
+    }
+  }
+}
+
 test "a direction inside a longer word is no direction" {
   message =
     "At least bright Northampton has leftovers: B12, AB1, éleft, lefté, left\u{301}, 北north"

@@ -138,9 +138,22 @@ fn name_after(word: Str, phrase: Str) -> Str? {
   if name.size < rest.size and rest.ends_with(name) { name } else { none }
 }
 
+spec fn Term.covers(self, square: Square) -> Bool {
+  self == :row(square.row) or self == :column(square.column)
+}
+
+spec fn Term.leans(self, heading: Heading) -> Bool {
+  self is :diagonal(vertical, _, horizontal, _) and (heading == vertical or heading == horizontal)
+}
+
 pub fn Term.seen_in(self, view: View) -> Term {
   claim result.as_move() == @as_move().map(move => view.move(move))
   claim if @is_listed() { result.is_listed() }
+
+  // A row or a column still runs through the same places, and a diagonal points between the same
+  // ways.
+  claim every square: Square { result.covers(view.square(square)) == @covers(square) }
+  claim every heading: Heading { result.leans(view.heading(heading)) == @leans(heading) }
 
   match self {
     :heading(heading, ending) => :heading(view.heading(heading), ending)

@@ -184,6 +184,21 @@ pub type Departure = left | cut_off
 pub fn State.leave(edit self, caller: CallerId, departure: Departure, now: Moment) {
   claim @has_counts_of(old self)
 
+  // **Blame.** This ends the caller's own trial and no other, and names them only if they left.
+  claim if (old @seats).row(caller) is some(seat) {
+    @trials.differs_only_at(old @trials, seat.trial)
+      and if (old self).is_running(seat) {
+        @trials.row(seat.trial)?.ending is some(ending) and match ending.outcome {
+          :guide_left => departure is :left and seat.role is :guide
+          :walker_left => departure is :left and seat.role is :walker
+          :interrupted => departure is :cut_off
+          :arrived | :exhausted => false
+        }
+      }
+  } else {
+    identical(@trials, old @trials)
+  }
+
   seat = @seats.get(caller) else return
   @seats.remove(caller)
   outcome: Outcome = match (departure, seat.role) {

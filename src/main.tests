@@ -130,6 +130,18 @@ test "a line may have 1,024 bytes, and a longer one isn't relayed" {
   })
 }
 
+test "a line that has been begun has five minutes to arrive" {
+  with_server(() => {
+    _ = pair_up()
+    _ = write_bytes("guide", "SAY go", 1s)
+    wait(290s)
+    expect receive("walker") == ""
+    wait(10s)
+    expect is_refused(receive("guide"), "idle")
+    expect receive("walker") == "END guide_left\n"
+  })
+}
+
 test "a caller who hasn't joined may be silent for a minute" {
   with_server(() => {
     expect send("lab", "LAB {token}") == "OK\n"

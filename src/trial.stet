@@ -86,7 +86,10 @@ pub fn Trial.view_of(self, role: Role) -> View {
 pub spec fn Trial.walker_on_own_map(self) -> Pose { @view_of(:walker).pose(@walker) }
 
 // **Different maps.** Partners never hold the town the same way round.
-pub proof fn maps_differ(trial: Trial) { claim trial.view_of(:guide) != trial.view_of(:walker) }
+pub proof fn maps_differ(trial: Trial) {
+  spec b1 = grid.Square { column: 1, row: 0 }  // It's on none of the mirrors' axes.
+  claim trial.view_of(:guide).square(b1) != trial.view_of(:walker).square(b1)
+}
 
 pub fn Trial.translation_from(self, writer: Role) -> Translation {
   // It leads from the writer's map to their partner's, whichever of them is writing.

@@ -2,10 +2,11 @@
 
 ## Open questions
 - **Whose left and right?** They're taken as the walker's own, as in "turn left", so a mirror swaps them and a rotation doesn't. "The left of the map" is treated the same way, and so is "that's right", since the relay knows words and not meanings.
-- **Are N, S, E and W compass words?** They're taken not to be, since "P.S." has to pass unchanged. Nor are "up", "clockwise" or "the third row" directions. So rule 1 is about routes in the vocabulary that README.md lists, and volunteers are told to write compass words in full.
+- **Are N, S, E and W compass words?** They're taken not to be, since "P.S." has to pass unchanged. Nor are "up", "clockwise", "the third row", "rows 3 and 5", "row3", "col C" or "C-4" directions, or the 5 of "row 3-5". So rule 1 is about routes in the vocabulary that README.md lists, and volunteers are told to write compass words in full.
 - **Is "row 2" always a row?** It's taken to be, and likewise "column a". So after a quarter turn, "follow this row 2 steps" is heard as "follow this column H steps", which spoils the route, and "this column a bit" and "which column I am in" are garbled too. The relay could guess from the next word, but a wrong guess would leave a real reference untranslated. Or the briefing could warn volunteers.
 - **Is "north-east" ever two steps?** It's taken to be one diagonal, so a quarter turn makes it "south-east". If the guide meant north and then east, that's the wrong order. Turning each word in its place would suit both readings, but partners would hear the unnatural "east-south".
 - **Does a pair that drops out still count toward the balance?** It does, since the spec balances the pairs that are assigned. So the numbers that finish can differ by more than one.
+- **May anyone who reaches the port join as often as they like?** They may, since the spec has no sign-in. So a script could add trials to the results, or fill memory at about 5 MB a trial. Then every pair's moves and messages are refused until the relay gets more memory, though the lab can still read its records. A code for each volunteer would stop that.
 
 ## Rules that must always hold
 1. With full translation, a route that's correct on the guide's map is correct on the walker's.
@@ -28,4 +29,6 @@
 - A line may have 1,024 bytes, and has five minutes to arrive once it's begun, or its writer counts as leaving. One with a control character other than a tab, or a mark that changes the direction of text, is refused and not relayed.
 - Commands may be in any case. A refused first line closes the connection, and a volunteer's later ones don't.
 - In the lab's CSV, a message gets a `'` where a spreadsheet might run it as a formula. So does one that it might convert, such as `1/2` or `true`, unless it names a square. No other cell does.
+- A fault of the relay's that ends one connection makes that trial `interrupted`, and doesn't count as leaving. Nor does a departure that isn't saved before the relay stops, even after `BYE`.
+- A volunteer is sent all that they've missed before their next line is answered, and before a shutdown closes their connection. One who is then partway through a line that's too long just gets `END interrupted`, as do callers who aren't in a trial.
 - An interrupted trial has no duration.

@@ -84,4 +84,4 @@ A researcher's first line is `LAB` and one of the tokens in LAB_TOKENS, which li
 
 The proofs take the store's word for how its tables behave, and say nothing of a call that panics.
 
-The rest is only tested. That includes pairing, parsing commands, delivering each message, the limits, the lab's tables and means, and that what was confirmed survives a crash or a bad disk. One test runs whole trials in all nine conditions, and compares every byte that the volunteers get, the transcript and the measures with a plain model. Two others fail each write in turn, for a message, a bump, a step and an arrival.
+The rest is only tested. That includes pairing, parsing commands, delivering each message, the limits, the lab's tables and means, and that what was confirmed survives a crash or a bad disk. One test runs whole trials in all nine conditions, and compares every byte that the volunteers get, the transcript and the measures with a plain model. Three others fail each write in turn, for joining, a message, a bump, a step and an arrival.

@@ -33,6 +33,8 @@ fn lay_out(symbols: [Ascii]) -> Text {
   var map = "MAP   A B C D E F G H I\n"
   for row in 0..grid.width {
     invariant map.size == line_size * (row + 1)
+
+    // The rows so far show their symbols.
     invariant every square: Square {
       if square.row < row {
         shown_at(map, square) == symbols[grid.width * square.row + square.column]

@@ -37,6 +37,10 @@ pub fn heard_route_is_correct(
   proof keeps_order(translator.view, written, heard)
   proof routes.survives_twist(streets, writers, translator.view, writers.pose(from), written_route)
 
+  prove readers == writers.then(translator.view)
+  prove is_correct(streets, writers, writers.pose(from), written_route)
+    == is_correct(streets, readers, readers.pose(from), heard_route)
+
   text = trial.say(writer, message)
   proof_only(
     message.bytes == written.flat_map(phrase => phrase.bytes)

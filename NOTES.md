@@ -25,7 +25,7 @@
 - "north-east" is one diagonal, but "north east", "east-north" and "north-east-north" are separate steps.
 - The first letter of I'm, I'll, I've, I'd, i.e., e.g., c'mon or d'you is never a column.
 - A step leaves the walker facing the way that they went. A blocked one doesn't turn them.
-- Hanging up counts as leaving, and nobody can rejoin a trial. So does silence for an hour, or for 30 minutes while waiting for a partner. Any other connection may be silent for a minute.
+- Hanging up or losing the network counts as leaving, and nobody can rejoin a trial. So does silence for an hour, or for 30 minutes while waiting for a partner. Any other connection may be silent for a minute.
 - A line may have 1,024 bytes, and has five minutes to arrive once it's begun, or its writer counts as leaving. One with a control character other than a tab, or a mark that changes the direction of text, is refused and not relayed.
 - Commands may be in any case. A refused first line closes the connection, and a volunteer's later ones don't.
 - In the lab's CSV, a message gets a `'` where a spreadsheet might run it as a formula. So does one that it might convert, such as `1/2` or `true`, unless it names a square. No other cell does.

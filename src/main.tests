@@ -1,4 +1,5 @@
 // These tests run the real main on a simulated network, disk and clock.
+import sim
 import tasks
 import server/scenarios {
   checkpoint, close, power_loss, send_sigterm, set_disk_fault, start, wait, write_bytes,
@@ -579,6 +580,9 @@ test "whatever a pair does, they're told and scored as the model says" (deeds: D
   expect_trials_to_match_model(deeds)
 }
 
+// An outage resets every connection, which no relay could tell from its volunteers hanging up.
+const looks_like_hanging_up = sim.FaultKind.outage
+
 // A bad disk can hold up a reply or a hang-up. Returns all that came, and whether it was cut off.
 fn listen_on(connection: Str, first: scenarios.Reply) -> (Text, Bool) {
   later = write_bytes(connection, "", 1s)
@@ -607,10 +611,11 @@ test "whatever fails, a confirmed step or arrival is kept, and the score fits th
     }
 
     (to_guide, to_walker) = simulate(
+      except: [looks_like_hanging_up],
       () => tasks.all(
         () => write_bytes("guide", "SAY north\n", 1s),
         () => write_bytes("walker", lines.join("\n") + "\n", 1s),
-      )
+      ),
     )
     (guides, _) = listen_on("guide", to_guide)
     (walkers, _) = listen_on("walker", to_walker)
@@ -699,7 +704,7 @@ test "a panic in one connection isn't blamed on its volunteer" {
 test "whatever fails as a pair joins, neither is recorded as leaving" {
   with_server(() => {
     _ = send("guide", "JOIN")
-    _ = simulate(() => send("walker", "JOIN"))
+    _ = simulate(except: [looks_like_hanging_up], () => send("walker", "JOIN"))
     wait(2s)
     for row in ask_lab("TRIALS") {
       expect row.split(',').get(3) is some("running" | "interrupted")

@@ -649,6 +649,45 @@ test "whatever fails, a confirmed step or arrival is kept, and the score fits th
   })
 }
 
+// ## Unclear messages
+
+const unclear_reply = `ERR unclear Reword it with phrases like "row 3", "this row for 2 steps", `
+  + `"row 3 to row 5", "correct" or "turn right".`
+  + "\n"
+
+// Whoever writes one, the reply is the same, the partner gets nothing and the records stay empty.
+fn expect_unclear_in_each_condition(messages: [Str]) {
+  with_server(() => {
+    var conditions = Set<Text>()
+    for number in 1..=9 {
+      model = begin_trial(number).1
+      conditions.add(model.condition)
+      for (writer, partner) in [("guide", "walker"), ("walker", "guide")] {
+        for message in messages {
+          reply = send(writer, "SAY {message}")
+          expect receive(partner) == ""
+          expect reply == unclear_reply
+        }
+      }
+
+      expect_records(model, number, "running")
+      close("guide")
+      close("walker")
+    }
+
+    expect conditions.size == 9
+  })
+}
+
+test "words that may not name a row or a column are refused" {
+  expect_unclear_in_each_condition([
+    "Go east, then follow this row 2 steps",
+    "Go down THAT column a bit",
+    "which column I am in",
+    "the same\trow 4",
+  ])
+}
+
 // ## Stopping partway
 
 // Begins the first trial, and returns the word for the one step that's left.

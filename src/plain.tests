@@ -1,5 +1,6 @@
 // A plain model of one trial, written from README.md. It starts from the text of the guide's map,
 // and shares no code with the relay.
+import unicode
 
 pub const compass: List<Text> = ["north", "east", "south", "west"]
 pub const turns: List<Text> = ["forward", "right", "back", "left"]
@@ -82,6 +83,41 @@ pub fn Model.walkers_map(self) -> Text {
   }
 
   map
+}
+
+// ## Unclear messages
+
+// Writes "Row  3's" as "<row> <3>'<s>", so that a search finds only whole words.
+fn marked(text: Str) -> Text {
+  var marks = ""
+  for c in unicode.lower(text).replace("’", "'").chars {
+    if unicode.is_letter(c) or c.is_digit() {
+      marks.add("<{c}>")
+    } else if not c.is_space() {
+      marks.add(if c is '\'' | '-' | '.' { "{c}" } else { "?" })
+    } else if not marks.ends_with(" ") {
+      marks.add(" ")
+    }
+  }
+
+  marks.replace("><", "")
+}
+
+fn each_marked(list: Str) -> List<Text> { list.split(',').map(item => marked(item)) }
+
+const punctuated = each_marked("I'm,I'll,I've,I'd,i.e,e.g,c'mon,d'you")
+const pointers = each_marked("this,that,which,same")
+const rows = each_marked("1,2,3,4,5,6,7,8,9").map(digit => "<row> {digit}")
+
+pub fn is_unclear(message: Str) -> Bool {
+  var text = marked(message)
+  for word in punctuated { text = text.replace(word, "<word>") }
+
+  has_pair(text, pointers, " ", rows + each_marked("column A,column I"))
+}
+
+fn has_pair(text: Str, firsts: [Text], joint: Str, seconds: [Text]) -> Bool {
+  firsts.any(first => seconds.any(second => text.contains(first + joint + second)))
 }
 
 // ## Talking and walking

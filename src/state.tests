@@ -2,6 +2,7 @@ import error
 import system { FakeDisk }
 import server/rules
 import ./grid
+import ./plain
 import ./walking { best_heading }
 
 const now = Moment.epoch()
@@ -53,6 +54,53 @@ test "moves count toward the limit, and arriving with the last one is still arri
   expect state.entries.size() == max_actions
   expect state.trial_of(walker).ending?.outcome == if is_in_time { :arrived } else { :exhausted }
 }
+
+// ## Unclear messages
+
+// Each slot lists its choices, with | between them. This sends every message that has one choice
+// from each slot, in order.
+fn expect_refusals_to_match_model(slots: [Str]) {
+  var messages: List<Text> = [""]
+  for slot in slots {
+    messages = messages.flat_map(start => slot.split('|').map(choice => start + choice))
+  }
+
+  begun = one_pair()
+  for message in messages {
+    var state = copy begun
+    answer: Text = {
+      state.say(guide, message, now)
+      "relayed"
+    } catch reason {
+      reason.name
+    }
+
+    expected: Text = if plain.is_unclear(message) { "unclear" } else { "relayed" }
+    expect "{message}: {answer}" == "{message}: {expected}"
+    expect state.entries.size() == Int(answer == "relayed")
+  }
+
+  expect 0 < messages.count(message => plain.is_unclear(message)) < messages.size
+}
+
+const references = "row 1|row 2|row 3|row 4|row 5|row 6|row 7|row 8|Row 9|column a|column B|"
+  + "column C|column d|column E|column F|column G|column H|COLUMN I"
+
+const near_references = "row|row 0|row 12|row3|rows 3|column J|column I'm|column i’d|column is|A1"
+const gaps = " |\t|  |\u{a0}| \u{3000}||, |. |-|_| the "
+
+test "a row, column A or column I is refused just when a word that points comes straight before" {
+  expect_refusals_to_match_model([
+    "|go north-|é",
+    "this|That|WHICH|same|that's|the|all",
+    " ",
+    "{references}|{near_references}",
+    "| steps|'s end|th",
+  ])
+  expect_refusals_to_match_model(["this|same", gaps, "row|column", gaps, "2|A|I|I'll|i.e.|C"])
+}
+
+// ## The store's rules
 
 type Tampering = extra_pair | revived_trial | removed_entry
 

@@ -3,14 +3,13 @@
 ## Open questions
 - **Whose left and right?** They're taken as the walker's own, as in "turn left", so a mirror swaps them and a rotation doesn't. "The left of the map" is treated the same way, and so is "that's right", since the relay knows words and not meanings.
 - **Are N, S, E and W compass words?** They're taken not to be, since "P.S." has to pass unchanged. Nor are "up", "clockwise", "the third row", "rows 3 and 5", "row3", "col C" or "C-4" directions, or the 5 of "row 3-5". So rule 1 is about routes in the vocabulary that README.md lists, and volunteers are told to write compass words in full.
-- **Is "row 2" always a row?** It's taken to be, and likewise "column a". So after a quarter turn, "follow this row 2 steps" is heard as "follow this column H steps", which spoils the route, and "this column a bit" and "which column I am in" are garbled too. The relay could guess from the next word, but a wrong guess would leave a real reference untranslated. Or the briefing could warn volunteers.
 - **Is "north-east" ever two steps?** It's taken to be one diagonal, so a quarter turn makes it "south-east". If the guide meant north and then east, that's the wrong order. Turning each word in its place would suit both readings, but partners would hear the unnatural "east-south".
 - **Does a pair that drops out still count toward the balance?** It does, since the spec balances the pairs that are assigned. So the numbers that finish can differ by more than one.
 - **May anyone who reaches the port join as often as they like?** They may, since the spec has no sign-in. So a script could add trials to the results, or fill memory at about 5 MB a trial. Then every pair's moves and messages are refused until the relay gets more memory, though the lab can still read its records. A code for each volunteer would stop that.
 
 ## Rules that must always hold
 1. With full translation, a route that's correct on the guide's map is correct on the walker's.
-2. Whatever I write that isn't a direction reaches my partner unchanged, and so does a kind of direction that the trial leaves alone.
+2. In a message that's accepted, whatever isn't a direction reaches my partner unchanged, and so does a kind of direction that the trial leaves alone.
 3. I can always reach the destination, wherever I've wandered.
 4. No condition ever has two more pairs than another.
 5. My map is never the same way round as my partner's.
@@ -18,6 +17,8 @@
 7. A step or a message that the relay has confirmed stays in the lab's record, and a finished trial never changes.
 8. The lab's numbers for a trial are those of its transcript.
 9. I'm never told my condition, or how my own message was rewritten. As the guide, I'm not shown where the walker has got to, and as the walker, I'm not shown the destination.
+10. A message is either refused, with nobody else the wiser and no record changed, or is relayed and recorded.
+11. Whether my message is refused, and what I'm told about it, says nothing of my condition or my partner's map.
 
 ## Other rules
 - A pair has one trial, in a new town. Its condition is drawn at random from those with the fewest pairs.

@@ -45,6 +45,15 @@ A pair of steps that would come out like a diagonal gets a `then`, so a quarter 
 
 There are nine conditions. Each is `rotated_` or `mirrored_`, followed by `full` for full translation, or by what's left alone: `raw_compass`, `raw_sides`, `raw_grid` or `raw_all`. There's no `rotated_raw_sides`, since a rotation doesn't change left and right.
 
+## Unclear messages
+The relay doesn't guess what a writer meant. A SAY gets `ERR unclear`, and a sentence on how to reword it, if the message holds any of these:
+
+- Any row, column A or column I, straight after `this`, `that`, `which` or `same`, as in "follow this row 2 steps" or "which column I am in". "column I'm" doesn't name a column.
+
+These are whole words, in any case. "Straight after" means that only blank space, of any kind, comes between.
+
+The refusal is the same for both partners and in all nine conditions, and only what was sent is looked at, never its translation. The partner hears nothing, and the connection stays open. The message isn't in the transcript, and counts toward no measure, nor toward the 2,000 moves and messages.
+
 ## Results
 A researcher's first line is `LAB` and one of the tokens in LAB_TOKENS, which lists `name:token` pairs with commas between them. Each query is then answered by `OK n` and n lines, until `QUIT`.
 
@@ -77,7 +86,7 @@ A researcher's first line is `LAB` and one of the tokens in LAB_TOKENS, which li
 
 **Records**
 - No change that the relay can make gives a condition two more saved trials than another, alters a finished trial, or alters or removes a transcript's entry. Those three are also checked on every change, which isn't saved if it breaks one.
-- A message in a running trial is accepted, and so is its walker's move. The entry has the message as it was sent and as it's translated from its writer's map, or the move with the square that it reached and that square's distance.
+- A message in a running trial is accepted unless it's unclear, and so is its walker's move. The entry has the message as it was sent and as it's translated from its writer's map, or the move with the square that it reached and that square's distance.
 - A trial keeps its condition, its town and its views. Its score changes only by counting the entry that's added with it.
 - A departure ends that volunteer's trial and no other, and is put down to them only if they left. Telling a volunteer who left from one whom the relay cut off is only tested.
 - Counting a walk in that way gives exactly the steps, bumps, wrong turns, recoveries, recovery messages and unrecovered messages that are defined above. A walker has no wrong turns exactly when they have no extra steps and no bumps, and then they have no recovery messages.

@@ -5,6 +5,7 @@ pub table Rejection | advice: Str {
   unknown           | "That isn't a command here."
   long              | "That line is too long."
   text              | "Send UTF-8 text without control characters."
+  unclear           | `Reword it with phrases like "row 3", "this row for 2 steps", "row 3 to row 5", "correct" or "turn right".`
   waiting           | "Your partner hasn't joined yet."
   over              | "The trial is over."
   role              | "Only the walker can move."

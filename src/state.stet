@@ -3,6 +3,7 @@ import random
 import uuid
 import server/saved_state
 import server/store
+import ./clarity
 import ./condition { Condition }
 import ./grid { Move, Pose }
 import ./rejection { Rejection }
@@ -254,7 +255,7 @@ spec fn State.last_entry(self, number: Int) -> Entry? {
 }
 
 pub fn State.say(edit self, seat: Seat, message: Str, now: Moment) {
-  claim succeeds == (old self).is_running(seat)
+  claim succeeds == ((old self).is_running(seat) and not clarity.is_unclear(message))
   claim @has_counts_of(old self)
 
   // **Messages.** The transcript gets the message as it was sent, and as it's translated from its
@@ -268,6 +269,7 @@ pub fn State.say(edit self, seat: Seat, message: Str, now: Moment) {
       and heard == before.translation_from(seat.role).message(message)
   }
 
+  if clarity.is_unclear(message) { fail Rejection.unclear }
   var trial = @running_trial_of(seat)
   heard = trial.say(seat.role, message)
   @record(seat.trial, trial, Entry { at: now, action: :said(seat.role, message, heard) })

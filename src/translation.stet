@@ -108,7 +108,12 @@ const punctuated_words: List<Text> = ["i'm", "i'll", "i've", "i'd", "i.e", "e.g"
 
 fn begins_punctuated_word(message: Str, start: Int) -> Bool {
   end = run_end(message, run_end(message, run_end(message, start)))
-  punctuated_words.has(message[start..end].lower_ascii().replace("’", "'"))
+  is_one_of(punctuated_words, message[start..end])
+}
+
+// The text may be in any case, and its apostrophe may be straight or curly.
+pub fn is_one_of(words: [Text], text: Str) -> Bool {
+  words.has(text.lower_ascii().replace("’", "'"))
 }
 
 // Returns where the word or the gap that begins at `start` ends.

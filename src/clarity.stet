@@ -1,0 +1,33 @@
+// Finds the wordings that the relay might misread, so that their writer can be asked for another.
+// It's given only what was sent, so its answer can't depend on a condition or a map.
+import unicode
+import ./grid
+import ./translation { is_one_of }
+import ./vocabulary
+
+// After one of these, "row 2" may be the middle of "this row 2 steps". Of the columns, only A and I
+// are words too, as in "this column a bit" and "which column I am in".
+const pointing_words: List<Text> = ["this", "that", "which", "same"]
+
+pub fn is_unclear(message: Str) -> Bool {
+  phrases = translation.phrases(message)
+  for at, phrase in phrases {
+    earlier = phrases[..at]
+    is_doubtful = match vocabulary.parse(phrase) else continue {
+      :row(_) => is_straight_after(pointing_words, earlier)
+      :column(column) =>
+        grid.column_name(column) is "A" | "I" and is_straight_after(pointing_words, earlier)
+      else => false
+    }
+
+    if is_doubtful { return true }
+  }
+
+  false
+}
+
+// True if the earlier phrases end with one of the words, and then nothing but blank space.
+fn is_straight_after(words: [Text], earlier: [Str]) -> Bool {
+  [.., word, gap] = earlier else return false
+  unicode.trim(gap).is_empty() and is_one_of(words, word)
+}

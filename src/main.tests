@@ -688,6 +688,10 @@ test "words that may not name a row or a column are refused" {
   ])
 }
 
+test "a range of rows or columns is refused" {
+  expect_unclear_in_each_condition(["Take row 3-5", "Take column C-E"])
+}
+
 // ## Stopping partway
 
 // Begins the first trial, and returns the word for the one step that's left.

@@ -100,6 +100,19 @@ test "a row, column A or column I is refused just when a word that points comes 
   expect_refusals_to_match_model(["this|same", gaps, "row|column", gaps, "2|A|I|I'll|i.e.|C"])
 }
 
+const range_ends =
+  "1|2|3|4|5|6|7|8|9|a|B|c|D|e|F|g|H|I|" + "|0|10|5th|J|é|E4|east|row 5|column E|I'm|i’d|e.g|5's"
+
+test "a row or a column is refused just when a hyphen joins it to a lone digit or letter" {
+  lines = "{references}|{near_references}"
+  expect_refusals_to_match_model([lines, "-", range_ends, "| now"])
+  expect_refusals_to_match_model(["|Take ", range_ends, "-", lines])
+
+  joints = "-|--| -|- | - |–|/|| to "
+  expect_refusals_to_match_model(["|north-", "row|column", gaps, "3|C", joints, "5|E", "|-7"])
+  expect_refusals_to_match_model(["3|C", joints, "row 5|column E"])
+}
+
 // ## The store's rules
 
 type Tampering = extra_pair | revived_trial | removed_entry

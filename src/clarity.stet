@@ -2,7 +2,7 @@
 // It's given only what was sent, so its answer can't depend on a condition or a map.
 import unicode
 import ./grid
-import ./translation { is_one_of }
+import ./translation { is_one_of, punctuated_words }
 import ./vocabulary
 
 // After one of these, "row 2" may be the middle of "this row 2 steps". Of the columns, only A and I
@@ -12,11 +12,11 @@ const pointing_words: List<Text> = ["this", "that", "which", "same"]
 pub fn is_unclear(message: Str) -> Bool {
   phrases = translation.phrases(message)
   for at, phrase in phrases {
-    earlier = phrases[..at]
+    (earlier, later) = (phrases[..at], phrases[at + 1..])
     is_doubtful = match vocabulary.parse(phrase) else continue {
-      :row(_) => is_straight_after(pointing_words, earlier)
-      :column(column) =>
-        grid.column_name(column) is "A" | "I" and is_straight_after(pointing_words, earlier)
+      :row(_) => is_in_range(earlier, later) or is_straight_after(pointing_words, earlier)
+      :column(column) => is_in_range(earlier, later)
+        or (grid.column_name(column) is "A" | "I" and is_straight_after(pointing_words, earlier))
       else => false
     }
 
@@ -30,4 +30,17 @@ pub fn is_unclear(message: Str) -> Bool {
 fn is_straight_after(words: [Text], earlier: [Str]) -> Bool {
   [.., word, gap] = earlier else return false
   unicode.trim(gap).is_empty() and is_one_of(words, word)
+}
+
+// True if a hyphen joins what's between these phrases to a lone digit or letter, on either side.
+fn is_in_range(earlier: [Str], later: [Str]) -> Bool {
+  (later is ["-", end, ..] and is_lone_name(end, later[1..].first_items(3)))
+    or (earlier is [.., start, "-"]
+      and is_lone_name(start, earlier[..earlier.size - 1].last_items(3)))
+}
+
+// `around` is the word and the two phrases beyond it, which tell "I" from the start of "I'm".
+fn is_lone_name(word: Str, around: [Str]) -> Bool {
+  (grid.parse_row(word) else grid.parse_column(word)) is not none
+    and not is_one_of(punctuated_words, around.join(""))
 }

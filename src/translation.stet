@@ -104,7 +104,9 @@ fn phrase_end(message: Str, start: Int) -> Int {
 }
 
 // The first letter of each could be taken for a column's, as in "which column I'm in".
-const punctuated_words: List<Text> = ["i'm", "i'll", "i've", "i'd", "i.e", "e.g", "c'mon", "d'you"]
+pub const punctuated_words: List<Text> = [
+  "i'm", "i'll", "i've", "i'd", "i.e", "e.g", "c'mon", "d'you",
+]
 
 fn begins_punctuated_word(message: Str, start: Int) -> Bool {
   end = run_end(message, run_end(message, run_end(message, start)))

@@ -692,6 +692,17 @@ test "a range of rows or columns is refused" {
   expect_unclear_in_each_condition(["Take row 3-5", "Take column C-E"])
 }
 
+test "a right that may mean yes is refused" {
+  expect_unclear_in_each_condition([
+    "That's right, now go left",
+    "That’s right",
+    "thats right",
+    "all right",
+    "Is that right?",
+    "You're right",
+  ])
+}
+
 // ## Stopping partway
 
 // Begins the first trial, and returns the word for the one step that's left.

@@ -107,6 +107,7 @@ fn each_marked(list: Str) -> List<Text> { list.split(',').map(item => marked(ite
 
 const punctuated = each_marked("I'm,I'll,I've,I'd,i.e,e.g,c'mon,d'you")
 const pointers = each_marked("this,that,which,same")
+const agreements = each_marked("that right,that's right,thats right,all right,you're right")
 const digits = each_marked("1,2,3,4,5,6,7,8,9")
 const letters = each_marked("A,B,C,D,E,F,G,H,I")
 const rows = digits.map(digit => "<row> {digit}")
@@ -116,6 +117,7 @@ pub fn is_unclear(message: Str) -> Bool {
   var text = marked(message)
   for word in punctuated { text = text.replace(word, "<word>") }
 
+  if agreements.any(words => text.contains(words)) { return true }
   if has_pair(text, pointers, " ", rows + each_marked("column A,column I")) { return true }
 
   // The 3 of "row 3" isn't a lone digit.

@@ -113,6 +113,21 @@ test "a row or a column is refused just when a hyphen joins it to a lone digit o
   expect_refusals_to_match_model(["3|C", joints, "row 5|column E"])
 }
 
+test "right is refused just when a word of agreement comes straight before" {
+  expect_refusals_to_match_model([
+    "|Is |sm|é|“|north-|row 3 ",
+    "that|That's|THAT’S|thats|All|you're|You’re|this|what's|that'll|that s|that,s|your|we're|turn",
+    gaps,
+    "right|RIGHT|left|rights|righthand",
+    "|?|-hand|é",
+  ])
+}
+
+test "an unclear wording is found wherever it stands, and whatever else is in the message" {
+  words = "this|all|that's|right|left|row|column|row 3|5|A|I'm|north"
+  expect_refusals_to_match_model([words, " |-", words, " |-|, ", words, "| right|-C"])
+}
+
 // ## The store's rules
 
 type Tampering = extra_pair | revived_trial | removed_entry

@@ -2,7 +2,7 @@
 
 ## Open questions
 - **Is "3-row 5" unclear, like "row 3-5"?** It's taken to be, since a lone digit or letter on either side of the hyphen would go untranslated. So "step 2-row 5" is refused too, but "row 3-row 5" isn't.
-- **Whose left and right?** They're taken as the walker's own, as in "turn left", so a mirror swaps them and a rotation doesn't. "The left of the map" is treated the same way, and so is "that's right", since the relay knows words and not meanings.
+- **Whose left and right?** They're taken as the walker's own, as in "turn left", so a mirror swaps them and a rotation doesn't. "The left of the map" is treated the same way.
 - **Are N, S, E and W compass words?** They're taken not to be, since "P.S." has to pass unchanged. Nor are "up", "clockwise", "the third row", "rows 3 and 5", "row3", "col C" or "C-4" directions. So rule 1 is about routes in the vocabulary that README.md lists, and volunteers are told to write compass words in full.
 - **Is "north-east" ever two steps?** It's taken to be one diagonal, so a quarter turn makes it "south-east". If the guide meant north and then east, that's the wrong order. Turning each word in its place would suit both readings, but partners would hear the unnatural "east-south".
 - **Does a pair that drops out still count toward the balance?** It does, since the spec balances the pairs that are assigned. So the numbers that finish can differ by more than one.
@@ -26,6 +26,7 @@
 - The start never shares a row, a column or a diagonal with the destination, so a route's mirror image can't arrive by luck.
 - "north-east" is one diagonal, but "north east", "east-north" and "north-east-north" are separate steps.
 - The first letter of I'm, I'll, I've, I'd, i.e., e.g., c'mon or d'you is never a column, and none of their letters is a lone letter, so "row 3-I'm lost" is relayed.
+- A hyphen ends a word, so "that right-hand road" is refused, and "that righthand road" isn't.
 - A hyphen is a single `-` with no space beside it. So "row 3 - 5", or "row 3–5" with a dash, is relayed with only the row translated.
 - A step leaves the walker facing the way that they went. A blocked one doesn't turn them.
 - Hanging up or losing the network counts as leaving, and nobody can rejoin a trial. So does silence for an hour, or for 30 minutes while waiting for a partner. Any other connection may be silent for a minute.

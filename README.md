@@ -50,6 +50,7 @@ The relay doesn't guess what a writer meant. A SAY gets `ERR unclear`, and a sen
 
 - Any row, column A or column I, straight after `this`, `that`, `which` or `same`, as in "follow this row 2 steps" or "which column I am in". "column I'm" doesn't name a column.
 - A row or a column that's joined by a hyphen to a lone digit from 1 to 9 or a lone letter from A to I, as in "row 3-5" or "column C-E".
+- The word `right`, straight after `that`, `that's`, `thats`, `all` or `you're`. The apostrophe may be straight or curly.
 
 These are whole words, in any case. "Straight after" means that only blank space, of any kind, comes between.
 

@@ -9,6 +9,9 @@ import ./vocabulary
 // are words too, as in "this column a bit" and "which column I am in".
 const pointing_words: List<Text> = ["this", "that", "which", "same"]
 
+// After one of these, "right" may mean "correct".
+const agreeing_words: List<Text> = ["that", "that's", "thats", "all", "you're"]
+
 pub fn is_unclear(message: Str) -> Bool {
   phrases = translation.phrases(message)
   for at, phrase in phrases {
@@ -17,6 +20,7 @@ pub fn is_unclear(message: Str) -> Bool {
       :row(_) => is_in_range(earlier, later) or is_straight_after(pointing_words, earlier)
       :column(column) => is_in_range(earlier, later)
         or (grid.column_name(column) is "A" | "I" and is_straight_after(pointing_words, earlier))
+      :side(:right, "") => is_straight_after(agreeing_words, earlier)
       else => false
     }
 
@@ -26,10 +30,13 @@ pub fn is_unclear(message: Str) -> Bool {
   false
 }
 
-// True if the earlier phrases end with one of the words, and then nothing but blank space.
+// True if the earlier phrases end with one of the words, and then nothing but blank space. A word
+// with an apostrophe is three phrases.
 fn is_straight_after(words: [Text], earlier: [Str]) -> Bool {
-  [.., word, gap] = earlier else return false
-  unicode.trim(gap).is_empty() and is_one_of(words, word)
+  gap = earlier.last() else return false
+  before_gap = earlier[..earlier.size - 1]
+  unicode.trim(gap).is_empty()
+    and [1, 3].any(count => is_one_of(words, before_gap.last_items(count).join("")))
 }
 
 // True if a hyphen joins what's between these phrases to a lone digit or letter, on either side.

@@ -55,6 +55,7 @@ fn briefing(trial: Trial, seat: Seat) -> Text {
     + "INFO {task_of(seat.role)}\n"
     + "INFO {commands_of(seat.role)}\n"
     + "INFO Write compass words in full, and squares like C4. Left and right are the walker's own.\n"
+    + "INFO Use left and right only as directions. Name rows and columns one at a time, like row 3 or column C.\n"
     + "INFO North is up. Key: {drawing.key()}\n"
     + map_of(trial, seat.role)
 }

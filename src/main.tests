@@ -464,6 +464,7 @@ const walkers_briefing = """
 
 const shared_briefing = """
   INFO Write compass words in full, and squares like C4. Left and right are the walker's own.
+  INFO Use left and right only as directions. Name rows and columns one at a time, like row 3 or column C.
   INFO North is up. Key: . street, # building, b bakery, c church, m museum, p park
   """
 

@@ -704,6 +704,114 @@ test "a right that may mean yes is refused" {
   ])
 }
 
+// Pairs up until a trial has this condition and this turn, and leaves that one running.
+fn begin_trial_in(condition: Str, degrees: Int) {
+  for number in 1..=500 {
+    _ = pair_up()
+    cells = trial_cells(number)
+    if cells.condition == condition and cells.degrees == degrees { return }
+    close("guide")
+    close("walker")
+  }
+
+  panic("one of so many trials has them")
+}
+
+fn expect_heard_as(sent: Str, heard: Str) {
+  expect send("guide", "SAY {sent}") == "OK\n"
+  expect receive("walker") == "HEARD {heard}\n"
+}
+
+test "other rows and columns are relayed, even if their translation would be refused" {
+  with_server(() => {
+    begin_trial_in("rotated_full", 90)
+    expect_heard_as("Follow row 2 to column A", "Follow column H to row 1")
+    expect_heard_as("this column C", "this row 3")
+    expect_heard_as("Not this. Row 3", "Not this. Column G")
+    expect_heard_as("row 3-east", "column G-south")
+    expect_heard_as("which column I'm in", "which column I'm in")
+    expect_heard_as("row 3-row 5", "column G-column E")
+    expect_heard_as("row 3 to 5", "column G to 5")
+  })
+}
+
+test "any other left or right is taken for a direction" {
+  with_server(() => {
+    begin_trial_in("mirrored_full", 0)
+    expect_heard_as("All clear, turn right", "All clear, turn left")
+    expect_heard_as("the small right turn", "the small left turn")
+    expect_heard_as("That's left of C4", "That's right of G4")
+    expect_heard_as("3 steps left", "3 steps right")
+    expect_heard_as("Alright", "Alright")
+  })
+}
+
+test "the rewordings that a refusal suggests are accepted" {
+  with_server(() => {
+    _ = pair_up()
+    expect send("guide", "SAY {unclear_reply.trim()}") == "OK\n"
+  })
+}
+
+test "a refused message is no recovery message" {
+  with_server(() => {
+    var model = begin_trial(1).1
+    expect_go(edit model, "B2")
+    expect send("guide", "SAY all right") == unclear_reply
+    expect_say(edit model, "guide", "try again")
+    expect_go(edit model, plain.compass[model.best_way()])
+
+    expect transcript_cells().map(cells => copy cells[2]) == ["bump", "say", "step"]
+    expect trial_cells(1).measures == "1,0,1,1,1,1,1,0"
+    expect_records(model, 1, "running")
+  })
+}
+
+test "a refused message doesn't use up a trial's last action" {
+  with_server(() => {
+    _ = pair_up()
+    _ = send("walker", "GO B2\n".repeat(1_998) + "SAY lost")
+    wait(2m)
+    expect receive("guide") == "HEARD lost\n"
+    _ = receive("walker")
+
+    expect send("guide", "SAY all right") == unclear_reply
+    expect trial_cells(1).outcome == "running"
+    expect send("guide", "SAY yes") == "OK\nEND exhausted\n"
+    expect receive("walker") == "HEARD yes\nEND exhausted\n"
+  })
+}
+
+test "a message is refused as unclear even before the trial, or while the disk is full" {
+  with_server(() => {
+    _ = send("guide", "JOIN")
+    expect send("guide", "SAY all right") == unclear_reply
+    _ = send("walker", "JOIN")
+    _ = receive("guide")
+    set_disk_fault(:full)
+    expect is_refused(send("guide", "SAY hello"), "down")
+    expect send("guide", "SAY all right") == unclear_reply
+  })
+}
+
+test "when both talk at once, each hears just what was accepted from the other" {
+  with_server(() => {
+    _ = pair_up()
+    burst = "SAY one\nSAY all right\nSAY two\nSAY row 3-5"
+    replies = simulate(
+      only: [],
+      () => tasks.map(["guide", "walker"], name => send(name, burst) + receive(name)),
+    )
+    for reply in replies {
+      expect reply.lines().filter(line => line.starts_with("HEARD ")) == ["HEARD one", "HEARD two"]
+      expect reply.replace("HEARD one\n", "").replace("HEARD two\n", "")
+        == "OK\n{unclear_reply}".repeat(2)
+    }
+
+    expect transcript_cells().size == 4
+  })
+}
+
 // ## Stopping partway
 
 // Begins the first trial, and returns the word for the one step that's left.

@@ -468,6 +468,10 @@ const shared_briefing = """
   INFO North is up. Key: . street, # building, b bakery, c church, m museum, p park
   """
 
+const unclear_reply = `ERR unclear Reword it with phrases like "row 3", "this row for 2 steps", `
+  + `"row 3 to row 5", "correct" or "turn right".`
+  + "\n"
+
 // The cells of a row of TRIALS, where the measures count as one.
 data TrialCells { condition: Text, degrees: Int, outcome: Text, measures: Text }
 
@@ -492,9 +496,14 @@ fn begin_trial(number: Int) -> (Text, Model) {
 }
 
 fn expect_say(edit model: Model, writer: Str, message: Str) {
-  expect send(writer, "SAY {message}") == "OK\n"
-  partner = if writer == "guide" { "walker" } else { "guide" }
-  expect receive(partner) == "HEARD {model.say(writer, message)}\n"
+  reply = send(writer, "SAY {message}")
+  heard = receive(if writer == "guide" { "walker" } else { "guide" })
+  if plain.is_unclear(message) {
+    expect reply == unclear_reply and heard == ""
+  } else {
+    expect reply == "OK\n"
+    expect heard == "HEARD {model.say(writer, message)}\n"
+  }
 }
 
 fn expect_go(edit model: Model, word: Str) {
@@ -519,8 +528,13 @@ type Way = Int where 0 <= it < 4
 type Line = Int where 0 <= it < 9
 type Wording = Int where 0 <= it < 3
 
+// The first three are unclear. Under a mirror, the last is heard as words that would be.
+const remarks: List<Text> = ["all right", "this row 2 steps", "column C-E", "that's left"]
+type Remark = Int where 0 <= it < 4
+
 type Deed =
   | say(is_guide: Bool, way: Way, column: Line, row: Line)
+  | remark(is_guide: Bool, remark: Remark)
   | closer(Wording)
   | wander(Way, is_turn: Bool)
   | jump(Line, Line)
@@ -544,6 +558,8 @@ fn expect_trials_to_match_model(deeds: [Deed]) {
             if is_guide { "guide" } else { "walker" },
             "go {plain.compass[way]} then {plain.turns[way]} to {plain.name_of((column, row))}",
           )
+          :remark(is_guide, remark) =>
+            expect_say(edit model, if is_guide { "guide" } else { "walker" }, remarks[remark])
           :closer(wording) => expect_go(edit model, model.words_for(model.best_way())[wording])
           :wander(way, is_turn) => expect_go(edit model, model.words_for(way)[Int(is_turn)])
           :jump(column, row) => expect_go(edit model, plain.name_of((column, row)))
@@ -573,6 +589,7 @@ test "in each condition, a pair that strays and talks is told and scored as the 
       + [:closer(0), :closer(1), :closer(2), :look, :jump(1, 1), :say(true, 2, 4, 6), :closer(1)]
       + List.filled_by(4, way => Deed.wander(way, true))
       + chat
+      + List.filled_by(8, i => Deed.remark(i < 4, i % 4))
       + [:closer(2), :jump(3, 3), :say(false, 2, 1, 0)]
   )
 }
@@ -651,10 +668,6 @@ test "whatever fails, a confirmed step or arrival is kept, and the score fits th
 }
 
 // ## Unclear messages
-
-const unclear_reply = `ERR unclear Reword it with phrases like "row 3", "this row for 2 steps", `
-  + `"row 3 to row 5", "correct" or "turn right".`
-  + "\n"
 
 // Whoever writes one, the reply is the same, the partner gets nothing and the records stay empty.
 fn expect_unclear_in_each_condition(messages: [Str]) {

@@ -101,8 +101,10 @@ def check_many_pairs():
 def check_largest_trial():
     guide, walker, _ = pair_up()
     message = '"row 1"' * 145 + '"""""'  # With "SAY ", that's the longest line.
+    unclear = '"row 1"' * 144 + '"row 1-2""""'  # It's as long, and is unclear only at its end.
     heard = []
     for _ in range(2000):
+        assert guide.ask(f"SAY {unclear}").startswith("ERR unclear ")
         assert guide.ask(f"SAY {message}") == "OK"
         heard.append(walker.read().removeprefix("HEARD "))
     assert guide.read() == walker.read() == "END exhausted"

@@ -84,15 +84,17 @@ A researcher's first line is `LAB` and one of the tokens in LAB_TOKENS, which li
 **What a volunteer may know**
 - Their briefing, their map, their `HEARD` and `END` lines, and the result of a SAY or a GO depend only on their own map and which way round they hold it, their partner's translated messages, and the trial's number and outcome. So the relay tells neither of them the condition or the score, the guide where the walker is, or the walker the destination. They may still work something out from what their partner says.
 - For the briefing, `HEARD` and `END`, that proof compares trials with as many actions as each other. That the guide isn't told how many moves were made is only tested, as is that a connection sends nothing else. Timing isn't covered.
+- Whether a message is refused as unclear depends on its text alone, whoever writes it and in whatever trial.
 - The lab's queries are answered only on a connection that has given a valid token.
 
 **Records**
 - No change that the relay can make gives a condition two more saved trials than another, alters a finished trial, or alters or removes a transcript's entry. Those three are also checked on every change, which isn't saved if it breaks one.
 - A message in a running trial is accepted unless it's unclear, and so is its walker's move. The entry has the message as it was sent and as it's translated from its writer's map, or the move with the square that it reached and that square's distance.
+- A refused message changes no record, so there's nothing of it to send to the partner. A message can be unclear only if the relay finds a row, a column or the word "right" in it. That just the wordings listed above are unclear is only tested.
 - A trial keeps its condition, its town and its views. Its score changes only by counting the entry that's added with it.
 - A departure ends that volunteer's trial and no other, and is put down to them only if they left. Telling a volunteer who left from one whom the relay cut off is only tested.
 - Counting a walk in that way gives exactly the steps, bumps, wrong turns, recoveries, recovery messages and unrecovered messages that are defined above. A walker has no wrong turns exactly when they have no extra steps and no bumps, and then they have no recovery messages.
 
 The proofs take the store's word for how its tables behave, and say nothing of a call that panics.
 
-The rest is only tested. That includes pairing, parsing commands, delivering each message, the limits, the lab's tables and means, and that what was confirmed survives a crash or a bad disk. One test runs whole trials in all nine conditions, and compares every byte that the volunteers get, the transcript and the measures with a plain model. Three others fail each write in turn, for joining, a message, a bump, a step and an arrival.
+The rest is only tested. That includes pairing, parsing commands, delivering each message, the limits, the lab's tables and means, and that what was confirmed survives a crash or a bad disk. One test runs whole trials in all nine conditions, and compares every byte that the volunteers get, the transcript and the measures with a plain model. The same model says which messages are unclear, and is compared with the relay on thousands of wordings. Three other tests fail each write in turn, for joining, a message, a bump, a step and an arrival.

@@ -13,6 +13,12 @@ const pointing_words: List<Text> = ["this", "that", "which", "same"]
 const agreeing_words: List<Text> = ["that", "that's", "thats", "all", "you're"]
 
 pub fn is_unclear(message: Str) -> Bool {
+  // **Plain directions.** Only a row, a column or the word "right" can make a message unclear.
+  claim if result {
+    translation.phrases(message)
+      .any(phrase => vocabulary.parse(phrase) is some(:row(_) | :column(_) | :side(:right, "")))
+  }
+
   phrases = translation.phrases(message)
   for at, phrase in phrases {
     (earlier, later) = (phrases[..at], phrases[at + 1..])

@@ -258,6 +258,11 @@ pub fn State.say(edit self, seat: Seat, message: Str, now: Moment) {
   claim succeeds == ((old self).is_running(seat) and not clarity.is_unclear(message))
   claim @has_counts_of(old self)
 
+  // **Refusals.** Whether a message is unclear depends on its text alone. A refused one changes
+  // nothing, so there's nothing for the partner or the lab to see.
+  claim (fails :unclear) == clarity.is_unclear(message)
+  claim if fails { identical(self, old self) }
+
   // **Messages.** The transcript gets the message as it was sent, and as it's translated from its
   // writer's map.
   claim if succeeds and (old self).trials.row(seat.trial) is some(before) {

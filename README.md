@@ -5,7 +5,9 @@ An experiment relay for a navigation lab. It pairs callers as guide and walker, 
     stet build
     LAB_TOKENS=ann:put-a-long-random-token-here tmp/main --listen 127.0.0.1:7000 --data data
 
-Callers send lines of UTF-8 over TCP, with a client such as netcat. Volunteers don't sign in and nothing is encrypted, so keep the relay on the lab's own network. The records are saved in the `--data` folder. Use a new one for each experiment.
+Callers send lines of UTF-8 over TCP, with a client such as netcat. Volunteers don't sign in and nothing is encrypted, so keep the relay on the lab's own network. Anyone who reaches the port may join, and such a caller can add trials to the results and fill the relay's memory, at about 5 MB a trial. Every pair's moves and messages are then refused until the relay gets more, though the lab can still read its records.
+
+The records are saved in the `--data` folder. Use a new one for each experiment.
 
 ## Volunteers
 A volunteer's first line is `JOIN`. The first of each two callers gets `WAIT` and will be the guide. When the second joins, both get `START`, some `INFO` lines and a map. This is a guide's:
@@ -41,7 +43,9 @@ With a half turn between the maps, `Go north to row 3, then turn left at C3.` ar
 | sides | left and right, which may end in -s, -ward, -wards, -hand or -most |
 | grid | A1 to I9, row 1 to row 9, and column A to column I |
 
-A pair of steps that would come out like a diagonal gets a `then`, so a quarter turn makes `east-north` into `south-then-east`.
+A pair of steps that would come out like a diagonal gets a `then`, so a quarter turn makes `east-north` into `south-then-east`. Left and right are the walker's own, so a mirror swaps them and a rotation doesn't.
+
+**Anything else is ordinary text, and passes untranslated even with full translation.** That includes N, S, E, W, "up", "row3", "rows 3 and 5", "col C" and "C-4", so a volunteer who writes those can mislead their partner in any condition.
 
 There are nine conditions. Each is `rotated_` or `mirrored_`, followed by `full` for full translation, or by what's left alone: `raw_compass`, `raw_sides`, `raw_grid` or `raw_all`. There's no `rotated_raw_sides`, since a rotation doesn't change left and right.
 
@@ -55,6 +59,8 @@ The relay doesn't guess what a writer meant. A SAY gets `ERR unclear`, and a sen
 These are whole words, in any case. "Straight after" means that only blank space, of any kind, comes between.
 
 The refusal is the same for both partners and in all nine conditions, and only what was sent is looked at, never its translation. The partner hears nothing, and the connection stays open. The message isn't in the transcript, and counts toward no measure, nor toward the 2,000 moves and messages.
+
+The list doesn't catch everything. Any other left or right, as in "3 steps left", is taken for a direction, and "row 3 to 5" is only half translated.
 
 ## Results
 A researcher's first line is `LAB` and one of the tokens in LAB_TOKENS, which lists `name:token` pairs with commas between them. Each query is then answered by `OK n` and n lines, until `QUIT`.

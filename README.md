@@ -96,7 +96,7 @@ A researcher's first line is `LAB` and one of the tokens in LAB_TOKENS, which li
 **Records**
 - No change that the relay can make gives a condition two more saved trials than another, alters a finished trial, or alters or removes a transcript's entry. Those three are also checked on every change, which isn't saved if it breaks one.
 - A message in a running trial is accepted unless it's unclear, and so is its walker's move. The entry has the message as it was sent and as it's translated from its writer's map, or the move with the square that it reached and that square's distance.
-- A refused message changes no record, so there's nothing of it to send to the partner. A message can be unclear only if the relay finds a row, a column or the word "right" in it. That just the wordings listed above are unclear is only tested.
+- A message that's refused as unclear changes no record, so there's nothing of it to send to the partner. A message can be unclear only if the relay finds a row, a column or the word "right" in it. That just the wordings listed above are unclear is only tested.
 - A trial keeps its condition, its town and its views. Its score changes only by counting the entry that's added with it.
 - A departure ends that volunteer's trial and no other, and is put down to them only if they left. Telling a volunteer who left from one whom the relay cut off is only tested.
 - Counting a walk in that way gives exactly the steps, bumps, wrong turns, recoveries, recovery messages and unrecovered messages that are defined above. A walker has no wrong turns exactly when they have no extra steps and no bumps, and then they have no recovery messages.

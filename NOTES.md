@@ -1,13 +1,14 @@
 # Notes
 
 ## Open questions
-- **Is "3-row 5" unclear, like "row 3-5"?** It's taken to be, since a lone digit or letter on either side of the hyphen would go untranslated. So "step 2-row 5" is refused too, but "row 3-row 5" isn't.
+- **When do the 30 minutes of silence between rounds begin?** They're taken to begin at the round's end, or at the participant's last line if that's later. Counted from the last line alone, a guide who had been quiet for 40 minutes of a round would be dropped as they were asked for NEXT.
+- **Can the participants of a finished or abandoned booking be booked again?** Their IDs are taken to stay booked, so they get `ERR taken` and need new ones.
 
 ## Rules that must always hold
 1. With full translation, a route that's correct on the guide's map is correct on the walker's, if it's written in the vocabulary that README.md lists.
 2. In a message that's accepted, whatever isn't a direction reaches my partner unchanged, and so does a kind of direction that the trial leaves alone.
 3. I can always reach the destination, wherever I've wandered.
-4. No condition ever has two more pairs than another.
+4. No condition ever has two more pairs than another. A booked pair counts once, from the start of its first round.
 5. My map is never the same way round as my partner's.
 6. A walker who takes a shortest route is charged no wrong turn, extra step or recovery message.
 7. A step or a message that the relay has confirmed stays in the lab's record, and a finished trial never changes.
@@ -15,17 +16,27 @@
 9. I'm never told my condition, or how my own message was rewritten. As the guide, I'm not shown where the walker has got to, and as the walker, I'm not shown the destination.
 10. A message is either refused, with nobody else the wiser and no record changed, or is relayed and recorded.
 11. Whether my message is refused, and what I'm told about it, says nothing of my condition or my partner's map.
+12. As a booked participant, I only ever play with my booked partner, in one role and one condition, with the same turn between our maps.
+13. Our rounds are played in order, one at a time, each at most once, and never more than were booked.
+14. Rejoining changes no measure or transcript, and shows me nothing that staying connected wouldn't have.
 
 ## Other rules
-- A pair has one trial, in a new town. Its condition is drawn at random from those with the fewest pairs. A pair that drops out still counts, so the numbers that finish can differ by more than one.
+- A walk-in pair has one trial, in a new town. A pair's condition is drawn at random from those with the fewest pairs. A pair that drops out still counts, so the numbers that finish can differ by more than one.
 - The start never shares a row, a column or a diagonal with the destination, so a route's mirror image can't arrive by luck.
 - "north-east" is always one diagonal, but "north east", "east-north" and "north-east-north" are separate steps.
 - The first letter of I'm, I'll, I've, I'd, i.e., e.g., c'mon or d'you is never a column, and none of their letters is a lone letter, so "row 3-I'm lost" is relayed.
 - A hyphen ends a word, so "that right-hand road" is refused, and "that righthand road" isn't.
+- The lone digit or letter may be on either side of the hyphen, so "3-row 5" and "step 2-row 5" are refused, but "row 3-row 5" isn't.
 - A hyphen is a single `-` with no space beside it. So "row 3 - 5", or "row 3–5" with a dash, is relayed with only the row translated.
 - A step leaves the walker facing the way that they went. A blocked one doesn't turn them.
-- Hanging up or losing the network counts as leaving, and nobody can rejoin a trial. So does silence for an hour, or for 30 minutes while waiting for a partner. Any other connection may be silent for a minute.
-- A line may have 1,024 bytes, and has five minutes to arrive once it's begun, or its writer counts as leaving. One with a control character other than a tab, or a mark that changes the direction of text, is refused and not relayed.
+- A walk-in who hangs up or loses the network has left, and can't rejoin. Any volunteer has left after an hour's silence, or 30 minutes' while waiting for a partner or between rounds. Any other connection may be silent for a minute.
+- A booked participant's five minutes away count from when the relay saves that their connection has gone, by the machine's clock. If both are away, the round is put down to the one who went first.
+- A participant who was away when their round ended isn't sent the rest of it, or its END.
+- Taking over a connection between rounds makes one ready, and isn't counted as a rejoin.
+- `NEXT` before the first round gets `OK`. Between rounds, a guide's GO gets `ERR role`.
+- `REPORT n` counts a pair once even if its round n was repeated, and `REPORT 1` includes the walk-ins.
+- An ID is shown as it was booked, and a code in capitals.
+- A line may have 1,024 bytes, and has five minutes to arrive once it's begun, or its writer counts as leaving, even if they're booked. One with a control character other than a tab, or a mark that changes the direction of text, is refused and not relayed.
 - An unclear message gets `ERR unclear` even from a guide who is still waiting for a partner. The sentence is the same for every wording.
 - Commands may be in any case. A refused first line closes the connection, and a volunteer's later ones don't.
 - In the lab's CSV, a message gets a `'` where a spreadsheet might run it as a formula. So does one that it might convert, such as `1/2` or `true`, unless it names a square. No other cell does.

@@ -1,9 +1,12 @@
 // A researcher's connection. Results are kept from volunteers, who could read their own condition
 // and destination in them.
 import csv
+import error
 import server/auth_throttle
 import server/config
 import server/listener
+import server/rules
+import ./booking { Booking, Participant }
 import ./condition { Condition }
 import ./feed
 import ./grid
@@ -74,7 +77,27 @@ fn answer(edit connection: listener.Connection, state: State, query: Query) {
       maps = feed.map_of(trial, :guide) + feed.map_of(trial, :walker)
       connection.send("OK {maps.lines().size}\n{maps}")
     }
+    :book(guide, walker, rounds) => {
+      booking = Booking(Participant.with_new_code(guide), Participant.with_new_code(walker), rounds)
+      row = save_booking(booking)
+      send_table(edit connection, 1, _ => false, _ => row)
+    }
+    :bookings => send_table(
+      edit connection,
+      state.bookings.size(),
+      _ => false,
+      i => report.booking_row(state, i + 1),
+    )
     :quit => connection.send("BYE\n")
+  }
+}
+
+fn save_booking(booking: Booking) -> report.BookingRow {
+  database.change(rules.no_caller(), (state, _) => {
+    number = state.book(booking)
+    report.booking_row(state, number)
+  }) catch error.Error(failure) {
+    fail rejection.of_store_failure(failure)
   }
 }
 

@@ -312,11 +312,16 @@ test "a departure while the disk is full is passed on once there's room" {
 
 // ## Results
 
-// Asks on a new connection, and returns the table's rows.
-fn ask_lab(query: Str) -> List<Text> {
+fn send_as_lab(query: Str) -> Text {
   expect send("lab", "LAB {token}") == "OK\n"
   reply = send("lab", query)
   close("lab")
+  reply
+}
+
+// Asks on a new connection, and returns the table's rows.
+fn ask_lab(query: Str) -> List<Text> {
+  reply = send_as_lab(query)
   lines = reply.lines()
   expect lines[0] == "OK {lines.size - 1}"
   lines[2..].map(line => "{line}")
@@ -885,5 +890,80 @@ test "whatever fails as a pair joins, neither is recorded as leaving" {
     for row in ask_lab("TRIALS") {
       expect row.split(',').get(3) is some("running" | "interrupted")
     }
+  })
+}
+
+// ## Booking
+
+data Codes { guide: Text, walker: Text }
+
+fn cells_of(row: Str) -> List<Text> { row.split(',').map(cell => "{cell}") }
+
+fn book(details: Str) -> Codes {
+  cells = cells_of(ask_lab("BOOK {details}")[0])
+  Codes { guide: cells[3], walker: cells[4] }
+}
+
+test "the lab books pairs, and each participant only once" {
+  with_server(() => {
+    header = "booking,guide,walker,guide_code,walker_code,rounds,played,status"
+    expect send_as_lab("BOOKINGS") == "OK 1\n{header}\n"
+
+    reply = send_as_lab("BOOK p01 p02 2")
+    first = reply.lines()[2]
+    expect reply == "OK 2\n{header}\n1,p01,p02,{cells_of(first)[3..5].join(",")},2,0,booked\n"
+    for details in ["P01 p03 2", "p03 P03 2", "p03 P01 2", "P02 p03 2"] {
+      expect is_refused(send_as_lab("BOOK {details}"), "taken")
+    }
+
+    for details in ["p03 p04 0", "p03 p04 21", "3p p04 1", "p03 p04", "p01 p01 0"] {
+      expect is_refused(send_as_lab("BOOK {details}"), "booking")
+    }
+
+    second = ask_lab("BOOK p03 p04 20")[0]
+    expect second.starts_with("2,p03,p04,") and second.ends_with(",20,0,booked")
+    expect send_as_lab("BOOKINGS") == "OK 3\n{header}\n{first}\n{second}\n"
+    expect ask_lab("REPORT").all(row => cells_of(row)[1] == "0")
+
+    codes = cells_of(first)[3..5] + cells_of(second)[3..5]
+    expect Set.of(codes).size == 4
+    expect codes.all(code => code.size == 12 and code.bytes.all(byte => byte.is_letter()))
+  })
+}
+
+test "a volunteer can neither book nor see the codes" {
+  line = each("BOOK p01 p02 2", "BOOKINGS")
+  with_server(() => {
+    expect is_refused(send("stranger", line), "unknown")
+    _ = pair_up()
+    expect is_refused(send("guide", line), "unknown")
+  })
+}
+
+test "when researchers book one participant at once, just one of them does" {
+  with_server(() => {
+    replies = simulate(
+      only: [],
+      () => tasks.map_index(3, i => send("lab-{i}", "LAB {token}\nBOOK p{i} Shared 1")),
+    )
+    expect replies.count(reply => reply.contains("ERR taken ")) == 2
+    expect ask_lab("BOOKINGS").size == 1
+  })
+}
+
+test "whatever fails, a booking that was confirmed is kept" {
+  with_server(() => {
+    _ = send("ann", "LAB {token}")
+    reply = simulate(() => send("ann", "BOOK E1 true 2"))
+    power_loss()
+    start([])
+
+    // A fault may cut the reply short, and a shutdown adds its goodbye.
+    if reply.starts_with("OK") {
+      expect send_as_lab("BOOKINGS").starts_with(reply.trim_suffix("END interrupted\n"))
+    }
+
+    if is_refused(reply, "down") { expect ask_lab("BOOKINGS").is_empty() }
+    for row in ask_lab("BOOKINGS") { expect row.starts_with("1,E1,true,") }
   })
 }

@@ -1,4 +1,5 @@
 // Parses the lines that callers send. README.md lists the commands.
+import ./booking { ParticipantId, RoundNumber }
 import ./grid { Move }
 import ./rejection { Rejection }
 import ./vocabulary
@@ -12,7 +13,14 @@ pub type Opening = join | lab(token: Text)
 pub type Command = say(Text) | go(Move) | map | quit
 
 // A researcher's later lines.
-pub type Query = report | trials | transcript(trial: Int) | maps(trial: Int) | quit
+pub type Query =
+  | report
+  | trials
+  | transcript(trial: Int)
+  | maps(trial: Int)
+  | book(guide: ParticipantId, walker: ParticipantId, rounds: RoundNumber)
+  | bookings
+  | quit
 
 pub fn parse_opening(line: [u8]) -> Opening {
   (verb, rest) = cut_verb(line)
@@ -41,12 +49,21 @@ pub fn parse_query(line: [u8]) -> Query {
     ("TRIALS", "") => :trials
     ("TRANSCRIPT", number) => :transcript(parse_trial_number(number))
     ("MAPS", number) => :maps(parse_trial_number(number))
+    ("BOOK", details) => parse_booking(details) else fail Rejection.booking
+    ("BOOKINGS", "") => :bookings
     ("QUIT", "") => :quit
     else => fail Rejection.unknown
   }
 }
 
 fn parse_trial_number(word: Str) -> Int { word.parse_digits(10) else fail Rejection.missing }
+
+fn parse_booking(details: Str) -> Query? {
+  [guide, walker, rounds] = details.words().list() else return none
+  :book(try ParticipantId.of(guide), try ParticipantId.of(walker), try parse_round(rounds))
+}
+
+fn parse_round(word: Str) -> RoundNumber? { RoundNumber.of(try word.parse_digits(10)) }
 
 // A move is either a direction that the relay translates, or a word that's the same on every map.
 pub fn parse_move(way: Str) -> Move? {

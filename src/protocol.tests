@@ -17,3 +17,23 @@ test "GO takes a move in any case, and nothing else" {
     "GO {each("", "up", "N", "row 3", "north east", "east-north", "J1")}"
   ) fails :move
 }
+
+test "BOOK takes two IDs and a number of rounds, and nothing else" {
+  longest = "Z" + "9".repeat(19)
+  expect parse_query("book  a  {longest} 20 ") == :book("a", longest, 20)
+
+  id = each("3p", "p_1", "p-1", "é", "pé", "=a", "a,b", longest + "9")
+  expect parse_query("BOOK {id} b 1") fails :booking
+  expect parse_query("BOOK a {id} 1") fails :booking
+  for rest in [
+    "",
+    " a",
+    " a b 1 1",
+    " a b -1",
+    " a b +1",
+    " a b 1.0",
+    " a b 99999999999999999999",
+  ] {
+    expect parse_query("BOOK{rest}") fails :booking
+  }
+}

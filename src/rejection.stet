@@ -13,6 +13,8 @@ pub table Rejection | advice: Str {
   token             | "That isn't one of the lab's tokens."
   later             | "There have been too many wrong tokens. Try again later."
   missing           | "No trial has that number."
+  booking           | "BOOK takes two IDs and 1 to 20 rounds. An ID is a letter and up to 19 more letters or digits."
+  taken             | "An ID can be booked only once."
   idle              | "You were silent for too long."
   full              | "The relay has no room for another caller."
   down              | "The relay couldn't save that. Try again."

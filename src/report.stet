@@ -1,5 +1,6 @@
 // The rows of the tables that the lab can ask for.
 import csv
+import ./booking { Status }
 import ./condition { Condition }
 import ./grid { Move }
 import ./score { Score }
@@ -52,6 +53,35 @@ pub fn condition_row(state: State, condition: Condition) -> ConditionRow {
 // A mean of nothing is none, and not 0.
 fn mean(total: Int, count: Int) -> Mean? {
   if count == 0 { none } else { Mean.from_ratio(total, count, :half_even) }
+}
+
+// ## Bookings
+
+pub data BookingRow {
+  booking: Int,
+  guide: Text,
+  walker: Text,
+  guide_code: Text,
+  walker_code: Text,
+  rounds: Int,
+  played: Int,
+  status: Status,
+}
+
+pub BookingRow is csv.Csv
+
+pub fn booking_row(state: State, number: Int) -> BookingRow {
+  booking = state.booking(number)
+  BookingRow {
+    booking: number,
+    guide: booking.guide.id,
+    walker: booking.walker.id,
+    guide_code: booking.guide.code,
+    walker_code: booking.walker.code,
+    rounds: booking.rounds,
+    played: 0,
+    status: :booked,
+  }
 }
 
 // ## Trials

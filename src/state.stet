@@ -1,8 +1,11 @@
 // The experiment's saved records, and the rules that every change to them has to follow.
+part rounds
+
 import random
 import uuid
 import server/saved_state
 import server/store
+import ./booking { Booking }
 import ./clarity
 import ./condition { Condition }
 import ./grid { Move, Pose }
@@ -46,6 +49,7 @@ pub TrialIndexes is store.Indexes<Int, Trial> {
 pub type State {
   seats: store.Table<CallerId, Seat, store.InMemory, SeatIndexes> = store.Table(),
   pub readonly trials: store.Table<Int, Trial, store.InMemory, TrialIndexes> = store.Table(),
+  pub readonly bookings: store.Table<Int, Booking, store.InMemory, BookingIndexes> = store.Table(),
 
   // The key is the trial's number and then the entry's, which also counts from 1.
   pub readonly entries: store.Table<(Int, Int), Entry> = store.Table(),

@@ -1,7 +1,7 @@
 // All that a volunteer is shown of their trial. privacy.stet proves that it gives nothing away.
 import ./drawing { Marks }
 import ./grid { Heading, Square }
-import ./state { Seat, State }
+import ./state { CallerId, Seat, State }
 import ./trial { Role, Trial }
 
 // A connection that has fallen behind catches up in batches, so that it needs little memory.
@@ -9,21 +9,28 @@ const entries_per_batch = 8
 
 // How much of the trial one volunteer has been sent.
 pub type Feed {
+  pub readonly caller: CallerId,
   pub readonly seat: Seat,
   pub readonly is_briefed: Bool = false,
   entries_read: Int = 0,
   pub readonly is_over: Bool = false,
 }
 
-pub fn Feed.new(seat: Seat) -> Feed { Feed { seat } }
+pub fn Feed.new(caller: CallerId, seat: Seat) -> Feed { Feed { caller, seat } }
+
+// The seat that the next lines are for, since a trial may have begun while the volunteer waited.
+pub fn Feed.next_seat(self, state: State) -> Seat {
+  if @seat.is_waiting() and state.seat_of(@caller) is some(seat) { seat } else { @seat }
+}
 
 pub fn Feed.is_behind(self, state: State) -> Bool {
-  trial = state.trials.get(@seat.trial) else return false
+  trial = state.trials.get(@next_seat(state).trial) else return false
   not @is_briefed or @entries_read < trial.actions() or not trial.is_running()
 }
 
 // Returns the next lines to send.
 pub fn Feed.advance(edit self, state: State) -> Text {
+  @seat = @next_seat(state)
   trial = state.trials.get(@seat.trial) else return ""
   var lines = if @is_briefed { "" } else { briefing(trial, @seat) }
   @is_briefed = true

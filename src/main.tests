@@ -873,6 +873,17 @@ test "whatever is being saved as the relay stops, the partner is told what the r
   })
 }
 
+test "a guide whose trial begins just as the relay stops is still briefed" {
+  with_server(() => {
+    _ = send("guide", "JOIN")
+    set_disk_fault(:slow(500ms))
+    _ = write_bytes("walker", "JOIN\n", 10ms)
+    send_sigterm()
+    told = receive("guide")
+    expect told.starts_with("START guide in trial 1\n") and told.ends_with("\nEND interrupted\n")
+  })
+}
+
 test "a panic in one connection isn't blamed on its volunteer" {
   with_server(() => {
     _ = pair_up()

@@ -8,8 +8,9 @@ const now = Moment.epoch()
 fn play(edit state: State, walk: Str) {
   number = state.trials.size()
   guide_id = uuid.v4(List.filled(16, u8(2 * number)))
-  guide = state.join(guide_id, 0, now)
+  _ = state.join(guide_id, 0, now)
   walker = state.join(uuid.v4(List.filled(16, u8(2 * number + 1))), u64(number), now)
+  guide = state.seat_of(guide_id) else panic("they have joined")
   var trail = List<Heading>()
   for i, event in walk.bytes {
     at = now + 1s * (i + 1)

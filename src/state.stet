@@ -21,9 +21,13 @@ pub const max_actions = 2_000
 // Stands for one connection, and is never sent to anyone.
 pub type CallerId = uuid.Uuid
 
-// A volunteer's place in the experiment. Trials are numbered from 1, and a guide who is waiting
-// has a seat in the one that will begin next.
+// Trials are numbered from 1, so none has this number.
+const no_trial = 0
+
+// A volunteer's place in the experiment.
 pub data Seat { trial: Int, role: Role }
+
+pub fn Seat.is_waiting(self) -> Bool { @trial == no_trial }
 
 // A move is given as the walker asked for it, and `reached` as it is on the walker's map.
 pub type Action =
@@ -40,10 +44,13 @@ SeatIndexes is store.Indexes<CallerId, Seat> {
   fn add_keys(edit self, _caller: CallerId, seat: Seat) { @trial.add(seat.trial) }
 }
 
-pub data TrialIndexes { condition: store.Index<Int> }
+pub data TrialIndexes { condition: store.Index<Int>, running: store.Index<Int> }
 
 pub TrialIndexes is store.Indexes<Int, Trial> {
-  fn add_keys(edit self, _number: Int, trial: Trial) { @condition.add(Int(trial.condition)) }
+  fn add_keys(edit self, number: Int, trial: Trial) {
+    @condition.add(Int(trial.condition))
+    if trial.is_running() { @running.add(number) }
+  }
 }
 
 pub type State {
@@ -173,14 +180,19 @@ proof fn counts_follow(before: State, after: State, number: Int) {
 pub fn State.join(edit self, caller: CallerId, seed: u64, now: Moment) -> Seat {
   claim if (old self).is_balanced() { @is_balanced() }
 
-  number = @trials.size() + 1
-  is_guide_waiting = @seats.count_by(it => it.trial, number) > 0
-  if is_guide_waiting { @begin_trial(number, seed, now) }
+  var seat = Seat { trial: no_trial, role: :guide }
+  if @seats.all_with_key(it => it.trial, no_trial).keys().first() is some(guide) {
+    number = @trials.size() + 1
+    @begin_trial(number, seed, now)
+    @seats.put(guide, Seat { trial: number, role: :guide })
+    seat = Seat { trial: number, role: :walker }
+  }
 
-  seat = Seat { trial: number, role: if is_guide_waiting { :walker } else { :guide } }
   @seats.insert(caller, seat)
   seat
 }
+
+pub fn State.seat_of(self, caller: CallerId) -> Seat? { @seats.get(caller) }
 
 // A volunteer is cut off when the relay ends their connection for a fault of its own.
 pub type Departure = left | cut_off
@@ -215,14 +227,20 @@ pub fn State.leave(edit self, caller: CallerId, departure: Departure, now: Momen
   @stop_trial(seat.trial, outcome, now)
 }
 
-// No connection outlives the relay, so a stop frees every seat and ends every trial.
+// Ends every trial, and sends away those who are waiting. The others keep their seats, by which
+// they find what they have yet to be told.
 pub fn State.interrupt(edit self, now: Moment) {
   claim @has_counts_of(old self)
 
-  for (caller, seat) in @seats.all().to_list() {
-    @seats.remove(caller)
-    @stop_trial(seat.trial, :interrupted, now)
-  }
+  for caller in @seats.all_with_key(it => it.trial, no_trial).keys() { @seats.remove(caller) }
+
+  for number in @trials.all_by(it => it.running).keys() { @stop_trial(number, :interrupted, now) }
+}
+
+// No connection outlives the relay, so a restart frees every seat too.
+pub fn State.restart(edit self, now: Moment) {
+  @interrupt(now)
+  @seats.clear()
 }
 
 fn State.begin_trial(edit self, number: Int, seed: u64, now: Moment) {

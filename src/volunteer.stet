@@ -29,10 +29,10 @@ pub fn take_part(edit connection: listener.Connection) {
     return connection.send(rejection.of_store_failure(e).reply())
   }
 
-  var shown = Feed(seat)
+  var shown = Feed(caller.id, seat)
   follow_trial(edit connection, edit shown) catch reason {
     if reason is :draining {
-      return as_cleanup(() => finish_for_shutdown(edit connection, edit shown, caller.id))
+      return as_cleanup(() => finish_for_shutdown(edit connection, edit shown))
     }
 
     if reason is :closed | :aborted | :idle and not tasks.is_canceled() { leave(caller.id, :left) }
@@ -44,8 +44,8 @@ pub fn take_part(edit connection: listener.Connection) {
 
 // The partner's last line may still be on its way to disk, and could be the step that arrives. So
 // this saves the interruption first, and then sends whatever the record says.
-fn finish_for_shutdown(edit connection: listener.Connection, edit shown: Feed, id: CallerId) {
-  leave(id, :cut_off)
+fn finish_for_shutdown(edit connection: listener.Connection, edit shown: Feed) {
+  leave(shown.caller, :cut_off)
   is_told = {
     catch_up(edit connection, edit shown)
     connection.flush()
@@ -67,7 +67,7 @@ fn catch_up(edit connection: listener.Connection, edit shown: Feed) {
 }
 
 fn follow_trial(edit connection: listener.Connection, edit shown: Feed) {
-  if shown.seat.role is :guide { connection.send("WAIT for a partner\n") }
+  if shown.seat.is_waiting() { connection.send("WAIT for a partner\n") }
   loop {
     catch_up(edit connection, edit shown)
     if shown.is_over { return }
@@ -121,7 +121,7 @@ fn respond(seat: Seat, line: [u8]) -> Text? {
 pub fn clear_seats() {
   database.change(rules.no_caller(), (state, tx) => {
     tx.allow_when_full()
-    state.interrupt(tx.now)
+    state.restart(tx.now)
   })
 }
 

@@ -1,12 +1,11 @@
 // A pair that the lab has booked, and the codes that let them in.
 import clock
 import server/store
+import ./state { CallerId }
+import ./trial { Role, RoundNumber, Trial }
 
 const max_id_size = 20
 const code_size = 12
-const max_rounds = 20
-
-pub type RoundNumber = Int where 1 <= it <= max_rounds
 
 pub type ParticipantId = Text where is_participant_id(it)
 
@@ -16,7 +15,8 @@ fn is_participant_id(text: Str) -> Bool {
     and text.bytes.all(byte => byte.is_letter() or byte.is_digit())
 }
 
-pub data Participant { id: ParticipantId, code: Text }
+// `caller` is the last connection that joined with the code, and may have closed since.
+pub data Participant { id: ParticipantId, code: Text, caller: CallerId? = none }
 
 pub fn Participant.with_new_code(take id: ParticipantId) -> Participant {
   var code = ""
@@ -29,6 +29,7 @@ pub type Booking {
   pub readonly guide: Participant,
   pub readonly walker: Participant,
   pub readonly rounds: RoundNumber,
+  pub latest_trial: Int? = none,
 }
 
 pub Booking is store.Row
@@ -43,4 +44,27 @@ pub fn Booking.new(
   Booking { guide, walker, rounds }
 }
 
+pub fn Booking.caller(self, role: Role) -> CallerId? {
+  if role is :guide { @guide.caller } else { @walker.caller }
+}
+
+pub fn Booking.set_caller(edit self, role: Role, caller: CallerId) {
+  if role is :guide { @guide.caller = caller } else { @walker.caller = caller }
+}
+
+// ## Progress
+// How far a pair has got isn't saved, since it all follows from their latest trial.
+
 pub type Status = booked | begun | finished | abandoned
+
+pub fn status_after(latest: Trial?) -> Status {
+  trial = latest else return :booked
+  if trial.is_running() or trial.next_round() is not none { return :begun }
+  if trial.is_played() { :finished } else { :abandoned }
+}
+
+pub fn played_after(latest: Trial?) -> Int {
+  trial = latest else return 0
+  round = trial.round else panic("a booking's trials are rounds")
+  if trial.is_played() { round.number } else { round.number - 1 }
+}

@@ -59,6 +59,7 @@ fn news_in(state: State, seat: Seat, number: Int) -> Text {
 
 fn briefing(trial: Trial, seat: Seat) -> Text {
   "START {seat.role.name} in trial {seat.trial}\n"
+    + (if trial.round is some(round) { "INFO Round {round.number} of {round.last}.\n" } else { "" })
     + "INFO {task_of(seat.role)}\n"
     + "INFO {commands_of(seat.role)}\n"
     + "INFO Write compass words in full, and squares like C4. Left and right are the walker's own.\n"

@@ -978,3 +978,113 @@ test "whatever fails, a booking that was confirmed is kept" {
     for row in ask_lab("BOOKINGS") { expect row.starts_with("1,E1,true,") }
   })
 }
+
+// ## Rounds
+
+const waiting = "WAIT for a partner\n"
+
+// A booking's rounds played and its status.
+fn progress(booking: Int) -> Text { cells_of(ask_lab("BOOKINGS")[booking - 1])[6..].join(",") }
+
+fn expect_turned_away(line: Str, reason: Str) {
+  reply = write_bytes("stranger", "{line}\n", 1s)
+  expect is_refused(reply.bytes().utf8_lossy(), reason) and reply.is_closed()
+  close("stranger")
+}
+
+fn expect_over(codes: Codes) {
+  for code in [codes.guide, codes.walker] { expect_turned_away("JOIN {code}", "over") }
+}
+
+// `round` is written like "1 of 3".
+fn round_briefing(role: Str, trial: Int, round: Str, map: Str) -> Text {
+  own = if role == "guide" { guides_briefing } else { walkers_briefing }
+  "START {role} in trial {trial}\nINFO Round {round}.\n{own}\n{shared_briefing}\n{map}"
+}
+
+// Takes what the walker was sent as a round began, and returns the guide's map and a model.
+fn expect_round(walkers: Str, trial: Int, round: Str) -> (Text, Model) {
+  guides = receive("guide")
+  map = send("guide", "MAP")
+  cells = trial_cells(trial)
+  model = Model(map, cells.condition, cells.degrees)
+  expect guides == round_briefing("guide", trial, round, map)
+  expect walkers == round_briefing("walker", trial, round, model.walkers_map())
+  (map, model)
+}
+
+// Joins on new connections, as "guide" and "walker".
+fn join_round(codes: Codes, trial: Int, round: Str) -> (Text, Model) {
+  expect send("guide", "JOIN {codes.guide}") == waiting
+  expect_round(send("walker", "JOIN {codes.walker}"), trial, round)
+}
+
+fn walk_to_end(take model: Model) {
+  while model.distance() > 0 { expect_go(edit model, plain.compass[model.best_way()]) }
+}
+
+fn hang_up_both() {
+  close("guide")
+  close("walker")
+}
+
+fn turn_of(trial: Int) -> (Text, Int) {
+  cells = trial_cells(trial)
+  (cells.condition, cells.degrees)
+}
+
+test "participants are paired as they were booked, and walk-ins with each other" {
+  with_server(() => {
+    (first, second) = (book("p01 p02 2"), book("p03 p04 1"))
+    expect send("p02", "JOIN {first.walker}") == waiting
+    expect send("early", "JOIN") == waiting
+    expect send("p03", "JOIN {second.guide}") == waiting
+
+    expect send("p04", "join {second.walker.lower_ascii()}")
+      .starts_with("START walker in trial 1\nINFO Round 1 of 1.\n")
+    expect receive("p03").starts_with("START guide in trial 1\nINFO Round 1 of 1.\n")
+    for name in ["p02", "early"] { expect is_refused(send(name, "SAY hello"), "waiting") }
+    expect (progress(1), progress(2)) == ("0,booked", "0,begun")
+
+    expect send("p01", "JOIN {first.guide}").starts_with("START guide in trial 2\n")
+    expect receive("p02").starts_with("START walker in trial 2\nINFO Round 1 of 2.\n")
+    expect send("late", "JOIN").starts_with("START walker in trial 3\n{walkers_briefing}")
+    expect receive("early").starts_with("START guide in trial 3\n{guides_briefing}")
+  })
+}
+
+test "a code is refused unless its booking has a round left" {
+  with_server(() => {
+    codes = book("p01 p02 1")
+    for code in ["nonsense", "p01", codes.guide[1..], "{codes.guide}A", "{codes.guide} 1"] {
+      expect_turned_away("JOIN {code}", "code")
+    }
+
+    model = join_round(codes, 1, "1 of 1").1
+    if each(true, false) {
+      walk_to_end(model)
+      expect progress(1) == "1,finished"
+    } else {
+      expect send("guide", "QUIT") == "BYE\n"
+      expect receive("walker") == "END guide_left\n"
+      expect progress(1) == "0,abandoned"
+    }
+
+    expect_over(codes)
+  })
+}
+
+test "a round that a shutdown interrupts is repeated, with the same turn" {
+  with_server(() => {
+    codes = book("p01 p02 2")
+    for trial in 1..=5 {
+      _ = join_round(codes, trial, "1 of 2")
+      expect turn_of(trial) == turn_of(1)
+      send_sigterm()
+      for name in ["guide", "walker"] { expect receive(name) == "END interrupted\n" }
+      hang_up_both()
+      start([])
+      expect progress(1) == "0,begun"
+    }
+  })
+}

@@ -1,13 +1,14 @@
 // Parses the lines that callers send. README.md lists the commands.
-import ./booking { ParticipantId, RoundNumber }
+import ./booking { ParticipantId }
 import ./grid { Move }
 import ./rejection { Rejection }
+import ./trial { RoundNumber }
 import ./vocabulary
 
 pub const max_line_size = 1_024
 
-// A connection's first line.
-pub type Opening = join | lab(token: Text)
+// A connection's first line. A walk-in has no code.
+pub type Opening = join(code: Text?) | lab(token: Text)
 
 // A volunteer's later lines.
 pub type Command = say(Text) | go(Move) | map | quit
@@ -25,7 +26,8 @@ pub type Query =
 pub fn parse_opening(line: [u8]) -> Opening {
   (verb, rest) = cut_verb(line)
   match (verb[..], rest.trim()) {
-    ("JOIN", "") => :join
+    ("JOIN", "") => :join(none)
+    ("JOIN", code) => :join(code.upper_ascii())
     ("LAB", token) => :lab(token)
     else => fail Rejection.unknown
   }

@@ -1,6 +1,6 @@
 // The rows of the tables that the lab can ask for.
 import csv
-import ./booking { Status }
+import ./booking { Status, played_after, status_after }
 import ./condition { Condition }
 import ./grid { Move }
 import ./score { Score }
@@ -72,6 +72,7 @@ pub BookingRow is csv.Csv
 
 pub fn booking_row(state: State, number: Int) -> BookingRow {
   booking = state.booking(number)
+  latest = state.latest_trial(booking)
   BookingRow {
     booking: number,
     guide: booking.guide.id,
@@ -79,8 +80,8 @@ pub fn booking_row(state: State, number: Int) -> BookingRow {
     guide_code: booking.guide.code,
     walker_code: booking.walker.code,
     rounds: booking.rounds,
-    played: 0,
-    status: :booked,
+    played: played_after(latest),
+    status: status_after(latest),
   }
 }
 

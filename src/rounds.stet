@@ -1,4 +1,4 @@
-// The saved bookings.
+// The saved bookings, and how their participants are seated for each round.
 part of state
 
 // Both keys are in capitals, so that neither depends on case.
@@ -27,4 +27,47 @@ pub fn State.book(edit self, take booking: Booking) -> Int {
 
 pub fn State.booking(self, number: Int) -> Booking {
   @bookings.get(number) else panic("bookings are numbered without gaps, and never removed")
+}
+
+pub fn State.latest_trial(self, booking: Booking) -> Trial? {
+  @trials.get(try booking.latest_trial) else panic("a trial is never removed")
+}
+
+// Seats the participant who has this code, which is given in capitals.
+pub fn State.join_booking(edit self, caller: CallerId, code: Str, seed: u64, now: Moment) -> Seat {
+  (number, booking) = @bookings.find(it => it.code, code) else fail Rejection.code
+  if status_after(@latest_trial(booking)) is :finished | :abandoned { fail Rejection.over }
+
+  role: Role = if code == booking.guide.code { :guide } else { :walker }
+  _ = @bookings.update(number, row => row.set_caller(role, caller))
+  @seats.insert(caller, Seat { trial: no_trial, role, booking: number })
+  @begin_round_if_ready(number, seed, now)
+  @seats.get(caller) else panic("the caller has just been seated")
+}
+
+fn State.begin_round_if_ready(edit self, number: Int, seed: u64, now: Moment) {
+  guide = @ready_caller(number, :guide) else return
+  walker = @ready_caller(number, :walker) else return
+  var booking = @booking(number)
+  trial = @trials.size() + 1
+  if @latest_trial(booking) is some(latest) {
+    var rng = random.new(seed)
+    next =
+      latest.next_trial(edit rng, now) else panic("a pair is ready only if it has a round left")
+    @trials.insert(trial, next)
+  } else {
+    first = Round { booking: number, number: 1, last: booking.rounds, is_first_trial: true }
+    @begin_first_trial(trial, first, seed, now)
+  }
+
+  booking.latest_trial = trial
+  @bookings.put(number, booking)
+  @seats.put(guide, Seat { trial, role: :guide, booking: number })
+  @seats.put(walker, Seat { trial, role: :walker, booking: number })
+}
+
+// A participant is ready while their connection has a waiting seat.
+fn State.ready_caller(self, booking: Int, role: Role) -> CallerId? {
+  caller = try @booking(booking).caller(role)
+  if (try @seats.get(caller)).is_waiting() { caller } else { none }
 }

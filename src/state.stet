@@ -5,7 +5,7 @@ import random
 import uuid
 import server/saved_state
 import server/store
-import ./booking { Booking }
+import ./booking { Booking, status_after }
 import ./clarity
 import ./condition { Condition }
 import ./grid { Move, Pose }
@@ -13,7 +13,7 @@ import ./rejection { Rejection }
 import ./routes
 import ./score { Event, Score }
 import ./town
-import ./trial { Outcome, Role, Trial }
+import ./trial { Outcome, Role, Round, Trial }
 
 // This bounds what one pair can make the relay store. A walk needs a few dozen.
 pub const max_actions = 2_000
@@ -24,8 +24,8 @@ pub type CallerId = uuid.Uuid
 // Trials are numbered from 1, so none has this number.
 const no_trial = 0
 
-// A volunteer's place in the experiment.
-pub data Seat { trial: Int, role: Role }
+// A volunteer's place in the experiment. A walk-in has no booking.
+pub data Seat { trial: Int, role: Role, booking: Int? = none }
 
 pub fn Seat.is_waiting(self) -> Bool { @trial == no_trial }
 
@@ -38,17 +38,27 @@ pub type Action =
 // One line of a trial's transcript.
 pub data Entry { at: Moment, action: Action }
 
-data SeatIndexes { trial: store.Index<Int> }
+// Those who are waiting are listed under their booking, or else under this number.
+const walk_ins = 0
+
+data SeatIndexes { waiting: store.Index<Int> }
 
 SeatIndexes is store.Indexes<CallerId, Seat> {
-  fn add_keys(edit self, _caller: CallerId, seat: Seat) { @trial.add(seat.trial) }
+  fn add_keys(edit self, _caller: CallerId, seat: Seat) {
+    if seat.is_waiting() { @waiting.add(seat.booking else walk_ins) }
+  }
 }
 
-pub data TrialIndexes { condition: store.Index<Int>, running: store.Index<Int> }
+pub data TrialIndexes {
+  condition: store.Index<Int>,
+  pairs: store.Index<Int>,  // by condition too, but with only each pair's first trial
+  running: store.Index<Int>,
+}
 
 pub TrialIndexes is store.Indexes<Int, Trial> {
   fn add_keys(edit self, number: Int, trial: Trial) {
     @condition.add(Int(trial.condition))
+    if trial.is_pairs_first() { @pairs.add(Int(trial.condition)) }
     if trial.is_running() { @running.add(number) }
   }
 }
@@ -135,55 +145,59 @@ spec fn Action.event(self) -> Event {
 const max_count = 1 << 50
 
 fn State.pair_counts(self) -> condition.Counts {
-  claim every each: Condition { result[Int(each)] == min(@trials_in(each).size(), max_count) }
+  claim every each: Condition { result[Int(each)] == min(@pairs_in(each).size(), max_count) }
 
   Condition.all.map(each => @pair_count(each))
 }
 
 fn State.pair_count(self, condition: Condition) -> Int {
-  claim result == min(@trials_in(condition).size(), max_count)
+  claim result == min(@pairs_in(condition).size(), max_count)
 
-  @trials.count_by(it => it.condition, Int(condition))
+  @trials.count_by(it => it.pairs, Int(condition))
 }
 
 // These are picked by each trial's own condition, so that the proof doesn't trust the index.
-spec fn State.trials_in(self, condition: Condition) -> SpecMap<Int, Trial> {
-  @trials.contents().filter((_, trial) => trial.condition == condition)
+spec fn State.pairs_in(self, condition: Condition) -> SpecMap<Int, Trial> {
+  @trials.contents().filter((_, trial) => trial.is_pairs_first() and trial.condition == condition)
 }
 
 spec fn State.is_balanced(self) -> Bool {
   every first: Condition {
-    every second: Condition { @trials_in(first).size() - @trials_in(second).size() <= 1 }
+    every second: Condition { @pairs_in(first).size() - @pairs_in(second).size() <= 1 }
   }
 }
 
 spec fn State.has_counts_of(self, other: State) -> Bool {
-  every each: Condition { @trials_in(each).size() == other.trials_in(each).size() }
+  every each: Condition { @pairs_in(each).size() == other.pairs_in(each).size() }
 }
 
 pub proof fn begins_balanced() { claim State {}.is_balanced() }
+
+spec fn State.has_pair_at(self, number: Int, condition: Condition) -> Bool {
+  @trials.row(number) is some(trial) and trial.is_pairs_first() and trial.condition == condition
+}
 
 // Changing one trial moves only that trial from one count to another.
 proof fn counts_follow(before: State, after: State, number: Int) {
   require after.trials.differs_only_at(before.trials, number)
   claim every each: Condition {
-    after.trials_in(each).size() - Int(after.trials.row(number)?.condition == each)
-      == before.trials_in(each).size() - Int(before.trials.row(number)?.condition == each)
+    after.pairs_in(each).size() - Int(after.has_pair_at(number, each))
+      == before.pairs_in(each).size() - Int(before.has_pair_at(number, each))
   } by {
-    prove after.trials_in(each).without(number) == before.trials_in(each).without(number)
+    prove after.pairs_in(each).without(number) == before.pairs_in(each).without(number)
   }
 }
 
 // ## Seats
 
-// The first of each two callers waits as the guide, and the second begins the trial as its walker.
+// The first of each two walk-ins waits as the guide, and the second begins the trial as its walker.
 pub fn State.join(edit self, caller: CallerId, seed: u64, now: Moment) -> Seat {
   claim if (old self).is_balanced() { @is_balanced() }
 
   var seat = Seat { trial: no_trial, role: :guide }
-  if @seats.all_with_key(it => it.trial, no_trial).keys().first() is some(guide) {
+  if @seats.all_with_key(it => it.waiting, walk_ins).keys().first() is some(guide) {
     number = @trials.size() + 1
-    @begin_trial(number, seed, now)
+    @begin_first_trial(number, none, seed, now)
     @seats.put(guide, Seat { trial: number, role: :guide })
     seat = Seat { trial: number, role: :walker }
   }
@@ -232,7 +246,7 @@ pub fn State.leave(edit self, caller: CallerId, departure: Departure, now: Momen
 pub fn State.interrupt(edit self, now: Moment) {
   claim @has_counts_of(old self)
 
-  for caller in @seats.all_with_key(it => it.trial, no_trial).keys() { @seats.remove(caller) }
+  for caller in @seats.all_by(it => it.waiting).keys() { @seats.remove(caller) }
 
   for number in @trials.all_by(it => it.running).keys() { @stop_trial(number, :interrupted, now) }
 }
@@ -243,13 +257,13 @@ pub fn State.restart(edit self, now: Moment) {
   @seats.clear()
 }
 
-fn State.begin_trial(edit self, number: Int, seed: u64, now: Moment) {
+fn State.begin_first_trial(edit self, number: Int, round: Round?, seed: u64, now: Moment) {
   claim if (old self).is_balanced() { @is_balanced() }
 
   if @trials.size() >= max_count { panic("the index can count every trial") }
   var rng = random.new(seed)
   assigned = condition.assign(@pair_counts(), edit rng)
-  @trials.insert(number, Trial(assigned, edit rng, now))
+  @trials.insert(number, Trial(assigned, edit rng, now, round))
   proof counts_follow(old self, self, number)
 }
 
@@ -351,7 +365,9 @@ fn State.running_trial_of(self, seat: Seat) -> Trial {
 
 // Saves a trial along with the entry for the action that it has just counted.
 fn State.record(edit self, number: Int, take trial: Trial, take entry: Entry) {
-  claim if (old @trials).row(number)?.condition == trial.condition { @has_counts_of(old self) }
+  claim if (old @trials).row(number) is some(was) and trial.has_setup_of(was) {
+    @has_counts_of(old self)
+  }
 
   if trial.actions() >= max_actions { trial.stop(:exhausted, entry.at) }
   @entries.insert((number, trial.actions()), entry)

@@ -22,7 +22,7 @@ pub fn handle_connection(edit connection: listener.Connection, tokens: config.To
   // Any other line closes the connection, since the caller may be speaking another protocol.
   opening = protocol.parse_opening(line) catch reason { return connection.send(reason.reply()) }
   match opening {
-    :join => volunteer.take_part(edit connection)
+    :join(code) => volunteer.take_part(edit connection, code)
     :lab(token) => lab.answer_queries(edit connection, token, tokens)
   }
 }

@@ -25,6 +25,14 @@ pub type Outcome =
 
 pub data Ending { outcome: Outcome, at: Moment }
 
+const max_rounds = 20
+
+pub type RoundNumber = Int where 1 <= it <= max_rounds
+
+// Where a trial stands in a booked pair's session. Round 1 may be repeated, so its number doesn't
+// say whether the trial is the pair's first.
+pub data Round { booking: Int, number: RoundNumber, last: RoundNumber, is_first_trial: Bool }
+
 pub type Trial {
   pub readonly condition: Condition,
   pub readonly town: Town,
@@ -34,6 +42,7 @@ pub type Trial {
   pub readonly walker: Pose,
   pub readonly score: Score,
   pub readonly ending: Ending? = none,
+  pub readonly round: Round? = none,  // none for walk-ins
 }
   claim @twist != View {} and @twist.is_mirrored == @condition.is_mirrored
 
@@ -44,7 +53,12 @@ pub type Trial {
 
 pub Trial is store.Row
 
-pub fn Trial.new(condition: Condition, edit rng: random.Rng, now: Moment) -> Trial {
+pub fn Trial.new(
+  condition: Condition,
+  edit rng: random.Rng,
+  now: Moment,
+  round: Round? = none,
+) -> Trial {
   claim result.condition == condition
 
   new_town = Town(rng.next())
@@ -56,10 +70,34 @@ pub fn Trial.new(condition: Condition, edit rng: random.Rng, now: Moment) -> Tri
     walker: new_town.start,
     score: Score(town.route_length),
     town: new_town,
+    round,
   }
 }
 
 pub fn Trial.is_running(self) -> Bool { @ending is none }
+
+pub fn Trial.is_played(self) -> Bool { @ending?.outcome is some(:arrived | :exhausted) }
+
+// A pair counts toward its condition by its first trial.
+pub fn Trial.is_pairs_first(self) -> Bool { @round?.is_first_trial else true }
+
+// The round that the pair has next, if this trial has ended and their booking goes on.
+pub fn Trial.next_round(self) -> Round? {
+  again = Round { ..try @round, is_first_trial: false }
+  match (try @ending).outcome {
+    :interrupted => again
+    :arrived | :exhausted if again.number < again.last => Round {
+      ..again,
+      number: again.number + 1,
+    }
+    :arrived | :exhausted | :guide_left | :walker_left => none
+  }
+}
+
+// That round's trial, which has a new town but the same condition and twist.
+pub fn Trial.next_trial(self, edit rng: random.Rng, now: Moment) -> Trial? {
+  Trial { ..Trial(@condition, edit rng, now, try @next_round()), twist: @twist }
+}
 
 pub spec fn Trial.has_setup_of(self, other: Trial) -> Bool {
   @condition == other.condition
@@ -67,6 +105,7 @@ pub spec fn Trial.has_setup_of(self, other: Trial) -> Bool {
     and @guide_view == other.guide_view
     and @twist == other.twist
     and @started == other.started
+    and @round == other.round
 }
 
 // The number of moves and messages so far.

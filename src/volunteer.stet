@@ -19,16 +19,9 @@ const max_silence_in_trial = 1h
 // put down to the relay, unless the volunteer has already been seen to leave.
 unique type Caller { id: CallerId } cleanup leave(id, :cut_off)
 
-pub fn take_part(edit connection: listener.Connection) {
+pub fn take_part(edit connection: listener.Connection, code: Text?) {
   caller = Caller { id: uuid.v4(Random.bytes(16)) }
-  seed = Random.bytes(8).load_le64(0)
-  seat = database.change(
-    rules.no_caller(),
-    (state, tx) => state.join(caller.id, seed, tx.now),
-  ) catch e {
-    return connection.send(rejection.of_store_failure(e).reply())
-  }
-
+  seat = join(caller.id, code) catch reason { return connection.send(reason.reply()) }
   var shown = Feed(caller.id, seat)
   follow_trial(edit connection, edit shown) catch reason {
     if reason is :draining {
@@ -40,6 +33,18 @@ pub fn take_part(edit connection: listener.Connection) {
   }
 
   leave(caller.id, :left)
+}
+
+fn new_seed() -> u64 { Random.bytes(8).load_le64(0) }
+
+fn join(id: CallerId, code: Text?) -> Seat {
+  seed = new_seed()
+  database.change(rules.no_caller(), (state, tx) => {
+    given = code else return state.join(id, seed, tx.now)
+    state.join_booking(id, given, seed, tx.now)
+  }) catch error.Error(failure) {
+    fail rejection.of_store_failure(failure)
+  }
 }
 
 // The partner's last line may still be on its way to disk, and could be the step that arrives. So

@@ -7,10 +7,11 @@ import ./trial { Role, Trial }
 // A connection that has fallen behind catches up in batches, so that it needs little memory.
 const entries_per_batch = 8
 
-// How much of the trial one volunteer has been sent.
+// How much of the trial one volunteer has been sent. It starts afresh after each round.
 pub type Feed {
   pub readonly caller: CallerId,
   pub readonly seat: Seat,
+  pub readonly last_trial: Int? = none,  // that of the round before
   pub readonly is_briefed: Bool = false,
   entries_read: Int = 0,
   pub readonly is_over: Bool = false,
@@ -20,7 +21,11 @@ pub fn Feed.new(caller: CallerId, seat: Seat) -> Feed { Feed { caller, seat } }
 
 // The seat that the next lines are for, since a trial may have begun while the volunteer waited.
 pub fn Feed.next_seat(self, state: State) -> Seat {
-  if @seat.is_waiting() and state.seat_of(@caller) is some(seat) { seat } else { @seat }
+  if @seat.is_waiting() and state.seat_of(@caller) is some(seat) and seat.trial != @last_trial {
+    seat
+  } else {
+    @seat
+  }
 }
 
 pub fn Feed.is_behind(self, state: State) -> Bool {
@@ -41,7 +46,12 @@ pub fn Feed.advance(edit self, state: State) -> Text {
 
   if trial.ending is some(ending) and @entries_read == trial.actions() {
     lines.add("END {ending.outcome.name}\n")
-    @is_over = true
+    if trial.is_played() and trial.next_round() is not none {
+      lines.add("WAIT send NEXT when ready\n")
+      self = Feed { caller: @caller, seat: @seat.waiting(), last_trial: @seat.trial }
+    } else {
+      @is_over = true
+    }
   }
 
   lines

@@ -982,6 +982,15 @@ test "whatever fails, a booking that was confirmed is kept" {
 // ## Rounds
 
 const waiting = "WAIT for a partner\n"
+const round_ending = "END arrived\nWAIT send NEXT when ready\n"
+const closed = "(closed)"
+const last_ending = "END arrived\n{closed}"
+
+// Returns what arrives within a second, with a mark at the end if the relay then hangs up.
+fn exchange(connection: Str, text: Str = "") -> Text {
+  reply = write_bytes(connection, text, 1s)
+  reply.bytes().utf8_lossy() + if reply.is_closed() { closed } else { "" }
+}
 
 // A booking's rounds played and its status.
 fn progress(booking: Int) -> Text { cells_of(ask_lab("BOOKINGS")[booking - 1])[6..].join(",") }
@@ -1019,8 +1028,30 @@ fn join_round(codes: Codes, trial: Int, round: Str) -> (Text, Model) {
   expect_round(send("walker", "JOIN {codes.walker}"), trial, round)
 }
 
-fn walk_to_end(take model: Model) {
-  while model.distance() > 0 { expect_go(edit model, plain.compass[model.best_way()]) }
+fn next_round(trial: Int, round: Str) -> (Text, Model) {
+  expect send("guide", "NEXT") == "OK\n"
+  walkers = send("walker", "next")
+  expect walkers.starts_with("OK\n")
+  expect_round(walkers.trim_prefix("OK\n"), trial, round)
+}
+
+// Takes a shortest route, and returns what the walker is sent after its last step.
+fn walk_to_end(edit model: Model) -> Text {
+  var lines = "", replies = ""
+  while model.distance() > 0 {
+    word = plain.compass[model.best_way()]
+    lines.add("GO {word}\n")
+    replies.add(model.go(word))
+  }
+
+  told = exchange("walker", lines)
+  expect told.starts_with(replies)
+  told[replies.size..]
+}
+
+fn arrive(take model: Model, ending: Str) {
+  expect walk_to_end(edit model) == ending
+  expect exchange("guide") == ending
 }
 
 fn hang_up_both() {
@@ -1062,7 +1093,7 @@ test "a code is refused unless its booking has a round left" {
 
     model = join_round(codes, 1, "1 of 1").1
     if each(true, false) {
-      walk_to_end(model)
+      arrive(model, last_ending)
       expect progress(1) == "1,finished"
     } else {
       expect send("guide", "QUIT") == "BYE\n"
@@ -1086,5 +1117,104 @@ test "a round that a shutdown interrupts is repeated, with the same turn" {
       start([])
       expect progress(1) == "0,begun"
     }
+  })
+}
+
+test "the next round starts when both are ready, and the last one finishes the booking" {
+  with_server(() => {
+    codes = book("p01 p02 2")
+    (first_map, first) = join_round(codes, 1, "1 of 2")
+    arrive(first, round_ending)
+    for line in ["GO north", "SAY hello", "MAP"] {
+      expect is_refused(send("walker", line), "waiting")
+    }
+
+    expect send("guide", "NEXT\nNEXT\nQUIT") == "OK\nOK\nBYE\n"
+    expect send("walker", "NEXT") == "OK\n"
+    expect progress(1) == "1,begun"
+
+    close("guide")
+    guides = send("guide", "JOIN {codes.guide}")
+    map = send("guide", "MAP")
+    (condition, degrees) = turn_of(1)
+    second = Model(map, condition, degrees)
+    expect guides == round_briefing("guide", 2, "2 of 2", map) and map != first_map
+    expect receive("walker") == round_briefing("walker", 2, "2 of 2", second.walkers_map())
+    arrive(second, last_ending)
+
+    expect turn_of(2) == turn_of(1)
+    expect progress(1) == "2,finished"
+    expect_over(codes)
+  })
+}
+
+test "NEXT is only for a participant who isn't in a round" {
+  with_server(() => {
+    codes = book("p01 p02 2")
+    _ = send("walk-in", "JOIN")
+    expect is_refused(send("walk-in", "NEXT"), "unknown")
+    expect send("guide", "JOIN {codes.guide}\nNEXT") == waiting + "OK\n"
+    model = expect_round(send("walker", "JOIN {codes.walker}"), 1, "1 of 2").1
+    expect is_refused(send("guide", "NEXT"), "unknown")
+
+    // Neither of the guide's counts for the second round.
+    arrive(model, round_ending)
+    expect send("walker", "NEXT") == "OK\n"
+    for line in ["GO north", "GO up", "SAY all right", "SAY hello", "MAP", "NEXT 2", "JOIN"] {
+      expect send("guide", line) == send("walk-in", line)
+    }
+  })
+}
+
+test "when both send NEXT at once, and again, one round starts" {
+  with_server(() => {
+    arrive(join_round(book("p01 p02 3"), 1, "1 of 3").1, round_ending)
+    replies = simulate(
+      only: [],
+      () => tasks.map(["guide", "walker"], name => send(name, "NEXT\nNEXT") + receive(name)),
+    )
+    for reply in replies {
+      (before, after) = reply.cut_text("START ")
+      expect reply.count("INFO Round 2 of 3.\n") == 1
+      expect before == if (after else "").contains("ERR unknown") { "OK\n" } else { "OK\nOK\n" }
+    }
+
+    expect ask_lab("TRIALS").size == 2
+  })
+}
+
+test "an exhausted round is played, and the next has its own moves and messages" {
+  with_server(() => {
+    _ = join_round(book("p01 p02 2"), 1, "1 of 2")
+    _ = send("walker", "GO B2\n".repeat(1_999) + "SAY lost")
+    wait(2m)
+    expect receive("guide") == "HEARD lost\nEND exhausted\nWAIT send NEXT when ready\n"
+    _ = receive("walker")
+    expect progress(1) == "1,begun"
+
+    var model = next_round(2, "2 of 2").1
+    expect_say(edit model, "guide", "go north")
+    expect_records(model, 2, "running")
+  })
+}
+
+test "a participant has 30 minutes between rounds, however quiet they were in the last" {
+  with_server(() => {
+    codes = book("p01 p02 2")
+    model = join_round(codes, 1, "1 of 2").1
+    wait(each(0m, 20m, 50m))
+    arrive(model, round_ending)
+    wait(29m)
+    expect receive("guide") == ""
+    expect send("walker", "NEXT") == "OK\n"
+    wait(2m)
+    expect is_refused(receive("guide"), "idle")
+    wait(27m)
+    expect receive("walker") == ""
+    wait(2m)
+    expect is_refused(receive("walker"), "idle")
+
+    hang_up_both()
+    _ = join_round(codes, 2, "2 of 2")
   })
 }

@@ -11,7 +11,7 @@ pub const max_line_size = 1_024
 pub type Opening = join(code: Text?) | lab(token: Text)
 
 // A volunteer's later lines.
-pub type Command = say(Text) | go(Move) | map | quit
+pub type Command = say(Text) | go(Move) | map | next | quit
 
 // A researcher's later lines.
 pub type Query =
@@ -39,6 +39,7 @@ pub fn parse_command(line: [u8]) -> Command {
     ("SAY", message) if message != "" => :say(rest)
     ("GO", way) => :go(parse_move(way) else fail Rejection.move)
     ("MAP", "") => :map
+    ("NEXT", "") => :next
     ("QUIT", "") => :quit
     else => fail Rejection.unknown
   }

@@ -45,6 +45,16 @@ pub fn State.join_booking(edit self, caller: CallerId, code: Str, seed: u64, now
   @seats.get(caller) else panic("the caller has just been seated")
 }
 
+// Makes a participant ready for the round after the trial that they last saw. If they have already
+// moved on from that one, this does nothing.
+pub fn State.get_ready(edit self, caller: CallerId, last_trial: Int?, seed: u64, now: Moment) {
+  seat = @seats.get(caller) else return
+  if seat.trial != last_trial { return }
+  next = @trial_of(seat).next_round() else fail Rejection.unknown
+  @seats.put(caller, seat.waiting())
+  @begin_round_if_ready(next.booking, seed, now)
+}
+
 fn State.begin_round_if_ready(edit self, number: Int, seed: u64, now: Moment) {
   guide = @ready_caller(number, :guide) else return
   walker = @ready_caller(number, :walker) else return

@@ -29,6 +29,8 @@ pub data Seat { trial: Int, role: Role, booking: Int? = none }
 
 pub fn Seat.is_waiting(self) -> Bool { @trial == no_trial }
 
+pub fn Seat.waiting(self) -> Seat { Seat { ..self, trial: no_trial } }
+
 // A move is given as the walker asked for it, and `reached` as it is on the walker's map.
 pub type Action =
   | said(writer: Role, sent: Text, heard: Text)

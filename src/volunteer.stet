@@ -1,5 +1,5 @@
-// A volunteer's connection, from joining until their trial ends. A reply is sent only once its
-// change is on disk, and a partner is told only of what's on disk.
+// A volunteer's connection, from joining until their last trial ends. A reply is sent only once
+// its change is on disk, and a partner is told only of what's on disk.
 import error
 import tasks
 import uuid
@@ -73,40 +73,54 @@ fn catch_up(edit connection: listener.Connection, edit shown: Feed) {
 
 fn follow_trial(edit connection: listener.Connection, edit shown: Feed) {
   if shown.seat.is_waiting() { connection.send("WAIT for a partner\n") }
+
+  // The silence that a round ends with isn't held against the wait for the next.
+  var last_line_at = Clock.monotonic(), excused = 0s
   loop {
+    last_trial = shown.last_trial
     catch_up(edit connection, edit shown)
     if shown.is_over { return }
+    if shown.last_trial != last_trial { excused = Clock.monotonic() - last_line_at }
     connection.idle_timeout = if shown.is_briefed {
       max_silence_in_trial
     } else {
-      max_silence_waiting
-    }
-
-    news = database.watch(state => shown.is_behind(state)) catch _ {
-      fail listener.EndReason.stopped(:canceled)
-    }
-
-    connection.mark_idle()
-    line = connection.read_line_or(max_line_size, news.key, () => news.is_due()) catch :too_long {
-      connection.skip_line()
-      connection.send(Rejection.long.reply())
-      continue
+      max_silence_waiting + excused
     }
 
     // A typing mistake mustn't cost the lab a trial, so a refusal leaves the connection open.
-    reply = respond(shown.seat, line else continue) catch e {
+    reply = {
+      line = read_line_or_news(edit connection, shown) else continue
+      respond(shown, line)
+    } catch e {
       match e {
         Rejection(reason) => reason.reply()
         error.Error(failure) => rejection.of_store_failure(failure).reply()
+        listener.EndReason(reason) => fail reason
       }
     }
 
+    last_line_at = Clock.monotonic()
+    excused = 0s
     connection.send(reply else return connection.send("BYE\n"))
   }
 }
 
+// Returns none if there may be something to tell the volunteer first.
+fn read_line_or_news(edit connection: listener.Connection, shown: Feed) -> List<u8>? {
+  news = database.watch(state => shown.is_behind(state)) catch _ {
+    fail listener.EndReason.stopped(:canceled)
+  }
+
+  connection.mark_idle()
+  connection.read_line_or(max_line_size, news.key, () => news.is_due()) catch :too_long {
+    connection.skip_line()
+    fail Rejection.long
+  }
+}
+
 // Returns none if the volunteer has asked to leave.
-fn respond(seat: Seat, line: [u8]) -> Text? {
+fn respond(shown: Feed, line: [u8]) -> Text? {
+  seat = shown.seat
   match protocol.parse_command(line) {
     :say(message) => {
       database.change(rules.no_caller(), (state, tx) => state.say(seat, message, tx.now))
@@ -118,6 +132,15 @@ fn respond(seat: Seat, line: [u8]) -> Text? {
       "AT {pose.square.name()} facing {pose.facing.name}\n"
     }
     :map => feed.map_of(database.state().trial_of(seat), seat.role)
+    :next => {
+      if seat.booking is none or not seat.is_waiting() { fail Rejection.unknown }
+      seed = new_seed()
+      database.change(
+        rules.no_caller(),
+        (state, tx) => state.get_ready(shown.caller, shown.last_trial, seed, tx.now),
+      )
+      "OK\n"
+    }
     :quit => none
   }
 }

@@ -42,23 +42,20 @@ pub fn answer_queries(edit connection: listener.Connection, token: Str, tokens: 
 // Each answer comes from one snapshot, so it adds up even while pairs are walking.
 fn answer(edit connection: listener.Connection, state: State, query: Query) {
   match query {
-    :report => {
+    :report(round) => {
       conditions = Condition.all
       send_table(
         edit connection,
         conditions.size,
         _ => false,
-        i => report.condition_row(state, conditions[i]),
+        i => report.condition_row(state, conditions[i], round),
       )
     }
     :trials => send_table(
       edit connection,
       state.trials.size(),
       _ => false,
-      i => {
-        trial = state.trials.get(i + 1) else panic("trials are numbered without gaps")
-        report.trial_row(i + 1, trial)
-      },
+      i => report.trial_row(state, i + 1),
     )
     :transcript(number) => {
       trial = find_trial(state, number)

@@ -347,7 +347,7 @@ test "each table names its columns" {
         + "recoveries,messages_per_recovery"
     expect send("lab", "TRIALS").lines()[1]
       == "trial,condition,degrees,outcome,started,duration_ms,steps,extra_steps,bumps,wrong_turns,"
-        + "messages,recoveries,recovery_messages,unrecovered_messages"
+        + "messages,recoveries,recovery_messages,unrecovered_messages,booking,round,guide,walker"
     expect send("lab", "TRANSCRIPT 1") == "OK 1\nms,role,action,sent,received,distance\n"
   })
 }
@@ -477,14 +477,20 @@ const unclear_reply = `ERR unclear Reword it with phrases like "row 3", "this ro
   + `"row 3 to row 5", "correct" or "turn right".`
   + "\n"
 
-// The cells of a row of TRIALS, where the measures count as one.
-data TrialCells { condition: Text, degrees: Int, outcome: Text, measures: Text }
+// The cells of a row of TRIALS, where the measures count as one, and so do those after them.
+data TrialCells { condition: Text, degrees: Int, outcome: Text, measures: Text, booking: Text }
 
 fn trial_cells(number: Int) -> TrialCells {
   row = ask_lab("TRIALS")[number - 1]
   cells = row.split(',').list()
   degrees = cells[2].to_int() else panic("that's a number")
-  TrialCells { condition: cells[1], degrees, outcome: cells[3], measures: cells[6..].join(",") }
+  TrialCells {
+    condition: cells[1],
+    degrees,
+    outcome: cells[3],
+    measures: cells[6..14].join(","),
+    booking: cells[14..].join(","),
+  }
 }
 
 // Pairs up, and returns the guide's map and a model of the trial.
@@ -518,7 +524,7 @@ fn expect_go(edit model: Model, word: Str) {
   expect receive("guide") == ending
 }
 
-fn expect_records(model: Model, number: Int, outcome: Str) {
+fn expect_records(model: Model, number: Int, outcome: Str, booking: Str = ",1,,") {
   expect ask_lab("TRANSCRIPT {number}").map(row => without_time(row))
     == model.transcript.map(line => copy line.row)
   expect trial_cells(number) == TrialCells {
@@ -526,6 +532,7 @@ fn expect_records(model: Model, number: Int, outcome: Str) {
     degrees: model.degrees,
     outcome,
     measures: model.measures(),
+    booking,
   }
 }
 
@@ -1143,6 +1150,7 @@ test "the next round starts when both are ready, and the last one finishes the b
     arrive(second, last_ending)
 
     expect turn_of(2) == turn_of(1)
+    for round in 1..=2 { expect trial_cells(round).booking == "1,{round},p01,p02" }
     expect progress(1) == "2,finished"
     expect_over(codes)
   })
@@ -1194,7 +1202,7 @@ test "an exhausted round is played, and the next has its own moves and messages"
 
     var model = next_round(2, "2 of 2").1
     expect_say(edit model, "guide", "go north")
-    expect_records(model, 2, "running")
+    expect_records(model, 2, "running", "1,2,p01,p02")
   })
 }
 
@@ -1216,5 +1224,65 @@ test "a participant has 30 minutes between rounds, however quiet they were in th
 
     hang_up_both()
     _ = join_round(codes, 2, "2 of 2")
+  })
+}
+
+// ## Results by round
+
+// Each condition's numbers of pairs and of arrivals.
+fn tally(query: Str) -> Map<Text, (Int, Int)> {
+  Map.of(ask_lab(query), row => {
+    cells = cells_of(row)
+    numbers = cells[1..4].map(cell => cell.to_int() else panic("that's a number"))
+    (copy cells[0], (numbers[0], numbers[2]))
+  })
+}
+
+test "a pair counts once toward the balance, and in the report of each round that it played" {
+  with_server(() => {
+    var trial = 0
+    for rounds in 1..=9 {
+      codes = book("g{rounds} w{rounds} {rounds}")
+      for round in 1..=rounds {
+        trial += 1
+        name = "{round} of {rounds}"
+        begun = if round == 1 { join_round(codes, trial, name) } else { next_round(trial, name) }
+        expect turn_of(trial) == turn_of(trial - round + 1)
+        arrive(begun.1, if round == rounds { last_ending } else { round_ending })
+      }
+    }
+
+    expect tally("REPORT").values().sorted() == List.filled_by(9, i => (1, i + 1))
+    expect tally("REPORT 7").values().sorted() == List.filled(6, (0, 0)) + List.filled(3, (1, 1))
+    for round in [10, 20] {
+      expect tally("REPORT {round}").values() == List.filled(9, (0, 0))
+    }
+
+    for round in ["0", "21", "x", "-1", "1 2"] {
+      expect is_refused(send_as_lab("REPORT {round}"), "unknown")
+    }
+
+    for i in 0..18 { _ = send("walk-in-{i}", "JOIN") }
+
+    expect tally("REPORT").values().sorted() == List.filled_by(9, i => (2, i + 1))
+    expect tally("REPORT 1").values() == List.filled(9, (2, 1))
+  })
+}
+
+test "a round that a crash interrupts is repeated, and its pair still counts once" {
+  with_server(() => {
+    codes = book("p01 p02 2")
+    arrive(join_round(codes, 1, "1 of 2").1, round_ending)
+    _ = next_round(2, "2 of 2")
+    if each(true, false) { scenarios.kill() } else { power_loss() }
+    hang_up_both()
+    start([])
+    expect trial_cells(2).outcome == "interrupted"
+    expect ask_lab("BOOKINGS") == ["1,p01,p02,{codes.guide},{codes.walker},2,1,begun"]
+
+    arrive(join_round(codes, 3, "2 of 2").1, last_ending)
+    expect turn_of(3) == turn_of(1)
+    expect tally("REPORT").get(turn_of(1).0) == (1, 2)
+    expect tally("REPORT 2").get(turn_of(1).0) == (1, 1)
   })
 }

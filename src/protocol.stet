@@ -15,7 +15,7 @@ pub type Command = say(Text) | go(Move) | map | next | quit
 
 // A researcher's later lines.
 pub type Query =
-  | report
+  | report(round: RoundNumber?)
   | trials
   | transcript(trial: Int)
   | maps(trial: Int)
@@ -48,7 +48,8 @@ pub fn parse_command(line: [u8]) -> Command {
 pub fn parse_query(line: [u8]) -> Query {
   (verb, rest) = cut_verb(line)
   match (verb[..], rest.trim()) {
-    ("REPORT", "") => :report
+    ("REPORT", "") => :report(none)
+    ("REPORT", round) => :report(some(parse_round(round) else fail Rejection.unknown))
     ("TRIALS", "") => :trials
     ("TRANSCRIPT", number) => :transcript(parse_trial_number(number))
     ("MAPS", number) => :maps(parse_trial_number(number))

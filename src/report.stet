@@ -5,13 +5,13 @@ import ./condition { Condition }
 import ./grid { Move }
 import ./score { Score }
 import ./state { Entry, State }
-import ./trial { Role, Trial }
+import ./trial { Role, RoundNumber, Trial }
 
 // ## Conditions
 
 type Mean = Decimal(2)
 
-// The means and the recoveries are those of the pairs that arrived.
+// The means and the recoveries are those of the trials that arrived.
 pub data ConditionRow {
   condition: Text,
   pairs: Int,
@@ -26,11 +26,17 @@ pub data ConditionRow {
 
 pub ConditionRow is csv.Csv
 
-pub fn condition_row(state: State, condition: Condition) -> ConditionRow {
-  var pairs = 0, running = 0, arrivals = List<Score>()
+// With no round, this covers all of them.
+pub fn condition_row(
+  state: State,
+  condition: Condition,
+  round: RoundNumber? = none,
+) -> ConditionRow {
+  var walk_in_pairs = 0, bookings = Set<Int>(), running = 0, arrivals = List<Score>()
   for row in state.trials.all_with_key(it => it.condition, Int(condition)) {
     trial = row.value()
-    pairs += 1
+    if round is some(number) and trial.round_number() != number { continue }
+    if trial.round?.booking is some(booking) { bookings.add(booking) } else { walk_in_pairs += 1 }
     if trial.is_running() { running += 1 }
     if trial.ending?.outcome == :arrived { arrivals.push(trial.score) }
   }
@@ -39,7 +45,7 @@ pub fn condition_row(state: State, condition: Condition) -> ConditionRow {
   recoveries = arrivals.sum(score => score.recoveries)
   ConditionRow {
     condition: condition.name,
-    pairs,
+    pairs: walk_in_pairs + bookings.size,
     running,
     arrived,
     mean_wrong_turns: mean(arrivals.sum(score => score.wrong_turns), arrived),
@@ -102,11 +108,17 @@ pub data TrialRow {
   recoveries: Int,
   recovery_messages: Int,
   unrecovered_messages: Int,
+  booking: Int?,
+  round: Int,
+  guide: Text?,
+  walker: Text?,
 }
 
 pub TrialRow is csv.Csv
 
-pub fn trial_row(number: Int, trial: Trial) -> TrialRow {
+pub fn trial_row(state: State, number: Int) -> TrialRow {
+  trial = state.trials.get(number) else panic("trials are numbered without gaps")
+  booking = trial.round.map(round => state.booking(round.booking))
   score = trial.score
   TrialRow {
     trial: number,
@@ -123,6 +135,10 @@ pub fn trial_row(number: Int, trial: Trial) -> TrialRow {
     recoveries: score.recoveries,
     recovery_messages: score.recovery_messages,
     unrecovered_messages: score.unrecovered_messages(),
+    booking: trial.round?.booking,
+    round: trial.round_number(),
+    guide: booking?.guide.id,
+    walker: booking?.walker.id,
   }
 }
 

@@ -79,7 +79,7 @@ test "a trial's row has its score, even if it wasn't finished" {
   var state = State.new()
   play(edit state, "m+++--mmm+++-mmq")
   trial = state.trials.get(1) else panic("it was played")
-  expect trial_row(1, trial) == TrialRow {
+  expect trial_row(state, 1) == TrialRow {
     trial: 1,
     condition: trial.condition.name,
     degrees: [0, 90, 180, 270][trial.twist.turns],
@@ -94,5 +94,9 @@ test "a trial's row has its score, even if it wasn't finished" {
     recoveries: 1,
     recovery_messages: 3,
     unrecovered_messages: 2,
+    booking: none,
+    round: 1,
+    guide: none,
+    walker: none,
   }
 }

@@ -78,6 +78,9 @@ pub fn Trial.is_running(self) -> Bool { @ending is none }
 
 pub fn Trial.is_played(self) -> Bool { @ending?.outcome is some(:arrived | :exhausted) }
 
+// A walk-in pair's only trial counts as its round 1.
+pub fn Trial.round_number(self) -> RoundNumber { @round?.number else 1 }
+
 // A pair counts toward its condition by its first trial.
 pub fn Trial.is_pairs_first(self) -> Bool { @round?.is_first_trial else true }
 

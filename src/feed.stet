@@ -1,6 +1,7 @@
 // All that a volunteer is shown of their trial. privacy.stet proves that it gives nothing away.
 import ./drawing { Marks }
 import ./grid { Heading, Square }
+import ./rejection { Rejection }
 import ./state { CallerId, Seat, State }
 import ./trial { Role, Trial }
 
@@ -29,12 +30,18 @@ pub fn Feed.next_seat(self, state: State) -> Seat {
 }
 
 pub fn Feed.is_behind(self, state: State) -> Bool {
+  if state.has_replaced(@caller, @seat) { return true }
   trial = state.trials.get(@next_seat(state).trial) else return false
   not @is_briefed or @entries_read < trial.actions() or not trial.is_running()
 }
 
 // Returns the next lines to send.
 pub fn Feed.advance(edit self, state: State) -> Text {
+  if state.has_replaced(@caller, @seat) {
+    @is_over = true
+    return Rejection.replaced.reply()
+  }
+
   @seat = @next_seat(state)
   trial = state.trials.get(@seat.trial) else return ""
   var lines = if @is_briefed { "" } else { briefing(trial, @seat) }

@@ -3,6 +3,7 @@ import sim
 import tasks
 import server/scenarios {
   checkpoint, close, power_loss, send_sigterm, set_disk_fault, start, wait, write_bytes,
+  write_bytes_until,
 }
 import ./plain { Model }
 
@@ -347,7 +348,7 @@ test "each table names its columns" {
         + "recoveries,messages_per_recovery"
     expect send("lab", "TRIALS").lines()[1]
       == "trial,condition,degrees,outcome,started,duration_ms,steps,extra_steps,bumps,wrong_turns,"
-        + "messages,recoveries,recovery_messages,unrecovered_messages,booking,round,guide,walker"
+        + "messages,recoveries,recovery_messages,unrecovered_messages,booking,round,guide,walker,rejoins"
     expect send("lab", "TRANSCRIPT 1") == "OK 1\nms,role,action,sent,received,distance\n"
   })
 }
@@ -524,7 +525,7 @@ fn expect_go(edit model: Model, word: Str) {
   expect receive("guide") == ending
 }
 
-fn expect_records(model: Model, number: Int, outcome: Str, booking: Str = ",1,,") {
+fn expect_records(model: Model, number: Int, outcome: Str, booking: Str = ",1,,,0") {
   expect ask_lab("TRANSCRIPT {number}").map(row => without_time(row))
     == model.transcript.map(line => copy line.row)
   expect trial_cells(number) == TrialCells {
@@ -1150,7 +1151,7 @@ test "the next round starts when both are ready, and the last one finishes the b
     arrive(second, last_ending)
 
     expect turn_of(2) == turn_of(1)
-    for round in 1..=2 { expect trial_cells(round).booking == "1,{round},p01,p02" }
+    for round in 1..=2 { expect trial_cells(round).booking == "1,{round},p01,p02,0" }
     expect progress(1) == "2,finished"
     expect_over(codes)
   })
@@ -1202,7 +1203,7 @@ test "an exhausted round is played, and the next has its own moves and messages"
 
     var model = next_round(2, "2 of 2").1
     expect_say(edit model, "guide", "go north")
-    expect_records(model, 2, "running", "1,2,p01,p02")
+    expect_records(model, 2, "running", "1,2,p01,p02,0")
   })
 }
 
@@ -1284,5 +1285,74 @@ test "a round that a crash interrupts is repeated, and its pair still counts onc
     expect turn_of(3) == turn_of(1)
     expect tally("REPORT").get(turn_of(1).0) == (1, 2)
     expect tally("REPORT 2").get(turn_of(1).0) == (1, 1)
+  })
+}
+
+// ## Coming back
+
+const replaced = "ERR replaced Your code has been used on another connection.\n{closed}"
+
+test "a second connection takes a participant's place in a round, and their partner isn't told" {
+  with_server(() => {
+    codes = book("p01 p02 1")
+    var model = join_round(codes, 1, "1 of 1").1, heard = ""
+    for i in 0..20 {
+      expect send("guide", "SAY north {i}") == "OK\n"
+      heard.add("HEARD {model.say("guide", "north {i}")}\n")
+    }
+
+    expect receive("walker") == heard
+    expect_go(edit model, plain.compass[model.best_way()])
+    for (new, earlier) in [("spare", "walker"), ("walker", "spare")] {
+      expect send(new, "JOIN {codes.walker}")
+        == round_briefing("walker", 1, "1 of 1", model.walkers_map()) + heard
+      expect exchange(earlier) == replaced
+    }
+
+    expect_records(model, 1, "running", "1,1,p01,p02,2")
+    arrive(model, last_ending)
+  })
+}
+
+test "taking a participant's place between rounds makes them ready, and is no rejoin" {
+  with_server(() => {
+    codes = book("p01 p02 2")
+    expect send("spare", "JOIN {codes.guide}") == waiting
+    arrive(join_round(codes, 1, "1 of 2").1, round_ending)
+    expect exchange("spare") == replaced
+
+    expect send("spare", "JOIN {codes.guide}") == waiting
+    expect exchange("guide") == replaced
+    expect send("walker", "NEXT").starts_with("OK\nSTART walker in trial 2\n")
+    expect receive("spare").starts_with("START guide in trial 2\n")
+    for round in 1..=2 { expect trial_cells(round).booking == "1,{round},p01,p02,0" }
+  })
+}
+
+test "a line from a connection that's being replaced does nothing" {
+  line = each("SAY hello", "GO B2", "QUIT")
+  with_server(() => {
+    codes = book("p01 p02 1")
+    model = join_round(codes, 1, "1 of 1").1
+    set_disk_fault(:slow(300ms))
+    _ = write_bytes("spare", "JOIN {codes.walker}\n", 10ms)
+    told = write_bytes_until("walker", "{line}\n", 5s, reply => reply.is_closed())
+    expect told.bytes().utf8_lossy() + closed
+      == if line == "QUIT" { "BYE\n{closed}" } else { replaced }
+    expect_records(model, 1, "running", "1,1,p01,p02,1")
+  })
+}
+
+test "when each code is used on several connections at once, one of each stays" {
+  with_server(() => {
+    codes = book("p01 p02 1")
+    _ = simulate(only: [], () => tasks.map_index(6, i => {
+      write_bytes("caller-{i}", "JOIN {if i < 3 { codes.guide } else { codes.walker }}\n", 0s)
+    }))
+
+    wait(1s)
+    stays = List.filled_by(6, i => not exchange("caller-{i}").ends_with(replaced))
+    expect stays.chunks(3).all(three => three.count(has_stayed => has_stayed) == 1)
+    expect ask_lab("TRIALS").size == 1 and trial_cells(1).outcome == "running"
   })
 }

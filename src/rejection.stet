@@ -16,6 +16,7 @@ pub table Rejection | advice: Str {
   booking           | "BOOK takes two IDs and 1 to 20 rounds. An ID is a letter and up to 19 more letters or digits."
   taken             | "An ID can be booked only once."
   code              | "Send JOIN and the code that the lab gave you."
+  replaced          | "Your code has been used on another connection."
   idle              | "You were silent for too long."
   full              | "The relay has no room for another caller."
   down              | "The relay couldn't save that. Try again."

@@ -112,6 +112,7 @@ pub data TrialRow {
   round: Int,
   guide: Text?,
   walker: Text?,
+  rejoins: Int,
 }
 
 pub TrialRow is csv.Csv
@@ -139,6 +140,7 @@ pub fn trial_row(state: State, number: Int) -> TrialRow {
     round: trial.round_number(),
     guide: booking?.guide.id,
     walker: booking?.walker.id,
+    rejoins: trial.rejoins,
   }
 }
 

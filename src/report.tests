@@ -98,5 +98,6 @@ test "a trial's row has its score, even if it wasn't finished" {
     round: 1,
     guide: none,
     walker: none,
+    rejoins: 0,
   }
 }

@@ -33,16 +33,30 @@ pub fn State.latest_trial(self, booking: Booking) -> Trial? {
   @trials.get(try booking.latest_trial) else panic("a trial is never removed")
 }
 
-// Seats the participant who has this code, which is given in capitals.
+// Seats the participant who has this code, which is given in capitals. The caller takes the place
+// of any connection that they had before.
 pub fn State.join_booking(edit self, caller: CallerId, code: Str, seed: u64, now: Moment) -> Seat {
   (number, booking) = @bookings.find(it => it.code, code) else fail Rejection.code
-  if status_after(@latest_trial(booking)) is :finished | :abandoned { fail Rejection.over }
+  latest = @latest_trial(booking)
+  if status_after(latest) is :finished | :abandoned { fail Rejection.over }
 
   role: Role = if code == booking.guide.code { :guide } else { :walker }
+  if booking.caller(role) is some(earlier) { @seats.remove(earlier) }
   _ = @bookings.update(number, row => row.set_caller(role, caller))
-  @seats.insert(caller, Seat { trial: no_trial, role, booking: number })
-  @begin_round_if_ready(number, seed, now)
+  if booking.latest_trial is some(trial) and latest?.is_running() == true {
+    _ = @trials.update(trial, row => row.count_rejoin())
+    @seats.insert(caller, Seat { trial, role, booking: number })
+  } else {
+    @seats.insert(caller, Seat { trial: no_trial, role, booking: number })
+    @begin_round_if_ready(number, seed, now)
+  }
+
   @seats.get(caller) else panic("the caller has just been seated")
+}
+
+// True if the code that gave the caller this seat has since been used on another connection.
+pub fn State.has_replaced(self, caller: CallerId, seat: Seat) -> Bool {
+  seat.booking is some(number) and @booking(number).caller(seat.role) != caller
 }
 
 // Makes a participant ready for the round after the trial that they last saw. If they have already

@@ -43,6 +43,7 @@ pub type Trial {
   pub readonly score: Score,
   pub readonly ending: Ending? = none,
   pub readonly round: Round? = none,  // none for walk-ins
+  pub readonly rejoins: Size = 0,
 }
   claim @twist != View {} and @twist.is_mirrored == @condition.is_mirrored
 
@@ -194,6 +195,8 @@ pub fn Trial.go(edit self, move: Move, now: Moment) -> Bool {
   if @score.distance == 0 { @ending = Ending { outcome: :arrived, at: now } }
   true
 }
+
+pub fn Trial.count_rejoin(edit self) { @rejoins += 1 }
 
 // Ends the trial before the walker has arrived. One that's already over stays as it is.
 pub fn Trial.stop(edit self, outcome: Outcome, now: Moment) {

@@ -93,6 +93,7 @@ fn follow_trial(edit connection: listener.Connection, edit shown: Feed) {
       respond(shown, line)
     } catch e {
       match e {
+        Rejection(:replaced) => continue  // The feed says so, and closes the connection.
         Rejection(reason) => reason.reply()
         error.Error(failure) => rejection.of_store_failure(failure).reply()
         listener.EndReason(reason) => fail reason
@@ -120,14 +121,22 @@ fn read_line_or_news(edit connection: listener.Connection, shown: Feed) -> List<
 
 // Returns none if the volunteer has asked to leave.
 fn respond(shown: Feed, line: [u8]) -> Text? {
-  seat = shown.seat
+  (caller, seat) = (shown.caller, shown.seat)
   match protocol.parse_command(line) {
     :say(message) => {
-      database.change(rules.no_caller(), (state, tx) => state.say(seat, message, tx.now))
+      database.change(rules.no_caller(), (state, tx) => {
+        if state.has_replaced(caller, seat) { fail Rejection.replaced }
+        state.say(seat, message, tx.now)
+      })
+
       "OK\n"
     }
     :go(move) => {
-      reached = database.change(rules.no_caller(), (state, tx) => state.go(seat, move, tx.now))
+      reached = database.change(rules.no_caller(), (state, tx) => {
+        if state.has_replaced(caller, seat) { fail Rejection.replaced }
+        state.go(seat, move, tx.now)
+      })
+
       pose = reached else return "BLOCKED\n"
       "AT {pose.square.name()} facing {pose.facing.name}\n"
     }
@@ -137,7 +146,7 @@ fn respond(shown: Feed, line: [u8]) -> Text? {
       seed = new_seed()
       database.change(
         rules.no_caller(),
-        (state, tx) => state.get_ready(shown.caller, shown.last_trial, seed, tx.now),
+        (state, tx) => state.get_ready(caller, shown.last_trial, seed, tx.now),
       )
       "OK\n"
     }

@@ -34,6 +34,7 @@ fn serve(address: net.Address, tokens: config.Tokens) {
     port => Console.line("listening on {address.line_with_port(port)}"),
     connection => talk.handle_connection(edit connection, tokens),
     talk.send_goodbye,
+    background: volunteer.watch_absences,
   )
   if not has_listened { tasks.quit(1) }
 }

@@ -1356,3 +1356,116 @@ test "when each code is used on several connections at once, one of each stays" 
     expect ask_lab("TRIALS").size == 1 and trial_cells(1).outcome == "running"
   })
 }
+
+test "a participant who hangs up can come back to their round, and their partner carries on" {
+  with_server(() => {
+    codes = book("p01 p02 1")
+    (guides_map, begun) = join_round(codes, 1, "1 of 1")
+    var model = begun
+    expect_say(edit model, "guide", "one")
+    expect_say(edit model, "walker", "mine")
+    expect_go(edit model, plain.compass[model.best_way()])
+    close("walker")
+    expect send("guide", "SAY two") == "OK\n"
+    _ = model.say("guide", "two")
+    wait(4m)
+    expect send("walker", "JOIN {codes.walker}")
+      == round_briefing("walker", 1, "1 of 1", model.walkers_map()) + "HEARD one\nHEARD two\n"
+
+    expect send("spare", "JOIN {codes.guide}")
+      == round_briefing("guide", 1, "1 of 1", guides_map) + "HEARD mine\n"
+    expect exchange("guide") == replaced
+    wait(6m)
+    expect walk_to_end(edit model) == last_ending and exchange("spare") == last_ending
+    expect_records(model, 1, "arrived", "1,1,p01,p02,2")
+    expect model.measures() == "12,0,0,0,3,0,0,0" and model.transcript.size == 15
+  })
+}
+
+test "if both stay away, the round is put down to the one who went first" {
+  (first, second) = each(("walker", "guide"), ("guide", "walker"))
+  is_saved_late = each(false, true)
+  with_server(() => {
+    codes = book("p01 p02 3")
+    _ = join_round(codes, 1, "1 of 3")
+    close(first)
+    wait(2m)
+    close(second)
+    wait(2m)
+    expect trial_cells(1).outcome == "running"
+    if is_saved_late {
+      set_disk_fault(:full)
+      wait(4m)
+      set_disk_fault(:ok)
+    }
+
+    wait(2m)
+    expect trial_cells(1).outcome == "{first}_left"
+    expect progress(1) == "0,abandoned"
+    expect_over(codes)
+  })
+}
+
+test "a guide who is away when the walker arrives hasn't left" {
+  with_server(() => {
+    codes = book("p01 p02 3")
+    var model = join_round(codes, 1, "1 of 3").1
+    close("guide")
+    wait(1m)
+    expect walk_to_end(edit model) == round_ending
+    wait(each(1m, 10m))
+    expect progress(1) == "1,begun"
+    expect send("guide", "JOIN {codes.guide}") == waiting
+
+    // Nor does that absence end the next round.
+    _ = next_round(2, "2 of 3")
+    wait(6m)
+    expect trial_cells(2).outcome == "running"
+  })
+}
+
+test "each absence may last five minutes, and no longer" {
+  with_server(() => {
+    codes = book("p01 p02 2")
+    _ = join_round(codes, 1, "1 of 2")
+    close("guide")
+    wait(299s)
+    expect send("guide", "JOIN {codes.guide}").starts_with("START guide in trial 1\n")
+    close("guide")
+    wait(298s)
+    expect receive("walker") == ""
+    wait(500ms)
+    expect exchange("walker") == "END guide_left\n{closed}"
+  })
+}
+
+test "QUIT or an hour's silence in a round abandons the booking at once" {
+  with_server(() => {
+    _ = join_round(book("p01 p02 2"), 1, "1 of 2")
+    if each(true, false) {
+      _ = write_bytes("guide", "QUIT\n", 0s)
+      close("guide")
+    } else {
+      wait(59m)
+      _ = send("walker", "MAP")
+      wait(2m)
+    }
+
+    expect exchange("walker") == "END guide_left\n{closed}"
+    expect progress(1) == "0,abandoned"
+  })
+}
+
+test "a stop while both are away interrupts their round, however long it lasts" {
+  with_server(() => {
+    codes = book("p01 p02 2")
+    _ = join_round(codes, 1, "1 of 2")
+    hang_up_both()
+    wait(1m)
+    if each(true, false) { power_loss() } else { send_sigterm() }
+    wait(10m)
+    start([])
+    expect trial_cells(1).outcome == "interrupted"
+    _ = join_round(codes, 2, "1 of 2")
+  })
+}

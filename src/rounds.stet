@@ -95,3 +95,21 @@ fn State.ready_caller(self, booking: Int, role: Role) -> CallerId? {
   caller = try @booking(booking).caller(role)
   if (try @seats.get(caller)).is_waiting() { caller } else { none }
 }
+
+// ## Absences
+
+const max_absence = 5m
+
+// When the first of the seats that are being held has to be given up.
+pub fn State.next_deadline(self) -> Moment? {
+  (try @seats.all_by(it => it.held_until).limit(1).values().first()).held_until
+}
+
+// Gives up the seats whose time has run out. The earliest goes first, so that if both partners are
+// away, their round is put down to the one who went first.
+pub fn State.end_absences(edit self, now: Moment) {
+  for (caller, seat) in @seats.all_by(it => it.held_until).through(now).to_list() {
+    @seats.remove(caller)
+    @stop_trial(seat.trial, seat.role.leaving(), now)
+  }
+}

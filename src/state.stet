@@ -24,8 +24,13 @@ pub type CallerId = uuid.Uuid
 // Trials are numbered from 1, so none has this number.
 const no_trial = 0
 
-// A volunteer's place in the experiment. A walk-in has no booking.
-pub data Seat { trial: Int, role: Role, booking: Int? = none }
+// A volunteer's place in the experiment.
+pub data Seat {
+  trial: Int,
+  role: Role,
+  booking: Int? = none,        // none for a walk-in
+  held_until: Moment? = none,  // set once a participant has hung up in a round
+}
 
 pub fn Seat.is_waiting(self) -> Bool { @trial == no_trial }
 
@@ -43,11 +48,12 @@ pub data Entry { at: Moment, action: Action }
 // Those who are waiting are listed under their booking, or else under this number.
 const walk_ins = 0
 
-data SeatIndexes { waiting: store.Index<Int> }
+data SeatIndexes { waiting: store.Index<Int>, held_until: store.Index<Moment> }
 
 SeatIndexes is store.Indexes<CallerId, Seat> {
   fn add_keys(edit self, _caller: CallerId, seat: Seat) {
     if seat.is_waiting() { @waiting.add(seat.booking else walk_ins) }
+    if seat.held_until is some(deadline) { @held_until.add(deadline) }
   }
 }
 
@@ -210,20 +216,25 @@ pub fn State.join(edit self, caller: CallerId, seed: u64, now: Moment) -> Seat {
 
 pub fn State.seat_of(self, caller: CallerId) -> Seat? { @seats.get(caller) }
 
-// A volunteer is cut off when the relay ends their connection for a fault of its own.
-pub type Departure = left | cut_off
+pub type Departure =
+  | left     // They quit, or were silent for too long.
+  | hung_up  // Their connection closed or broke.
+  | cut_off  // The relay ended their connection for a fault of its own.
 
-// Gives up the caller's seat if they still have one, which ends their trial if it has begun.
+// Gives up the caller's seat if they still have one, which ends their trial if it has begun. But
+// a booked participant who hangs up in a round has their seat held for them.
 pub fn State.leave(edit self, caller: CallerId, departure: Departure, now: Moment) {
   claim @has_counts_of(old self)
 
   // **Blame.** This ends the caller's own trial and no other, and names them only if they left.
-  claim if (old @seats).row(caller) is some(seat) {
+  claim if (old @seats).row(caller) is some(seat)
+      and seat.held_until is none
+      and (departure is not :hung_up or seat.booking is none) {
     @trials.differs_only_at(old @trials, seat.trial)
       and if (old self).is_running(seat) {
         @trials.row(seat.trial)?.ending is some(ending) and match ending.outcome {
-          :guide_left => departure is :left and seat.role is :guide
-          :walker_left => departure is :left and seat.role is :walker
+          :guide_left => departure is not :cut_off and seat.role is :guide
+          :walker_left => departure is not :cut_off and seat.role is :walker
           :interrupted => departure is :cut_off
           :arrived | :exhausted => false
         }
@@ -233,13 +244,16 @@ pub fn State.leave(edit self, caller: CallerId, departure: Departure, now: Momen
   }
 
   seat = @seats.get(caller) else return
-  @seats.remove(caller)
-  outcome: Outcome = match (departure, seat.role) {
-    (:left, :guide) => :guide_left
-    (:left, :walker) => :walker_left
-    (:cut_off, _) => :interrupted
+  if seat.held_until is not none { return }
+  if departure is :hung_up
+      and seat.booking is not none
+      and @trials.get(seat.trial)?.is_running() == true {
+    @seats.put(caller, Seat { ..seat, held_until: now + max_absence })
+    return
   }
 
+  @seats.remove(caller)
+  outcome: Outcome = if departure is :cut_off { :interrupted } else { seat.role.leaving() }
   @stop_trial(seat.trial, outcome, now)
 }
 

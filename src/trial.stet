@@ -23,6 +23,10 @@ pub type Outcome =
   | exhausted    // The pair used up its moves and messages.
   | interrupted  // The relay stopped, or cut one of the pair off.
 
+pub fn Role.leaving(self) -> Outcome {
+  if self is :guide { :guide_left } else { :walker_left }
+}
+
 pub data Ending { outcome: Outcome, at: Moment }
 
 const max_rounds = 20

@@ -16,7 +16,7 @@ const max_silence_waiting = 30m
 const max_silence_in_trial = 1h
 
 // However the connection ends, even in a panic, dropping this gives up the caller's seat. That's
-// put down to the relay, unless the volunteer has already been seen to leave.
+// put down to the relay, unless the volunteer has already been seen to leave or hang up.
 unique type Caller { id: CallerId } cleanup leave(id, :cut_off)
 
 pub fn take_part(edit connection: listener.Connection, code: Text?) {
@@ -28,7 +28,10 @@ pub fn take_part(edit connection: listener.Connection, code: Text?) {
       return as_cleanup(() => finish_for_shutdown(edit connection, edit shown))
     }
 
-    if reason is :closed | :aborted | :idle and not tasks.is_canceled() { leave(caller.id, :left) }
+    if reason is :closed | :aborted | :idle and not tasks.is_canceled() {
+      leave(caller.id, if reason is :idle { :left } else { :hung_up })
+    }
+
     fail reason
   }
 
@@ -41,7 +44,13 @@ fn join(id: CallerId, code: Text?) -> Seat {
   seed = new_seed()
   database.change(rules.no_caller(), (state, tx) => {
     given = code else return state.join(id, seed, tx.now)
-    state.join_booking(id, given, seed, tx.now)
+    state.end_absences(tx.now)
+    trial_count = state.trials.size()
+    seat = state.join_booking(id, given, seed, tx.now)
+
+    // A full relay begins no round, but mustn't keep a participant out until they count as leaving.
+    if state.trials.size() == trial_count { tx.allow_when_full() }
+    seat
   }) catch error.Error(failure) {
     fail rejection.of_store_failure(failure)
   }
@@ -102,7 +111,12 @@ fn follow_trial(edit connection: listener.Connection, edit shown: Feed) {
 
     last_line_at = Clock.monotonic()
     excused = 0s
-    connection.send(reply else return connection.send("BYE\n"))
+    connection.send(reply else break)
+  }
+
+  // QUIT counts even if its writer has already hung up.
+  connection.send("BYE\n") catch reason {
+    if reason is not :aborted or tasks.is_canceled() { fail reason }
   }
 }
 
@@ -160,6 +174,29 @@ pub fn clear_seats() {
     tx.allow_when_full()
     state.restart(tx.now)
   })
+}
+
+// Ends each round that a participant has been away from for too long, until it's canceled.
+pub fn watch_absences() {
+  loop {
+    // It looks at least this often, which covers a new absence, a failed save and a changed clock.
+    var pause = 1s
+    if database.state().next_deadline() is some(deadline) {
+      time_left = deadline - Clock.now()
+      if time_left > 0s { pause = min(pause, time_left) } else { end_absences() }
+    }
+
+    if tasks.sleep(pause) is not :woke { return }
+  }
+}
+
+fn end_absences() {
+  database.change(rules.no_caller(), (state, tx) => {
+    tx.allow_when_full()
+    state.end_absences(tx.now)
+  }) catch e {
+    Log.line("can't save that a participant stayed away: {e}")
+  }
 }
 
 // This keeps trying, since the partner isn't told until it's saved.

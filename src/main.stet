@@ -1,4 +1,4 @@
-// LAB_TOKENS=NAME:TOKEN relay --listen HOST:PORT --data DIR
+// LAB_TOKENS=NAME:TOKEN relay --listen HOST:PORT --data DIR [--booked-only]
 //
 // Pairs guides with walkers whose maps are turned. README.md describes the protocol.
 import cli
@@ -22,17 +22,18 @@ claim before lab.answer(_, _, _) inside talk.handle_connection {
 }
 
 data Options is cli.Cli {
-  listen: net.Address,  // where callers connect
-  data: cli.File,       // the folder that holds the experiment's records
+  listen: net.Address,        // where callers connect
+  data: cli.File,             // the folder that holds the experiment's records
+  booked_only: Bool = false,  // turn away volunteers who have no code
 }
 
-fn serve(address: net.Address, tokens: config.Tokens) {
+fn serve(address: net.Address, tokens: config.Tokens, is_booked_only: Bool) {
   has_listened = listener.serve(
     address.host,
     address.port,
     talk.options,
     port => Console.line("listening on {address.line_with_port(port)}"),
-    connection => talk.handle_connection(edit connection, tokens),
+    connection => talk.handle_connection(edit connection, tokens, is_booked_only),
     talk.send_goodbye,
     background: volunteer.watch_absences,
   )
@@ -45,6 +46,6 @@ fn main() {
   tokens = config.tokens_from_env("LAB_TOKENS")
   with saved_state.Store = database.open_in(options.data.path(), saved_state.Options {}) {
     volunteer.clear_seats()
-    database.upkeep().run(() => serve(options.listen, tokens))
+    database.upkeep().run(() => serve(options.listen, tokens, options.booked_only))
   }
 }

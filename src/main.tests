@@ -1113,6 +1113,15 @@ test "a code is refused unless its booking has a round left" {
   })
 }
 
+test "with --booked-only, a volunteer needs a code" {
+  with_server(() => {
+    start(["--listen", "127.0.0.1:8090", "--data", "data", "--booked-only"])
+    for line in ["JOIN", "join  ", "JOIN nonsense"] { expect_turned_away(line, "code") }
+
+    _ = join_round(book("p01 p02 1"), 1, "1 of 1")
+  })
+}
+
 test "a round that a shutdown interrupts is repeated, with the same turn" {
   with_server(() => {
     codes = book("p01 p02 2")

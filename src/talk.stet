@@ -15,13 +15,18 @@ pub const options: listener.Options = listener.Options {
   limits: tasks.Limits { cpu: :per_slice(10s), memory: 16 << 20 },
 }
 
-pub fn handle_connection(edit connection: listener.Connection, tokens: config.Tokens) {
+pub fn handle_connection(
+  edit connection: listener.Connection,
+  tokens: config.Tokens,
+  is_booked_only: Bool,
+) {
   connection.mark_idle()
   line = connection.read_line(protocol.max_line_size)
 
   // Any other line closes the connection, since the caller may be speaking another protocol.
   opening = protocol.parse_opening(line) catch reason { return connection.send(reason.reply()) }
   match opening {
+    :join(none) if is_booked_only => connection.send(Rejection.code.reply())
     :join(code) => volunteer.take_part(edit connection, code)
     :lab(token) => lab.answer_queries(edit connection, token, tokens)
   }

@@ -33,9 +33,9 @@ class Caller:
         return {(x, y): symbol for y, row in enumerate(rows) for x, symbol in enumerate(row)}
 
 
-def start_relay():
+def start_relay(*flags):
     relay = subprocess.Popen(
-        [os.environ["PROGRAM"], "--listen", f"127.0.0.1:{PORT}", "--data", "data"],
+        [os.environ["PROGRAM"], "--listen", f"127.0.0.1:{PORT}", "--data", "data", *flags],
         env={**os.environ, "LAB_TOKENS": f"ann:{TOKEN}"},
         stdout=subprocess.PIPE,
     )

@@ -1,4 +1,5 @@
 // These tests run the real main on a simulated network, disk and clock.
+import random
 import sim
 import tasks
 import server/scenarios {
@@ -6,6 +7,7 @@ import server/scenarios {
   write_bytes_until,
 }
 import ./plain { Model }
+import ./plain_rounds { Lab, closed }
 
 with scenarios
 
@@ -991,12 +993,11 @@ test "whatever fails, a booking that was confirmed is kept" {
 
 const waiting = "WAIT for a partner\n"
 const round_ending = "END arrived\nWAIT send NEXT when ready\n"
-const closed = "(closed)"
 const last_ending = "END arrived\n{closed}"
 
-// Returns what arrives within a second, with a mark at the end if the relay then hangs up.
-fn exchange(connection: Str, text: Str = "") -> Text {
-  reply = write_bytes(connection, text, 1s)
+// Returns what arrives in time, with a mark at the end if the relay then hangs up.
+fn exchange(connection: Str, text: Str = "", patience: Duration = 1s) -> Text {
+  reply = write_bytes(connection, text, patience)
   reply.bytes().utf8_lossy() + if reply.is_closed() { closed } else { "" }
 }
 
@@ -1043,8 +1044,8 @@ fn next_round(trial: Int, round: Str) -> (Text, Model) {
   expect_round(walkers.trim_prefix("OK\n"), trial, round)
 }
 
-// Takes a shortest route, and returns what the walker is sent after its last step.
-fn walk_to_end(edit model: Model) -> Text {
+// Returns the GO lines of a shortest route, and their replies.
+fn shortest_walk(edit model: Model) -> (Text, Text) {
   var lines = "", replies = ""
   while model.distance() > 0 {
     word = plain.compass[model.best_way()]
@@ -1052,6 +1053,12 @@ fn walk_to_end(edit model: Model) -> Text {
     replies.add(model.go(word))
   }
 
+  (lines, replies)
+}
+
+// Returns what the walker is sent after their last step.
+fn walk_to_end(edit model: Model) -> Text {
+  (lines, replies) = shortest_walk(edit model)
   told = exchange("walker", lines)
   expect told.starts_with(replies)
   told[replies.size..]
@@ -1476,5 +1483,138 @@ test "a stop while both are away interrupts their round, however long it lasts" 
     start([])
     expect trial_cells(1).outcome == "interrupted"
     _ = join_round(codes, 2, "1 of 2")
+  })
+}
+
+// ## Whole sessions
+
+type Happening = join | next | say | arrive | hang_up | quit | pause | restart
+
+// Those that end a booking are rare, so that most pairs get through some rounds.
+const happenings: List<Happening> = [
+  (Happening.join, 12),
+  (:next, 10),
+  (:say, 6),
+  (:arrive, 10),
+  (:hang_up, 5),
+  (:quit, 1),
+  (:pause, 3),
+  (:restart, 1),
+].flat_map(((happening, weight)) => List.filled(weight, happening))
+
+// Leaves out what the model of rounds doesn't know: maps, places and advice.
+fn outline(told: Str) -> Text {
+  told.split('\n')
+    .filter(line => line.cut(' ').0 is not "MAP" | "AT" | "INFO" or line.starts_with("INFO Round"))
+    .map(line => if line.starts_with("ERR ") {
+      line.words().list()[..2].join(" ")
+    } else {
+      "{line}"
+    })
+    .join("\n")
+}
+
+fn route_of(trial: Int) -> Text {
+  (condition, degrees) = turn_of(trial)
+  var model = Model(send_as_lab("MAPS {trial}").lines()[1..].join("\n"), condition, degrees)
+  shortest_walk(edit model).0
+}
+
+// Does this in the model, and returns what the person has to send the relay for it.
+fn act(edit lab: Lab, happening: Happening, person: Int, code: Str, step: Int) -> Text {
+  match (happening, lab.people[person].connection) {
+    (:join, _) => {
+      lab.join(person, "connection-{step}")
+      return "JOIN {code}\n"
+    }
+    (:pause, _) => {
+      lab.wait(3)
+      wait(3m)
+    }
+    (:restart, _) => {
+      lab.shut_down()
+      start([])
+    }
+    (_, none) => {}
+    (:hang_up, some(connection)) => {
+      lab.hang_up(person)
+      close(connection)
+      wait(50ms)
+    }
+    (:next, _) => {
+      lab.next(person)
+      return "NEXT\n"
+    }
+    (:say, _) => {
+      lab.say(person, "{step}")
+      return "SAY {step}\n"
+    }
+    (:quit, _) => {
+      lab.quit(person)
+      return "QUIT\n"
+    }
+    (:arrive, _) => if person % 2 == 1 and lab.pairs[person / 2].trial is some(trial) {
+      lab.end_round(person / 2, "arrived")
+      return route_of(trial + 1)
+    }
+  }
+
+  ""
+}
+
+fn expect_tables_to_match(lab: Lab) {
+  for i, pair in lab.pairs { expect progress(i + 1) == "{pair.played},{pair.status}" }
+
+  expect ask_lab("TRIALS").size == lab.trials.size
+  var turns = Map<Int, (Text, Int)>()
+  for i, trial in lab.trials {
+    (cells, pair) = (trial_cells(i + 1), trial.pair)
+    expect cells.outcome == trial.outcome
+    expect cells.booking == "{pair + 1},{trial.round},g{pair},w{pair},{trial.rejoins}"
+    turn = (cells.condition, cells.degrees)
+    expect turns.get_or_insert(pair, turn) == turn
+  }
+
+  expect tally("REPORT").count((_, counts) => counts.0 == 1) == turns.size
+}
+
+test "however participants come and go, they're told and recorded as the model says" (seed: u64) {
+  set_time_limit(120s)
+  with_server(() => {
+    var rng = random.new(seed), lab = Lab {}, codes = List<Text>(), pauses = 0
+    for pair, rounds in [2, 4] {
+      lab.book(rounds)
+      booked = book("g{pair} w{pair} {rounds}")
+      codes += [booked.guide, booked.walker]
+    }
+
+    for step in 0..120 {
+      (happening, person) = (happenings[rng.below(happenings.size)], rng.below(codes.size))
+
+      // Ten pauses could be half an hour's silence, which has tests of its own.
+      if happening is :pause { pauses += 1 }
+      if pauses == 10 { break }
+
+      actor = if happening is :join {
+        some("connection-{step}")
+      } else {
+        lab.people[person].connection
+      }
+
+      lines = act(edit lab, happening, person, codes[person], step)
+      var listeners = Set.of(lab.sent.keys() + lab.people.filter_map(each => each.connection))
+      if actor is some(name) and lines != "" {
+        expect outline(exchange(name, lines)) == lab.sent.get(name)
+        listeners.swap_remove(name)
+      }
+
+      for name in listeners {
+        expect outline(exchange(name, patience: 10ms)) == (lab.sent.get(name) else "")
+      }
+
+      lab.sent.clear()
+    }
+
+    expect_tables_to_match(lab)
   })
 }

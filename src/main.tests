@@ -1486,6 +1486,85 @@ test "a stop while both are away interrupts their round, however long it lasts" 
   })
 }
 
+// ## Failures in a session
+
+// However the relay has failed them, nobody has left, and the pair can join again and finish.
+fn expect_to_finish(codes: Codes, rounds: Int) {
+  wait(2s)
+  hang_up_both()
+  _ = send("guide", "JOIN {codes.guide}")
+  _ = send("walker", "JOIN {codes.walker}")
+  last = ask_lab("TRIALS").size
+  expect exchange("walker", route_of(last)).ends_with(last_ending)
+  expect progress(1) == "{rounds},finished"
+  for trial in 1..=last {
+    expect turn_of(trial) == turn_of(1)
+    expect trial_cells(trial).outcome
+      == if rounds <= trial < last { "interrupted" } else { "arrived" }
+  }
+}
+
+test "whatever fails as a booked pair joins, they can still play their round" {
+  set_time_limit(120s)
+  with_server(() => {
+    codes = book("p01 p02 1")
+    _ = simulate(
+      () => tasks.all(
+        () => send("guide", "JOIN {codes.guide}"),
+        () => send("walker", "JOIN {codes.walker}"),
+      )
+    )
+    expect_to_finish(codes, 1)
+  })
+}
+
+test "whatever fails as a pair sends NEXT, no round is lost or played twice" {
+  set_time_limit(120s)
+  with_server(() => {
+    codes = book("p01 p02 2")
+    arrive(join_round(codes, 1, "1 of 2").1, round_ending)
+    _ = simulate(() => tasks.map(["guide", "walker"], name => send(name, "NEXT")))
+    expect_to_finish(codes, 2)
+  })
+}
+
+test "whatever fails as one comes back and the other is replaced, they can still finish" {
+  set_time_limit(120s)
+  with_server(() => {
+    codes = book("p01 p02 1")
+    _ = join_round(codes, 1, "1 of 1")
+    _ = simulate(
+      () => tasks.all(
+        () => send("spare", "JOIN {codes.guide}"),
+        () => {
+          close("walker")
+          send("walker", "JOIN {codes.walker}")
+        },
+      )
+    )
+    expect_to_finish(codes, 1)
+  })
+}
+
+test "a panic in one participant's connection interrupts their round, which is repeated" {
+  with_server(() => {
+    codes = book("p01 p02 2")
+    _ = join_round(codes, 1, "1 of 2")
+    reply = simulate(only: [:task_panic], () => write_bytes("guide", "MAP\n", 1s))
+
+    // Either connection may be the one that panics, or both may.
+    ends = [listen_on("guide", reply), listen_on("walker", write_bytes("walker", "", 1s))]
+    if ends.any(((_, is_cut)) => is_cut) {
+      for (told, is_cut) in ends { expect told.ends_with("END interrupted\n") == not is_cut }
+
+      hang_up_both()
+      _ = join_round(codes, 2, "1 of 2")
+    } else {
+      expect trial_cells(1).outcome == "running"
+    }
+  })
+}
+
 // ## Whole sessions
 
 type Happening = join | next | say | arrive | hang_up | quit | pause | restart

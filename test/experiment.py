@@ -1,5 +1,5 @@
 #!/usr/bin/env python3
-"""Runs an experiment on the built relay: many pairs at once, the largest trial, and a kill."""
+"""Runs an experiment on the built relay: many pairs at once, the largest sizes, and a kill."""
 import csv
 import os
 import socket
@@ -9,6 +9,7 @@ from concurrent.futures import ThreadPoolExecutor
 PORT = int(os.environ["PORT"])
 TOKEN = os.urandom(16).hex()
 PAIRS = 200
+BOOKINGS = 50
 STEPS = {"north": (0, -1), "east": (1, 0), "south": (0, 1), "west": (-1, 0)}
 
 
@@ -112,13 +113,76 @@ def check_largest_trial():
     assert [(row["sent"], row["received"]) for row in transcript] == [(message, h) for h in heard]
 
 
+def book(name, rounds):
+    """Books a pair with the longest IDs, and returns their booking and connections."""
+    [booking] = ask_lab(f"BOOK {name:g>20} {name:w>20} {rounds}")
+    guide, walker = Caller(), Caller()
+    assert guide.ask(f"JOIN {booking['guide_code']}") == "WAIT for a partner"
+    assert walker.ask(f"JOIN {booking['walker_code']}").startswith("START walker")
+    return booking, guide, walker
+
+
+def turned(word, trial):
+    compass = list(STEPS)
+    way = compass.index(word) * (-1 if trial["condition"].startswith("mirrored") else 1)
+    return compass[(way + int(trial["degrees"]) // 90) % 4]
+
+
+def play_rounds(number):
+    """The walker hangs up and comes back in each round, and relies on round 1's turn throughout."""
+    booking, guide, walker = book(number, 20)
+    [first] = [row for row in ask_lab("TRIALS") if row["booking"] == booking["booking"]]
+    for played in range(1, 21):
+        walker.socket.shutdown(socket.SHUT_RDWR)
+        walker = Caller()
+        assert walker.ask(f"JOIN {booking['walker_code']}").startswith("START walker")
+        assert walker.read() == f"INFO Round {played} of 20."
+        walker.read_map()
+        for word in find_route(guide.read_map()):
+            assert walker.ask(f"GO {turned(word, first)}").startswith("AT ")
+        assert guide.read() == walker.read() == "END arrived"
+        if played < 20:
+            assert guide.read() == walker.read() == "WAIT send NEXT when ready"
+            assert guide.ask("NEXT") == walker.ask("NEXT") == "OK"
+    assert guide.lines.read() == walker.lines.read() == ""
+
+
+def check_many_bookings():
+    with ThreadPoolExecutor(BOOKINGS) as pool:
+        list(pool.map(play_rounds, range(BOOKINGS)))
+
+    progress = [(row["played"], row["status"]) for row in ask_lab("BOOKINGS")]
+    assert progress == [("20", "finished")] * BOOKINGS
+    counts = [int(row["pairs"]) for row in ask_lab("REPORT")]
+    assert sum(counts) == PAIRS + 1 + BOOKINGS and max(counts) - min(counts) == 1, counts
+    assert sum(int(row["arrived"]) for row in ask_lab("REPORT 20")) == BOOKINGS
+    assert [row["rejoins"] for row in ask_lab("TRIALS") if row["booking"]] == ["1"] * 20 * BOOKINGS
+
+
+def check_largest_rejoin():
+    booking, guide, walker = book("last", 1)
+    guide.read_map()
+    walker.socket.shutdown(socket.SHUT_RDWR)
+    messages = [f"{i:x>1020}" for i in range(1999)]
+    for message in messages:
+        assert guide.ask(f"SAY {message}") == "OK"
+    walker = Caller()
+    assert walker.ask(f"JOIN {booking['walker_code']}").startswith("START walker")
+    walker.read_map()
+    assert [walker.read() for _ in messages] == [f"HEARD {message}" for message in messages]
+    assert walker.ask("GO B2") == "BLOCKED"
+    assert guide.read() == walker.read() == "END exhausted"
+
+
 def main():
     relay = start_relay()
     try:
         check_many_pairs()
         check_largest_trial()
+        check_many_bookings()
+        check_largest_rejoin()
 
-        queries = ["REPORT", "TRIALS", "TRANSCRIPT 1", "MAPS 1"]
+        queries = ["REPORT", "TRIALS", "TRANSCRIPT 1", "MAPS 1", "BOOKINGS", "REPORT 20"]
         before = [ask_lab(query) for query in queries]
         relay.kill()
         relay.wait()

@@ -1567,7 +1567,7 @@ test "a panic in one participant's connection interrupts their round, which is r
 
 // ## Whole sessions
 
-type Happening = join | next | say | arrive | hang_up | quit | pause | restart
+type Happening = join | next | say | arrive | hang_up | quit | pause(minutes: Int) | restart
 
 // Those that end a booking are rare, so that most pairs get through some rounds.
 const happenings: List<Happening> = [
@@ -1577,7 +1577,8 @@ const happenings: List<Happening> = [
   (:arrive, 10),
   (:hang_up, 5),
   (:quit, 1),
-  (:pause, 3),
+  (:pause(3), 2),
+  (:pause(6), 1),
   (:restart, 1),
 ].flat_map(((happening, weight)) => List.filled(weight, happening))
 
@@ -1606,9 +1607,9 @@ fn act(edit lab: Lab, happening: Happening, person: Int, code: Str, step: Int) -
       lab.join(person, "connection-{step}")
       return "JOIN {code}\n"
     }
-    (:pause, _) => {
-      lab.wait(3)
-      wait(3m)
+    (:pause(minutes), _) => {
+      lab.wait(minutes)
+      wait(1m * minutes)
     }
     (:restart, _) => {
       lab.shut_down()
@@ -1660,7 +1661,7 @@ fn expect_tables_to_match(lab: Lab) {
 test "however participants come and go, they're told and recorded as the model says" (seed: u64) {
   set_time_limit(120s)
   with_server(() => {
-    var rng = random.new(seed), lab = Lab {}, codes = List<Text>(), pauses = 0
+    var rng = random.new(seed), lab = Lab {}, codes = List<Text>(), paused = 0
     for pair, rounds in [2, 4] {
       lab.book(rounds)
       booked = book("g{pair} w{pair} {rounds}")
@@ -1670,9 +1671,9 @@ test "however participants come and go, they're told and recorded as the model s
     for step in 0..120 {
       (happening, person) = (happenings[rng.below(happenings.size)], rng.below(codes.size))
 
-      // Ten pauses could be half an hour's silence, which has tests of its own.
-      if happening is :pause { pauses += 1 }
-      if pauses == 10 { break }
+      // The model leaves out half an hour's silence, which has tests of its own.
+      if happening is :pause(minutes) { paused += minutes }
+      if paused >= 30 { break }
 
       actor = if happening is :join {
         some("connection-{step}")

@@ -24,8 +24,9 @@ spec fn has_same_map(a: Trial, b: Trial, role: Role) -> Bool {
 
 spec fn has_same_trial(a: State, b: State, seat: Seat) -> Bool {
   match (a.trials.row(seat.trial), b.trials.row(seat.trial)) {
-    (some(first), some(second)) =>
-      has_same_map(first, second, seat.role) and first.ending?.outcome == second.ending?.outcome
+    (some(first), some(second)) => has_same_map(first, second, seat.role)
+      and first.round == second.round
+      and first.ending?.outcome == second.ending?.outcome
     (none, none) => true
     else => false
   }
@@ -52,9 +53,14 @@ pub proof fn map_hides_the_rest(a: Trial, b: Trial, role: Role) {
   claim feed.map_of(a, role) == feed.map_of(b, role)
 }
 
-// The briefing, the HEARD lines and the END.
+// The briefing, the HEARD lines and the END. A participant who rejoins gets a new Feed, so this
+// covers them too. The worlds may differ in whether the partner is away, or has rejoined.
 pub fn feed_hides_the_rest(a: State, b: State, shown: Feed) -> ProofOnly<Bool> fails nothing {
-  proved require has_same_trial(a, b, shown.seat) and has_same_messages(a, b, shown.seat)
+  proved require a.has_replaced(shown.caller, shown.seat)
+    == b.has_replaced(shown.caller, shown.seat)
+  proved require shown.next_seat(a) == shown.next_seat(b)
+  proved require has_same_trial(a, b, shown.next_seat(a))
+  proved require has_same_messages(a, b, shown.next_seat(a))
   claim result
 
   var first = copy shown, second = copy shown

@@ -36,15 +36,17 @@ pub fn State.latest_trial(self, booking: Booking) -> Trial? {
 // Seats the participant who has this code, which is given in capitals. The caller takes the place
 // of any connection that they had before.
 pub fn State.join_booking(edit self, caller: CallerId, code: Str, seed: u64, now: Moment) -> Seat {
+  claim if (old self).is_balanced() { @is_balanced() }
+
   (number, booking) = @bookings.find(it => it.code, code) else fail Rejection.code
-  latest = @latest_trial(booking)
-  if status_after(latest) is :finished | :abandoned { fail Rejection.over }
+  if status_after(@latest_trial(booking)) is :finished | :abandoned { fail Rejection.over }
 
   role: Role = if code == booking.guide.code { :guide } else { :walker }
   if booking.caller(role) is some(earlier) { @seats.remove(earlier) }
   _ = @bookings.update(number, row => row.set_caller(role, caller))
-  if booking.latest_trial is some(trial) and latest?.is_running() == true {
+  if booking.latest_trial is some(trial) and @has_running_trial(trial) {
     _ = @trials.update(trial, row => row.count_rejoin())
+    proof counts_follow(old self, self, trial)
     @seats.insert(caller, Seat { trial, role, booking: number })
   } else {
     @seats.insert(caller, Seat { trial: no_trial, role, booking: number })
@@ -70,6 +72,8 @@ pub fn State.get_ready(edit self, caller: CallerId, last_trial: Int?, seed: u64,
 }
 
 fn State.begin_round_if_ready(edit self, number: Int, seed: u64, now: Moment) {
+  claim if (old self).is_balanced() { @is_balanced() }
+
   guide = @ready_caller(number, :guide) else return
   walker = @ready_caller(number, :walker) else return
   var booking = @booking(number)
@@ -79,6 +83,7 @@ fn State.begin_round_if_ready(edit self, number: Int, seed: u64, now: Moment) {
     next =
       latest.next_trial(edit rng, now) else panic("a pair is ready only if it has a round left")
     @trials.insert(trial, next)
+    proof counts_follow(old self, self, trial)
   } else {
     first = Round { booking: number, number: 1, last: booking.rounds, is_first_trial: true }
     @begin_first_trial(trial, first, seed, now)
@@ -108,6 +113,8 @@ pub fn State.next_deadline(self) -> Moment? {
 // Gives up the seats whose time has run out. The earliest goes first, so that if both partners are
 // away, their round is put down to the one who went first.
 pub fn State.end_absences(edit self, now: Moment) {
+  claim @has_counts_of(old self)
+
   for (caller, seat) in @seats.all_by(it => it.held_until).through(now).to_list() {
     @seats.remove(caller)
     @stop_trial(seat.trial, seat.role.leaving(), now)

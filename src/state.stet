@@ -245,9 +245,7 @@ pub fn State.leave(edit self, caller: CallerId, departure: Departure, now: Momen
 
   seat = @seats.get(caller) else return
   if seat.held_until is not none { return }
-  if departure is :hung_up
-      and seat.booking is not none
-      and @trials.get(seat.trial)?.is_running() == true {
+  if departure is :hung_up and seat.booking is not none and @has_running_trial(seat.trial) {
     @seats.put(caller, Seat { ..seat, held_until: now + max_absence })
     return
   }
@@ -274,6 +272,7 @@ pub fn State.restart(edit self, now: Moment) {
 }
 
 fn State.begin_first_trial(edit self, number: Int, round: Round?, seed: u64, now: Moment) {
+  require round?.is_first_trial != false
   claim if (old self).is_balanced() { @is_balanced() }
 
   if @trials.size() >= max_count { panic("the index can count every trial") }
@@ -287,9 +286,12 @@ fn State.stop_trial(edit self, number: Int, outcome: Outcome, now: Moment) {
   require outcome is not :arrived
   claim @has_counts_of(old self)
 
+  if not @has_running_trial(number) { return }
   _ = @trials.update(number, trial => trial.stop(outcome, now))
   proof counts_follow(old self, self, number)
 }
+
+fn State.has_running_trial(self, number: Int) -> Bool { @trials.get(number)?.is_running() == true }
 
 pub fn State.trial_of(self, seat: Seat) -> Trial {
   @trials.get(seat.trial) else fail Rejection.waiting

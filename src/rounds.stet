@@ -15,6 +15,8 @@ pub BookingIndexes is store.Indexes<Int, Booking> {
 
 // Returns the booking's number, which counts from 1.
 pub fn State.book(edit self, take booking: Booking) -> Int {
+  require booking.latest_trial is none
+
   (guide, walker) = (booking.guide.id.upper_ascii(), booking.walker.id.upper_ascii())
   if guide == walker or [guide, walker].any(id => @bookings.count_by(it => it.id, id) > 0) {
     fail Rejection.taken
@@ -36,7 +38,28 @@ pub fn State.latest_trial(self, booking: Booking) -> Trial? {
 // Seats the participant who has this code, which is given in capitals. The caller takes the place
 // of any connection that they had before.
 pub fn State.join_booking(edit self, caller: CallerId, code: Str, seed: u64, now: Moment) -> Seat {
+  claim if (old self).keeps_bookings() { @keeps_bookings() }
   claim if (old self).is_balanced() { @is_balanced() }
+
+  // **Codes.** A code gives a seat only in its own booking and role.
+  claim if succeeds {
+    @seats.row(caller) == result
+      and result.booking is some(booked)
+      and (old @bookings).row(booked) is some(row)
+      and code == if result.role is :guide { row.guide.code } else { row.walker.code }
+  }
+
+  // **Rejoining.** This changes no transcript, and nothing of a trial but its count of rejoins.
+  claim identical(@entries, old @entries)
+  claim every each: Int {
+    if (old @trials).row(each) is some(was) {
+      @trials.row(each) is some(row)
+        and row.has_setup_of(was)
+        and row.score == was.score
+        and row.walker == was.walker
+        and row.ending == was.ending
+    }
+  }
 
   (number, booking) = @bookings.find(it => it.code, code) else fail Rejection.code
   if status_after(@latest_trial(booking)) is :finished | :abandoned { fail Rejection.over }
@@ -64,6 +87,8 @@ pub fn State.has_replaced(self, caller: CallerId, seat: Seat) -> Bool {
 // Makes a participant ready for the round after the trial that they last saw. If they have already
 // moved on from that one, this does nothing.
 pub fn State.get_ready(edit self, caller: CallerId, last_trial: Int?, seed: u64, now: Moment) {
+  claim if (old self).keeps_bookings() { @keeps_bookings() }
+
   seat = @seats.get(caller) else return
   if seat.trial != last_trial { return }
   next = @trial_of(seat).next_round() else fail Rejection.unknown
@@ -72,7 +97,29 @@ pub fn State.get_ready(edit self, caller: CallerId, last_trial: Int?, seed: u64,
 }
 
 fn State.begin_round_if_ready(edit self, number: Int, seed: u64, now: Moment) {
+  claim if (old self).keeps_bookings() { @keeps_bookings() }
   claim if (old self).is_balanced() { @is_balanced() }
+
+  claim @trials.differs_only_at(old @trials, (old @trials).size() + 1)
+  claim if (old @trials).row((old @trials).size() + 1) is not none {
+    identical(@trials, old @trials)
+  }
+
+  claim every caller: CallerId {
+    if (old @seats).row(caller) is some(was) {
+      @seats.row(caller) is some(seat) and seat.booking == was.booking and seat.role == was.role
+    }
+  }
+
+  // **No round is skipped.** A new trial is the round after those that the pair has played, and
+  // counts toward the balance if it's their first.
+  claim if (old self).keeps_bookings() and @trials.row((old @trials).size() + 1) is some(begun) {
+    (old @bookings).row(number) is some(was)
+      and begun.round is some(round)
+      and round.booking == number
+      and round.number == played_after((old self).latest_trial(was)) + 1
+      and round.is_first_trial == (was.latest_trial is none)
+  }
 
   guide = @ready_caller(number, :guide) else return
   walker = @ready_caller(number, :walker) else return
@@ -98,7 +145,7 @@ fn State.begin_round_if_ready(edit self, number: Int, seed: u64, now: Moment) {
 // A participant is ready while their connection has a waiting seat.
 fn State.ready_caller(self, booking: Int, role: Role) -> CallerId? {
   caller = try @booking(booking).caller(role)
-  if (try @seats.get(caller)).is_waiting() { caller } else { none }
+  if @seats.get(caller) == Seat { trial: no_trial, role, booking } { caller } else { none }
 }
 
 // ## Absences
@@ -114,9 +161,31 @@ pub fn State.next_deadline(self) -> Moment? {
 // away, their round is put down to the one who went first.
 pub fn State.end_absences(edit self, now: Moment) {
   claim @has_counts_of(old self)
+  claim if (old self).keeps_bookings() { @keeps_bookings() }
+
+  // **Time to return.** A trial goes on unless one of its own seats has run out of time.
+  claim every number: Int {
+    if (old self).is_in_time(number, now) { @trials.row(number) == (old @trials).row(number) }
+  }
 
   for (caller, seat) in @seats.all_by(it => it.held_until).through(now).to_list() {
+    invariant every number: Int {
+      if (old self).is_in_time(number, now) { @trials.row(number) == (old @trials).row(number) }
+    }
+
+    prove (old @seats).row(caller) == seat
+    prove seat.held_until is some(deadline) and deadline <= now
     @seats.remove(caller)
     @stop_trial(seat.trial, seat.role.leaving(), now)
+  }
+}
+
+spec fn State.is_in_time(self, trial: Int, now: Moment) -> Bool {
+  every caller: CallerId {
+    if @seats.row(caller) is some(seat)
+        and seat.trial == trial
+        and seat.held_until is some(deadline) {
+      now < deadline
+    }
   }
 }

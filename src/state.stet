@@ -1,11 +1,11 @@
 // The experiment's saved records, and the rules that every change to them has to follow.
-part rounds
+part rounds, sessions
 
 import random
 import uuid
 import server/saved_state
 import server/store
-import ./booking { Booking, status_after }
+import ./booking { Booking, played_after, status_after }
 import ./clarity
 import ./condition { Condition }
 import ./grid { Move, Pose }
@@ -107,6 +107,10 @@ pub State is saved_state.Stored {
 
       // **True records.** A trial's score and its walker's place are those of its transcript.
       proved require after.follows_from(before)
+
+      // **Bookings.** Booked pairs play only what was booked, in order, and with each other.
+      proved require after.has_bookings_of(before)
+      proved require if before.keeps_bookings() { after.keeps_bookings() }
     }
   }
 }
@@ -200,6 +204,7 @@ proof fn counts_follow(before: State, after: State, number: Int) {
 
 // The first of each two walk-ins waits as the guide, and the second begins the trial as its walker.
 pub fn State.join(edit self, caller: CallerId, seed: u64, now: Moment) -> Seat {
+  claim if (old self).keeps_bookings() { @keeps_bookings() }
   claim if (old self).is_balanced() { @is_balanced() }
 
   var seat = Seat { trial: no_trial, role: :guide }
@@ -224,6 +229,7 @@ pub type Departure =
 // Gives up the caller's seat if they still have one, which ends their trial if it has begun. But
 // a booked participant who hangs up in a round has their seat held for them.
 pub fn State.leave(edit self, caller: CallerId, departure: Departure, now: Moment) {
+  claim if (old self).keeps_bookings() { @keeps_bookings() }
   claim @has_counts_of(old self)
 
   // **Blame.** This ends the caller's own trial and no other, and names them only if they left.
@@ -258,6 +264,7 @@ pub fn State.leave(edit self, caller: CallerId, departure: Departure, now: Momen
 // Ends every trial, and sends away those who are waiting. The others keep their seats, by which
 // they find what they have yet to be told.
 pub fn State.interrupt(edit self, now: Moment) {
+  claim if (old self).keeps_bookings() { @keeps_bookings() }
   claim @has_counts_of(old self)
 
   for caller in @seats.all_by(it => it.waiting).keys() { @seats.remove(caller) }
@@ -284,6 +291,7 @@ fn State.begin_first_trial(edit self, number: Int, round: Round?, seed: u64, now
 
 fn State.stop_trial(edit self, number: Int, outcome: Outcome, now: Moment) {
   require outcome is not :arrived
+  claim if (old self).keeps_bookings() { @keeps_bookings() }
   claim @has_counts_of(old self)
 
   if not @has_running_trial(number) { return }
@@ -310,6 +318,7 @@ spec fn State.last_entry(self, number: Int) -> Entry? {
 
 pub fn State.say(edit self, seat: Seat, message: Str, now: Moment) {
   claim succeeds == ((old self).is_running(seat) and not clarity.is_unclear(message))
+  claim if (old self).keeps_bookings() { @keeps_bookings() }
   claim @has_counts_of(old self)
 
   // **Refusals.** Whether a message is unclear depends on its text alone. A refused one changes
@@ -337,6 +346,7 @@ pub fn State.say(edit self, seat: Seat, message: Str, now: Moment) {
 // Returns where the move led on the walker's map, or none if it was blocked.
 pub fn State.go(edit self, seat: Seat, move: Move, now: Moment) -> Pose? {
   claim succeeds == (seat.role is :walker and (old self).is_running(seat))
+  claim if (old self).keeps_bookings() { @keeps_bookings() }
   claim @has_counts_of(old self)
 
   // **Steps.** The walker goes where the move leads on their own map, and that's what they're told.

@@ -1,0 +1,85 @@
+// What's true of every booked pair's records. State.rules proves that each change keeps it so.
+part of state
+
+spec fn State.keeps_bookings(self) -> Bool {
+  @has_booked_rounds() and @has_rounds_in_order() and @has_booked_seats()
+}
+
+pub proof fn begins_keeping_bookings() { claim State {}.keeps_bookings() }
+
+// Each round is one of those that were booked, and each booking knows its latest trial.
+spec fn State.has_booked_rounds(self) -> Bool {
+  every number: Int {
+    if @trials.row(number) is some(trial) {
+      1 <= number <= @trials.size()
+        and if trial.round is some(round) {
+          @bookings.row(round.booking) is some(booking)
+            and round.number <= round.last == booking.rounds
+            and booking.latest_trial is some(latest)
+            and number <= latest
+        }
+    }
+  }
+    and every number: Int {
+      if @bookings.row(number)?.latest_trial is some(latest) {
+        @trials.row(latest)?.round?.booking == number
+      }
+    }
+}
+
+spec fn State.has_rounds_in_order(self) -> Bool {
+  every first: Int {
+    every second: Int {
+      if first < second
+          and @trials.row(first) is some(earlier)
+          and @trials.row(second) is some(later) {
+        may_come_after(later, earlier)
+      }
+    }
+  }
+}
+
+// **Rounds.** A pair keeps its condition and its turn, and counts toward the balance only once. It
+// has one trial at a time, none after either has left, and a round again only if that was
+// interrupted.
+spec fn may_come_after(later: Trial, earlier: Trial) -> Bool {
+  if later.round is some(round) and earlier.round is some(was) and round.booking == was.booking {
+    later.condition == earlier.condition
+      and later.twist == earlier.twist
+      and not round.is_first_trial
+      and earlier.ending is some(ending)
+      and match ending.outcome {
+        :arrived | :exhausted => was.number < round.number
+        :interrupted => was.number <= round.number
+        :guide_left | :walker_left => false
+      }
+  }
+}
+
+// **Partners.** A round's seats belong to its booking, and walk-ins sit only in walk-in trials. A
+// booked seat is held by just the connection that last joined in that role.
+spec fn State.has_booked_seats(self) -> Bool {
+  every caller: CallerId {
+    if @seats.row(caller) is some(seat) {
+      (seat.is_waiting()
+          or (@trials.row(seat.trial) is some(trial) and trial.round?.booking == seat.booking))
+        and if seat.booking is some(number) {
+          @bookings.row(number) is some(booking) and booking.caller(seat.role) == caller
+        }
+    }
+  }
+}
+
+// A booking is never removed, and keeps its participants, their codes and its number of rounds.
+spec fn State.has_bookings_of(self, before: State) -> Bool {
+  every number: Int {
+    if before.bookings.row(number) is some(was) {
+      @bookings.row(number) is some(booking)
+        and booking.guide.id == was.guide.id
+        and booking.guide.code == was.guide.code
+        and booking.walker.id == was.walker.id
+        and booking.walker.code == was.walker.code
+        and booking.rounds == was.rounds
+    }
+  }
+}

@@ -100,6 +100,7 @@ fn State.begin_round_if_ready(edit self, number: Int, seed: u64, now: Moment) {
   claim if (old self).keeps_bookings() { @keeps_bookings() }
   claim if (old self).is_balanced() { @is_balanced() }
 
+  // This leaves the earlier trials alone, and everyone in their own booking and role.
   claim @trials.differs_only_at(old @trials, (old @trials).size() + 1)
   claim if (old @trials).row((old @trials).size() + 1) is not none {
     identical(@trials, old @trials)

@@ -116,7 +116,7 @@ fn follow_trial(edit connection: listener.Connection, edit shown: Feed) {
 
   // QUIT counts even if its writer has already hung up.
   connection.send("BYE\n") catch reason {
-    if reason is not :aborted or tasks.is_canceled() { fail reason }
+    if reason is not :closed | :aborted or tasks.is_canceled() { fail reason }
   }
 }
 

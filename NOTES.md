@@ -33,6 +33,7 @@
 - A booked participant's five minutes away count from when the relay saves that their connection has gone, by the machine's clock. If both are away, the round is put down to the one who went first.
 - A participant who was away when their round ended isn't sent the rest of it, or its END.
 - Taking over a connection between rounds makes one ready, and isn't counted as a rejoin.
+- A replaced connection gets `ERR replaced` in place of anything that it has yet to be sent, and its later lines do nothing. If it's partway through a line that's too long, it isn't told until that line ends.
 - `NEXT` before the first round gets `OK`. Between rounds, a guide's GO gets `ERR role`.
 - `REPORT n` counts a pair once even if its round n was repeated, and `REPORT 1` includes the walk-ins.
 - An ID is shown as it was booked, and a code in capitals.
@@ -41,5 +42,5 @@
 - Commands may be in any case. A refused first line closes the connection, and a volunteer's later ones don't.
 - In the lab's CSV, a message gets a `'` where a spreadsheet might run it as a formula. So does one that it might convert, such as `1/2` or `true`, unless it names a square. No other cell does.
 - A fault of the relay's that ends one connection makes that trial `interrupted`, and doesn't count as leaving. Nor does a departure that isn't saved before the relay stops, even after `BYE`.
-- A volunteer is sent all that they've missed before their next line is answered, and before a shutdown closes their connection. One who is then partway through a line that's too long just gets `END interrupted`, as do callers who aren't in a trial.
+- A volunteer who hasn't been replaced is sent all that they've missed before their next line is answered, and before a shutdown closes their connection. One who is then partway through a line that's too long just gets `END interrupted`, as do callers who aren't in a trial.
 - An interrupted trial has no duration.

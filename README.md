@@ -5,12 +5,12 @@ An experiment relay for a navigation lab. It pairs callers as guide and walker, 
     stet build
     LAB_TOKENS=ann:put-a-long-random-token-here tmp/main --listen 127.0.0.1:7000 --data data
 
-Callers send lines of UTF-8 over TCP, with a client such as netcat. Volunteers don't sign in and nothing is encrypted, so keep the relay on the lab's own network. Anyone who reaches the port may join, and such a caller can add trials to the results and fill the relay's memory, at about 5 MB a trial. Every pair's moves and messages are then refused until the relay gets more, though the lab can still read its records.
+Callers send lines of UTF-8 over TCP, with a client such as netcat. Nothing is encrypted, not even a participant's code, so keep the relay on the lab's own network. Unless it's started with `--booked-only`, anyone who reaches the port may join, and such a caller can add trials to the results and fill the relay's memory, at about 5 MB a trial. Every pair's moves and messages are then refused until the relay gets more, though the lab can still read its records.
 
 The records are saved in the `--data` folder. Use a new one for each experiment.
 
 ## Volunteers
-A volunteer's first line is `JOIN`. The first of each two callers gets `WAIT` and will be the guide. When the second joins, both get `START`, some `INFO` lines and a map. This is a guide's:
+A volunteer is either a walk-in or one of a [booked pair](#booked-pairs). A walk-in's first line is `JOIN`, which gets `ERR code` under `--booked-only`. The first of each two walk-ins gets `WAIT` and will be the guide. When the second joins, both get `START`, some `INFO` lines and a map. This is a guide's:
 
     MAP   A B C D E F G H I
     MAP 1 . . . . . . . . .
@@ -30,9 +30,23 @@ Dots are streets, `#` is a building, and the letters are landmarks. The guide se
 | `SAY message` | `OK`. The partner gets `HEARD` and the translated message. |
 | `GO direction` | `AT I8 facing south`, or `BLOCKED`. The walker takes one step: `north`, `east`, `south`, `west`, `left`, `right`, `forward`, `back`, or onto a neighboring square such as `C4`. |
 | `MAP` | The map again. |
+| `NEXT` | `OK`, for a booked participant who isn't in a round. They're then ready for the next. |
 | `QUIT` | `BYE` |
 
 A refused line gets `ERR`, a word and a sentence. A trial closes with `END` and its outcome: `arrived`, `guide_left`, `walker_left`, `exhausted` (after 2,000 moves and messages) or `interrupted` (the relay stopped or had a fault).
+
+## Booked pairs
+A researcher sends `BOOK p01 p02 3` to book p01 as p02's guide for 3 rounds, and gets a code of 12 letters for each of them. There may be 1 to 20 rounds, and an ID is 1 to 20 ASCII letters or digits, beginning with a letter. Anything else gets `ERR booking`. An ID that has been booked before or is given twice, in any case, gets `ERR taken`.
+
+A participant's first line is `JOIN` and their code, in any case. An unknown code gets `ERR code`, and that of a finished or abandoned booking gets `ERR over`.
+
+**Rounds.** A round starts when both partners are connected and ready. Joining outside a round makes one ready, and leaving then only undoes that. Each round is a new trial in a new town, with `INFO Round 1 of 3.` after its START line. The pair keeps the condition and degrees that were drawn for round 1, and counts once toward the balance.
+
+A round is played once it ends as `arrived` or `exhausted`. The last finishes the booking and closes both connections. After any other, both get `WAIT send NEXT when ready`.
+
+**Coming back.** A participant who hangs up or loses the network in a round has five minutes to join again, from when the relay notices. Their partner is told nothing, and may carry on. On rejoining they get the briefing, the map as it is now, and all of that round's `HEARD` lines. Joining with a code that's still connected does the same, and the old connection gets `ERR replaced` and is closed.
+
+QUIT, an hour's silence or five minutes away ends a round as `guide_left` or `walker_left`, and abandons the booking. An `interrupted` round closes both connections, and is repeated as a new trial when both have joined again, even after a restart.
 
 ## Translation
 With a half turn between the maps, `Go north to row 3, then turn left at C3.` arrives as `Go south to row 7, then turn left at G7.` Replies are translated the other way.
@@ -67,14 +81,18 @@ A researcher's first line is `LAB` and one of the tokens in LAB_TOKENS, which li
 
 | Query | Answer |
 |-|-|
-| `REPORT` | CSV with each condition's number of pairs, and the means of those that arrived |
-| `TRIALS` | CSV with every trial's condition, outcome and measures |
+| `REPORT` | CSV with each condition's number of pairs, and the means of the trials that arrived |
+| `REPORT 2` | The same for that round's trials alone |
+| `TRIALS` | CSV with every trial's condition, outcome and measures, and its booking, round, participants and rejoins |
 | `TRANSCRIPT 1` | CSV with that trial's moves, and its messages as sent and as received |
 | `MAPS 1` | That trial's two maps, the guide's first |
+| `BOOKINGS` | CSV with each booking's participants, codes, rounds, rounds played and status: `booked`, `begun`, `finished` or `abandoned` |
+| `BOOK p01 p02 3` | The same for just the new booking |
 
 - A **wrong turn** is a run of moves that bring the walker no closer. That includes a **bump**, which is a blocked move.
 - **Extra steps** are those beyond a shortest route. In an unfinished trial, they include the steps that it would take to undo the mistakes so far.
 - A **recovery** lasts from a wrong turn until the walker is closer than ever before. Both partners' messages in that time are **recovery messages**, or **unrecovered messages** if the walker never gets closer.
+- **Rejoins** are both partners' returns and replacements while the trial ran. A walk-in trial has none, and is round 1 of no booking.
 
 ## What's proved
 **Directions**
@@ -88,19 +106,25 @@ A researcher's first line is `LAB` and one of the tokens in LAB_TOKENS, which li
 - A step goes where the walker's own map says, and gives the square and facing that they then have on it. Writing those in the `AT` line is only tested.
 
 **What a volunteer may know**
-- Their briefing, their map, their `HEARD` and `END` lines, and the result of a SAY or a GO depend only on their own map and which way round they hold it, their partner's translated messages, and the trial's number and outcome. So the relay tells neither of them the condition or the score, the guide where the walker is, or the walker the destination. They may still work something out from what their partner says.
+- Their briefing, their map, their `HEARD` and `END` lines, and the result of a SAY or a GO depend only on their own map and which way round they hold it, their partner's translated messages, the trial's number, round and outcome, and whether their own connection has been replaced. That goes for one who rejoins too. So the relay tells neither of them the condition, the score or that their partner is away, the guide where the walker is, or the walker the destination. They may still work something out from what their partner says.
 - For the briefing, `HEARD` and `END`, that proof compares trials with as many actions as each other. That the guide isn't told how many moves were made is only tested, as is that a connection sends nothing else. Timing isn't covered.
 - Whether a message is refused as unclear depends on its text alone, whoever writes it and in whatever trial.
-- The lab's queries are answered only on a connection that has given a valid token.
+- The lab's queries, including BOOK and BOOKINGS, are answered only on a connection that has given a valid token.
 
 **Records**
-- No change that the relay can make gives a condition two more saved trials than another, alters a finished trial, or alters or removes a transcript's entry. Those three are also checked on every change, which isn't saved if it breaks one.
+- No change that the relay can make gives a condition two more pairs than another, alters a finished trial, or alters or removes a transcript's entry. Those three are also checked on every change, which isn't saved if it breaks one.
 - A message in a running trial is accepted unless it's unclear, and so is its walker's move. The entry has the message as it was sent and as it's translated from its writer's map, or the move with the square that it reached and that square's distance.
 - A message that's refused as unclear changes no record, so there's nothing of it to send to the partner. A message can be unclear only if the relay finds a row, a column or the word "right" in it. That just the wordings listed above are unclear is only tested.
-- A trial keeps its condition, its town and its views. Its score changes only by counting the entry that's added with it.
-- A departure ends that volunteer's trial and no other, and is put down to them only if they left. Telling a volunteer who left from one whom the relay cut off is only tested.
+- A trial keeps its condition, its round, its town and its views. Its score changes only by counting the entry that's added with it.
+- A departure ends that volunteer's trial and no other, and is put down to them only if they left. A booked participant's hanging up changes no trial. Telling a volunteer who left from one whom the relay cut off is only tested.
 - Counting a walk in that way gives exactly the steps, bumps, wrong turns, recoveries, recovery messages and unrecovered messages that are defined above. A walker has no wrong turns exactly when they have no extra steps and no bumps, and then they have no recovery messages.
+
+**Booked pairs**
+- A booking keeps its participants, their codes and its number of rounds. A code seats a caller only in its own booking and role. Nobody has a seat in a round but the last connection to join in each of its booking's roles, and no participant has one in a walk-in trial. That a connection acts only from its own seat, and stops once it's replaced, is only tested.
+- All of a pair's trials have one condition and one turn between the maps, and just the first counts toward the balance.
+- A pair has one trial at a time, and none after either has left one. Each is the round after those that have been played, and is never beyond those booked. So a round comes again only if it was interrupted. That a round does start when both are ready is only tested.
+- Joining with a code changes no transcript, and no trial's measures, walker or outcome. The check for absences, which also runs just before it, leaves a trial alone unless the time on one of its own seats has run out. That the time is five minutes, that the round then ends, whom it's put down to and the count of rejoins are only tested.
 
 The proofs take the store's word for how its tables behave, and say nothing of a call that panics.
 
-The rest is only tested. That includes pairing, parsing commands, delivering each message, the limits, the lab's tables and means, and that what was confirmed survives a crash or a bad disk. One test runs whole trials in all nine conditions, and compares every byte that the volunteers get, the transcript and the measures with a plain model. The same model says which messages are unclear, and is compared with the relay on thousands of wordings. Three other tests fail each write in turn, for joining, a message, a bump, a step and an arrival.
+The rest is only tested. That includes pairing, parsing commands, delivering each message, the limits, the lab's tables and means, and that what was confirmed survives a crash or a bad disk. One test runs whole trials in all nine conditions, and compares every byte that the volunteers get, the transcript and the measures with a plain model. The same model says which messages are unclear, and is compared with the relay on thousands of wordings. Three other tests fail each write in turn, for joining, a message, a bump, a step and an arrival. Four more do so for booking, joining with a code, NEXT and rejoining. A second model is compared with the relay as booked participants come and go at random.

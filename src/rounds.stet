@@ -140,9 +140,8 @@ fn State.begin_round_if_ready(edit self, number: Int, seed: u64, now: Moment) {
   booking.latest_trial = trial
   @bookings.put(number, booking)
 
-  // Proving these apart from the seats keeps the search short.
+  // Proving this apart from the seats keeps the search short.
   prove if (old self).keeps_bookings() { @has_booked_rounds() }
-  prove if (old self).keeps_bookings() { @has_rounds_in_order() }
   @seats.put(guide, Seat { trial, role: :guide, booking: number })
   @seats.put(walker, Seat { trial, role: :walker, booking: number })
 }

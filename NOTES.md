@@ -1,8 +1,7 @@
 # Notes
 
 ## Open questions
-- **When do the 30 minutes of silence between rounds begin?** They're taken to begin at the round's end, or at the participant's last line if that's later. Counted from the last line alone, a guide who had been quiet for 40 minutes of a round would be dropped as they were asked for NEXT.
-- **Can the participants of a finished or abandoned booking be booked again?** Their IDs are taken to stay booked, so they get `ERR taken` and need new ones.
+- **Should an ID that has already played be free once its booking is cancelled?** It is, as the owner asked for `begun` bookings too. Rules 4, 12 and 13 are taken to be about one booking, as they are when a volunteer is booked again under a new ID. So the new booking starts at round 1, draws its own condition and counts as another pair, and one ID can appear in TRIALS with two partners, roles or conditions.
 
 ## Rules that must always hold
 1. With full translation, a route that's correct on the guide's map is correct on the walker's, if it's written in the vocabulary that README.md lists.
@@ -19,9 +18,11 @@
 12. As a booked participant, I only ever play with my booked partner, in one role and one condition, with the same turn between our maps.
 13. Our rounds are played in order, one at a time, each at most once, and never more than were booked.
 14. Rejoining changes no measure or transcript, and shows me nothing that staying connected wouldn't have.
+15. Once I'm told that a booking is cancelled, nobody plays in it again, even after a restart.
+16. Cancelling changes no other booking, and no trial but its own running one.
 
 ## Other rules
-- A walk-in pair has one trial, in a new town. A pair's condition is drawn at random from those with the fewest pairs. A pair that drops out still counts, so the numbers that finish can differ by more than one.
+- A walk-in pair has one trial, in a new town. A pair's condition is drawn at random from those with the fewest pairs. A pair that drops out, or is cancelled once it has begun, still counts, so the numbers that finish can differ by more than one.
 - The start never shares a row, a column or a diagonal with the destination, so a route's mirror image can't arrive by luck.
 - "north-east" is always one diagonal, but "north east", "east-north" and "north-east-north" are separate steps.
 - The first letter of I'm, I'll, I've, I'd, i.e., e.g., c'mon or d'you is never a column, and none of their letters is a lone letter, so "row 3-I'm lost" is relayed.
@@ -30,6 +31,7 @@
 - A hyphen is a single `-` with no space beside it. So "row 3 - 5", or "row 3–5" with a dash, is relayed with only the row translated.
 - A step leaves the walker facing the way that they went. A blocked one doesn't turn them.
 - A walk-in who hangs up or loses the network has left, and can't rejoin. Any volunteer has left after an hour's silence, or 30 minutes' while waiting for a partner or between rounds. Any other connection may be silent for a minute.
+- Silence between rounds counts from the round's end, or from a later line.
 - A booked participant's five minutes away count from when the relay saves that their connection has gone, by the machine's clock. If both are away, the round is put down to the one who went first.
 - A participant who was away when their round ended isn't sent the rest of it, or its END.
 - Taking over a connection between rounds makes one ready, and isn't counted as a rejoin.
@@ -37,6 +39,9 @@
 - `NEXT` before the first round gets `OK`. Between rounds, a guide's GO gets `ERR role`.
 - `REPORT n` counts a pair once even if its round n was repeated, and `REPORT 1` includes the walk-ins.
 - An ID is shown as it was booked, and a code in capitals.
+- Only cancelling frees an ID. Those of a finished or abandoned booking stay taken.
+- A booking can be cancelled for as long as BOOKINGS shows it as `booked` or `begun`, even if a departure that would abandon it has yet to be saved.
+- A line that crosses with the CANCEL of its writer's booking is still answered, but plays nothing. A participant who is partway through a line that's too long isn't told of the cancelling until that line ends.
 - A line may have 1,024 bytes, and has five minutes to arrive once it's begun, or its writer counts as leaving, even if they're booked. One with a control character other than a tab, or a mark that changes the direction of text, is refused and not relayed.
 - An unclear message gets `ERR unclear` even from a guide who is still waiting for a partner. The sentence is the same for every wording.
 - Commands may be in any case. A refused first line closes the connection, and a volunteer's later ones don't.

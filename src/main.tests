@@ -1120,6 +1120,16 @@ test "a code is refused unless its booking has a round left" {
   })
 }
 
+test "the refusals that trials and bookings share are worded to fit both" {
+  with_server(() => {
+    codes = book("p01 p02 1")
+    arrive(join_round(codes, 1, "1 of 1").1, last_ending)
+    expect send("late", "JOIN {codes.guide}") == "ERR over That trial or booking is over.\n"
+    expect send("walk-in", "JOIN\nMAP") == waiting + "ERR waiting Wait for your trial to start.\n"
+    expect send_as_lab("MAPS 2") == "ERR missing Nothing has that number.\n"
+  })
+}
+
 test "with --booked-only, a volunteer needs a code" {
   with_server(() => {
     start(["--listen", "127.0.0.1:8090", "--data", "data", "--booked-only"])

@@ -6,13 +6,13 @@ pub table Rejection | advice: Str {
   long              | "That line is too long."
   text              | "Send UTF-8 text without control characters."
   unclear           | `Reword it with phrases like "row 3", "this row for 2 steps", "row 3 to row 5", "correct" or "turn right".`
-  waiting           | "Your partner hasn't joined yet."
-  over              | "The trial is over."
+  waiting           | "Wait for your trial to start."
+  over              | "That trial or booking is over."
   role              | "Only the walker can move."
   move              | "GO takes north, east, south, west, left, right, forward, back or a square."
   token             | "That isn't one of the lab's tokens."
   later             | "There have been too many wrong tokens. Try again later."
-  missing           | "No trial has that number."
+  missing           | "Nothing has that number."
   booking           | "BOOK takes two IDs and 1 to 20 rounds. An ID is a letter and up to 19 more letters or digits."
   taken             | "An ID can be booked only once."
   code              | "Send JOIN and the code that the lab gave you."

@@ -30,6 +30,7 @@ pub type Booking {
   pub readonly walker: Participant,
   pub readonly rounds: RoundNumber,
   pub latest_trial: Int? = none,
+  pub readonly is_cancelled: Bool = false,
 }
 
 pub Booking is store.Row
@@ -52,12 +53,15 @@ pub fn Booking.set_caller(edit self, role: Role, caller: CallerId) {
   if role is :guide { @guide.caller = caller } else { @walker.caller = caller }
 }
 
+pub fn Booking.cancel(edit self) { @is_cancelled = true }
+
 // ## Progress
 // How far a pair has got isn't saved, since it all follows from their latest trial.
 
-pub type Status = booked | begun | finished | abandoned
+pub type Status = booked | begun | finished | abandoned | cancelled
 
-pub fn status_after(latest: Trial?) -> Status {
+pub fn Booking.status_after(self, latest: Trial?) -> Status {
+  if @is_cancelled { return :cancelled }
   trial = latest else return :booked
   if trial.is_running() or trial.next_round() is not none { return :begun }
   if trial.is_played() { :finished } else { :abandoned }

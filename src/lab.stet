@@ -85,6 +85,10 @@ fn answer(edit connection: listener.Connection, state: State, query: Query) {
       _ => false,
       i => report.booking_row(state, i + 1),
     )
+    :cancel(number) => {
+      row = cancel_booking(number)
+      send_table(edit connection, 1, _ => false, _ => row)
+    }
     :quit => connection.send("BYE\n")
   }
 }
@@ -92,6 +96,16 @@ fn answer(edit connection: listener.Connection, state: State, query: Query) {
 fn save_booking(booking: Booking) -> report.BookingRow {
   database.change(rules.no_caller(), (state, _) => {
     number = state.book(booking)
+    report.booking_row(state, number)
+  }) catch error.Error(failure) {
+    fail rejection.of_store_failure(failure)
+  }
+}
+
+fn cancel_booking(number: Int) -> report.BookingRow {
+  database.change(rules.no_caller(), (state, tx) => {
+    tx.allow_when_full()
+    state.cancel(number, tx.now)
     report.booking_row(state, number)
   }) catch error.Error(failure) {
     fail rejection.of_store_failure(failure)

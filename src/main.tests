@@ -916,6 +916,8 @@ test "whatever fails as a pair joins, neither is recorded as leaving" {
 
 // ## Booking
 
+const bookings_header = "booking,guide,walker,guide_code,walker_code,rounds,played,status"
+
 data Codes { guide: Text, walker: Text }
 
 fn cells_of(row: Str) -> List<Text> { row.split(',').map(cell => "{cell}") }
@@ -927,12 +929,12 @@ fn book(details: Str) -> Codes {
 
 test "the lab books pairs, and each participant only once" {
   with_server(() => {
-    header = "booking,guide,walker,guide_code,walker_code,rounds,played,status"
-    expect send_as_lab("BOOKINGS") == "OK 1\n{header}\n"
+    expect send_as_lab("BOOKINGS") == "OK 1\n{bookings_header}\n"
 
     reply = send_as_lab("BOOK p01 p02 2")
     first = reply.lines()[2]
-    expect reply == "OK 2\n{header}\n1,p01,p02,{cells_of(first)[3..5].join(",")},2,0,booked\n"
+    expect reply
+      == "OK 2\n{bookings_header}\n1,p01,p02,{cells_of(first)[3..5].join(",")},2,0,booked\n"
     for details in ["P01 p03 2", "p03 P03 2", "p03 P01 2", "P02 p03 2"] {
       expect is_refused(send_as_lab("BOOK {details}"), "taken")
     }
@@ -943,7 +945,7 @@ test "the lab books pairs, and each participant only once" {
 
     second = ask_lab("BOOK p03 p04 20")[0]
     expect second.starts_with("2,p03,p04,") and second.ends_with(",20,0,booked")
-    expect send_as_lab("BOOKINGS") == "OK 3\n{header}\n{first}\n{second}\n"
+    expect send_as_lab("BOOKINGS") == "OK 3\n{bookings_header}\n{first}\n{second}\n"
     expect ask_lab("REPORT").all(row => cells_of(row)[1] == "0")
 
     codes = cells_of(first)[3..5] + cells_of(second)[3..5]
@@ -1572,6 +1574,95 @@ test "a panic in one participant's connection interrupts their round, which is r
     } else {
       expect trial_cells(1).outcome == "running"
     }
+  })
+}
+
+// ## Cancelling
+
+// Returns the rounds played and the status that the answer shows.
+fn cancel(booking: Int) -> Text { cells_of(ask_lab("CANCEL {booking}")[0])[6..].join(",") }
+
+test "cancelling frees a booking's IDs just once, and never its number or its codes" {
+  with_server(() => {
+    slip = book("p01 p20 6")
+    row = "1,p01,p20,{slip.guide},{slip.walker},6,0,cancelled"
+    expect send_as_lab("CANCEL 1") == "OK 2\n{bookings_header}\n{row}\n"
+
+    codes = book("P01 p02 6")
+    expect Set.of([slip.guide, slip.walker, codes.guide, codes.walker]).size == 4
+    expect send_as_lab("cancel 1") == "OK 2\n{bookings_header}\n{row}\n"
+    expect is_refused(send_as_lab("BOOK p01 p03 6"), "taken")
+    expect ask_lab("BOOKINGS") == [row, "2,P01,p02,{codes.guide},{codes.walker},6,0,booked"]
+
+    expect_over(slip)
+    _ = join_round(codes, 1, "1 of 6")
+    expect trial_cells(1).booking == "2,1,P01,p02,0"
+  })
+}
+
+test "only the lab can cancel, and only a booking that isn't over" {
+  with_server(() => {
+    arrive(join_round(book("p01 p02 1"), 1, "1 of 1").1, last_ending)
+    _ = join_round(book("p03 p04 1"), 2, "1 of 1")
+    _ = send("guide", "QUIT")
+    codes = book("p05 p06 1")
+    before = ask_lab("BOOKINGS")
+    expect [1, 2, 3].map(number => progress(number)) == ["1,finished", "0,abandoned", "0,booked"]
+
+    for number in 1..=2 { expect is_refused(send_as_lab("CANCEL {number}"), "over") }
+
+    for rest in [" 4", " 0", " x", " 3 3", "", " -3", " +3", " p05", " 99999999999999999999"] {
+      expect send_as_lab("CANCEL{rest}") == "ERR missing Nothing has that number.\n"
+    }
+
+    expect send("p05", "JOIN {codes.guide}") == waiting
+    for name in ["p05", "stranger"] { expect is_refused(send(name, "CANCEL 3"), "unknown") }
+
+    for id in ["p01", "p04"] { expect is_refused(send_as_lab("BOOK {id} p07 1"), "taken") }
+
+    expect ask_lab("BOOKINGS") == before
+  })
+}
+
+test "a booking stays cancelled after a restart, and its IDs stay free" {
+  with_server(() => {
+    first = book("p01 p02 1")
+    expect cancel(1) == "0,cancelled"
+    scenarios.kill()
+    start([])
+    expect progress(1) == "0,cancelled"
+    expect_over(first)
+
+    second = book("p02 p01 1")
+    start([])
+    expect (progress(1), progress(2)) == ("0,cancelled", "0,booked")
+    _ = join_round(second, 1, "1 of 1")
+    expect trial_cells(1).booking == "2,1,p02,p01,0"
+  })
+}
+
+const sent_away = "END interrupted\n{closed}"
+
+test "cancelling interrupts a running round for good, even while a participant is away" {
+  with_server(() => {
+    codes = book("p01 p02 3")
+    arrive(join_round(codes, 1, "1 of 3").1, round_ending)
+    first = ask_lab("TRIALS")[0]
+    var model = next_round(2, "2 of 3").1
+    expect_say(edit model, "guide", "one")
+    expect_go(edit model, plain.compass[model.best_way()])
+    close("walker")
+
+    expect cancel(1) == "1,cancelled"
+    expect exchange("guide") == sent_away
+    expect_over(codes)
+    expect ask_lab("TRIALS")[0] == first
+    expect_records(model, 2, "interrupted", "1,2,p01,p02,0")
+    expect model.measures() == "1,0,0,0,1,0,0,0"
+
+    before = (ask_lab("TRIALS"), ask_lab("BOOKINGS"))
+    wait(6m)
+    expect (ask_lab("TRIALS"), ask_lab("BOOKINGS")) == before
   })
 }
 

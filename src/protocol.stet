@@ -21,6 +21,7 @@ pub type Query =
   | maps(trial: Int)
   | book(guide: ParticipantId, walker: ParticipantId, rounds: RoundNumber)
   | bookings
+  | cancel(booking: Int)
   | quit
 
 pub fn parse_opening(line: [u8]) -> Opening {
@@ -51,16 +52,17 @@ pub fn parse_query(line: [u8]) -> Query {
     ("REPORT", "") => :report(none)
     ("REPORT", round) => :report(some(parse_round(round) else fail Rejection.unknown))
     ("TRIALS", "") => :trials
-    ("TRANSCRIPT", number) => :transcript(parse_trial_number(number))
-    ("MAPS", number) => :maps(parse_trial_number(number))
+    ("TRANSCRIPT", number) => :transcript(parse_number(number))
+    ("MAPS", number) => :maps(parse_number(number))
     ("BOOK", details) => parse_booking(details) else fail Rejection.booking
     ("BOOKINGS", "") => :bookings
+    ("CANCEL", number) => :cancel(parse_number(number))
     ("QUIT", "") => :quit
     else => fail Rejection.unknown
   }
 }
 
-fn parse_trial_number(word: Str) -> Int { word.parse_digits(10) else fail Rejection.missing }
+fn parse_number(word: Str) -> Int { word.parse_digits(10) else fail Rejection.missing }
 
 fn parse_booking(details: Str) -> Query? {
   [guide, walker, rounds] = details.words().list() else return none

@@ -1,6 +1,6 @@
 // The rows of the tables that the lab can ask for.
 import csv
-import ./booking { Status, played_after, status_after }
+import ./booking { Status, played_after }
 import ./condition { Condition }
 import ./grid { Move }
 import ./score { Score }
@@ -87,7 +87,7 @@ pub fn booking_row(state: State, number: Int) -> BookingRow {
     walker_code: booking.walker.code,
     rounds: booking.rounds,
     played: played_after(latest),
-    status: status_after(latest),
+    status: booking.status_after(latest),
   }
 }
 

@@ -6,8 +6,12 @@ pub data BookingIndexes { id: store.Index<Text>, code: store.Index<Text> }
 
 pub BookingIndexes is store.Indexes<Int, Booking> {
   fn add_keys(edit self, _number: Int, booking: Booking) {
-    @id.add_unique(booking.guide.id.upper_ascii())
-    @id.add_unique(booking.walker.id.upper_ascii())
+    // Cancelling frees the IDs, but not the codes.
+    if not booking.is_cancelled {
+      @id.add_unique(booking.guide.id.upper_ascii())
+      @id.add_unique(booking.walker.id.upper_ascii())
+    }
+
     @code.add_unique(booking.guide.code)
     @code.add_unique(booking.walker.code)
   }
@@ -25,6 +29,19 @@ pub fn State.book(edit self, take booking: Booking) -> Int {
   number = @bookings.size() + 1
   @bookings.insert(number, booking)
   number
+}
+
+// The pair keep their seats, by which they find what they have yet to be told.
+pub fn State.cancel(edit self, number: Int, now: Moment) {
+  booking = @bookings.get(number) else fail Rejection.missing
+  match booking.status_after(@latest_trial(booking)) {
+    :booked | :begun => {
+      if booking.latest_trial is some(trial) { @stop_trial(trial, :interrupted, now) }
+      _ = @bookings.update(number, row => row.cancel())
+    }
+    :cancelled => {}
+    :finished | :abandoned => fail Rejection.over
+  }
 }
 
 pub fn State.booking(self, number: Int) -> Booking {
@@ -62,7 +79,7 @@ pub fn State.join_booking(edit self, caller: CallerId, code: Str, seed: u64, now
   }
 
   (number, booking) = @bookings.find(it => it.code, code) else fail Rejection.code
-  if status_after(@latest_trial(booking)) is :finished | :abandoned { fail Rejection.over }
+  if booking.status_after(@latest_trial(booking)) is not :booked | :begun { fail Rejection.over }
 
   role: Role = if code == booking.guide.code { :guide } else { :walker }
   if booking.caller(role) is some(earlier) { @seats.remove(earlier) }
@@ -125,6 +142,7 @@ fn State.begin_round_if_ready(edit self, number: Int, seed: u64, now: Moment) {
   guide = @ready_caller(number, :guide) else return
   walker = @ready_caller(number, :walker) else return
   var booking = @booking(number)
+  if booking.is_cancelled { return }  // A NEXT may have crossed with the CANCEL.
   trial = @trials.size() + 1
   if @latest_trial(booking) is some(latest) {
     var rng = random.new(seed)

@@ -5,7 +5,7 @@ import random
 import uuid
 import server/saved_state
 import server/store
-import ./booking { Booking, played_after, status_after }
+import ./booking { Booking, played_after }
 import ./clarity
 import ./condition { Condition }
 import ./grid { Move, Pose }

@@ -31,7 +31,7 @@ pub fn Feed.next_seat(self, state: State) -> Seat {
 
 pub fn Feed.is_behind(self, state: State) -> Bool {
   if state.has_replaced(@caller, @seat) { return true }
-  trial = state.trials.get(@next_seat(state).trial) else return false
+  trial = state.trials.get(@next_seat(state).trial) else return state.has_cancelled(@seat)
   not @is_briefed or @entries_read < trial.actions() or not trial.is_running()
 }
 
@@ -43,7 +43,12 @@ pub fn Feed.advance(edit self, state: State) -> Text {
   }
 
   @seat = @next_seat(state)
-  trial = state.trials.get(@seat.trial) else return ""
+  trial = state.trials.get(@seat.trial) else {
+    if not state.has_cancelled(@seat) { return "" }
+    @is_over = true
+    return "END interrupted\n"
+  }
+
   var lines = if @is_briefed { "" } else { briefing(trial, @seat) }
   @is_briefed = true
 

@@ -1666,6 +1666,66 @@ test "cancelling interrupts a running round for good, even while a participant i
   })
 }
 
+test "cancelling sends away its own waiting participant, and nobody else" {
+  with_server(() => {
+    (first, second) = (book("p01 p02 2"), book("p03 p04 2"))
+    for (name, code) in [("p01", first.guide), ("p04", second.walker), ("walk-in", "")] {
+      expect send(name, "JOIN {code}") == waiting
+    }
+
+    expect send("p01", "MAP") == "ERR waiting Wait for your trial to start.\n"
+    expect cancel(1) == "0,cancelled"
+    expect exchange("p01") == sent_away
+    for name in ["p04", "walk-in"] { expect exchange(name) == "" }
+
+    expect ask_lab("TRIALS").is_empty()
+    expect send("p03", "JOIN {second.guide}").starts_with("START guide in trial 1\n")
+    expect receive("p04").starts_with("START walker in trial 1\n")
+  })
+}
+
+test "cancelling between rounds sends both away, and changes no trial" {
+  with_server(() => {
+    arrive(join_round(book("p01 p02 2"), 1, "1 of 2").1, round_ending)
+    expect send("guide", "NEXT") == "OK\n"
+    before = ask_lab("TRIALS")
+    expect cancel(1) == "1,cancelled"
+    for name in ["guide", "walker"] { expect exchange(name) == sent_away }
+
+    expect ask_lab("TRIALS") == before and trial_cells(1).outcome == "arrived"
+  })
+}
+
+test "a participant who is behind is sent all that they missed before the cancelling" {
+  has_arrived = each(false, true)
+  with_server(() => {
+    var model = join_round(book("p01 p02 2"), 1, "1 of 2").1
+    fall_behind("guide")
+    _ = send("walker", "GO B2\n".repeat(16) + "SAY lost")
+    if has_arrived { expect walk_to_end(edit model) == round_ending }
+    expect cancel(1) == "{Int(has_arrived)},cancelled"
+    expect exchange("guide", "\nNEXT\nSAY hello\n")
+      == "ERR long That line is too long.\nHEARD lost\n"
+        + (if has_arrived { round_ending } else { "" })
+        + sent_away
+  })
+}
+
+test "a pair that's cancelled in a round still counts, and starts afresh if it's booked again" {
+  with_server(() => {
+    _ = join_round(book("p01 p02 2"), 1, "1 of 2")
+    expect cancel(1) == "0,cancelled"
+    for name in ["guide", "walker"] { expect exchange(name) == sent_away }
+
+    model = join_round(book("p01 p02 1"), 2, "1 of 1").1
+    expect cancel(1) == "0,cancelled"
+    arrive(model, last_ending)
+    expect (trial_cells(1).booking, trial_cells(2).booking) == ("1,1,p01,p02,0", "2,1,p01,p02,0")
+    expect tally("REPORT").get(turn_of(1).0) == (1, 0)
+    expect tally("REPORT").get(turn_of(2).0) == (1, 1)
+  })
+}
+
 // ## Whole sessions
 
 type Happening = join | next | say | arrive | hang_up | quit | pause(minutes: Int) | restart

@@ -101,6 +101,10 @@ pub fn State.has_replaced(self, caller: CallerId, seat: Seat) -> Bool {
   seat.booking is some(number) and @booking(number).caller(seat.role) != caller
 }
 
+pub fn State.has_cancelled(self, seat: Seat) -> Bool {
+  seat.booking is some(number) and @booking(number).is_cancelled
+}
+
 // Makes a participant ready for the round after the trial that they last saw. If they have already
 // moved on from that one, this does nothing.
 pub fn State.get_ready(edit self, caller: CallerId, last_trial: Int?, seed: u64, now: Moment) {

@@ -1726,6 +1726,96 @@ test "a pair that's cancelled in a round still counts, and starts afresh if it's
   })
 }
 
+// Sends each line a moment after the last, and before the disk has saved any of them. Returns all
+// that each connection is then told.
+fn cross(lines: [(Str, Str)]) -> List<Text> {
+  set_disk_fault(:slow(300ms))
+  early = lines.map(((name, line)) => exchange(name, "{line}\n", 10ms))
+  wait(3s)
+  set_disk_fault(:ok)
+  List.filled_by(lines.size, i => early[i] + exchange(lines[i].0))
+}
+
+test "a line that comes while the cancelling is being saved plays nothing" {
+  line = each("SAY hello", "GO B2", "QUIT")
+  with_server(() => {
+    codes = book("p01 p02 2")
+    model = join_round(codes, 1, "1 of 2").1
+    _ = send("ann", "LAB {token}")
+    told = cross([("ann", "CANCEL 1"), ("walker", line), ("spare", "JOIN {codes.guide}")])
+    over = "ERR over That trial or booking is over.\n"
+    expect told[0].ends_with(",0,cancelled\n")
+    expect told[1] == if line == "QUIT" { "BYE\n{closed}" } else { over + sent_away }
+    expect told[2] == over + closed and exchange("guide") == sent_away
+    expect_records(model, 1, "interrupted", "1,1,p01,p02,0")
+  })
+}
+
+test "a NEXT that crosses with the cancelling leaves no round running" {
+  with_server(() => {
+    arrive(join_round(book("p01 p02 2"), 1, "1 of 2").1, round_ending)
+    _ = send("guide", "NEXT")
+    _ = send("ann", "LAB {token}")
+    if each(true, false) {
+      expect cross([("ann", "CANCEL 1"), ("walker", "NEXT")])[1] == "OK\n{sent_away}"
+      expect exchange("guide") == sent_away
+      expect ask_lab("TRIALS").size == 1
+    } else {
+      expect outline(cross([("walker", "NEXT"), ("ann", "CANCEL 1")])[0])
+        == "OK\nSTART walker in trial 2\nINFO Round 2 of 2.\n{sent_away}"
+      expect outline(exchange("guide")) == "START guide in trial 2\nINFO Round 2 of 2.\n{sent_away}"
+      expect trial_cells(2).outcome == "interrupted"
+    }
+
+    expect progress(1) == "1,cancelled"
+  })
+}
+
+test "a second researcher isn't told of a cancelling that could still be lost" {
+  with_server(() => {
+    _ = book("p01 p02 1")
+    for name in ["ann", "bob"] { _ = send(name, "LAB {token}") }
+
+    set_disk_fault(:slow(300ms))
+    for name in ["ann", "bob"] { expect exchange(name, "CANCEL 1\n", 100ms) == "" }
+
+    told = receive("ann")
+    expect told.ends_with(",0,cancelled\n") and receive("bob") == told
+  })
+}
+
+test "a cancelling that can't be saved stops nobody, and a repeated one needs no room" {
+  with_server(() => {
+    _ = join_round(book("p01 p02 1"), 1, "1 of 1")
+    set_disk_fault(:full)
+    expect is_refused(send_as_lab("CANCEL 1"), "down")
+    expect exchange("guide") == "" and progress(1) == "0,begun"
+    set_disk_fault(:ok)
+    expect cancel(1) == "0,cancelled"
+    set_disk_fault(:full, optional: true)
+    expect cancel(1) == "0,cancelled"
+  })
+}
+
+test "whatever fails, a cancelling that was confirmed is kept, and a refused one does nothing" {
+  set_time_limit(120s)
+  with_server(() => {
+    codes = book("p01 p02 1")
+    _ = join_round(codes, 1, "1 of 1")
+    for name in ["ann", "bob"] { _ = send(name, "LAB {token}") }
+
+    replies = simulate(() => tasks.map(["ann", "bob"], name => send(name, "CANCEL 1")))
+    power_loss()
+    start([])
+
+    is_cancelled = progress(1) == "0,cancelled"
+    if replies.any(reply => reply.starts_with("OK")) { expect is_cancelled }
+    if replies.all(reply => is_refused(reply, "down")) { expect not is_cancelled }
+    expect is_refused(send_as_lab("BOOK p01 p02 1"), "taken") == not is_cancelled
+    if is_cancelled { expect_over(codes) } else { expect_to_finish(codes, 1) }
+  })
+}
+
 // ## Whole sessions
 
 type Happening = join | next | say | arrive | hang_up | quit | pause(minutes: Int) | restart

@@ -1818,7 +1818,16 @@ test "whatever fails, a cancelling that was confirmed is kept, and a refused one
 
 // ## Whole sessions
 
-type Happening = join | next | say | arrive | hang_up | quit | pause(minutes: Int) | restart
+type Happening =
+  | join
+  | next
+  | say
+  | arrive
+  | hang_up
+  | quit
+  | pause(minutes: Int)
+  | restart
+  | cancel
 
 // Those that end a booking are rare, so that most pairs get through some rounds.
 const happenings: List<Happening> = [
@@ -1831,6 +1840,7 @@ const happenings: List<Happening> = [
   (:pause(3), 2),
   (:pause(6), 1),
   (:restart, 1),
+  (:cancel, 1),
 ].flat_map(((happening, weight)) => List.filled(weight, happening))
 
 // Leaves out what the model of rounds doesn't know: maps, places and advice.
@@ -1865,6 +1875,14 @@ fn act(edit lab: Lab, happening: Happening, person: Int, code: Str, step: Int) -
     (:restart, _) => {
       lab.shut_down()
       start([])
+    }
+    (:cancel, _) => {
+      pair = person / 2
+      if lab.cancel(pair) {
+        expect cancel(pair + 1) == "{lab.pairs[pair].played},cancelled"
+      } else {
+        expect is_refused(send_as_lab("CANCEL {pair + 1}"), "over")
+      }
     }
     (_, none) => {}
     (:hang_up, some(connection)) => {

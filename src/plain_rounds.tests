@@ -88,8 +88,18 @@ pub fn Lab.end_round(edit self, pair: Int, outcome: Str) {
   }
 }
 
+// Returns false if it's too late.
+pub fn Lab.cancel(edit self, pair: Int) -> Bool {
+  if @pairs[pair].status is "finished" | "abandoned" { return false }
+  @end_round(pair, "interrupted")
+  @pairs[pair].status = "cancelled"
+  for member in [2 * pair, 2 * pair + 1] { @dismiss(member, "END interrupted\n") }
+
+  true
+}
+
 pub fn Lab.join(edit self, person: Int, connection: Str) {
-  if @pairs[person / 2].status is "finished" | "abandoned" {
+  if @pairs[person / 2].status is "finished" | "abandoned" | "cancelled" {
     @sent[connection] = "ERR over\n{closed}"
     return
   }

@@ -174,6 +174,27 @@ def check_largest_rejoin():
     assert guide.read() == walker.read() == "END exhausted"
 
 
+def cancel_and_book_again(number):
+    """Books the same IDs over and over, and cancels each booking in its first round."""
+    for _ in range(5):
+        booking, guide, walker = book(f"c{number}", 20)
+        assert ask_lab(f"CANCEL {booking['booking']}") == [booking | {"status": "cancelled"}]
+        for caller in (guide, walker):
+            caller.read_map()
+            assert caller.lines.read() == "END interrupted\n"
+        assert Caller().ask(f"JOIN {booking['guide_code']}").startswith("ERR over ")
+
+
+def check_many_cancellations():
+    before = ask_lab("TRIALS")
+    with ThreadPoolExecutor(BOOKINGS) as pool:
+        list(pool.map(cancel_and_book_again, range(BOOKINGS)))
+
+    trials = ask_lab("TRIALS")
+    assert trials[: len(before)] == before
+    assert [row["outcome"] for row in trials[len(before) :]] == ["interrupted"] * 5 * BOOKINGS
+
+
 def main():
     relay = start_relay()
     try:
@@ -181,6 +202,7 @@ def main():
         check_largest_trial()
         check_many_bookings()
         check_largest_rejoin()
+        check_many_cancellations()
 
         queries = ["REPORT", "TRIALS", "TRANSCRIPT 1", "MAPS 1", "BOOKINGS", "REPORT 20"]
         before = [ask_lab(query) for query in queries]

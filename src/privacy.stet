@@ -59,6 +59,7 @@ pub fn feed_hides_the_rest(a: State, b: State, shown: Feed) -> ProofOnly<Bool> f
   proved require a.has_replaced(shown.caller, shown.seat)
     == b.has_replaced(shown.caller, shown.seat)
   proved require shown.next_seat(a) == shown.next_seat(b)
+  proved require a.has_cancelled(shown.next_seat(a)) == b.has_cancelled(shown.next_seat(a))
   proved require has_same_trial(a, b, shown.next_seat(a))
   proved require has_same_messages(a, b, shown.next_seat(a))
   claim result

@@ -33,6 +33,38 @@ pub fn State.book(edit self, take booking: Booking) -> Int {
 
 // The pair keep their seats, by which they find what they have yet to be told.
 pub fn State.cancel(edit self, number: Int, now: Moment) {
+  claim if (old self).keeps_bookings() { @keeps_bookings() }
+  claim @has_counts_of(old self)
+
+  // **Cancelling.** Any booking that isn't over can be cancelled. A refusal changes nothing, and
+  // nor does cancelling again.
+  claim if (old @bookings).row(number) is some(was) {
+    if was.status_after((old self).latest_trial(was)) is :finished | :abandoned {
+      fails :over
+    } else {
+      succeeds and @is_cancelled(number)
+    }
+  } else {
+    fails :missing
+  }
+
+  claim if fails or (old self).is_cancelled(number) { identical(self, old self) }
+
+  // **Bystanders.** This changes no other booking, no seat and no transcript, and no trial but its
+  // own running one, which it only interrupts.
+  claim @bookings.differs_only_at(old @bookings, number)
+  claim identical(@seats, old @seats) and identical(@entries, old @entries)
+  claim every each: Int {
+    if (old self).keeps_bookings() and @trials.row(each) != (old @trials).row(each) {
+      (old @trials).row(each) is some(was)
+        and was.is_running()
+        and was.round?.booking == number
+        and @trials.row(each) is some(row)
+        and row.ending?.outcome == :interrupted
+        and row.score == was.score
+    }
+  }
+
   booking = @bookings.get(number) else fail Rejection.missing
   match booking.status_after(@latest_trial(booking)) {
     :booked | :begun => {
@@ -58,11 +90,13 @@ pub fn State.join_booking(edit self, caller: CallerId, code: Str, seed: u64, now
   claim if (old self).keeps_bookings() { @keeps_bookings() }
   claim if (old self).is_balanced() { @is_balanced() }
 
-  // **Codes.** A code gives a seat only in its own booking and role.
+  // **Codes.** A code gives a seat only in its own booking and role, and none once that's
+  // cancelled.
   claim if succeeds {
     @seats.row(caller) == result
       and result.booking is some(booked)
       and (old @bookings).row(booked) is some(row)
+      and not row.is_cancelled
       and code == if result.role is :guide { row.guide.code } else { row.walker.code }
   }
 

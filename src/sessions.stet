@@ -2,7 +2,10 @@
 part of state
 
 spec fn State.keeps_bookings(self) -> Bool {
-  @has_booked_rounds() and @has_rounds_in_order() and @has_booked_seats()
+  @has_booked_rounds()
+    and @has_rounds_in_order()
+    and @has_booked_seats()
+    and @runs_nothing_cancelled()
 }
 
 pub proof fn begins_keeping_bookings() { claim State {}.keeps_bookings() }
@@ -82,4 +85,30 @@ spec fn State.has_bookings_of(self, before: State) -> Bool {
         and booking.rounds == was.rounds
     }
   }
+}
+
+// ## Cancelled bookings
+
+spec fn State.is_cancelled(self, booking: Int) -> Bool {
+  @bookings.row(booking)?.is_cancelled == true
+}
+
+spec fn State.runs_nothing_cancelled(self) -> Bool {
+  every number: Int {
+    if @trials.row(number) is some(trial) and trial.round is some(round) and trial.is_running() {
+      not @is_cancelled(round.booking)
+    }
+  }
+}
+
+// **Cancelled for good.** It stays cancelled, gets no new trial, and none of its trials changes.
+spec fn State.leaves_cancelled_alone(self, before: State) -> Bool {
+  every booking: Int {
+    if before.is_cancelled(booking) { @is_cancelled(booking) }
+  }
+    and every number: Int {
+      if @trials.row(number)?.round is some(round) and before.is_cancelled(round.booking) {
+        @trials.row(number) == before.trials.row(number)
+      }
+    }
 }

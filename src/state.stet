@@ -111,6 +111,7 @@ pub State is saved_state.Stored {
       // **Bookings.** Booked pairs play only what was booked, in order, and with each other.
       proved require after.has_bookings_of(before)
       proved require if before.keeps_bookings() { after.keeps_bookings() }
+      proved require if before.keeps_bookings() { after.leaves_cancelled_alone(before) }
     }
   }
 }

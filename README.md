@@ -33,12 +33,12 @@ Dots are streets, `#` is a building, and the letters are landmarks. The guide se
 | `NEXT` | `OK`, for a booked participant who isn't in a round. They're then ready for the next. |
 | `QUIT` | `BYE` |
 
-A refused line gets `ERR`, a word and a sentence. A trial closes with `END` and its outcome: `arrived`, `guide_left`, `walker_left`, `exhausted` (after 2,000 moves and messages) or `interrupted` (the relay stopped or had a fault).
+A refused line gets `ERR`, a word and a sentence. A trial closes with `END` and its outcome: `arrived`, `guide_left`, `walker_left`, `exhausted` (after 2,000 moves and messages) or `interrupted` (the relay stopped or had a fault, or the booking was cancelled).
 
 ## Booked pairs
-A researcher sends `BOOK p01 p02 3` to book p01 as p02's guide for 3 rounds, and gets a code of 12 letters for each of them. There may be 1 to 20 rounds, and an ID is 1 to 20 ASCII letters or digits, beginning with a letter. Anything else gets `ERR booking`. An ID that has been booked before or is given twice, in any case, gets `ERR taken`.
+A researcher sends `BOOK p01 p02 3` to book p01 as p02's guide for 3 rounds, and gets a code of 12 letters for each of them. There may be 1 to 20 rounds, and an ID is 1 to 20 ASCII letters or digits, beginning with a letter. Anything else gets `ERR booking`. An ID that's given twice or is in another booking, in any case, gets `ERR taken`, unless that booking was cancelled.
 
-A participant's first line is `JOIN` and their code, in any case. An unknown code gets `ERR code`, and that of a finished or abandoned booking gets `ERR over`.
+A participant's first line is `JOIN` and their code, in any case. An unknown code gets `ERR code`, and that of a finished, abandoned or cancelled booking gets `ERR over`.
 
 **Rounds.** A round starts when both partners are connected and ready. Joining outside a round makes one ready, and leaving then only undoes that. Each round is a new trial in a new town, with `INFO Round 1 of 3.` after its START line. The pair keeps the condition and degrees that were drawn for round 1, and counts once toward the balance.
 
@@ -47,6 +47,8 @@ A round is played once it ends as `arrived` or `exhausted`. The last finishes th
 **Coming back.** A participant who hangs up or loses the network in a round has five minutes to join again, from when the relay notices. Their partner is told nothing, and may carry on. On rejoining they get the briefing, the map as it is now, and all of that round's `HEARD` lines. Joining with a code that's still connected does the same, and the old connection gets `ERR replaced` and is closed.
 
 QUIT, an hour's silence or five minutes away ends a round as `guide_left` or `walker_left`, and abandons the booking. An `interrupted` round closes both connections, and is repeated as a new trial when both have joined again, even after a restart.
+
+**Cancelling.** A researcher sends `CANCEL 1` to cancel booking 1, whether it's `booked` or `begun`. It stays in BOOKINGS as `cancelled`, and its IDs can be booked again, but its number and codes are never reused. A running round ends as `interrupted`, and isn't repeated. A participant who is connected, in a round or not, gets `END interrupted` and is closed. Cancelling again gives the same answer, and changes nothing. A finished or abandoned booking gets `ERR over`, and anything that isn't a booking's number gets `ERR missing`.
 
 ## Translation
 With a half turn between the maps, `Go north to row 3, then turn left at C3.` arrives as `Go south to row 7, then turn left at G7.` Replies are translated the other way.
@@ -86,8 +88,9 @@ A researcher's first line is `LAB` and one of the tokens in LAB_TOKENS, which li
 | `TRIALS` | CSV with every trial's condition, outcome and measures, and its booking, round, participants and rejoins |
 | `TRANSCRIPT 1` | CSV with that trial's moves, and its messages as sent and as received |
 | `MAPS 1` | That trial's two maps, the guide's first |
-| `BOOKINGS` | CSV with each booking's participants, codes, rounds, rounds played and status: `booked`, `begun`, `finished` or `abandoned` |
+| `BOOKINGS` | CSV with each booking's participants, codes, rounds, rounds played and status: `booked`, `begun`, `finished`, `abandoned` or `cancelled` |
 | `BOOK p01 p02 3` | The same for just the new booking |
+| `CANCEL 1` | The same for just that booking, once it's cancelled |
 
 - A **wrong turn** is a run of moves that bring the walker no closer. That includes a **bump**, which is a blocked move.
 - **Extra steps** are those beyond a shortest route. In an unfinished trial, they include the steps that it would take to undo the mistakes so far.
@@ -106,10 +109,10 @@ A researcher's first line is `LAB` and one of the tokens in LAB_TOKENS, which li
 - A step goes where the walker's own map says, and gives the square and facing that they then have on it. Writing those in the `AT` line is only tested.
 
 **What a volunteer may know**
-- Their briefing, their map, their `HEARD` and `END` lines, and the result of a SAY or a GO depend only on their own map and which way round they hold it, their partner's translated messages, the trial's number, round and outcome, and whether their own connection has been replaced. That goes for one who rejoins too. So the relay tells neither of them the condition, the score or that their partner is away, the guide where the walker is, or the walker the destination. They may still work something out from what their partner says.
+- Their briefing, their map, their `HEARD` and `END` lines, and the result of a SAY or a GO depend only on their own map and which way round they hold it, their partner's translated messages, the trial's number, round and outcome, and whether their own connection has been replaced or their own booking cancelled. That goes for one who rejoins too. So the relay tells neither of them the condition, the score or that their partner is away, the guide where the walker is, or the walker the destination. They may still work something out from what their partner says.
 - For the briefing, `HEARD` and `END`, that proof compares trials with as many actions as each other. That the guide isn't told how many moves were made is only tested, as is that a connection sends nothing else. Timing isn't covered.
 - Whether a message is refused as unclear depends on its text alone, whoever writes it and in whatever trial.
-- The lab's queries, including BOOK and BOOKINGS, are answered only on a connection that has given a valid token.
+- The lab's queries, including BOOK, BOOKINGS and CANCEL, are answered only on a connection that has given a valid token.
 
 **Records**
 - No change that the relay can make gives a condition two more pairs than another, alters a finished trial, or alters or removes a transcript's entry. Those three are also checked on every change, which isn't saved if it breaks one.
@@ -124,7 +127,9 @@ A researcher's first line is `LAB` and one of the tokens in LAB_TOKENS, which li
 - All of a pair's trials have one condition and one turn between the maps, and just the first counts toward the balance.
 - A pair has one trial at a time, and none after either has left one. Each is the round after those that have been played, and is never beyond those booked. So a round comes again only if it was interrupted. That a round does start when both are ready is only tested.
 - Joining with a code changes no transcript, and no trial's measures, walker or outcome. The check for absences, which also runs just before it, leaves a trial alone unless the time on one of its own seats has run out. That the time is five minutes, that the round then ends, whom it's put down to and the count of rejoins are only tested.
+- A cancelled booking stays cancelled, and its codes seat nobody. It has no running trial and gets no new one, and none of its trials changes again. That it's on disk before the researcher is told, that its participants are sent away and that its IDs are freed are only tested.
+- Any booking that BOOKINGS wouldn't show as `finished` or `abandoned` can be cancelled. That changes no other booking and no transcript, and no trial but its own running one, which ends as `interrupted` with its measures as they were. A refused or repeated CANCEL changes nothing.
 
 The proofs take the store's word for how its tables behave, and say nothing of a call that panics.
 
-The rest is only tested. That includes pairing, parsing commands, delivering each message, the limits, the lab's tables and means, and that what was confirmed survives a crash or a bad disk. One test runs whole trials in all nine conditions, and compares every byte that the volunteers get, the transcript and the measures with a plain model. The same model says which messages are unclear, and is compared with the relay on thousands of wordings. Three other tests fail each write in turn, for joining, a message, a bump, a step and an arrival. Four more do so for booking, joining with a code, NEXT and rejoining. A second model is compared with the relay as booked participants come and go at random.
+The rest is only tested. That includes pairing, parsing commands, delivering each message, the limits, the lab's tables and means, and that what was confirmed survives a crash or a bad disk. One test runs whole trials in all nine conditions, and compares every byte that the volunteers get, the transcript and the measures with a plain model. The same model says which messages are unclear, and is compared with the relay on thousands of wordings. Three other tests fail each write in turn, for joining, a message, a bump, a step and an arrival. Five more do so for booking, joining with a code, NEXT, rejoining and cancelling. A second model is compared with the relay as booked participants come and go, and are cancelled, at random.

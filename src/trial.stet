@@ -21,7 +21,7 @@ pub type Outcome =
   | guide_left
   | walker_left
   | exhausted    // The pair used up its moves and messages.
-  | interrupted  // The relay stopped, or cut one of the pair off.
+  | interrupted  // The relay stopped or cut one of the pair off, or their booking was cancelled.
 
 pub fn Role.leaving(self) -> Outcome {
   if self is :guide { :guide_left } else { :walker_left }

@@ -45,7 +45,7 @@
 - A line may have 1,024 bytes, and has five minutes to arrive once it's begun, or its writer counts as leaving, even if they're booked. One with a control character other than a tab, or a mark that changes the direction of text, is refused and not relayed.
 - An unclear message gets `ERR unclear` even from a guide who is still waiting for a partner. The sentence is the same for every wording.
 - Commands may be in any case. A refused first line closes the connection, and a volunteer's later ones don't.
-- In the lab's CSV, a message gets a `'` where a spreadsheet might run it as a formula. So does one that it might convert, such as `1/2` or `true`, unless it names a square. No other cell does.
+- In the lab's CSV, a message gets a `'` where a spreadsheet might run it as a formula. So does one that it might convert, such as `1/2` or `true`, unless it names a square. No other cell does. Any row may have all its cells in quotes, as it does if an ID or a code begins with `ID`.
 - A fault of the relay's that ends one connection makes that trial `interrupted`, and doesn't count as leaving. Nor does a departure that isn't saved before the relay stops, even after `BYE`.
 - A volunteer who hasn't been replaced is sent all that they've missed before their next line is answered, and before a shutdown closes their connection. One who is then partway through a line that's too long just gets `END interrupted`, as do callers who aren't in a trial.
 - An interrupted trial has no duration.

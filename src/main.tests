@@ -920,7 +920,7 @@ const bookings_header = "booking,guide,walker,guide_code,walker_code,rounds,play
 
 data Codes { guide: Text, walker: Text }
 
-fn cells_of(row: Str) -> List<Text> { row.split(',').map(cell => "{cell}") }
+fn cells_of(row: Str) -> List<Text> { row.replace(`"`, "").split(',').map(cell => "{cell}") }
 
 fn book(details: Str) -> Codes {
   cells = cells_of(ask_lab("BOOK {details}")[0])
@@ -1638,6 +1638,16 @@ test "a booking stays cancelled after a restart, and its IDs stay free" {
     expect (progress(1), progress(2)) == ("0,cancelled", "0,booked")
     _ = join_round(second, 1, "1 of 1")
     expect trial_cells(1).booking == "2,1,p02,p01,0"
+  })
+}
+
+// A random code begins that way too, in about one booking of 340.
+test "a booking's row is quoted if a cell begins with ID, and reads the same" {
+  with_server(() => {
+    codes = book("ID1 p02 1")
+    expect ask_lab("CANCEL 1")[0].starts_with(`"1","ID1","p02",`)
+    expect progress(1) == "0,cancelled"
+    expect_over(codes)
   })
 }
 

@@ -98,38 +98,45 @@ A researcher's first line is `LAB` and one of the tokens in LAB_TOKENS, which li
 - **Rejoins** are both partners' returns and replacements while the trial ran. A walk-in trial has none, and is round 1 of no booking.
 
 ## What's proved
+The proofs are about the relay's rules, once a line has been read as a command. The code that reads a connection's lines, acts for the right volunteer and sends the answers is only tested. So is saving, and even a line that the rules accept gets `ERR down` if it can't be saved, or `ERR unsure` if it may or may not have been. The proofs take the store's word for how its tables behave, and say nothing of a call that panics.
+
 **Directions**
-- A message is cut into phrases with nothing lost. Each is a whole word, the gap between two words, or a direction such as "row 3". Which characters make up a word, and that a direction of two words is kept in one piece, are only tested.
-- A direction of a kind that's being translated comes out as one that reads as the turned direction, and any other phrase passes unchanged. A turned row or column runs through the same places, and a turned diagonal points the same way. That the relay's vocabulary is the one above is tested word by word. Which kind each direction is, and keeping capitals, are only tested.
-- With full translation, the phrases that GO accepts and the pairs of steps make a route that's correct on the partner's map exactly when it was correct on the writer's, whichever of them wrote it. This takes the partner to read each phrase in its place. That they find the same directions when they read the message afresh is only tested.
+- A message is cut into phrases with nothing lost. Each is a whole word, the gap between two words, or a direction such as "row 3". Which characters make up a word, and that a direction of two words is kept in one piece, are only tested. "north-east" and "east-north" aren't kept in one piece if another hyphen touches them (see REVIEWS.md).
+- A direction that's being translated comes out as the turned direction, and any other phrase passes unchanged. A turned row or column runs through the same places, and a turned diagonal points the same way. Which words are directions, which kind each is, which kinds a `raw_` condition leaves alone, and keeping capitals are only tested.
+- With full translation, a route is correct on the partner's map exactly when it was correct on the writer's, whichever of them wrote it. A route here is a message's phrases that GO accepts, and its pairs of steps such as "east-north". The proof assumes that the partner cuts the message into the same phrases as the relay did. That they can is only tested.
 
 **Towns and maps**
 - The walker is always on a street, and the destination can be reached from every street. The distances that are used for scoring are the shortest. No start is on the destination's row, column or diagonals.
-- Partners never hold the town the same way round. Each drawn map has the streets where that volunteer's view puts them, and one arrow: at the start for the guide, and where the walker is now for the walker. Only the guide's has the `*`. Landmarks, and the letters and numbers around a map, are only tested.
-- A step goes where the walker's own map says, and gives the square and facing that they then have on it. Writing those in the `AT` line is only tested.
+- Partners never hold the town the same way round. Each map shows the town's streets the way round that its volunteer holds it, and one arrow: at the start for the guide, and where the walker is now for the walker. Only the guide's has the `*`. Landmarks, and the letters and numbers around a map, are only tested.
+- A step goes where the walker's own map says, and gives the square and facing that they then have on it. Which way each of GO's words leads, such as `back` or `C4`, and the wording of the `AT` line are only tested.
 
 **What a volunteer may know**
-- Their briefing, their map, their `HEARD` and `END` lines, and the result of a SAY or a GO depend only on their own map and which way round they hold it, their partner's translated messages, the trial's number, round and outcome, and whether their own connection has been replaced or their own booking cancelled. That goes for one who rejoins too. So the relay tells neither of them the condition, the score or that their partner is away, the guide where the walker is, or the walker the destination. They may still work something out from what their partner says.
-- For the briefing, `HEARD` and `END`, that proof compares trials with as many actions as each other. That the guide isn't told how many moves were made is only tested, as is that a connection sends nothing else. Timing isn't covered.
+- The relay tells neither volunteer the condition, the score or that their partner is away. It doesn't tell the guide where the walker is, or the walker the destination. That goes for one who rejoins too. They may still work something out from what their partner says.
+- That's proved of the briefing, the map, the `HEARD` and `END` lines, and the result of a SAY or a GO. These depend only on:
+  - the volunteer's own map, and which way round they hold it
+  - their partner's messages, as translated
+  - the trial's number, round and outcome
+  - whether their own connection has been replaced, or their own booking cancelled
+  - how many moves and messages there have been, and in what order. That the guide still can't count the walker's moves is only tested, and timing isn't covered.
 - Whether a message is refused as unclear depends on its text alone, whoever writes it and in whatever trial.
 - The lab's queries, including BOOK, BOOKINGS and CANCEL, are answered only on a connection that has given a valid token.
 
 **Records**
-- No change that the relay can make gives a condition two more pairs than another, alters a finished trial, or alters or removes a transcript's entry. Those three are also checked on every change, which isn't saved if it breaks one.
-- A message in a running trial is accepted unless it's unclear, and so is its walker's move. The entry has the message as it was sent and as it's translated from its writer's map, or the move with the square that it reached and that square's distance.
+- No condition ever has two more pairs than another, a finished trial never changes, and no transcript's entry is altered or removed. Those three are also checked on every change, which isn't saved if it breaks one.
+- In a running trial, the rules accept any move of the walker's, and any message that isn't unclear. The transcript gets the message as it was sent and as it was translated, or the move with the square that it reached and that square's distance.
 - A message that's refused as unclear changes no record, so there's nothing of it to send to the partner. A message can be unclear only if the relay finds a row, a column or the word "right" in it. That just the wordings listed above are unclear is only tested.
-- A trial keeps its condition, its round, its town and its views. Its score changes only by counting the entry that's added with it.
-- A departure ends that volunteer's trial and no other, and is put down to them only if they left. A booked participant's hanging up changes no trial. Telling a volunteer who left from one whom the relay cut off is only tested.
-- Counting a walk in that way gives exactly the steps, bumps, wrong turns, recoveries, recovery messages and unrecovered messages that are defined above. A walker has no wrong turns exactly when they have no extra steps and no bumps, and then they have no recovery messages.
+- A trial keeps its condition, its round, its town and the way round that each partner holds it.
+- A volunteer who leaves ends their own trial and no other. It's put down to them, unless it was the relay that cut them off. A booked participant's hanging up changes no trial. Telling which of those happened is only tested.
+- A trial's steps, bumps, wrong turns, recoveries, recovery messages and unrecovered messages are exactly those of its transcript, as they're defined above. A walker has no wrong turns exactly when they've had no bump and kept to a shortest route, and then they have no recovery messages. The number of extra steps is only tested.
 
 **Booked pairs**
-- A booking keeps its participants, their codes and its number of rounds. A code seats a caller only in its own booking and role. Nobody has a seat in a round but the last connection to join in each of its booking's roles, and no participant has one in a walk-in trial. That a connection acts only from its own seat, and stops once it's replaced, is only tested.
+
+A pair here is one booking. Volunteers who are booked again after a CANCEL are a new pair, and may get another condition.
+- A booking keeps its participants, their codes and its number of rounds. A code seats a caller only in its own booking and role. A round's seats are only for the last connection to join with each of its codes, and no participant has a seat in a walk-in trial.
 - All of a pair's trials have one condition and one turn between the maps, and just the first counts toward the balance.
-- A pair has one trial at a time, and none after either has left one. Each is the round after those that have been played, and is never beyond those booked. So a round comes again only if it was interrupted. That a round does start when both are ready is only tested.
-- Joining with a code changes no transcript, and no trial's measures, walker or outcome. The check for absences, which also runs just before it, leaves a trial alone unless the time on one of its own seats has run out. That the time is five minutes, that the round then ends, whom it's put down to and the count of rejoins are only tested.
+- A pair has one trial at a time, and none after either has left one. Each is the round after those that have been played, and is never beyond those booked. So a round comes again only if it was interrupted. That a round starts just when both are ready is only tested.
+- Joining with a code changes no transcript, and no trial's measures, walker or outcome. Being away doesn't end a round until the time to come back has run out. That the time is five minutes, that the round then ends, whom it's put down to and the count of rejoins are only tested.
 - A cancelled booking stays cancelled, and its codes seat nobody. It has no running trial and gets no new one, and none of its trials changes again. That it's on disk before the researcher is told, that its participants are sent away and that its IDs are freed are only tested.
-- Any booking that BOOKINGS wouldn't show as `finished` or `abandoned` can be cancelled. That changes no other booking and no transcript, and no trial but its own running one, which ends as `interrupted` with its measures as they were. A refused or repeated CANCEL changes nothing.
+- Any booking that BOOKINGS wouldn't show as `finished` or `abandoned` can be cancelled. That changes no other booking and no transcript, and no trial but its own running one, which ends as `interrupted` with its measures as they were. A CANCEL changes nothing if it gets `ERR over` or `ERR missing`, or if the booking is already cancelled.
 
-The proofs take the store's word for how its tables behave, and say nothing of a call that panics.
-
-The rest is only tested. That includes pairing, parsing commands, delivering each message, the limits, the lab's tables and means, and that what was confirmed survives a crash or a bad disk. One test runs whole trials in all nine conditions, and compares every byte that the volunteers get, the transcript and the measures with a plain model. The same model says which messages are unclear, and is compared with the relay on thousands of wordings. Three other tests fail each write in turn, for joining, a message, a bump, a step and an arrival. Five more do so for booking, joining with a code, NEXT, rejoining and cancelling. A second model is compared with the relay as booked participants come and go, and are cancelled, at random.
+The rest is only tested. That includes pairing, drawing conditions at random, delivering each message, the limits, the lab's tables and means, and that what was confirmed survives a crash or a bad disk. One test runs whole trials in all nine conditions, and compares every byte that the volunteers get, the transcript and the measures with a plain model. The same model says which messages are unclear, and is compared with the relay on thousands of wordings. Three other tests fail each write in turn, for joining, a message, a bump, a step and an arrival. Five more do so for booking, joining with a code, NEXT, rejoining and cancelling. A second model is compared with the relay as booked participants come and go, and are cancelled, at random.

@@ -1641,6 +1641,25 @@ test "a booking stays cancelled after a restart, and its IDs stay free" {
   })
 }
 
+const taken = "ERR taken Use two different IDs that aren't booked and haven't played.\n"
+
+test "cancelling frees the IDs only of a booking that never had a trial" {
+  with_server(() => {
+    _ = join_round(book("p01 p02 3"), 1, "1 of 3")
+    expect cancel(1) == "0,cancelled"
+    for _ in 0..2 {
+      for details in ["p03 p01 1", "P02 p04 1"] { expect send_as_lab("BOOK {details}") == taken }
+
+      scenarios.kill()
+      start([])
+    }
+
+    expect send("p03", "JOIN {book("p03 p04 1").guide}") == waiting
+    expect cancel(2) == "0,cancelled"
+    expect ask_lab("BOOK p04 p03 1").map(row => cells_of(row)[..3].join(",")) == ["3,p04,p03"]
+  })
+}
+
 // A random code begins that way too, in about one booking of 340.
 test "a booking's row is quoted if a cell begins with ID, and reads the same" {
   with_server(() => {

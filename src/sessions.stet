@@ -87,6 +87,50 @@ spec fn State.has_bookings_of(self, before: State) -> Bool {
   }
 }
 
+// ## Participants
+// A place is a role in a booking. IDs are in capitals here, since their case doesn't matter.
+
+spec fn id_in(booking: Booking, role: Role) -> Text {
+  if role is :guide { booking.guide.id.upper_ascii() } else { booking.walker.id.upper_ascii() }
+}
+
+// True if the participant has played in this place, or may yet.
+spec fn State.is_placed(self, id: Text, number: Int, role: Role) -> Bool {
+  @bookings.row(number) is some(booking)
+    and id_in(booking, role) == id
+    and (booking.latest_trial is not none or not booking.is_cancelled)
+}
+
+spec fn State.has_one_place(self, id: Text) -> Bool {
+  every first: Int {
+    every second: Int {
+      not (@is_placed(id, first, :guide) and @is_placed(id, second, :walker)) and every role: Role {
+        if @is_placed(id, first, role) and @is_placed(id, second, role) { first == second }
+      }
+    }
+  }
+}
+
+pub proof fn begins_with_one_place(id: Text) { claim State {}.has_one_place(id) }
+
+// The ID that TRIALS shows for this role in this trial.
+spec fn State.player(self, trial: Int, role: Role) -> Text? {
+  round = try @trials.row(trial)?.round
+  id_in(try @bookings.row(round.booking), role)
+}
+
+// **One part.** In any two trials that show my ID, I have the same role, partner and condition.
+pub proof fn plays_one_part(state: State, id: Text, a: Int, role_a: Role, b: Int, role_b: Role) {
+  require state.keeps_bookings() and state.has_one_place(id)
+  require state.player(a, role_a) == id and state.player(b, role_b) == id
+  claim role_a == role_b
+  claim state.player(a, role_a.partner()) == state.player(b, role_b.partner())
+  claim state.trials.row(a)?.condition == state.trials.row(b)?.condition
+
+  prove state.trials.row(a)?.round is some(round) and state.is_placed(id, round.booking, role_a)
+  prove state.trials.row(b)?.round is some(round) and state.is_placed(id, round.booking, role_b)
+}
+
 // ## Cancelled bookings
 
 spec fn State.is_cancelled(self, booking: Int) -> Bool {

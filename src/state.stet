@@ -112,6 +112,11 @@ pub State is saved_state.Stored {
       proved require after.has_bookings_of(before)
       proved require if before.keeps_bookings() { after.keeps_bookings() }
       proved require if before.keeps_bookings() { after.leaves_cancelled_alone(before) }
+
+      // **IDs.** No change gives an ID a second place. Older records may have one with two.
+      proved require every id: Text {
+        if before.has_one_place(id) { after.has_one_place(id) }
+      }
     }
   }
 }

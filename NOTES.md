@@ -1,7 +1,7 @@
 # Notes
 
 ## Open questions
-- **Should an ID that has already played be free once its booking is cancelled?** It is, as the owner asked for `begun` bookings too. Rules 4, 12 and 13 are taken to be about one booking, as they are when a volunteer is booked again under a new ID. So the new booking starts at round 1, draws its own condition and counts as another pair, and one ID can appear in TRIALS with two partners, roles or conditions.
+None.
 
 ## Rules that must always hold
 1. With full translation, a route that's correct on the guide's map is correct on the walker's, if it's written in the vocabulary that README.md lists.
@@ -15,7 +15,7 @@
 9. I'm never told my condition, or how my own message was rewritten. As the guide, I'm not shown where the walker has got to, and as the walker, I'm not shown the destination.
 10. A message is either refused, with nobody else the wiser and no record changed, or is relayed and recorded.
 11. Whether my message is refused, and what I'm told about it, says nothing of my condition or my partner's map.
-12. As a booked participant, I only ever play with my booked partner, in one role and one condition, with the same turn between our maps.
+12. Under my ID, I only ever play with one partner, in one role and one condition, with the same turn between our maps, whatever is cancelled. The one exception is an ID that older records already have in two bookings.
 13. Our rounds are played in order, one at a time, each at most once, and never more than were booked.
 14. Rejoining changes no measure or transcript, and shows me nothing that staying connected wouldn't have.
 15. Once I'm told that a booking is cancelled, nobody plays in it again, even after a restart.
@@ -39,7 +39,6 @@
 - `NEXT` before the first round gets `OK`. Between rounds, a guide's GO gets `ERR role`.
 - `REPORT n` counts a pair once even if its round n was repeated, and `REPORT 1` includes the walk-ins.
 - An ID is shown as it was booked, and a code in capitals.
-- Only cancelling frees an ID. Those of a finished or abandoned booking stay taken.
 - A booking can be cancelled for as long as BOOKINGS shows it as `booked` or `begun`, even if a departure that would abandon it has yet to be saved.
 - A line that crosses with the CANCEL of its writer's booking is still answered, but plays nothing. A participant who is partway through a line that's too long isn't told of the cancelling until that line ends.
 - A line may have 1,024 bytes, and has five minutes to arrive once it's begun, or its writer counts as leaving, even if they're booked. One with a control character other than a tab, or a mark that changes the direction of text, is refused and not relayed.

@@ -36,7 +36,7 @@ Dots are streets, `#` is a building, and the letters are landmarks. The guide se
 A refused line gets `ERR`, a word and a sentence. A trial closes with `END` and its outcome: `arrived`, `guide_left`, `walker_left`, `exhausted` (after 2,000 moves and messages) or `interrupted` (the relay stopped or had a fault, or the booking was cancelled).
 
 ## Booked pairs
-A researcher sends `BOOK p01 p02 3` to book p01 as p02's guide for 3 rounds, and gets a code of 12 letters for each of them. There may be 1 to 20 rounds, and an ID is 1 to 20 ASCII letters or digits, beginning with a letter. Anything else gets `ERR booking`. An ID that's given twice or is in another booking, in any case, gets `ERR taken`, unless that booking was cancelled.
+A researcher sends `BOOK p01 p02 3` to book p01 as p02's guide for 3 rounds, and gets a code of 12 letters for each of them. There may be 1 to 20 rounds, and an ID is 1 to 20 ASCII letters or digits, beginning with a letter. Anything else gets `ERR booking`. An ID that's given twice or is in another booking, in any case, gets `ERR taken`, unless that booking was cancelled before it had any trial. Older records may have an ID in two bookings. They still open, and those bookings can be played.
 
 A participant's first line is `JOIN` and their code, in any case. An unknown code gets `ERR code`, and that of a finished, abandoned or cancelled booking gets `ERR over`.
 
@@ -48,7 +48,7 @@ A round is played once it ends as `arrived` or `exhausted`. The last finishes th
 
 QUIT, an hour's silence or five minutes away ends a round as `guide_left` or `walker_left`, and abandons the booking. An `interrupted` round closes both connections, and is repeated as a new trial when both have joined again, even after a restart.
 
-**Cancelling.** A researcher sends `CANCEL 1` to cancel booking 1, whether it's `booked` or `begun`. It stays in BOOKINGS as `cancelled`, and its IDs can be booked again, but its number and codes are never reused. A running round ends as `interrupted`, and isn't repeated. A participant who is connected, in a round or not, gets `END interrupted` and is closed. Cancelling again gives the same answer, and changes nothing. A finished or abandoned booking gets `ERR over`, and anything that isn't a booking's number gets `ERR missing`.
+**Cancelling.** A researcher sends `CANCEL 1` to cancel booking 1, whether it's `booked` or `begun`. It stays in BOOKINGS as `cancelled`, and its number and codes are never reused. Its IDs can be booked again only if it never had a trial. A running round ends as `interrupted`, and isn't repeated. A participant who is connected, in a round or not, gets `END interrupted` and is closed. Cancelling again gives the same answer, and changes nothing. A finished or abandoned booking gets `ERR over`, and anything that isn't a booking's number gets `ERR missing`.
 
 ## Translation
 With a half turn between the maps, `Go north to row 3, then turn left at C3.` arrives as `Go south to row 7, then turn left at G7.` Replies are translated the other way.
@@ -130,13 +130,12 @@ The proofs are about the relay's rules, once a line has been read as a command. 
 - A trial's steps, bumps, wrong turns, recoveries, recovery messages and unrecovered messages are exactly those of its transcript, as they're defined above. A walker has no wrong turns exactly when they've had no bump and kept to a shortest route, and then they have no recovery messages. The number of extra steps is only tested.
 
 **Booked pairs**
-
-A pair here is one booking. Volunteers who are booked again after a CANCEL are a new pair, and may get another condition.
+- In all the trials that show one ID, in any case, it has the same role, partner and condition, whatever is cancelled. That leaves out an ID that older records already have in two bookings.
 - A booking keeps its participants, their codes and its number of rounds. A code seats a caller only in its own booking and role. A round's seats are only for the last connection to join with each of its codes, and no participant has a seat in a walk-in trial.
 - All of a pair's trials have one condition and one turn between the maps, and just the first counts toward the balance.
 - A pair has one trial at a time, and none after either has left one. Each is the round after those that have been played, and is never beyond those booked. So a round comes again only if it was interrupted. That a round starts just when both are ready is only tested.
 - Joining with a code changes no transcript, and no trial's measures, walker or outcome. Being away doesn't end a round until the time to come back has run out. That the time is five minutes, that the round then ends, whom it's put down to and the count of rejoins are only tested.
-- A cancelled booking stays cancelled, and its codes seat nobody. It has no running trial and gets no new one, and none of its trials changes again. That it's on disk before the researcher is told, that its participants are sent away and that its IDs are freed are only tested.
+- A cancelled booking stays cancelled, and its codes seat nobody. It has no running trial and gets no new one, and none of its trials changes again. That it's on disk before the researcher is told, that its participants are sent away and that its IDs are freed if it never had a trial are only tested.
 - Any booking that BOOKINGS wouldn't show as `finished` or `abandoned` can be cancelled. That changes no other booking and no transcript, and no trial but its own running one, which ends as `interrupted` with its measures as they were. A CANCEL changes nothing if it gets `ERR over` or `ERR missing`, or if the booking is already cancelled.
 
 The rest is only tested. That includes pairing, drawing conditions at random, delivering each message, the limits, the lab's tables and means, and that what was confirmed survives a crash or a bad disk. One test runs whole trials in all nine conditions, and compares every byte that the volunteers get, the transcript and the measures with a plain model. The same model says which messages are unclear, and is compared with the relay on thousands of wordings. Three other tests fail each write in turn, for joining, a message, a bump, a step and an arrival. Five more do so for booking, joining with a code, NEXT, rejoining and cancelling. A second model is compared with the relay as booked participants come and go, and are cancelled, at random.

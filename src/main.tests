@@ -1740,16 +1740,16 @@ test "a participant who is behind is sent all that they missed before the cancel
   })
 }
 
-test "a pair that's cancelled in a round still counts, and starts afresh if it's booked again" {
+test "a pair that's cancelled in a round still counts, and cancelling it again stops no other" {
   with_server(() => {
     _ = join_round(book("p01 p02 2"), 1, "1 of 2")
     expect cancel(1) == "0,cancelled"
     for name in ["guide", "walker"] { expect exchange(name) == sent_away }
 
-    model = join_round(book("p01 p02 1"), 2, "1 of 1").1
+    model = join_round(book("p03 p04 1"), 2, "1 of 1").1
     expect cancel(1) == "0,cancelled"
     arrive(model, last_ending)
-    expect (trial_cells(1).booking, trial_cells(2).booking) == ("1,1,p01,p02,0", "2,1,p01,p02,0")
+    expect (trial_cells(1).booking, trial_cells(2).booking) == ("1,1,p01,p02,0", "2,1,p03,p04,0")
     expect tally("REPORT").get(turn_of(1).0) == (1, 0)
     expect tally("REPORT").get(turn_of(2).0) == (1, 1)
   })
@@ -1840,7 +1840,7 @@ test "whatever fails, a cancelling that was confirmed is kept, and a refused one
     is_cancelled = progress(1) == "0,cancelled"
     if replies.any(reply => reply.starts_with("OK")) { expect is_cancelled }
     if replies.all(reply => is_refused(reply, "down")) { expect not is_cancelled }
-    expect is_refused(send_as_lab("BOOK p01 p02 1"), "taken") == not is_cancelled
+    expect send_as_lab("BOOK p01 p02 1") == taken
     if is_cancelled { expect_over(codes) } else { expect_to_finish(codes, 1) }
   })
 }

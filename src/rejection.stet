@@ -14,7 +14,7 @@ pub table Rejection | advice: Str {
   later             | "There have been too many wrong tokens. Try again later."
   missing           | "Nothing has that number."
   booking           | "BOOK takes two IDs and 1 to 20 rounds. An ID is a letter and up to 19 more letters or digits."
-  taken             | "An ID can be booked only once."
+  taken             | "Use two different IDs that aren't booked and haven't played."
   code              | "Send JOIN and the code that the lab gave you."
   replaced          | "Your code has been used on another connection."
   idle              | "You were silent for too long."

@@ -6,10 +6,11 @@ pub data BookingIndexes { id: store.Index<Text>, code: store.Index<Text> }
 
 pub BookingIndexes is store.Indexes<Int, Booking> {
   fn add_keys(edit self, _number: Int, booking: Booking) {
-    // Cancelling frees the IDs, but not the codes.
-    if not booking.is_cancelled {
-      @id.add_unique(booking.guide.id.upper_ascii())
-      @id.add_unique(booking.walker.id.upper_ascii())
+    // Cancelling before any trial frees the IDs, but not the codes. The IDs aren't unique keys,
+    // since older records may have one in two bookings.
+    if not booking.is_cancelled or booking.latest_trial is not none {
+      @id.add(booking.guide.id.upper_ascii())
+      @id.add(booking.walker.id.upper_ascii())
     }
 
     @code.add_unique(booking.guide.code)

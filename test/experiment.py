@@ -175,14 +175,19 @@ def check_largest_rejoin():
 
 
 def cancel_and_book_again(number):
-    """Books the same IDs over and over, and cancels each booking in its first round."""
-    for _ in range(5):
-        booking, guide, walker = book(f"c{number}", 20)
+    """Cancels each pair's booking before it begins, and their next one in its first round."""
+    for pair in range(5):
+        name = f"c{number}x{pair}"
+        again = f"BOOK {name:g>20} {name:w>20} 1"
+        ask_lab(f"CANCEL {ask_lab(again)[0]['booking']}")
+        booking, guide, walker = book(name, 20)
         assert ask_lab(f"CANCEL {booking['booking']}") == [booking | {"status": "cancelled"}]
         for caller in (guide, walker):
             caller.read_map()
             assert caller.lines.read() == "END interrupted\n"
         assert Caller().ask(f"JOIN {booking['guide_code']}").startswith("ERR over ")
+        lab = Caller()
+        assert lab.ask(f"LAB {TOKEN}") == "OK" and lab.ask(again).startswith("ERR taken ")
 
 
 def check_many_cancellations():

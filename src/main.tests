@@ -217,11 +217,14 @@ test "a walker who is slow to read gets every message before the ending" {
 // Nothing is sent to a volunteer who is partway through a line that's too long.
 fn fall_behind(connection: Str) { _ = write_bytes(connection, "x".repeat(2_000), 1s) }
 
+// These never arrive, since each is either blocked or undoes the one before.
+fn idle_moves(count: Int) -> Text { "GO back\n".repeat(count) }
+
 test "a guide can't count the walker's moves by how late a message comes" {
   with_server(() => {
     _ = pair_up()
     fall_behind("guide")
-    _ = send("walker", "GO B2\n".repeat(16) + "SAY lost")
+    _ = send("walker", idle_moves(16) + "SAY lost")
     expect send("guide", "\n?\n?\n?").lines().find("HEARD lost") == 1
   })
 }
@@ -238,7 +241,7 @@ test "a guide who is behind gets every message before any reply, whatever moves 
     fall_behind("guide")
     var expected = "ERR long That line is too long.\n"
     for i, moves in stretches {
-      _ = send("walker", "GO B2\n".repeat(moves) + "SAY {i}")
+      _ = send("walker", idle_moves(moves) + "SAY {i}")
       expected.add("HEARD {i}\n")
     }
 
@@ -369,11 +372,12 @@ fn without_time(row: Str) -> Text { row.cut(',').1 else panic("a row has several
 
 test "the lab can see a trial's maps and transcript, where no message is a formula" {
   with_server(() => {
-    _ = pair_up()
+    var model = begin_trial(1).1
+    building = walk_to_building(edit model)
     _ = send("guide", "SAY =1+1")
-    expect send("walker", "GO B2") == "HEARD =1+1\nBLOCKED\n"  // B2 is a building in every town.
-    expect ask_lab("TRANSCRIPT 1").map(row => without_time(row))
-      == [`"guide","say","'=1+1","'=1+1",""`, "walker,bump,B2,,"]
+    expect send("walker", "GO {building}") == "HEARD =1+1\nBLOCKED\n"
+    expect ask_lab("TRANSCRIPT 1")[model.transcript.size..].map(row => without_time(row))
+      == [`"guide","say","'=1+1","'=1+1",""`, "walker,bump,{building},,"]
 
     _ = send("lab", "LAB {token}")
     for number in ["0", "2", "-1", "one", "99999999999999999999"] {
@@ -387,16 +391,21 @@ test "the lab can see a trial's maps and transcript, where no message is a formu
 // The CSV writer takes "E1" for part of a number, and used to record that square as "'E1".
 test "a move's square is recorded as it is, though a message that looks like a number is marked" {
   with_server(() => {
-    _ = pair_up()
+    var trial = 1
+    while begin_trial(trial).1.place is not (3, 0) | (5, 0) | (4, 1) {  // the neighbors of E1
+      hang_up_both()
+      trial += 1
+    }
+
     _ = send("guide", "SAY 1E5")
     _ = send("walker", "GO E1")
-    expect transcript_cells().map(cells => copy cells[3]) == ["'1E5", "E1"]
+    expect transcript_cells(trial).map(cells => copy cells[3]) == ["'1E5", "E1"]
   })
 }
 
-// The cells of the first trial's transcript, where no message has a comma or a quote.
-fn transcript_cells() -> List<List<Text>> {
-  ask_lab("TRANSCRIPT 1").map(row => row.replace(`"`, "").split(',').map(cell => "{cell}"))
+// The cells of a transcript where no message has a comma or a quote.
+fn transcript_cells(trial: Int = 1) -> List<List<Text>> {
+  ask_lab("TRANSCRIPT {trial}").map(row => row.replace(`"`, "").split(',').map(cell => "{cell}"))
 }
 
 test "a message that's just a square is recorded as it was sent" {
@@ -442,16 +451,18 @@ test "a stop or a crash isn't blamed on the volunteers" {
 // This runs many times, with a crash, a power loss or a bad disk at each write in turn.
 test "whatever fails, what was confirmed or relayed is in the transcript" {
   with_server(() => {
-    _ = pair_up()
-    (guides, walkers) =
-      simulate(() => tasks.all(() => send("guide", "SAY hello"), () => send("walker", "GO B2")))
+    var model = begin_trial(1).1
+    building = walk_to_building(edit model)
+    (guides, walkers) = simulate(
+      () => tasks.all(() => send("guide", "SAY hello"), () => send("walker", "GO {building}"))
+    )
 
     transcript = ask_lab("TRANSCRIPT 1").map(row => without_time(row))
     if guides.contains("OK") or walkers.contains("HEARD") {
       expect transcript.has("guide,say,hello,hello,")
     }
 
-    if walkers.contains("BLOCKED") { expect transcript.has("walker,bump,B2,,") }
+    if walkers.contains("BLOCKED") { expect transcript.has("walker,bump,{building},,") }
     expect Set.of(transcript).size == transcript.size
   })
 }
@@ -527,6 +538,17 @@ fn expect_go(edit model: Model, word: Str) {
   expect receive("guide") == ending
 }
 
+// Takes a step closer if no building is next to the walker, and returns the square of one that is.
+fn walk_to_building(edit model: Model) -> Text {
+  if model.neighboring_building() is none { expect_go(edit model, plain.compass[model.best_way()]) }
+  model.neighboring_building() else panic("a road runs past a block")
+}
+
+fn expect_bump(edit model: Model) {
+  building = walk_to_building(edit model)
+  expect_go(edit model, building)
+}
+
 fn expect_records(model: Model, number: Int, outcome: Str, booking: Str = ",1,,,0") {
   expect ask_lab("TRANSCRIPT {number}").map(row => without_time(row))
     == model.transcript.map(line => copy line.row)
@@ -553,6 +575,7 @@ type Deed =
   | closer(Wording)
   | wander(Way, is_turn: Bool)
   | jump(Line, Line)
+  | bump
   | look
 
 type Deeds = List<Deed> where it.size <= 24
@@ -578,6 +601,7 @@ fn expect_trials_to_match_model(deeds: [Deed]) {
           :closer(wording) => expect_go(edit model, model.words_for(model.best_way())[wording])
           :wander(way, is_turn) => expect_go(edit model, model.words_for(way)[Int(is_turn)])
           :jump(column, row) => expect_go(edit model, plain.name_of((column, row)))
+          :bump => expect_bump(edit model)
           :look => {
             expect send("guide", "MAP") == guides_map
             expect send("walker", "MAP") == model.walkers_map()
@@ -601,11 +625,11 @@ test "in each condition, a pair that strays and talks is told and scored as the 
   chat: List<Deed> = [:say(true, 1, 2, 3), :say(false, 3, 0, 7), :say(false, 0, 8, 5), :look]
   expect_trials_to_match_model(
     chat
-      + [:closer(0), :closer(1), :closer(2), :look, :jump(1, 1), :say(true, 2, 4, 6), :closer(1)]
+      + [:closer(0), :closer(1), :closer(2), :look, :bump, :say(true, 2, 4, 6), :closer(1)]
       + List.filled_by(4, way => Deed.wander(way, true))
       + chat
       + List.filled_by(8, i => Deed.remark(i < 4, i % 4))
-      + [:closer(2), :jump(3, 3), :say(false, 2, 1, 0)]
+      + [:closer(2), :jump(3, 3), :bump, :say(false, 2, 1, 0)]
   )
 }
 
@@ -635,7 +659,7 @@ test "whatever fails, a confirmed step or arrival is kept, and the score fits th
     while model.distance() > 2 { expect_go(edit model, plain.compass[model.best_way()]) }
 
     // The message is a recovery message only if it's saved between the bump and the step.
-    expect_go(edit model, "B2")
+    expect_bump(edit model)
     var ahead = copy model, lines = List<Text>()
     while ahead.distance() > 0 {
       word = ahead.words_for(ahead.best_way())[2]
@@ -784,13 +808,15 @@ test "the rewordings that a refusal suggests are accepted" {
 test "a refused message is no recovery message" {
   with_server(() => {
     var model = begin_trial(1).1
-    expect_go(edit model, "B2")
+    building = walk_to_building(edit model)
+    steps = model.transcript.size
+    expect_go(edit model, building)
     expect send("guide", "SAY all right") == unclear_reply
     expect_say(edit model, "guide", "try again")
     expect_go(edit model, plain.compass[model.best_way()])
 
-    expect transcript_cells().map(cells => copy cells[2]) == ["bump", "say", "step"]
-    expect trial_cells(1).measures == "1,0,1,1,1,1,1,0"
+    expect transcript_cells()[steps..].map(cells => copy cells[2]) == ["bump", "say", "step"]
+    expect trial_cells(1).measures == "{steps + 1},0,1,1,1,1,1,0"
     expect_records(model, 1, "running")
   })
 }
@@ -798,7 +824,7 @@ test "a refused message is no recovery message" {
 test "a refused message doesn't use up a trial's last action" {
   with_server(() => {
     _ = pair_up()
-    _ = send("walker", "GO B2\n".repeat(1_998) + "SAY lost")
+    _ = send("walker", idle_moves(1_998) + "SAY lost")
     wait(2m)
     expect receive("guide") == "HEARD lost\n"
     _ = receive("walker")
@@ -866,7 +892,7 @@ test "a pair that arrives just as the relay stops is told that they arrived" {
 
 test "whatever is being saved as the relay stops, the partner is told what the record says" {
   (actor, partner) = each(("guide", "walker"), ("walker", "guide"))
-  line = each("SAY hello", "SAY hello\nSAY again", "SAY hello\nQUIT", "QUIT", "GO B2", "GO _")
+  line = each("SAY hello", "SAY hello\nSAY again", "SAY hello\nQUIT", "QUIT", "GO back", "GO _")
   delay = each(1ms, 100ms, 500ms)
   with_server(() => {
     last_step = walk_to_last_step()
@@ -1223,7 +1249,7 @@ test "when both send NEXT at once, and again, one round starts" {
 test "an exhausted round is played, and the next has its own moves and messages" {
   with_server(() => {
     _ = join_round(book("p01 p02 2"), 1, "1 of 2")
-    _ = send("walker", "GO B2\n".repeat(1_999) + "SAY lost")
+    _ = send("walker", idle_moves(1_999) + "SAY lost")
     wait(2m)
     expect receive("guide") == "HEARD lost\nEND exhausted\nWAIT send NEXT when ready\n"
     _ = receive("walker")
@@ -1358,7 +1384,7 @@ test "taking a participant's place between rounds makes them ready, and is no re
 }
 
 test "a line from a connection that's being replaced does nothing" {
-  line = each("SAY hello", "GO B2", "QUIT")
+  line = each("SAY hello", "GO back", "QUIT")
   with_server(() => {
     codes = book("p01 p02 1")
     model = join_round(codes, 1, "1 of 1").1
@@ -1730,7 +1756,7 @@ test "a participant who is behind is sent all that they missed before the cancel
   with_server(() => {
     var model = join_round(book("p01 p02 2"), 1, "1 of 2").1
     fall_behind("guide")
-    _ = send("walker", "GO B2\n".repeat(16) + "SAY lost")
+    _ = send("walker", idle_moves(16) + "SAY lost")
     if has_arrived { expect walk_to_end(edit model) == round_ending }
     expect cancel(1) == "{Int(has_arrived)},cancelled"
     expect exchange("guide", "\nNEXT\nSAY hello\n")
@@ -1766,7 +1792,7 @@ fn cross(lines: [(Str, Str)]) -> List<Text> {
 }
 
 test "a line that comes while the cancelling is being saved plays nothing" {
-  line = each("SAY hello", "GO B2", "QUIT")
+  line = each("SAY hello", "GO back", "QUIT")
   with_server(() => {
     codes = book("p01 p02 2")
     model = join_round(codes, 1, "1 of 2").1

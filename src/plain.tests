@@ -175,6 +175,14 @@ pub fn Model.best_way(self) -> Int {
     else panic("a street leads to the destination")
 }
 
+// Only a crossing can have none.
+pub fn Model.neighboring_building(self) -> Text? {
+  building = try [0, 1, 2, 3]
+    .map(way => next_to(@place, way))
+    .first_where(place => places.has(place) and not @distances.has(place))
+  name_of(building)
+}
+
 // Returns the reply to GO.
 pub fn Model.go(edit self, word: Str) -> Text {
   if [0, 1, 2, 3].find_where(way => @words_for(way).has(word)) is some(way)

@@ -1,9 +1,8 @@
 import error
 import system { FakeDisk }
 import server/rules
-import ./grid
 import ./plain
-import ./walking { best_heading }
+import ./walking { best_heading, neighboring_building }
 
 const now = Moment.epoch()
 
@@ -44,7 +43,11 @@ test "moves count toward the limit, and arriving with the last one is still arri
   var state = one_pair()
   is_in_time = each(true, false)
   bumps = max_actions - town.route_length + if is_in_time { 0 } else { 1 }
-  building = grid.Square { column: 1, row: 1 }
+  while neighboring_building(state.trial_of(walker)) is none {
+    _ = state.go(walker, :toward(best_heading(state.trial_of(walker))), now)
+  }
+
+  building = neighboring_building(state.trial_of(walker)) else panic("they've walked to one")
   for _ in 0..bumps { _ = state.go(walker, :onto(building), now) }
 
   while state.trial_of(walker).is_running() {

@@ -1,4 +1,4 @@
-import ./walking { best_heading }
+import ./walking { best_heading, neighboring_building }
 
 const now = Moment.epoch()
 
@@ -19,9 +19,12 @@ test "a shortest route arrives, and nothing undoes that" (condition: Condition, 
 
 test "a blocked walker stays put" (condition: Condition, seed: u64) {
   var trial = sample(condition, seed)
-  expect not trial.go(:onto(trial.view_of(:walker).square(trial.town.sites[0].square)), now)
-  expect trial.walker == trial.town.start
-  expect (trial.score.bumps, trial.score.steps) == (1, 0)
+  if neighboring_building(trial) is none { expect trial.go(:toward(best_heading(trial)), now) }
+  building = neighboring_building(trial) else panic("a road runs past a block")
+  (pose, steps) = (trial.walker, trial.score.steps)
+  expect not trial.go(:onto(building), now)
+  expect trial.walker == pose
+  expect (trial.score.bumps, trial.score.steps) == (1, steps)
 }
 
 test "a place keeps its meaning in both directions" (seed: u64, place: grid.Square) {

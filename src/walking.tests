@@ -1,5 +1,5 @@
-// A helper for the tests that walk.
-import ./grid { Heading }
+// Helpers for the tests that walk.
+import ./grid { Heading, Square }
 import ./trial { Trial }
 
 // The heading, on the walker's map, of a step along a shortest route.
@@ -10,4 +10,12 @@ pub fn best_heading(trial: Trial) -> Heading {
   }) else panic("every street leads to the destination")
 
   trial.view_of(:walker).heading(heading)
+}
+
+// A building that's next to the walker, on their own map. Only a crossing can have none.
+pub fn neighboring_building(trial: Trial) -> Square? {
+  building = try Heading.all
+    .filter_map(heading => trial.walker.square.neighbor(heading))
+    .first_where(square => not trial.town.streets.has(square))
+  trial.view_of(:walker).square(building)
 }

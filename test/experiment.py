@@ -168,9 +168,11 @@ def check_largest_rejoin():
         assert guide.ask(f"SAY {message}") == "OK"
     walker = Caller()
     assert walker.ask(f"JOIN {booking['walker_code']}").startswith("START walker")
-    walker.read_map()
+    town = walker.read_map()
     assert [walker.read() for _ in messages] == [f"HEARD {message}" for message in messages]
-    assert walker.ask("GO B2") == "BLOCKED"
+    [(x, y)] = [square for square in town if town[square] in "^>v<"]
+    word = next(word for word, (dx, dy) in STEPS.items() if town.get((x + dx, y + dy)) == ".")
+    assert walker.ask(f"GO {word}").startswith("AT ")
     assert guide.read() == walker.read() == "END exhausted"
 
 

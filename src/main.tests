@@ -637,6 +637,36 @@ test "whatever a pair does, they're told and scored as the model says" (deeds: D
   expect_trials_to_match_model(deeds)
 }
 
+const far = "ERR far GO takes one step, so name a square that shares a side with yours.\n"
+
+test "a walker who names a square that isn't a neighbor is refused, and charged nothing" {
+  with_server(() => {
+    var model = begin_trial(1).1, ahead = copy model
+    for _ in 0..2 { _ = ahead.go(plain.compass[ahead.best_way()]) }
+
+    (column, row) = model.place
+    corner = ((column - 1).abs(), (row - 1).abs())
+    for place in [ahead.place, model.place, corner] {
+      expect send("walker", "GO {plain.name_of(place)}") == far
+      expect send("walker", "MAP") == model.walkers_map()
+    }
+
+    expect is_refused(send("guide", "GO A1"), "role")
+    expect is_refused(send("walker", "GO J1"), "move")
+    while model.distance() > 0 { expect_go(edit model, model.words_for(model.best_way())[2]) }
+
+    expect trial_cells(1).measures == "12,0,0,0,0,0,0,0" and transcript_cells().size == 12
+  })
+}
+
+test "a walker who names a neighboring building is charged a bump and a wrong turn" {
+  with_server(() => {
+    var model = begin_trial(1).1
+    expect send("walker", "GO {walk_to_building(edit model)}") == "BLOCKED\n"
+    expect trial_cells(1).measures == "{model.transcript.size},0,1,1,0,0,0,0"
+  })
+}
+
 // An outage resets every connection, which no relay could tell from its volunteers hanging up.
 const looks_like_hanging_up = sim.FaultKind.outage
 

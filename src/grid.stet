@@ -67,6 +67,13 @@ pub data Pose { square: Square, facing: Heading }
 // The ways to ask for one step.
 pub type Move = toward(Heading) | turn(Side) | forward | back | onto(Square)
 
+// Every move is, but one that names a square which doesn't share a side with this one.
+pub spec fn Pose.is_one_step(self, move: Move) -> Bool {
+  if move is :onto(target) {
+    (target.column - @square.column).abs() + (target.row - @square.row).abs() == 1
+  }
+}
+
 // Returns none for a move onto a square that isn't next to this one.
 pub fn Pose.heading_of(self, move: Move) -> Heading? {
   match move {

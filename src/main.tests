@@ -6,7 +6,7 @@ import server/scenarios {
   checkpoint, close, power_loss, send_sigterm, set_disk_fault, start, wait, write_bytes,
   write_bytes_until,
 }
-import ./plain { Model }
+import ./plain { Model, far }
 import ./plain_rounds { Lab, closed }
 
 with scenarios
@@ -636,8 +636,6 @@ test "in each condition, a pair that strays and talks is told and scored as the 
 test "whatever a pair does, they're told and scored as the model says" (deeds: Deeds) {
   expect_trials_to_match_model(deeds)
 }
-
-const far = "ERR far GO takes one step, so name a square that shares a side with yours.\n"
 
 test "a walker who names a square that isn't a neighbor is refused, and charged nothing" {
   with_server(() => {

@@ -183,10 +183,12 @@ pub fn Model.neighboring_building(self) -> Text? {
   name_of(building)
 }
 
+pub const far = "ERR far GO takes one step, so name a square that shares a side with yours.\n"
+
 // Returns the reply to GO.
 pub fn Model.go(edit self, word: Str) -> Text {
-  if [0, 1, 2, 3].find_where(way => @words_for(way).has(word)) is some(way)
-      and @distances.has(next_to(@place, way)) {
+  way = [0, 1, 2, 3].find_where(each => @words_for(each).has(word)) else return far
+  if @distances.has(next_to(@place, way)) {
     @place = next_to(@place, way)
     @facing = way
     row = "walker,step,{word},{name_of(@place)},{@distance()}"

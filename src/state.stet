@@ -144,9 +144,17 @@ spec fn State.trial_follows_from(self, before: State, number: Int) -> Bool {
   if not trial.has_setup_of(was) { return false }
   if trial.score == was.score { return trial.walker == was.walker }
   entry = @last_entry(number) else return false
+  if entry.action is :bumped(move) and not meets_wall(was, move) { return false }
   was.score.after(entry.action.event()) == trial.score
     and trial.walker_on_own_map()
       == if entry.action is :stepped(_, reached, _) { reached } else { was.walker_on_own_map() }
+}
+
+// **Fair bumps.** A walker is charged one only for trying a single step, with no street that way.
+spec fn meets_wall(trial: Trial, move: Move) -> Bool {
+  from = trial.walker_on_own_map()
+  routes.step_on_map(trial.town.streets, trial.view_of(:walker), from, move) is none
+    and from.is_one_step(move)
 }
 
 spec fn Action.event(self) -> Event {

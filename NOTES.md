@@ -9,7 +9,7 @@ None.
 3. I can always reach the destination, wherever I've wandered.
 4. No condition ever has two more pairs than another. A booked pair counts once, from the start of its first round.
 5. My map is never the same way round as my partner's.
-6. A walker who takes a shortest route is charged no wrong turn, extra step or recovery message.
+6. A walker who takes a shortest route is charged no wrong turn, extra step or recovery message, even if they name a square that's further along it.
 7. A step or a message that the relay has confirmed stays in the lab's record, and a finished trial never changes.
 8. The lab's numbers for a trial are those of its transcript.
 9. I'm never told my condition, or how my own message was rewritten. As the guide, I'm not shown where the walker has got to, and as the walker, I'm not shown the destination.
@@ -30,6 +30,7 @@ None.
 - The lone digit or letter may be on either side of the hyphen, so "3-row 5" and "step 2-row 5" are refused, but "row 3-row 5" isn't.
 - A hyphen is a single `-` with no space beside it. So "row 3 - 5", or "row 3–5" with a dash, is relayed with only the row translated.
 - A step leaves the walker facing the way that they went. A blocked one doesn't turn them.
+- Older records may have a bump for a square that wasn't a neighbor, and keep it.
 - A walk-in who hangs up or loses the network has left, and can't rejoin. Any volunteer has left after an hour's silence, or 30 minutes' while waiting for a partner or between rounds. Any other connection may be silent for a minute.
 - Silence between rounds counts from the round's end, or from a later line.
 - A booked participant's five minutes away count from when the relay saves that their connection has gone, by the machine's clock. If both are away, the round is put down to the one who went first.

@@ -28,7 +28,7 @@ Dots are streets, `#` is a building, and the letters are landmarks. The guide se
 | Command | Reply |
 |-|-|
 | `SAY message` | `OK`. The partner gets `HEARD` and the translated message. |
-| `GO direction` | `AT I8 facing south`, or `BLOCKED`. The walker takes one step: `north`, `east`, `south`, `west`, `left`, `right`, `forward`, `back`, or onto a neighboring square such as `C4`. |
+| `GO direction` | `AT I8 facing south`, or `BLOCKED`. The walker takes one step: `north`, `east`, `south`, `west`, `left`, `right`, `forward`, `back`, or onto a neighboring square such as `C4`. A square that doesn't share a side with theirs gets `ERR far`, unless GO has another refusal for it. That changes no record, and counts toward no measure or limit. |
 | `MAP` | The map again. |
 | `NEXT` | `OK`, for a booked participant who isn't in a round. They're then ready for the next. |
 | `QUIT` | `BYE` |
@@ -123,7 +123,8 @@ The proofs are about the relay's rules, once a line has been read as a command. 
 
 **Records**
 - No condition ever has two more pairs than another, a finished trial never changes, and no transcript's entry is altered or removed. Those three are also checked on every change, which isn't saved if it breaks one.
-- In a running trial, the rules accept any move of the walker's, and any message that isn't unclear. The transcript gets the message as it was sent and as it was translated, or the move with the square that it reached and that square's distance.
+- In a running trial, the rules accept any single step that the walker tries, and any message that isn't unclear. The transcript gets the message as it was sent and as it was translated, or the move with the square that it reached and that square's distance.
+- A new bump is always a single step with no street that way. GO to a square that doesn't share a side with the walker's is refused, and changes no record.
 - A message that's refused as unclear changes no record, so there's nothing of it to send to the partner. A message can be unclear only if the relay finds a row, a column or the word "right" in it. That just the wordings listed above are unclear is only tested.
 - A trial keeps its condition, its round, its town and the way round that each partner holds it.
 - A volunteer who leaves ends their own trial and no other. It's put down to them, unless it was the relay that cut them off. A booked participant's hanging up changes no trial. Telling which of those happened is only tested.

@@ -10,6 +10,7 @@ pub table Rejection | advice: Str {
   over              | "That trial or booking is over."
   role              | "Only the walker can move."
   move              | "GO takes north, east, south, west, left, right, forward, back or a square."
+  far               | "GO takes one step, so name a square that shares a side with yours."
   token             | "That isn't one of the lab's tokens."
   later             | "There have been too many wrong tokens. Try again later."
   missing           | "Nothing has that number."

@@ -359,9 +359,20 @@ pub fn State.say(edit self, seat: Seat, message: Str, now: Moment) {
 
 // Returns where the move led on the walker's map, or none if it was blocked.
 pub fn State.go(edit self, seat: Seat, move: Move, now: Moment) -> Pose? {
-  claim succeeds == (seat.role is :walker and (old self).is_running(seat))
   claim if (old self).keeps_bookings() { @keeps_bookings() }
   claim @has_counts_of(old self)
+
+  // **Refusals.** A walker in a running trial may try any single step. A refused move changes
+  // nothing.
+  claim if seat.role is :walker
+      and (old @trials).row(seat.trial) is some(before)
+      and before.is_running() {
+    if before.walker_on_own_map().is_one_step(move) { succeeds } else { fails :far }
+  } else {
+    fails and not fails :far
+  }
+
+  claim if fails { identical(self, old self) }
 
   // **Steps.** The walker goes where the move leads on their own map, and that's what they're told.
   claim if succeeds and (old self).trials.row(seat.trial) is some(before) {
@@ -388,6 +399,7 @@ pub fn State.go(edit self, seat: Seat, move: Move, now: Moment) -> Pose? {
 
   if seat.role is not :walker { fail Rejection.role }
   var trial = @running_trial_of(seat)
+  if trial.view_of(:walker).pose(trial.walker).heading_of(move) is none { fail Rejection.far }
   if not trial.go(move, now) {
     @record(seat.trial, trial, Entry { at: now, action: :bumped(move) })
     return none

@@ -58,6 +58,17 @@ test "moves count toward the limit, and arriving with the last one is still arri
   expect state.trial_of(walker).ending?.outcome == if is_in_time { :arrived } else { :exhausted }
 }
 
+test "a square that isn't a neighbor doesn't use up a trial's last action" {
+  var state = one_pair()
+  for _ in 1..max_actions { state.say(guide, "hello", now) }
+
+  trial = state.trial_of(walker)
+  own_square = Move.onto(trial.view_of(:walker).square(trial.walker.square))
+  expect state.go(walker, own_square, now) fails :far
+  state.say(guide, "hello", now)
+  expect state.go(walker, own_square, now) fails :over
+}
+
 // ## Unclear messages
 
 // Each slot lists its choices, with | between them. This sends every message that has one choice

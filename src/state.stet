@@ -108,6 +108,13 @@ pub State is saved_state.Stored {
       // **True records.** A trial's score and its walker's place are those of its transcript.
       proved require after.follows_from(before)
 
+      // **Destinations.** A new trial's has a different name on each map. An older one's may not.
+      proved require every number: Int {
+        if before.trials.row(number) is none and after.trials.row(number) is some(trial) {
+          trial.destination_for(:guide) != trial.destination_for(:walker)
+        }
+      }
+
       // **Bookings.** Booked pairs play only what was booked, in order, and with each other.
       proved require after.has_bookings_of(before)
       proved require if before.keeps_bookings() { after.keeps_bookings() }

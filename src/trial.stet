@@ -132,6 +132,10 @@ pub fn Trial.view_of(self, role: Role) -> View {
 
 pub spec fn Trial.walker_on_own_map(self) -> Pose { @view_of(:walker).pose(@walker) }
 
+pub spec fn Trial.destination_for(self, role: Role) -> grid.Square {
+  @view_of(role).square(@town.streets.destination)
+}
+
 // **Different maps.** Partners never hold the town the same way round.
 pub proof fn maps_differ(trial: Trial) {
   spec b1 = grid.Square { column: 1, row: 0 }  // It's on none of the mirrors' axes.

@@ -20,6 +20,7 @@ None.
 14. Rejoining changes no measure or transcript, and shows me nothing that staying connected wouldn't have.
 15. Once I'm told that a booking is cancelled, nobody plays in it again, even after a restart.
 16. Cancelling changes no other booking, and no trial but its own running one.
+17. The destination of a new trial never has the same name on both maps.
 
 ## Other rules
 - A walk-in pair has one trial, in a new town. A pair's condition is drawn at random from those with the fewest pairs. A pair that drops out, or is cancelled once it has begun, still counts, so the numbers that finish can differ by more than one.

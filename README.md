@@ -23,7 +23,7 @@ A volunteer is either a walk-in or one of a [booked pair](#booked-pairs). A walk
     MAP 8 . b # # # # . # .
     MAP 9 . . . # . . . . .
 
-Dots are streets, `#` is a building, and the letters are landmarks. The guide sees the destination `*`, and an arrow where the walker starts, 12 steps away. The walker sees no destination, and an arrow where they are now.
+Dots are streets, `#` is a building, and the letters are landmarks. The guide sees the destination `*`, and an arrow where the walker starts, 12 steps away. The walker sees no destination, and an arrow where they are now. A new trial's destination is never on row 5, column E or a corner-to-corner diagonal, where a mirror could leave its name unchanged.
 
 | Command | Reply |
 |-|-|
@@ -107,6 +107,7 @@ The proofs are about the relay's rules, once a line has been read as a command. 
 
 **Towns and maps**
 - The walker is always on a street, and the destination can be reached from every street. The distances that are used for scoring are the shortest. No start is on the destination's row, column or diagonals.
+- A new town's destination is off row 5, column E and both corner-to-corner diagonals, and a new trial's never has the same name on both maps.
 - Partners never hold the town the same way round. Each map shows the town's streets the way round that its volunteer holds it, and one arrow: at the start for the guide, and where the walker is now for the walker. Only the guide's has the `*`. Landmarks, and the letters and numbers around a map, are only tested.
 - A step goes where the walker's own map says, and gives the square and facing that they then have on it. Which way each of GO's words leads, such as `back` or `C4`, and the wording of the `AT` line are only tested.
 

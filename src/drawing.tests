@@ -7,13 +7,13 @@ fn picture(view: View) -> Text {
 test "the original map" {
   expect picture(View {}) == """
       A B C D E F G H I
-    1 . . . . * . . . .
+    1 . . . * . . . . .
     2 . p # # # m . c .
     3 . . . . . . . . .
     4 . # . # . # # # .
     5 . # . # . . . . .
     6 . b . # . # # # .
-    7 . . > . . . . # .
+    7 . . . . . > . # .
     8 . # . # . # . # #
     9 . # . . . . . . .
     """
@@ -25,10 +25,10 @@ test "a copy that's mirrored and then turned keeps its letters and numbers where
     1 . # . . . . . . .
     2 . # # # . # . c .
     3 . . . # . # . . .
-    4 . # . # . # . m .
-    5 . . . . . . . # *
-    6 . # . # # # . # .
-    7 . . ^ . . . . # .
+    4 . # ^ # . # . m .
+    5 . . . . . . . # .
+    6 . # . # # # . # *
+    7 . . . . . . . # .
     8 # # . b # # . p .
     9 . . . . . . . . .
     """

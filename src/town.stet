@@ -34,6 +34,11 @@ pub fn Town.new(seed: u64) -> Town {
   spec down = result.start.square.row - result.streets.destination.row
   claim across != 0 and down != 0 and across != down and across != -down
 
+  // The destination is off row 5, column E and both corner-to-corner diagonals.
+  spec column = result.streets.destination.column
+  spec row = result.streets.destination.row
+  claim row != 4 and column != 4 and column != row and column + row != 8
+
   var rng = random.new(seed)
   loop {
     streets = lay_streets(edit rng)
@@ -47,9 +52,19 @@ pub fn Town.new(seed: u64) -> Town {
 // If the start shared a row, a column or a diagonal with the destination, a route's mirror image
 // could arrive too, and an untranslated direction would do no harm for the lab to measure.
 fn is_good_start(streets: Streets, square: Square) -> Bool {
-  across = (square.column - streets.destination.column).abs()
-  down = (square.row - streets.destination.row).abs()
-  streets.distance(square) == route_length and across != 0 and down != 0 and across != down
+  streets.distance(square) == route_length and not are_in_line(square, streets.destination)
+}
+
+// Each mirror leaves one line through the center in place, so a square on it could have the same
+// name on both maps. Rotated trials avoid those lines too, so that their towns are comparable.
+fn is_good_destination(square: Square) -> Bool {
+  not are_in_line(square, Square { column: grid.last / 2, row: grid.last / 2 })
+}
+
+// True if the squares share a row, a column or a diagonal.
+fn are_in_line(a: Square, b: Square) -> Bool {
+  (across, down) = ((a.column - b.column).abs(), (a.row - b.row).abs())
+  across == 0 or down == 0 or across == down
 }
 
 // Roads run along every other row and column, from one crossing to the next, around the blocks.
@@ -75,7 +90,8 @@ fn lay_streets(edit rng: random.Rng) -> Streets {
     if is_open { open.push(square) }
   }
 
-  Streets(rng.choice(open) else panic("the crossings are open"), open)
+  destinations = open.filter(square => is_good_destination(square))
+  Streets(rng.choice(destinations) else panic("the crossings are open"), open)
 }
 
 fn place_landmarks(edit rng: random.Rng) -> List<Site> {

@@ -815,6 +815,35 @@ test "other rows and columns are relayed, even if their translation would be ref
   })
 }
 
+test "another hyphen doesn't turn two steps into a diagonal, or a diagonal into two steps" {
+  with_server(() => {
+    begin_trial_in("rotated_full", 90)
+    expect_heard_as("Go east-north--then stop", "Go south-then-east--then stop")
+    expect_heard_as("Go east-north-then stop", "Go south-then-east-then stop")
+    expect_heard_as("C4-east-north", "F3-south-then-east")
+    expect_heard_as("the north-east-facing road", "the south-east-facing road")
+    expect_heard_as("north-east--south-west", "south-east--north-west")
+    expect_heard_as("-north-east", "-south-east")
+    expect_heard_as("north-east-north", "east-south-east")
+    expect_heard_as("go-east-north-northeast--stop", "go-south-east-southeast--stop")
+    expect_heard_as("north--east", "east--south")
+    for (sent, heard) in [
+      ("Heading north-east--towards the church", "Heading north-west--towards the church"),
+      ("I went east-north--then stopped", "I went north-then-west--then stopped"),
+    ] {
+      expect send("walker", "SAY {sent}") == "OK\n"
+      expect receive("guide") == "HEARD {heard}\n"
+    }
+  })
+}
+
+test "two steps beside another hyphen pass unchanged if compass words are left alone" {
+  with_server(() => {
+    begin_trial_in("rotated_raw_compass", 90)
+    expect_heard_as("Go east-north--then stop", "Go east-north--then stop")
+  })
+}
+
 test "any other left or right is taken for a direction" {
   with_server(() => {
     begin_trial_in("mirrored_full", 0)

@@ -97,6 +97,47 @@ test "two steps that are joined by a hyphen aren't heard as one diagonal" {
   expect quarter_turn.message("east-north") == "south-then-east"
 }
 
+// Each comes before or after two compass words, and none joins a third to them by a single hyphen.
+// A _ is where it meets them.
+const surroundings: List<Text> = [
+  "_", "-_", "--_", "go-_", "then-_", "go--_", "C4-_", "row 3-_", "left-_", "Northampton-_",
+  "énorth-_", "north _", "north--_", "north -_", "north- _", "north–_", "north‑_", "north–-_",
+  "north-east--_", "east-north-then-_", "west-north-west--_", "_-", "_--", "_-facing", "_-then",
+  "_--then", "_-C4", "_-column B", "_-right", "_-Northampton", "_-northé", "_ north", "_--north",
+  "_ -north", "_- north", "_–north", "_‑north", "_-–north", "_--north-east", "_-then-east-north",
+  "_--west-north-west",
+]
+
+const compass_words: List<Text> = ["north", "East", "south", "west", "eastwards", "northeast"]
+
+fn compass_pairs() -> List<Text> {
+  compass_words.flat_map(first => compass_words.map(second => "{first}-{second}"))
+}
+
+test "two compass words that a hyphen joins are translated as they are alone, whatever is around" {
+  translator = Translation { view: View { turns: each(0..4), is_mirrored: each(true, false) } }
+  for before in surroundings.filter_map(text => text.strip_suffix("_")) {
+    for after in surroundings.filter_map(text => text.strip_prefix("_")) {
+      for pair in compass_pairs() {
+        expect translator.message(before + pair + after)
+          == [before, pair, after].map(part => translator.message(part)).join("")
+      }
+    }
+  }
+}
+
+test "a chain of three or four compass words is translated word by word, whatever is around" {
+  translator = Translation { view: View { turns: each(0..4), is_mirrored: each(true, false) } }
+  (before, after) = each(("", ""), ("go-", "--stop"), ("north--", "-facing"))
+  for start in compass_pairs() {
+    for end in compass_words + compass_pairs() {
+      message = "{before}{start}-{end}{after}"
+      expect translator.message(message)
+        == message.split('-').map(word => translator.message(word)).join("-")
+    }
+  }
+}
+
 test "any text survives a view that changes nothing" (message: Text) {
   expect Translation { view: View {} }.message(message) == message
 }
@@ -148,10 +189,19 @@ test "each direction is rewritten where it stands, whatever is around it" (
 
 // The directions that a volunteer finds in a text, without knowing where the relay cut it.
 fn directions_in(text: Str) -> List<Term> {
-  text.words().list().flat_map(word => {
-    if vocabulary.parse(word) is some(term) and term is :diagonal(_, _, _, _) { return [term] }
-    word.split('-').filter_map(part => vocabulary.parse(part))
-  })
+  var found = List<Term>()
+  for word in text.words() {
+    parts = word.split('-').list()
+    for chain in parts.chunks_by(part => vocabulary.parse(part)?.kind() == :compass) {
+      if vocabulary.parse(chain.join("-")) is some(term) and term is :diagonal(_, _, _, _) {
+        found.push(term)
+      } else {
+        found += chain.filter_map(part => vocabulary.parse(part))
+      }
+    }
+  }
+
+  found
 }
 
 test "however directions are joined, the partner finds the turned ones in the same order" {

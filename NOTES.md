@@ -25,7 +25,7 @@ None.
 ## Other rules
 - A walk-in pair has one trial, in a new town. A pair's condition is drawn at random from those with the fewest pairs. A pair that drops out, or is cancelled once it has begun, still counts, so the numbers that finish can differ by more than one.
 - The start never shares a row, a column or a diagonal with the destination, so a route's mirror image can't arrive by luck.
-- "north-east" is always one diagonal, but "north east", "east-north" and "north-east-north" are separate steps.
+- "north-east" is one diagonal, but "north east", "north--east" and "north–east" with a dash are separate steps. The third word of a chain may be any compass word, as in "north-east-northwards".
 - The first letter of I'm, I'll, I've, I'd, i.e., e.g., c'mon or d'you is never a column, and none of their letters is a lone letter, so "row 3-I'm lost" is relayed.
 - A hyphen ends a word, so "that right-hand road" is refused, and "that righthand road" isn't.
 - The lone digit or letter may be on either side of the hyphen, so "3-row 5" and "step 2-row 5" are refused, but "row 3-row 5" isn't.

@@ -59,7 +59,7 @@ With a half turn between the maps, `Go north to row 3, then turn left at C3.` ar
 | sides | left and right, which may end in -s, -ward, -wards, -hand or -most |
 | grid | A1 to I9, row 1 to row 9, and column A to column I |
 
-A pair of steps that would come out like a diagonal gets a `then`, so a quarter turn makes `east-north` into `south-then-east`. Left and right are the walker's own, so a mirror swaps them and a rotation doesn't.
+A pair of steps that would come out like a diagonal gets a `then`, so a quarter turn makes `east-north` into `south-then-east`. Two compass words that a hyphen joins are translated as they would be alone, as in `north-east-facing`, unless a single hyphen joins them to a third. Such a chain is separate steps. Left and right are the walker's own, so a mirror swaps them and a rotation doesn't.
 
 **Anything else is ordinary text, and passes untranslated even with full translation.** That includes N, S, E, W, "up", "row3", "rows 3 and 5", "col C" and "C-4", so a volunteer who writes those can mislead their partner in any condition.
 
@@ -101,7 +101,7 @@ A researcher's first line is `LAB` and one of the tokens in LAB_TOKENS, which li
 The proofs are about the relay's rules, once a line has been read as a command. The code that reads a connection's lines, acts for the right volunteer and sends the answers is only tested. So is saving, and even a line that the rules accept gets `ERR down` if it can't be saved, or `ERR unsure` if it may or may not have been. The proofs take the store's word for how its tables behave, and say nothing of a call that panics.
 
 **Directions**
-- A message is cut into phrases with nothing lost. Each is a whole word, the gap between two words, or a direction such as "row 3". Which characters make up a word, and that a direction of two words is kept in one piece, are only tested. "north-east" and "east-north" aren't kept in one piece if another hyphen touches them (see REVIEWS.md).
+- A message is cut into phrases with nothing lost. Each is a whole word, the gap between two words, or a direction such as "row 3". Which characters make up a word, and that a direction of two words is kept in one piece, are only tested.
 - A direction that's being translated comes out as the turned direction, and any other phrase passes unchanged. A turned row or column runs through the same places, and a turned diagonal points the same way. Which words are directions, which kind each is, which kinds a `raw_` condition leaves alone, and keeping capitals are only tested.
 - With full translation, a route is correct on the partner's map exactly when it was correct on the writer's, whichever of them wrote it. A route here is a message's phrases that GO accepts, and its pairs of steps such as "east-north". The proof assumes that the partner cuts the message into the same phrases as the relay did. That they can is only tested.
 

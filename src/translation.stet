@@ -48,7 +48,7 @@ pub fn phrases(message: Str) -> List<Str> {
   while start < message.size {
     invariant found.sum(phrase => phrase.size) == start
 
-    end = phrase_end(message, start)
+    end = phrase_end(message, start, found)
     found.push(message[start..end])
     start = end
   }
@@ -81,7 +81,8 @@ spec fn is_word_byte(message: Str, at: Int) -> Bool {
   is_in_word(c)
 }
 
-fn phrase_end(message: Str, start: Int) -> Int {
+// `earlier` is the phrases that come before `start`.
+fn phrase_end(message: Str, start: Int, earlier: [Str]) -> Int {
   claim if 0 <= start < message.size {
     start < result <= message.size
       and is_edge(message, result)
@@ -98,10 +99,14 @@ fn phrase_end(message: Str, start: Int) -> Int {
   }
 
   // "north-east-north" is three steps, and reading a diagonal there could change their order.
-  is_in_chain =
-    pair.has('-') and (message[..start].ends_with("-") or message[pair_end..].starts_with("-"))
-  if is_in_chain { word_end } else { pair_end }
+  third_start = run_end(message, pair_end)
+  third = message[third_start..run_end(message, third_start)]
+  is_in_chain = (earlier is [.., word, "-"] and is_compass(word))
+    or (message[pair_end..third_start] == "-" and is_compass(third))
+  if is_compass(pair) and is_in_chain { word_end } else { pair_end }
 }
+
+fn is_compass(phrase: Str) -> Bool { vocabulary.parse(phrase)?.kind() == :compass }
 
 // The first letter of each could be taken for a column's, as in "which column I'm in".
 pub const punctuated_words: List<Text> = [

@@ -1003,6 +1003,10 @@ const bookings_header = "booking,guide,walker,guide_code,walker_code,rounds,play
 
 data Codes { guide: Text, walker: Text }
 
+fn Codes.of(self, role: Str) -> Text {
+  if role == "guide" { @guide } else { @walker }
+}
+
 fn cells_of(row: Str) -> List<Text> { row.replace(`"`, "").split(',').map(cell => "{cell}") }
 
 fn book(details: Str) -> Codes {
@@ -1621,6 +1625,65 @@ test "a stop while both are away interrupts their round, however long it lasts" 
     start([])
     expect trial_cells(1).outcome == "interrupted"
     _ = join_round(codes, 2, "1 of 2")
+  })
+}
+
+// ## Coming back while the relay can't save
+
+test "a participant whose return can't be saved hasn't left, and their round is repeated" {
+  (away, partner) = each(("walker", "guide"), ("guide", "walker"))
+  with_server(() => {
+    (codes, others) = (book("p01 p02 3"), book("p03 p04 3"))
+    _ = join_round(codes, 1, "1 of 3")
+    for (name, code) in [("p03", others.guide), ("p04", others.walker)] {
+      _ = send(name, "JOIN {code}")
+    }
+
+    close(away)
+    close("p04")
+    gone_at = Clock.now()
+    wait(235s)
+    set_disk_fault(:full)
+    wait(5s)
+    expect is_refused(send("spare", "JOIN {codes.of(away)}"), "down")
+    wait(gone_at + 305s - Clock.now())
+    set_disk_fault(:ok)
+    wait(1s)
+
+    expect exchange(partner) == sent_away
+    expect (trial_cells(1).outcome, trial_cells(1).booking) == ("interrupted", "1,1,p01,p02,0")
+    expect (progress(1), progress(2)) == ("0,begun", "0,abandoned")
+    expect trial_cells(2).outcome == "walker_left"
+
+    expect send(away, "JOIN {codes.of(away)}") == waiting
+    expect send(partner, "JOIN {codes.of(partner)}")
+      .starts_with("START {partner} in trial 3\nINFO Round 1 of 3.\n")
+    expect turn_of(3) == turn_of(1)
+  })
+}
+
+fn fail_to_join(code: Str) {
+  set_disk_fault(:full)
+  expect is_refused(send("stranger", "JOIN {code}"), "down")
+  set_disk_fault(:ok)
+  close("stranger")
+}
+
+test "a return that couldn't be saved can be tried again, and excuses no later absence" {
+  with_server(() => {
+    codes = book("p01 p02 3")
+    _ = join_round(codes, 1, "1 of 3")
+    close("walker")
+    wait(1m)
+    fail_to_join(codes.walker)
+    wait(1m)
+    expect send("walker", "JOIN {codes.walker}").starts_with("START walker in trial 1\n")
+    wait(1m)
+    close("walker")
+    wait(4m)
+    expect (trial_cells(1).outcome, trial_cells(1).booking) == ("running", "1,1,p01,p02,1")
+    wait(1m)
+    expect exchange("guide") == "END walker_left\n{closed}"
   })
 }
 

@@ -1687,6 +1687,67 @@ test "a return that couldn't be saved can be tried again, and excuses no later a
   })
 }
 
+test "whenever saving fails, an absence counts as leaving unless a JOIN came in time" {
+  fault = each(scenarios.DiskFault.full, :error)
+  (is_hang_up_saved, delay, outcome) = each(
+    (true, 1s, "interrupted"),
+    (true, 299s, "interrupted"),
+    (true, 301s, "walker_left"),
+    (false, 0s, "interrupted"),
+    (false, 10m, "interrupted"),  // Their five minutes haven't begun.
+  )
+  outage = each(0s, 6m)
+  with_server(() => {
+    (codes, others) = (book("p01 p02 3"), book("p03 p04 3"))
+    _ = join_round(codes, 1, "1 of 3")
+    if not is_hang_up_saved { set_disk_fault(fault) }
+    close("walker")
+    wait(min(delay, 100ms))
+    set_disk_fault(fault, optional: true)
+    wait(delay)
+    expect send("early", "JOIN {codes.walker}").starts_with("ERR ")
+    wait(outage)
+    expect send("late", "JOIN {codes.walker}").starts_with("ERR ")
+    set_disk_fault(:ok)
+
+    // Anyone's JOIN can be the change that ends an absence.
+    expect send("p03", "JOIN {others.guide}") == waiting
+    wait(6m)
+    expect exchange("guide") == "END {outcome}\n{closed}"
+  })
+}
+
+test "whatever fails as a participant comes back, one who is told so isn't recorded as leaving" {
+  set_time_limit(120s)
+  delay = each(1m, 299_990ms)
+  with_server(() => {
+    codes = book("p01 p02 1")
+    _ = join_round(codes, 1, "1 of 1")
+    close("walker")
+    wait(delay)
+    reply = simulate(() => send("walker", "JOIN {codes.walker}"))
+    wait(6m)
+    if is_refused(reply, "down") or is_refused(reply, "unsure") {
+      expect trial_cells(1).outcome == "interrupted"
+    }
+  })
+}
+
+test "of two who are away, one's failed return doesn't excuse the other" {
+  (returner, outcome) = each(("walker", "interrupted"), ("guide", "walker_left"))
+  with_server(() => {
+    codes = book("p01 p02 3")
+    _ = join_round(codes, 1, "1 of 3")
+    close("walker")
+    wait(1m)
+    close("guide")
+    wait(1m)
+    fail_to_join(codes.of(returner))
+    wait(6m)
+    expect trial_cells(1).outcome == outcome
+  })
+}
+
 // ## Failures in a session
 
 // However the relay has failed them, nobody has left, and the pair can join again and finish.
@@ -2038,6 +2099,7 @@ test "whatever fails, a cancelling that was confirmed is kept, and a refused one
 
 type Happening =
   | join
+  | fail_to_join
   | next
   | say
   | arrive
@@ -2050,6 +2112,7 @@ type Happening =
 // Those that end a booking are rare, so that most pairs get through some rounds.
 const happenings: List<Happening> = [
   (Happening.join, 12),
+  (:fail_to_join, 6),
   (:next, 10),
   (:say, 6),
   (:arrive, 10),
@@ -2085,6 +2148,10 @@ fn act(edit lab: Lab, happening: Happening, person: Int, code: Str, step: Int) -
     (:join, _) => {
       lab.join(person, "connection-{step}")
       return "JOIN {code}\n"
+    }
+    (:fail_to_join, _) => if not lab.is_over(person / 2) {
+      lab.fail_to_join(person)
+      fail_to_join(code)
     }
     (:pause(minutes), _) => {
       lab.wait(minutes)

@@ -13,7 +13,7 @@ pub data Pair { rounds: Int, played: Int = 0, status: Text = "booked", trial: In
 
 pub data TrialRow { pair: Int, round: Int, outcome: Text = "running", rejoins: Int = 0 }
 
-pub data Absence { person: Int, minutes: Int = 0 }
+pub data Absence { person: Int, minutes: Int = 0, has_tried: Bool = false }
 
 pub data Lab {
   pairs: List<Pair> = [],
@@ -98,8 +98,17 @@ pub fn Lab.cancel(edit self, pair: Int) -> Bool {
   true
 }
 
+pub fn Lab.is_over(self, pair: Int) -> Bool {
+  @pairs[pair].status is "finished" | "abandoned" | "cancelled"
+}
+
+// A JOIN that the relay can't save.
+pub fn Lab.fail_to_join(edit self, person: Int) {
+  for edit absence in @absences { if absence.person == person { absence.has_tried = true } }
+}
+
 pub fn Lab.join(edit self, person: Int, connection: Str) {
-  if @pairs[person / 2].status is "finished" | "abandoned" | "cancelled" {
+  if @is_over(person / 2) {
     @sent[connection] = "ERR over\n{closed}"
     return
   }
@@ -141,7 +150,9 @@ pub fn Lab.hang_up(edit self, person: Int) {
 pub fn Lab.wait(edit self, minutes: Int) {
   for edit absence in @absences { absence.minutes += minutes }
 
-  while @absences.first() is some(longest) and longest.minutes >= 5 { @quit(longest.person) }
+  while @absences.first() is some(longest) and longest.minutes >= 5 {
+    if longest.has_tried { @end_round(longest.person / 2, "interrupted") } else { @quit(longest.person) }
+  }
 }
 
 pub fn Lab.shut_down(edit self) {

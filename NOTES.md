@@ -21,6 +21,7 @@ None.
 15. Once I'm told that a booking is cancelled, nobody plays in it again, even after a restart.
 16. Cancelling changes no other booking, and no trial but its own running one.
 17. The destination of a new trial never has the same name on both maps.
+18. If I come back in time and the relay can't save that, I'm not recorded as leaving for that absence.
 
 ## Other rules
 - A walk-in pair has one trial, in a new town. A pair's condition is drawn at random from those with the fewest pairs. A pair that drops out, or is cancelled once it has begun, still counts, so the numbers that finish can differ by more than one.
@@ -34,7 +35,8 @@ None.
 - Older records may have a bump for a square that wasn't a neighbor, and keep it.
 - A walk-in who hangs up or loses the network has left, and can't rejoin. Any volunteer has left after an hour's silence, or 30 minutes' while waiting for a partner or between rounds. Any other connection may be silent for a minute.
 - Silence between rounds counts from the round's end, or from a later line.
-- A booked participant's five minutes away count from when the relay saves that their connection has gone, by the machine's clock. If both are away, the round is put down to the one who went first.
+- A booked participant's five minutes away count from when the relay saves that their connection has gone, by the machine's clock. If both are away, the absence that began first ends the round, and only that participant's own failed JOIN makes it `interrupted`.
+- A JOIN that can't be saved is in time too if it comes before their five minutes have begun, because the relay has yet to save or notice that their earlier connection has gone. It doesn't count if that connection then sends a line or closes cleanly, which shows that they weren't away. But it does if the relay was answering that connection's line at the time, and so can't tell which came first.
 - A participant who was away when their round ended isn't sent the rest of it, or its END.
 - Taking over a connection between rounds makes one ready, and isn't counted as a rejoin.
 - A replaced connection gets `ERR replaced` in place of anything that it has yet to be sent, and its later lines do nothing. If it's partway through a line that's too long, it isn't told until that line ends.

@@ -46,7 +46,7 @@ A round is played once it ends as `arrived` or `exhausted`. The last finishes th
 
 **Coming back.** A participant who hangs up or loses the network in a round has five minutes to join again, from when the relay notices. Their partner is told nothing, and may carry on. On rejoining they get the briefing, the map as it is now, and all of that round's `HEARD` lines. Joining with a code that's still connected does the same, and the old connection gets `ERR replaced` and is closed.
 
-QUIT, an hour's silence or five minutes away ends a round as `guide_left` or `walker_left`, and abandons the booking. An `interrupted` round closes both connections, and is repeated as a new trial when both have joined again, even after a restart.
+QUIT, an hour's silence or five minutes away ends a round as `guide_left` or `walker_left`, and abandons the booking. But if a participant's JOIN got `ERR down` or `ERR unsure` within their five minutes, and that absence then runs out, the round is `interrupted`. They can still rejoin until then. An `interrupted` round closes both connections, and is repeated as a new trial when both have joined again, even after a restart.
 
 **Cancelling.** A researcher sends `CANCEL 1` to cancel booking 1, whether it's `booked` or `begun`. It stays in BOOKINGS as `cancelled`, and its number and codes are never reused. Its IDs can be booked again only if it never had a trial. A running round ends as `interrupted`, and isn't repeated. A participant who is connected, in a round or not, gets `END interrupted` and is closed. Cancelling again gives the same answer, and changes nothing. A finished or abandoned booking gets `ERR over`, and anything that isn't a booking's number gets `ERR missing`.
 
@@ -136,8 +136,8 @@ The proofs are about the relay's rules, once a line has been read as a command. 
 - A booking keeps its participants, their codes and its number of rounds. A code seats a caller only in its own booking and role. A round's seats are only for the last connection to join with each of its codes, and no participant has a seat in a walk-in trial.
 - All of a pair's trials have one condition and one turn between the maps, and just the first counts toward the balance.
 - A pair has one trial at a time, and none after either has left one. Each is the round after those that have been played, and is never beyond those booked. So a round comes again only if it was interrupted. That a round starts just when both are ready is only tested.
-- Joining with a code changes no transcript, and no trial's measures, walker or outcome. Being away doesn't end a round until the time to come back has run out. That the time is five minutes, that the round then ends, whom it's put down to and the count of rejoins are only tested.
+- Joining with a code changes no transcript, and no trial's measures, walker or outcome. Being away doesn't end a round until the time to come back has run out. Running out of time isn't recorded as leaving for one whom the relay has noted as trying to come back in time. Noting their JOIN is only tested. So are the five minutes, that the round then ends, whom else it's put down to and the count of rejoins.
 - A cancelled booking stays cancelled, and its codes seat nobody. It has no running trial and gets no new one, and none of its trials changes again. That it's on disk before the researcher is told, that its participants are sent away and that its IDs are freed if it never had a trial are only tested.
 - Any booking that BOOKINGS wouldn't show as `finished` or `abandoned` can be cancelled. That changes no other booking and no transcript, and no trial but its own running one, which ends as `interrupted` with its measures as they were. A CANCEL changes nothing if it gets `ERR over` or `ERR missing`, or if the booking is already cancelled.
 
-The rest is only tested. That includes pairing, drawing conditions at random, delivering each message, the limits, the lab's tables and means, and that what was confirmed survives a crash or a bad disk. One test runs whole trials in all nine conditions, and compares every byte that the volunteers get, the transcript and the measures with a plain model. The same model says which messages are unclear, and is compared with the relay on thousands of wordings. Three other tests fail each write in turn, for joining, a message, a bump, a step and an arrival. Five more do so for booking, joining with a code, NEXT, rejoining and cancelling. A second model is compared with the relay as booked participants come and go, and are cancelled, at random.
+The rest is only tested. That includes pairing, drawing conditions at random, delivering each message, the limits, the lab's tables and means, and that what was confirmed survives a crash or a bad disk. One test runs whole trials in all nine conditions, and compares every byte that the volunteers get, the transcript and the measures with a plain model. The same model says which messages are unclear, and is compared with the relay on thousands of wordings. Three other tests fail each write in turn, for joining, a message, a bump, a step and an arrival. Six more do so for booking, joining with a code, NEXT, rejoining, staying away after a failed rejoin and cancelling. A second model is compared with the relay as booked participants come and go, fail to rejoin and are cancelled, at random.

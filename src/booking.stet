@@ -45,6 +45,10 @@ pub fn Booking.new(
   Booking { guide, walker, rounds }
 }
 
+pub fn Booking.role_of(self, code: Str) -> Role {
+  if code == @guide.code { :guide } else { :walker }
+}
+
 pub fn Booking.caller(self, role: Role) -> CallerId? {
   if role is :guide { @guide.caller } else { @walker.caller }
 }

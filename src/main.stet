@@ -9,6 +9,7 @@ import server/auth_throttle
 import server/config
 import server/listener
 import server/saved_state
+import ./attempts { AttemptLog, Attempts }
 import ./lab
 import ./privacy
 import ./state { database }
@@ -44,7 +45,8 @@ fn main() {
   system.private_file_modes()  // so that this machine's other users can't read what it saves
   options = cli.read<Options>("relay")
   tokens = config.tokens_from_env("LAB_TOKENS")
-  with saved_state.Store = database.open_in(options.data.path(), saved_state.Options {}) {
+  with saved_state.Store = database.open_in(options.data.path(), saved_state.Options {}),
+      Attempts = AttemptLog() {
     volunteer.clear_seats()
     database.upkeep().run(() => serve(options.listen, tokens, options.booked_only))
   }

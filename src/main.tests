@@ -1702,8 +1702,11 @@ test "whenever saving fails, an absence counts as leaving unless a JOIN came in 
     _ = join_round(codes, 1, "1 of 3")
     if not is_hang_up_saved { set_disk_fault(fault) }
     close("walker")
-    wait(min(delay, 100ms))
-    set_disk_fault(fault, optional: true)
+    if is_hang_up_saved {
+      wait(100ms)
+      set_disk_fault(fault)
+    }
+
     wait(delay)
     expect send("early", "JOIN {codes.walker}").starts_with("ERR ")
     wait(outage)
@@ -1745,6 +1748,61 @@ test "of two who are away, one's failed return doesn't excuse the other" {
     fail_to_join(codes.of(returner))
     wait(6m)
     expect trial_cells(1).outcome == outcome
+  })
+}
+
+// Closing with a line unread resets the connection, which is how a lost network ends one too.
+fn break_walkers_connection() {
+  expect send("guide", "SAY unread") == "OK\n"
+  close("walker")
+}
+
+test "a JOIN that fails to replace a connection counts only if that turns out to have been lost" {
+  (has_spoken, is_lost) = (each(false, true), each(false, true))
+  with_server(() => {
+    codes = book("p01 p02 3")
+    _ = join_round(codes, 1, "1 of 3")
+    fail_to_join(codes.walker)
+    wait(2m)
+    if has_spoken { expect send("walker", "MAP").starts_with("MAP") }
+    if is_lost { break_walkers_connection() } else { close("walker") }
+    wait(6m)
+    expect trial_cells(1).outcome
+      == if is_lost and not has_spoken { "interrupted" } else { "walker_left" }
+  })
+}
+
+test "a JOIN that fails slowly counts, whether the hang-up is read before or after the failure" {
+  last_lines = each("", "SAY hello\n", "SAY hello\nSAY hello\nSAY hello\n")
+  with_server(() => {
+    codes = book("p01 p02 3")
+    _ = join_round(codes, 1, "1 of 3")
+    set_disk_fault(:slow(2s))
+    _ = write_bytes("walker", last_lines, 10ms)
+    _ = write_bytes("spare", "JOIN {codes.walker}\n", 10ms)
+    close("walker")
+    set_disk_fault(:error)
+    reply = exchange("spare", patience: 10s)
+    expect is_refused(reply, "down") or is_refused(reply, "unsure")
+    set_disk_fault(:ok)
+    wait(6m)
+    expect trial_cells(1).outcome == "interrupted"
+  })
+}
+
+test "a JOIN that comes in time counts, even if its save fails only after the five minutes" {
+  with_server(() => {
+    codes = book("p01 p02 3")
+    _ = join_round(codes, 1, "1 of 3")
+    close("walker")
+    wait(299s)
+    set_disk_fault(:slow(3s))
+    expect exchange("walker", "JOIN {codes.walker}\n", 10ms) == ""
+    set_disk_fault(:error)
+    expect is_refused(exchange("walker", patience: 4s), "unsure")
+    set_disk_fault(:ok)
+    wait(5s)
+    expect exchange("guide") == sent_away
   })
 }
 

@@ -104,7 +104,9 @@ pub fn Lab.is_over(self, pair: Int) -> Bool {
 
 // A JOIN that the relay can't save.
 pub fn Lab.fail_to_join(edit self, person: Int) {
-  for edit absence in @absences { if absence.person == person { absence.has_tried = true } }
+  for edit absence in @absences {
+    if absence.person == person { absence.has_tried = true }
+  }
 }
 
 pub fn Lab.join(edit self, person: Int, connection: Str) {
@@ -151,7 +153,11 @@ pub fn Lab.wait(edit self, minutes: Int) {
   for edit absence in @absences { absence.minutes += minutes }
 
   while @absences.first() is some(longest) and longest.minutes >= 5 {
-    if longest.has_tried { @end_round(longest.person / 2, "interrupted") } else { @quit(longest.person) }
+    if longest.has_tried {
+      @end_round(longest.person / 2, "interrupted")
+    } else {
+      @quit(longest.person)
+    }
   }
 }
 

@@ -116,7 +116,7 @@ pub fn State.join_booking(edit self, caller: CallerId, code: Str, seed: u64, now
   (number, booking) = @bookings.find(it => it.code, code) else fail Rejection.code
   if booking.status_after(@latest_trial(booking)) is not :booked | :begun { fail Rejection.over }
 
-  role: Role = if code == booking.guide.code { :guide } else { :walker }
+  role = booking.role_of(code)
   if booking.caller(role) is some(earlier) { @seats.remove(earlier) }
   _ = @bookings.update(number, row => row.set_caller(role, caller))
   if booking.latest_trial is some(trial) and @has_running_trial(trial) {
@@ -129,6 +129,12 @@ pub fn State.join_booking(edit self, caller: CallerId, code: Str, seed: u64, now
   }
 
   @seats.get(caller) else panic("the caller has just been seated")
+}
+
+// The last connection that joined with this code, which is given in capitals.
+pub fn State.last_caller(self, code: Str) -> CallerId? {
+  (_, booking) = try @bookings.find(it => it.code, code)
+  booking.caller(booking.role_of(code))
 }
 
 // True if the code that gave the caller this seat has since been used on another connection.
@@ -218,26 +224,56 @@ pub fn State.next_deadline(self) -> Moment? {
   (try @seats.all_by(it => it.held_until).limit(1).values().first()).held_until
 }
 
-// Gives up the seats whose time has run out. The earliest goes first, so that if both partners are
-// away, their round is put down to the one who went first.
-pub fn State.end_absences(edit self, now: Moment) {
+// When each caller's code was first used again, of all the JOINs that had come by `as_of`. One that
+// was saved took their seat, so if that's still held, the relay has failed them.
+pub data Joins { tried_at: Map<CallerId, Moment>, as_of: Moment }
+
+// Gives up the seats whose time had run out by `joins.as_of`, since a JOIN may have come after
+// that. The earliest goes first, so that if both partners are away, theirs is the absence that ends
+// the round.
+pub fn State.end_absences(edit self, joins: Joins, now: Moment) {
   claim @has_counts_of(old self)
   claim if (old self).keeps_bookings() { @keeps_bookings() }
 
   // **Time to return.** A trial goes on unless one of its own seats has run out of time.
   claim every number: Int {
-    if (old self).is_in_time(number, now) { @trials.row(number) == (old @trials).row(number) }
+    if (old self).is_in_time(number, joins.as_of) {
+      @trials.row(number) == (old @trials).row(number)
+    }
   }
 
-  for (caller, seat) in @seats.all_by(it => it.held_until).through(now).to_list() {
+  // **Failed returns.** Nobody who tried to come back in time is recorded as leaving.
+  claim @blames_no_returner(old self, joins)
+
+  for (caller, seat) in @seats.all_by(it => it.held_until).through(joins.as_of).to_list() {
     invariant every number: Int {
-      if (old self).is_in_time(number, now) { @trials.row(number) == (old @trials).row(number) }
+      if (old self).is_in_time(number, joins.as_of) {
+        @trials.row(number) == (old @trials).row(number)
+      }
     }
 
+    invariant @blames_no_returner(old self, joins)
+
+    deadline = seat.held_until else panic("the index has only seats that are held")
     prove (old @seats).row(caller) == seat
-    prove seat.held_until is some(deadline) and deadline <= now
+    prove deadline <= joins.as_of
+    has_tried = joins.tried_at.get(caller) is some(at) and at < deadline
     @seats.remove(caller)
-    @stop_trial(seat.trial, seat.role.leaving(), now)
+    @stop_trial(seat.trial, if has_tried { :interrupted } else { seat.role.leaving() }, now)
+  }
+}
+
+spec fn State.blames_no_returner(self, before: State, joins: Joins) -> Bool {
+  every caller: CallerId {
+    if before.keeps_bookings()
+        and before.seats.row(caller) is some(seat)
+        and before.is_running(seat)
+        and seat.booking is not none
+        and seat.held_until is some(deadline)
+        and joins.tried_at.get(caller) is some(at)
+        and at < deadline {
+      @trials.row(seat.trial)?.ending?.outcome != seat.role.leaving()
+    }
   }
 }
 

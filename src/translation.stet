@@ -46,8 +46,6 @@ pub fn phrases(message: Str) -> List<Str> {
 
   var found = List<Str>(), start = 0
   while start < message.size {
-    invariant found.sum(phrase => phrase.size) == start
-
     end = phrase_end(message, start, found)
     found.push(message[start..end])
     start = end

@@ -36,7 +36,7 @@ None.
 - A walk-in who hangs up or loses the network has left, and can't rejoin. Any volunteer has left after an hour's silence, or 30 minutes' while waiting for a partner or between rounds. Any other connection may be silent for a minute.
 - Silence between rounds counts from the round's end, or from a later line.
 - A booked participant's five minutes away count from when the relay saves that their connection has gone, by the machine's clock. If both are away, the absence that began first ends the round, and only that participant's own failed JOIN makes it `interrupted`.
-- A JOIN that can't be saved is in time too if it comes before their five minutes have begun, because the relay has yet to save or notice that their earlier connection has gone. It doesn't count if that connection then sends a line or closes cleanly, which shows that they weren't away. But it does if the relay was answering that connection's line at the time, and so can't tell which came first.
+- A JOIN that can't be saved is in time too if it comes before their five minutes have begun, because the relay has yet to save or notice that their earlier connection has gone. It doesn't count if that connection then sends a line or closes cleanly, which shows that they weren't away. But it does if the relay was answering that connection's line at the time, and so can't tell which came first. A failed JOIN never excuses QUIT, an hour's silence or a line that's left unfinished for five minutes.
 - A participant who was away when their round ended isn't sent the rest of it, or its END.
 - Taking over a connection between rounds makes one ready, and isn't counted as a rejoin.
 - A replaced connection gets `ERR replaced` in place of anything that it has yet to be sent, and its later lines do nothing. If it's partway through a line that's too long, it isn't told until that line ends.

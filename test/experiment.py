@@ -1,62 +1,12 @@
 #!/usr/bin/env python3
 """Runs an experiment on the built relay: many pairs at once, the largest sizes, and a kill."""
-import csv
-import os
-import socket
-import subprocess
 from concurrent.futures import ThreadPoolExecutor
 
-PORT = int(os.environ["PORT"])
-TOKEN = os.urandom(16).hex()
+from relay import Caller, ask_lab, join_round, pair_up, researcher, running
+
 PAIRS = 200
 BOOKINGS = 50
 STEPS = {"north": (0, -1), "east": (1, 0), "south": (0, 1), "west": (-1, 0)}
-
-
-class Caller:
-    def __init__(self):
-        self.socket = socket.create_connection(("127.0.0.1", PORT), timeout=60)
-        self.lines = self.socket.makefile(encoding="utf-8")
-
-    def read(self):
-        line = self.lines.readline()
-        assert line, "the relay hung up"
-        return line.rstrip("\n")
-
-    def ask(self, line):
-        self.socket.sendall(f"{line}\n".encode())
-        return self.read()
-
-    def read_map(self):
-        while not self.read().startswith("MAP"):
-            pass
-        rows = [self.read().split()[2:] for _ in range(9)]
-        return {(x, y): symbol for y, row in enumerate(rows) for x, symbol in enumerate(row)}
-
-
-def start_relay(*flags):
-    relay = subprocess.Popen(
-        [os.environ["PROGRAM"], "--listen", f"127.0.0.1:{PORT}", "--data", "data", *flags],
-        env={**os.environ, "LAB_TOKENS": f"ann:{TOKEN}"},
-        stdout=subprocess.PIPE,
-    )
-    assert relay.stdout.readline().startswith(b"listening")
-    return relay
-
-
-def ask_lab(query):
-    lab = Caller()
-    assert lab.ask(f"LAB {TOKEN}") == "OK"
-    count = int(lab.ask(query).removeprefix("OK "))
-    return list(csv.DictReader(lab.read() for _ in range(count)))
-
-
-def pair_up():
-    guide, walker = Caller(), Caller()
-    assert guide.ask("JOIN").startswith("WAIT")
-    assert walker.ask("JOIN").startswith("START walker")
-    walker.read_map()
-    return guide, walker, guide.read_map()
 
 
 def find_route(town):
@@ -116,9 +66,7 @@ def check_largest_trial():
 def book(name, rounds):
     """Books a pair with the longest IDs, and returns their booking and connections."""
     [booking] = ask_lab(f"BOOK {name:g>20} {name:w>20} {rounds}")
-    guide, walker = Caller(), Caller()
-    assert guide.ask(f"JOIN {booking['guide_code']}") == "WAIT for a partner"
-    assert walker.ask(f"JOIN {booking['walker_code']}").startswith("START walker")
+    guide, walker, _ = join_round(booking)
     return booking, guide, walker
 
 
@@ -133,7 +81,7 @@ def play_rounds(number):
     booking, guide, walker = book(number, 20)
     [first] = [row for row in ask_lab("TRIALS") if row["booking"] == booking["booking"]]
     for played in range(1, 21):
-        walker.socket.shutdown(socket.SHUT_RDWR)
+        walker.hang_up()
         walker = Caller()
         assert walker.ask(f"JOIN {booking['walker_code']}").startswith("START walker")
         assert walker.read() == f"INFO Round {played} of 20."
@@ -162,7 +110,7 @@ def check_many_bookings():
 def check_largest_rejoin():
     booking, guide, walker = book("last", 1)
     guide.read_map()
-    walker.socket.shutdown(socket.SHUT_RDWR)
+    walker.hang_up()
     messages = [f"{i:x>1020}" for i in range(1999)]
     for message in messages:
         assert guide.ask(f"SAY {message}") == "OK"
@@ -188,8 +136,7 @@ def cancel_and_book_again(number):
             caller.read_map()
             assert caller.lines.read() == "END interrupted\n"
         assert Caller().ask(f"JOIN {booking['guide_code']}").startswith("ERR over ")
-        lab = Caller()
-        assert lab.ask(f"LAB {TOKEN}") == "OK" and lab.ask(again).startswith("ERR taken ")
+        assert researcher().ask(again).startswith("ERR taken ")
 
 
 def check_many_cancellations():
@@ -202,27 +149,17 @@ def check_many_cancellations():
     assert [row["outcome"] for row in trials[len(before) :]] == ["interrupted"] * 5 * BOOKINGS
 
 
-def main():
-    relay = start_relay()
-    try:
-        check_many_pairs()
-        check_largest_trial()
-        check_many_bookings()
-        check_largest_rejoin()
-        check_many_cancellations()
+with running():
+    check_many_pairs()
+    check_largest_trial()
+    check_many_bookings()
+    check_largest_rejoin()
+    check_many_cancellations()
 
-        queries = ["REPORT", "TRIALS", "TRANSCRIPT 1", "MAPS 1", "BOOKINGS", "REPORT 20"]
-        before = [ask_lab(query) for query in queries]
-        relay.kill()
-        relay.wait()
-        relay = start_relay()
-        assert [ask_lab(query) for query in queries] == before
+    queries = ["REPORT", "TRIALS", "TRANSCRIPT 1", "MAPS 1", "BOOKINGS", "REPORT 20"]
+    answers = [ask_lab(query) for query in queries]
 
-        relay.terminate()
-        assert relay.wait(10) == 0
-    finally:
-        relay.kill()
-
-
-if __name__ == "__main__":
-    main()
+with running() as restarted:
+    assert [ask_lab(query) for query in queries] == answers
+    restarted.terminate()
+    assert restarted.wait(10) == 0

@@ -50,8 +50,11 @@ class Caller:
         assert line, "the relay hung up"
         return line.rstrip("\n")
 
-    def ask(self, line):
+    def send(self, line):
         self.socket.sendall(f"{line}\n".encode())
+
+    def ask(self, line):
+        self.send(line)
         return self.read()
 
     def read_map(self):

@@ -2,31 +2,15 @@
 import random
 import sim
 import tasks
-import server/scenarios {
-  checkpoint, close, power_loss, send_sigterm, set_disk_fault, start, wait, write_bytes,
-  write_bytes_until,
-}
+import server/scenarios { checkpoint, close, power_loss, send_sigterm, set_disk_fault, start, wait }
 import ./plain { Model, far }
 import ./plain_rounds { Lab, closed }
+import ./scenes/client {
+  begin_line, expect_turned_away, fall_behind, is_cut_off, is_refused, looks_like_hanging_up,
+  receive, send, token, with_server, without_marks,
+}
 
 with scenarios
-
-const token = "0123456789abcdef0123456789abcdef"
-
-fn with_server(scenario: fn()) {
-  scenarios.run(
-    main,
-    settings: ["LAB_TOKENS=ann:{token}", "--listen", "127.0.0.1:8090", "--data", "data"],
-    scenario,
-  )
-}
-
-// Sends a line on the named connection, which stays open, and returns what arrives within a second.
-fn send(connection: Str, line: Str) -> Text {
-  write_bytes(connection, "{line}\n", 1s).bytes().utf8_lossy()
-}
-
-fn receive(connection: Str) -> Text { write_bytes(connection, "", 1s).bytes().utf8_lossy() }
 
 // Joins as "guide" and "walker", and returns their briefings.
 fn pair_up() -> (Text, Text) {
@@ -34,8 +18,6 @@ fn pair_up() -> (Text, Text) {
   walkers = send("walker", "JOIN")
   (receive("guide"), walkers)
 }
-
-fn is_refused(reply: Str, reason: Str) -> Bool { reply.starts_with("ERR {reason} ") }
 
 // ## Joining and leaving
 
@@ -78,8 +60,8 @@ test "a caller who leaves while waiting is paired with nobody" {
 test "a volunteer is told when their partner quits" {
   with_server(() => {
     _ = pair_up()
-    expect send("guide", "QUIT") == "BYE\n"
-    expect receive("walker") == "END guide_left\n"
+    expect send("guide", "QUIT") == "BYE\n{closed}"
+    expect receive("walker") == "END guide_left\n{closed}"
   })
 }
 
@@ -87,7 +69,7 @@ test "a volunteer is told when their partner hangs up" {
   with_server(() => {
     _ = pair_up()
     close("walker")
-    expect receive("guide") == "END walker_left\n"
+    expect receive("guide") == "END walker_left\n{closed}"
   })
 }
 
@@ -98,7 +80,7 @@ test "an hour's silence counts as leaving" {
     expect send("walker", "MAP").starts_with("MAP")
     wait(6m)
     expect is_refused(receive("guide"), "idle")
-    expect receive("walker") == "END guide_left\n"
+    expect receive("walker") == "END guide_left\n{closed}"
   })
 }
 
@@ -137,12 +119,12 @@ test "a line may have 1,024 bytes, and a longer one isn't relayed" {
 test "a line that has been begun has five minutes to arrive" {
   with_server(() => {
     _ = pair_up()
-    _ = write_bytes("guide", "SAY go", 1s)
+    begin_line("guide", "SAY go")
     wait(290s)
     expect receive("walker") == ""
     wait(10s)
     expect is_refused(receive("guide"), "idle")
-    expect receive("walker") == "END guide_left\n"
+    expect receive("walker") == "END guide_left\n{closed}"
   })
 }
 
@@ -158,9 +140,7 @@ test "a caller who hasn't joined may be silent for a minute" {
 
 test "a first line that isn't a command closes the connection" {
   with_server(() => {
-    reply = write_bytes("stranger", "HELLO\nJOIN\n", 1s)
-    expect reply.bytes() == "ERR unknown That isn't a command here.\n"
-    expect reply.is_closed()
+    expect send("stranger", "HELLO\nJOIN") == "ERR unknown That isn't a command here.\n{closed}"
   })
 }
 
@@ -210,12 +190,9 @@ test "a walker who is slow to read gets every message before the ending" {
     message = "x".repeat(1_020)
     _ = send("guide", "SAY {message}\n".repeat(100) + "QUIT")
     wait(10s)
-    expect receive("walker") == "HEARD {message}\n".repeat(100) + "END guide_left\n"
+    expect receive("walker") == "HEARD {message}\n".repeat(100) + "END guide_left\n{closed}"
   })
 }
-
-// Nothing is sent to a volunteer who is partway through a line that's too long.
-fn fall_behind(connection: Str) { _ = write_bytes(connection, "x".repeat(2_000), 1s) }
 
 // These never arrive, since each is either blocked or undoes the one before.
 fn idle_moves(count: Int) -> Text { "GO back\n".repeat(count) }
@@ -247,7 +224,7 @@ test "a guide who is behind gets every message before any reply, whatever moves 
 
     if has_walker_quit { _ = send("walker", "QUIT") }
     expected.add(if has_walker_quit { "END walker_left\n" } else { "OK\nBYE\n" })
-    expect send("guide", "\nSAY hello\nQUIT") == expected
+    expect send("guide", "\nSAY hello\nQUIT") == expected + closed
   })
 }
 
@@ -260,7 +237,7 @@ test "a shutdown tells both of a pair, and doesn't wait for them" {
     send_sigterm()
     expect since.exit_codes() == [0]
     expect checkpoint().at - since.at < 1_000
-    for name in ["guide", "walker"] { expect receive(name) == "END interrupted\n" }
+    for name in ["guide", "walker"] { expect receive(name) == sent_away }
   })
 }
 
@@ -270,17 +247,17 @@ test "a shutdown tells everyone, even if the disk is full or their trial hasn't 
     _ = send("next", "JOIN")
     if each(true, false) { set_disk_fault(:full) }
     send_sigterm()
-    for name in ["guide", "walker", "next"] { expect receive(name) == "END interrupted\n" }
+    for name in ["guide", "walker", "next"] { expect receive(name) == sent_away }
   })
 }
 
 test "a shutdown tells a volunteer who is partway through a line" {
   with_server(() => {
     _ = pair_up()
-    _ = write_bytes("guide", "SAY ha", 1s)
+    begin_line("guide", "SAY ha")
     fall_behind("walker")
     send_sigterm()
-    for name in ["guide", "walker"] { expect receive(name) == "END interrupted\n" }
+    for name in ["guide", "walker"] { expect receive(name) == sent_away }
   })
 }
 
@@ -312,7 +289,7 @@ test "a departure while the disk is full is passed on once there's room" {
     wait(20s)
     set_disk_fault(:ok)
     wait(2s)
-    expect receive("walker") == "END guide_left\n"
+    expect receive("walker") == "END guide_left\n{closed}"
   })
 }
 
@@ -335,9 +312,8 @@ fn ask_lab(query: Str) -> List<Text> {
 
 test "results need the lab's token" {
   with_server(() => {
-    reply = write_bytes("stranger", "LAB {each("", "guess")}\nREPORT\n", 1s)
-    expect reply.bytes() == "ERR token That isn't one of the lab's tokens.\n"
-    expect reply.is_closed()
+    expect send("stranger", "LAB {each("", "guess")}\nREPORT")
+      == "ERR token That isn't one of the lab's tokens.\n{closed}"
 
     _ = pair_up()
     expect is_refused(send("walker", "REPORT"), "unknown")
@@ -533,7 +509,7 @@ fn expect_say(edit model: Model, writer: Str, message: Str) {
 
 fn expect_go(edit model: Model, word: Str) {
   reply = model.go(word)
-  ending = if model.distance() == 0 { "END arrived\n" } else { "" }
+  ending = if model.distance() == 0 { last_ending } else { "" }
   expect send("walker", "GO {word}") == reply + ending
   expect receive("guide") == ending
 }
@@ -665,20 +641,6 @@ test "a walker who names a neighboring building is charged a bump and a wrong tu
   })
 }
 
-// An outage resets every connection, which no relay could tell from its volunteers hanging up.
-const looks_like_hanging_up = sim.FaultKind.outage
-
-// A bad disk can hold up a reply or a hang-up. Returns all that came, and whether it was cut off.
-fn listen_on(connection: Str, first: scenarios.Reply) -> (Text, Bool) {
-  later = write_bytes(connection, "", 1s)
-  text = (first.bytes() + later.bytes()).utf8_lossy()
-  (
-    text,
-    [first, later].any(reply => reply.end is :truncated or reply.is_closed())
-      and not text.contains("END "),
-  )
-}
-
 // This runs many times, with a crash, a power loss or a bad disk at each write in turn.
 test "whatever fails, a confirmed step or arrival is kept, and the score fits the transcript" {
   set_time_limit(120s)
@@ -697,13 +659,12 @@ test "whatever fails, a confirmed step or arrival is kept, and the score fits th
 
     (to_guide, to_walker) = simulate(
       except: [looks_like_hanging_up],
-      () => tasks.all(
-        () => write_bytes("guide", "SAY north\n", 1s),
-        () => write_bytes("walker", lines.join("\n") + "\n", 1s),
-      ),
+      () => tasks.all(() => send("guide", "SAY north"), () => send("walker", lines.join("\n"))),
     )
-    (guides, _) = listen_on("guide", to_guide)
-    (walkers, _) = listen_on("walker", to_walker)
+
+    // A bad disk can hold up a reply or a hang-up.
+    guides = without_marks(to_guide + receive("guide"))
+    walkers = without_marks(to_walker + receive("walker"))
     power_loss()
     start([])
 
@@ -888,8 +849,8 @@ test "a refused message doesn't use up a trial's last action" {
 
     expect send("guide", "SAY all right") == unclear_reply
     expect trial_cells(1).outcome == "running"
-    expect send("guide", "SAY yes") == "OK\nEND exhausted\n"
-    expect receive("walker") == "HEARD yes\nEND exhausted\n"
+    expect send("guide", "SAY yes") == "OK\nEND exhausted\n{closed}"
+    expect receive("walker") == "HEARD yes\nEND exhausted\n{closed}"
   })
 }
 
@@ -937,13 +898,13 @@ test "a pair that arrives just as the relay stops is told that they arrived" {
   with_server(() => {
     last_step = walk_to_last_step()
     set_disk_fault(:slow(500ms))
-    _ = write_bytes("walker", "GO {last_step}\n", 10ms)
+    _ = send("walker", "GO {last_step}", 10ms)
     send_sigterm()
     told = receive("guide")
     set_disk_fault(:ok)
     start([])
     expect trial_cells(1).outcome == "arrived"
-    expect told == "END arrived\n"
+    expect told == last_ending
   })
 }
 
@@ -954,7 +915,7 @@ test "whatever is being saved as the relay stops, the partner is told what the r
   with_server(() => {
     last_step = walk_to_last_step()
     set_disk_fault(:slow(delay), optional: true)
-    _ = write_bytes(actor, line.replace("_", last_step) + "\n", 10ms)
+    _ = send(actor, line.replace("_", last_step), 10ms)
     send_sigterm()
     told = receive(partner)
     set_disk_fault(:ok)
@@ -962,7 +923,8 @@ test "whatever is being saved as the relay stops, the partner is told what the r
 
     messages = transcript_cells().filter(cells => cells[2] == "say")
     expect told
-      == messages.map(cells => "HEARD {cells[4]}\n").join("") + "END {trial_cells(1).outcome}\n"
+      == messages.map(cells => "HEARD {cells[4]}\n").join("")
+        + "END {trial_cells(1).outcome}\n{closed}"
   })
 }
 
@@ -970,18 +932,20 @@ test "a guide whose trial begins just as the relay stops is still briefed" {
   with_server(() => {
     _ = send("guide", "JOIN")
     set_disk_fault(:slow(500ms))
-    _ = write_bytes("walker", "JOIN\n", 10ms)
+    _ = send("walker", "JOIN", 10ms)
     send_sigterm()
     told = receive("guide")
-    expect told.starts_with("START guide in trial 1\n") and told.ends_with("\nEND interrupted\n")
+    expect told.starts_with("START guide in trial 1\n")
+      and told.ends_with("\nEND interrupted\n{closed}")
   })
 }
 
 test "a panic in one connection isn't blamed on its volunteer" {
   with_server(() => {
     _ = pair_up()
-    reply = simulate(only: [:task_panic], () => write_bytes("guide", "SAY hello\n", 1s))
-    is_cut = listen_on("guide", reply).1 or listen_on("walker", write_bytes("walker", "", 1s)).1
+    reply = simulate(only: [:task_panic], () => send("guide", "SAY hello"))
+    is_cut =
+      is_cut_off(reply + receive("guide")) or is_cut_off(receive("walker") + receive("walker"))
     expect trial_cells(1).outcome == if is_cut { "interrupted" } else { "running" }
   })
 }
@@ -1070,7 +1034,8 @@ test "whatever fails, a booking that was confirmed is kept" {
 
     // A fault may cut the reply short, and a shutdown adds its goodbye.
     if reply.starts_with("OK") {
-      expect send_as_lab("BOOKINGS").starts_with(reply.trim_suffix("END interrupted\n"))
+      expect send_as_lab("BOOKINGS")
+        .starts_with(without_marks(reply).trim_suffix("END interrupted\n"))
     }
 
     if is_refused(reply, "down") { expect ask_lab("BOOKINGS").is_empty() }
@@ -1084,20 +1049,8 @@ const waiting = "WAIT for a partner\n"
 const round_ending = "END arrived\nWAIT send NEXT when ready\n"
 const last_ending = "END arrived\n{closed}"
 
-// Returns what arrives in time, with a mark at the end if the relay then hangs up.
-fn exchange(connection: Str, text: Str = "", patience: Duration = 1s) -> Text {
-  reply = write_bytes(connection, text, patience)
-  reply.bytes().utf8_lossy() + if reply.is_closed() { closed } else { "" }
-}
-
 // A booking's rounds played and its status.
 fn progress(booking: Int) -> Text { cells_of(ask_lab("BOOKINGS")[booking - 1])[6..].join(",") }
-
-fn expect_turned_away(line: Str, reason: Str) {
-  reply = write_bytes("stranger", "{line}\n", 1s)
-  expect is_refused(reply.bytes().utf8_lossy(), reason) and reply.is_closed()
-  close("stranger")
-}
 
 fn expect_over(codes: Codes) {
   for code in [codes.guide, codes.walker] { expect_turned_away("JOIN {code}", "over") }
@@ -1135,27 +1088,27 @@ fn next_round(trial: Int, round: Str) -> (Text, Model) {
 
 // Returns the GO lines of a shortest route, and their replies.
 fn shortest_walk(edit model: Model) -> (Text, Text) {
-  var lines = "", replies = ""
+  var lines = List<Text>(), replies = ""
   while model.distance() > 0 {
     word = plain.compass[model.best_way()]
-    lines.add("GO {word}\n")
+    lines.push("GO {word}")
     replies.add(model.go(word))
   }
 
-  (lines, replies)
+  (lines.join("\n"), replies)
 }
 
 // Returns what the walker is sent after their last step.
 fn walk_to_end(edit model: Model) -> Text {
   (lines, replies) = shortest_walk(edit model)
-  told = exchange("walker", lines)
+  told = send("walker", lines)
   expect told.starts_with(replies)
   told[replies.size..]
 }
 
 fn arrive(take model: Model, ending: Str) {
   expect walk_to_end(edit model) == ending
-  expect exchange("guide") == ending
+  expect receive("guide") == ending
 }
 
 fn hang_up_both() {
@@ -1200,8 +1153,8 @@ test "a code is refused unless its booking has a round left" {
       arrive(model, last_ending)
       expect progress(1) == "1,finished"
     } else {
-      expect send("guide", "QUIT") == "BYE\n"
-      expect receive("walker") == "END guide_left\n"
+      expect send("guide", "QUIT") == "BYE\n{closed}"
+      expect receive("walker") == "END guide_left\n{closed}"
       expect progress(1) == "0,abandoned"
     }
 
@@ -1213,7 +1166,7 @@ test "the refusals that trials and bookings share are worded to fit both" {
   with_server(() => {
     codes = book("p01 p02 1")
     arrive(join_round(codes, 1, "1 of 1").1, last_ending)
-    expect send("late", "JOIN {codes.guide}") == "ERR over That trial or booking is over.\n"
+    expect send("late", "JOIN {codes.guide}") == "ERR over That trial or booking is over.\n{closed}"
     expect send("walk-in", "JOIN\nMAP") == waiting + "ERR waiting Wait for your trial to start.\n"
     expect send_as_lab("MAPS 2") == "ERR missing Nothing has that number.\n"
   })
@@ -1235,7 +1188,7 @@ test "a round that a shutdown interrupts is repeated, with the same turn" {
       _ = join_round(codes, trial, "1 of 2")
       expect turn_of(trial) == turn_of(1)
       send_sigterm()
-      for name in ["guide", "walker"] { expect receive(name) == "END interrupted\n" }
+      for name in ["guide", "walker"] { expect receive(name) == sent_away }
       hang_up_both()
       start([])
       expect progress(1) == "0,begun"
@@ -1252,7 +1205,7 @@ test "the next round starts when both are ready, and the last one finishes the b
       expect is_refused(send("walker", line), "waiting")
     }
 
-    expect send("guide", "NEXT\nNEXT\nQUIT") == "OK\nOK\nBYE\n"
+    expect send("guide", "NEXT\nNEXT\nQUIT") == "OK\nOK\nBYE\n{closed}"
     expect send("walker", "NEXT") == "OK\n"
     expect progress(1) == "1,begun"
 
@@ -1464,7 +1417,7 @@ test "a second connection takes a participant's place in a round, and their part
     for (new, earlier) in [("spare", "walker"), ("walker", "spare")] {
       expect send(new, "JOIN {codes.walker}")
         == round_briefing("walker", 1, "1 of 1", model.walkers_map()) + heard
-      expect exchange(earlier) == replaced
+      expect receive(earlier) == replaced
     }
 
     expect_records(model, 1, "running", "1,1,p01,p02,2")
@@ -1477,10 +1430,10 @@ test "taking a participant's place between rounds makes them ready, and is no re
     codes = book("p01 p02 2")
     expect send("spare", "JOIN {codes.guide}") == waiting
     arrive(join_round(codes, 1, "1 of 2").1, round_ending)
-    expect exchange("spare") == replaced
+    expect receive("spare") == replaced
 
     expect send("spare", "JOIN {codes.guide}") == waiting
-    expect exchange("guide") == replaced
+    expect receive("guide") == replaced
     expect send("walker", "NEXT").starts_with("OK\nSTART walker in trial 2\n")
     expect receive("spare").starts_with("START guide in trial 2\n")
     for round in 1..=2 { expect trial_cells(round).booking == "1,{round},p01,p02,0" }
@@ -1493,10 +1446,9 @@ test "a line from a connection that's being replaced does nothing" {
     codes = book("p01 p02 1")
     model = join_round(codes, 1, "1 of 1").1
     set_disk_fault(:slow(300ms))
-    _ = write_bytes("spare", "JOIN {codes.walker}\n", 10ms)
-    told = write_bytes_until("walker", "{line}\n", 5s, reply => reply.is_closed())
-    expect told.bytes().utf8_lossy() + closed
-      == if line == "QUIT" { "BYE\n{closed}" } else { replaced }
+    _ = send("spare", "JOIN {codes.walker}", 10ms)
+    told = send("walker", line, 5s) + receive("walker")
+    expect told == if line == "QUIT" { "BYE\n{closed}" } else { replaced }
     expect_records(model, 1, "running", "1,1,p01,p02,1")
   })
 }
@@ -1505,11 +1457,11 @@ test "when each code is used on several connections at once, one of each stays" 
   with_server(() => {
     codes = book("p01 p02 1")
     _ = simulate(only: [], () => tasks.map_index(6, i => {
-      write_bytes("caller-{i}", "JOIN {if i < 3 { codes.guide } else { codes.walker }}\n", 0s)
+      send("caller-{i}", "JOIN {if i < 3 { codes.guide } else { codes.walker }}", 0s)
     }))
 
     wait(1s)
-    stays = List.filled_by(6, i => not exchange("caller-{i}").ends_with(replaced))
+    stays = List.filled_by(6, i => not receive("caller-{i}").ends_with(replaced))
     expect stays.chunks(3).all(three => three.count(has_stayed => has_stayed) == 1)
     expect ask_lab("TRIALS").size == 1 and trial_cells(1).outcome == "running"
   })
@@ -1532,9 +1484,9 @@ test "a participant who hangs up can come back to their round, and their partner
 
     expect send("spare", "JOIN {codes.guide}")
       == round_briefing("guide", 1, "1 of 1", guides_map) + "HEARD mine\n"
-    expect exchange("guide") == replaced
+    expect receive("guide") == replaced
     wait(6m)
-    expect walk_to_end(edit model) == last_ending and exchange("spare") == last_ending
+    expect walk_to_end(edit model) == last_ending and receive("spare") == last_ending
     expect_records(model, 1, "arrived", "1,1,p01,p02,2")
     expect model.measures() == "12,0,0,0,3,0,0,0" and model.transcript.size == 15
   })
@@ -1593,7 +1545,7 @@ test "each absence may last five minutes, and no longer" {
     wait(298s)
     expect receive("walker") == ""
     wait(500ms)
-    expect exchange("walker") == "END guide_left\n{closed}"
+    expect receive("walker") == "END guide_left\n{closed}"
   })
 }
 
@@ -1601,7 +1553,7 @@ test "QUIT or an hour's silence in a round abandons the booking at once" {
   with_server(() => {
     _ = join_round(book("p01 p02 2"), 1, "1 of 2")
     if each(true, false) {
-      _ = write_bytes("guide", "QUIT\n", 0s)
+      _ = send("guide", "QUIT", 0s)
       close("guide")
     } else {
       wait(59m)
@@ -1609,7 +1561,7 @@ test "QUIT or an hour's silence in a round abandons the booking at once" {
       wait(2m)
     }
 
-    expect exchange("walker") == "END guide_left\n{closed}"
+    expect receive("walker") == "END guide_left\n{closed}"
     expect progress(1) == "0,abandoned"
   })
 }
@@ -1650,7 +1602,7 @@ test "a participant whose return can't be saved hasn't left, and their round is 
     set_disk_fault(:ok)
     wait(1s)
 
-    expect exchange(partner) == sent_away
+    expect receive(partner) == sent_away
     expect (trial_cells(1).outcome, trial_cells(1).booking) == ("interrupted", "1,1,p01,p02,0")
     expect (progress(1), progress(2)) == ("0,begun", "0,abandoned")
     expect trial_cells(2).outcome == "walker_left"
@@ -1683,7 +1635,7 @@ test "a return that couldn't be saved can be tried again, and excuses no later a
     wait(4m)
     expect (trial_cells(1).outcome, trial_cells(1).booking) == ("running", "1,1,p01,p02,1")
     wait(1m)
-    expect exchange("guide") == "END walker_left\n{closed}"
+    expect receive("guide") == "END walker_left\n{closed}"
   })
 }
 
@@ -1716,7 +1668,7 @@ test "whenever saving fails, an absence counts as leaving unless a JOIN came in 
     // Anyone's JOIN can be the change that ends an absence.
     expect send("p03", "JOIN {others.guide}") == waiting
     wait(6m)
-    expect exchange("guide") == "END {outcome}\n{closed}"
+    expect receive("guide") == "END {outcome}\n{closed}"
   })
 }
 
@@ -1773,16 +1725,16 @@ test "a JOIN that fails to replace a connection counts only if that turns out to
 }
 
 test "a JOIN that fails slowly counts, whether the hang-up is read before or after the failure" {
-  last_lines = each("", "SAY hello\n", "SAY hello\nSAY hello\nSAY hello\n")
+  last_lines = each("", "SAY hello", "SAY hello\nSAY hello\nSAY hello")
   with_server(() => {
     codes = book("p01 p02 3")
     _ = join_round(codes, 1, "1 of 3")
     set_disk_fault(:slow(2s))
-    _ = write_bytes("walker", last_lines, 10ms)
-    _ = write_bytes("spare", "JOIN {codes.walker}\n", 10ms)
+    if last_lines != "" { _ = send("walker", last_lines, 10ms) }
+    _ = send("spare", "JOIN {codes.walker}", 10ms)
     close("walker")
     set_disk_fault(:error)
-    reply = exchange("spare", patience: 10s)
+    reply = receive("spare", patience: 10s)
     expect is_refused(reply, "down") or is_refused(reply, "unsure")
     set_disk_fault(:ok)
     wait(6m)
@@ -1797,12 +1749,12 @@ test "a JOIN that comes in time counts, even if its save fails only after the fi
     close("walker")
     wait(299s)
     set_disk_fault(:slow(3s))
-    expect exchange("walker", "JOIN {codes.walker}\n", 10ms) == ""
+    expect send("walker", "JOIN {codes.walker}", 10ms) == ""
     set_disk_fault(:error)
-    expect is_refused(exchange("walker", patience: 4s), "unsure")
+    expect is_refused(receive("walker", patience: 4s), "unsure")
     set_disk_fault(:ok)
     wait(5s)
-    expect exchange("guide") == sent_away
+    expect receive("guide") == sent_away
   })
 }
 
@@ -1815,7 +1767,7 @@ fn expect_to_finish(codes: Codes, rounds: Int) {
   _ = send("guide", "JOIN {codes.guide}")
   _ = send("walker", "JOIN {codes.walker}")
   last = ask_lab("TRIALS").size
-  expect exchange("walker", route_of(last)).ends_with(last_ending)
+  expect send("walker", route_of(last)).ends_with(last_ending)
   expect progress(1) == "{rounds},finished"
   for trial in 1..=last {
     expect turn_of(trial) == turn_of(1)
@@ -1870,12 +1822,12 @@ test "a panic in one participant's connection interrupts their round, which is r
   with_server(() => {
     codes = book("p01 p02 2")
     _ = join_round(codes, 1, "1 of 2")
-    reply = simulate(only: [:task_panic], () => write_bytes("guide", "MAP\n", 1s))
+    reply = simulate(only: [:task_panic], () => send("guide", "MAP"))
 
     // Either connection may be the one that panics, or both may.
-    ends = [listen_on("guide", reply), listen_on("walker", write_bytes("walker", "", 1s))]
-    if ends.any(((_, is_cut)) => is_cut) {
-      for (told, is_cut) in ends { expect told.ends_with("END interrupted\n") == not is_cut }
+    ends = [reply + receive("guide"), receive("walker") + receive("walker")]
+    if ends.any(told => is_cut_off(told)) {
+      for told in ends { expect is_cut_off(told) or told.ends_with(sent_away) }
 
       hang_up_both()
       _ = join_round(codes, 2, "1 of 2")
@@ -1991,7 +1943,7 @@ test "cancelling interrupts a running round for good, even while a participant i
     close("walker")
 
     expect cancel(1) == "1,cancelled"
-    expect exchange("guide") == sent_away
+    expect receive("guide") == sent_away
     expect_over(codes)
     expect ask_lab("TRIALS")[0] == first
     expect_records(model, 2, "interrupted", "1,2,p01,p02,0")
@@ -2012,8 +1964,8 @@ test "cancelling sends away its own waiting participant, and nobody else" {
 
     expect send("p01", "MAP") == "ERR waiting Wait for your trial to start.\n"
     expect cancel(1) == "0,cancelled"
-    expect exchange("p01") == sent_away
-    for name in ["p04", "walk-in"] { expect exchange(name) == "" }
+    expect receive("p01") == sent_away
+    for name in ["p04", "walk-in"] { expect receive(name) == "" }
 
     expect ask_lab("TRIALS").is_empty()
     expect send("p03", "JOIN {second.guide}").starts_with("START guide in trial 1\n")
@@ -2027,7 +1979,7 @@ test "cancelling between rounds sends both away, and changes no trial" {
     expect send("guide", "NEXT") == "OK\n"
     before = ask_lab("TRIALS")
     expect cancel(1) == "1,cancelled"
-    for name in ["guide", "walker"] { expect exchange(name) == sent_away }
+    for name in ["guide", "walker"] { expect receive(name) == sent_away }
 
     expect ask_lab("TRIALS") == before and trial_cells(1).outcome == "arrived"
   })
@@ -2041,7 +1993,7 @@ test "a participant who is behind is sent all that they missed before the cancel
     _ = send("walker", idle_moves(16) + "SAY lost")
     if has_arrived { expect walk_to_end(edit model) == round_ending }
     expect cancel(1) == "{Int(has_arrived)},cancelled"
-    expect exchange("guide", "\nNEXT\nSAY hello\n")
+    expect send("guide", "\nNEXT\nSAY hello")
       == "ERR long That line is too long.\nHEARD lost\n"
         + (if has_arrived { round_ending } else { "" })
         + sent_away
@@ -2052,7 +2004,7 @@ test "a pair that's cancelled in a round still counts, and cancelling it again s
   with_server(() => {
     _ = join_round(book("p01 p02 2"), 1, "1 of 2")
     expect cancel(1) == "0,cancelled"
-    for name in ["guide", "walker"] { expect exchange(name) == sent_away }
+    for name in ["guide", "walker"] { expect receive(name) == sent_away }
 
     model = join_round(book("p03 p04 1"), 2, "1 of 1").1
     expect cancel(1) == "0,cancelled"
@@ -2067,10 +2019,10 @@ test "a pair that's cancelled in a round still counts, and cancelling it again s
 // that each connection is then told.
 fn cross(lines: [(Str, Str)]) -> List<Text> {
   set_disk_fault(:slow(300ms))
-  early = lines.map(((name, line)) => exchange(name, "{line}\n", 10ms))
+  early = lines.map(((name, line)) => send(name, line, 10ms))
   wait(3s)
   set_disk_fault(:ok)
-  List.filled_by(lines.size, i => early[i] + exchange(lines[i].0))
+  List.filled_by(lines.size, i => early[i] + receive(lines[i].0))
 }
 
 test "a line that comes while the cancelling is being saved plays nothing" {
@@ -2083,7 +2035,7 @@ test "a line that comes while the cancelling is being saved plays nothing" {
     over = "ERR over That trial or booking is over.\n"
     expect told[0].ends_with(",0,cancelled\n")
     expect told[1] == if line == "QUIT" { "BYE\n{closed}" } else { over + sent_away }
-    expect told[2] == over + closed and exchange("guide") == sent_away
+    expect told[2] == over + closed and receive("guide") == sent_away
     expect_records(model, 1, "interrupted", "1,1,p01,p02,0")
   })
 }
@@ -2095,12 +2047,12 @@ test "a NEXT that crosses with the cancelling leaves no round running" {
     _ = send("ann", "LAB {token}")
     if each(true, false) {
       expect cross([("ann", "CANCEL 1"), ("walker", "NEXT")])[1] == "OK\n{sent_away}"
-      expect exchange("guide") == sent_away
+      expect receive("guide") == sent_away
       expect ask_lab("TRIALS").size == 1
     } else {
       expect outline(cross([("walker", "NEXT"), ("ann", "CANCEL 1")])[0])
         == "OK\nSTART walker in trial 2\nINFO Round 2 of 2.\n{sent_away}"
-      expect outline(exchange("guide")) == "START guide in trial 2\nINFO Round 2 of 2.\n{sent_away}"
+      expect outline(receive("guide")) == "START guide in trial 2\nINFO Round 2 of 2.\n{sent_away}"
       expect trial_cells(2).outcome == "interrupted"
     }
 
@@ -2114,7 +2066,7 @@ test "a second researcher isn't told of a cancelling that could still be lost" {
     for name in ["ann", "bob"] { _ = send(name, "LAB {token}") }
 
     set_disk_fault(:slow(300ms))
-    for name in ["ann", "bob"] { expect exchange(name, "CANCEL 1\n", 100ms) == "" }
+    for name in ["ann", "bob"] { expect send(name, "CANCEL 1", 100ms) == "" }
 
     told = receive("ann")
     expect told.ends_with(",0,cancelled\n") and receive("bob") == told
@@ -2126,7 +2078,7 @@ test "a cancelling that can't be saved stops nobody, and a repeated one needs no
     _ = join_round(book("p01 p02 1"), 1, "1 of 1")
     set_disk_fault(:full)
     expect is_refused(send_as_lab("CANCEL 1"), "down")
-    expect exchange("guide") == "" and progress(1) == "0,begun"
+    expect receive("guide") == "" and progress(1) == "0,begun"
     set_disk_fault(:ok)
     expect cancel(1) == "0,cancelled"
     set_disk_fault(:full, optional: true)
@@ -2205,7 +2157,7 @@ fn act(edit lab: Lab, happening: Happening, person: Int, code: Str, step: Int) -
   match (happening, lab.people[person].connection) {
     (:join, _) => {
       lab.join(person, "connection-{step}")
-      return "JOIN {code}\n"
+      return "JOIN {code}"
     }
     (:fail_to_join, _) => if not lab.is_over(person / 2) {
       lab.fail_to_join(person)
@@ -2235,15 +2187,15 @@ fn act(edit lab: Lab, happening: Happening, person: Int, code: Str, step: Int) -
     }
     (:next, _) => {
       lab.next(person)
-      return "NEXT\n"
+      return "NEXT"
     }
     (:say, _) => {
       lab.say(person, "{step}")
-      return "SAY {step}\n"
+      return "SAY {step}"
     }
     (:quit, _) => {
       lab.quit(person)
-      return "QUIT\n"
+      return "QUIT"
     }
     (:arrive, _) => if person % 2 == 1 and lab.pairs[person / 2].trial is some(trial) {
       lab.end_round(person / 2, "arrived")
@@ -2296,12 +2248,12 @@ test "however participants come and go, they're told and recorded as the model s
       lines = act(edit lab, happening, person, codes[person], step)
       var listeners = Set.of(lab.sent.keys() + lab.people.filter_map(each => each.connection))
       if actor is some(name) and lines != "" {
-        expect outline(exchange(name, lines)) == lab.sent.get(name)
+        expect outline(send(name, lines)) == lab.sent.get(name)
         listeners.swap_remove(name)
       }
 
       for name in listeners {
-        expect outline(exchange(name, patience: 10ms)) == (lab.sent.get(name) else "")
+        expect outline(receive(name, patience: 10ms)) == (lab.sent.get(name) else "")
       }
 
       lab.sent.clear()

@@ -9,6 +9,10 @@ import ./scenes/client {
   begin_line, expect_turned_away, fall_behind, is_cut_off, is_refused, looks_like_hanging_up,
   receive, send, token, with_server, without_marks,
 }
+import ./scenes/researcher {
+  Codes, ask_lab, book, bookings_header, cancel, measure_columns, outcome_of, pair_columns,
+  progress, send_as_lab, sign_in, tally, transcript, trial_row, turn_of, untimed_transcript,
+}
 
 with scenarios
 
@@ -130,7 +134,7 @@ test "a line that has been begun has five minutes to arrive" {
 
 test "a caller who hasn't joined may be silent for a minute" {
   with_server(() => {
-    expect send("lab", "LAB {token}") == "OK\n"
+    sign_in("lab")
     wait(55s)
     expect receive("lab") == ""
     wait(5s)
@@ -295,21 +299,6 @@ test "a departure while the disk is full is passed on once there's room" {
 
 // ## Results
 
-fn send_as_lab(query: Str) -> Text {
-  expect send("lab", "LAB {token}") == "OK\n"
-  reply = send("lab", query)
-  close("lab")
-  reply
-}
-
-// Asks on a new connection, and returns the table's rows.
-fn ask_lab(query: Str) -> List<Text> {
-  reply = send_as_lab(query)
-  lines = reply.lines()
-  expect lines[0] == "OK {lines.size - 1}"
-  lines[2..].map(line => "{line}")
-}
-
 test "results need the lab's token" {
   with_server(() => {
     expect send("stranger", "LAB {each("", "guess")}\nREPORT")
@@ -323,7 +312,7 @@ test "results need the lab's token" {
 test "each table names its columns" {
   with_server(() => {
     _ = pair_up()
-    _ = send("lab", "LAB {token}")
+    sign_in("lab")
     expect send("lab", "REPORT").lines()[1]
       == "condition,pairs,running,arrived,mean_wrong_turns,mean_extra_steps,mean_messages,"
         + "recoveries,messages_per_recovery"
@@ -340,11 +329,10 @@ test "conditions stay balanced when callers join at once, and through a restart"
     power_loss()
     start([])
     _ = tasks.map_index(8, i => send("after-{i}", "JOIN"))
-    expect ask_lab("REPORT").map(row => row.split(',').get(1) == "1") == [true; 9]
+    expect ask_lab("REPORT").map(row => row.text.starts_with("{row.cell("condition")},1,"))
+      == [true; 9]
   })
 }
-
-fn without_time(row: Str) -> Text { row.cut(',').1 else panic("a row has several cells") }
 
 test "the lab can see a trial's maps and transcript, where no message is a formula" {
   with_server(() => {
@@ -352,10 +340,10 @@ test "the lab can see a trial's maps and transcript, where no message is a formu
     building = walk_to_building(edit model)
     _ = send("guide", "SAY =1+1")
     expect send("walker", "GO {building}") == "HEARD =1+1\nBLOCKED\n"
-    expect ask_lab("TRANSCRIPT 1")[model.transcript.size..].map(row => without_time(row))
+    expect untimed_transcript(1)[model.transcript.size..]
       == [`"guide","say","'=1+1","'=1+1",""`, "walker,bump,{building},,"]
 
-    _ = send("lab", "LAB {token}")
+    sign_in("lab")
     for number in ["0", "2", "-1", "one", "99999999999999999999"] {
       expect is_refused(send("lab", "TRANSCRIPT {number}"), "missing")
     }
@@ -375,20 +363,15 @@ test "a move's square is recorded as it is, though a message that looks like a n
 
     _ = send("guide", "SAY 1E5")
     _ = send("walker", "GO E1")
-    expect transcript_cells(trial).map(cells => copy cells[3]) == ["'1E5", "E1"]
+    expect transcript(trial).map(row => row.cell("sent")) == ["'1E5", "E1"]
   })
-}
-
-// The cells of a transcript where no message has a comma or a quote.
-fn transcript_cells(trial: Int = 1) -> List<List<Text>> {
-  ask_lab("TRANSCRIPT {trial}").map(row => row.replace(`"`, "").split(',').map(cell => "{cell}"))
 }
 
 test "a message that's just a square is recorded as it was sent" {
   with_server(() => {
     _ = pair_up()
     _ = send("guide", "SAY E1")
-    expect transcript_cells()[0][3] == "E1"
+    expect transcript(1)[0].cell("sent") == "E1"
   })
 }
 
@@ -408,8 +391,10 @@ test "any square is recorded as it was sent and heard, and is marked only in a f
     sent = List.filled_by(81, i => form.replace("_", plain.name_of((i % 9, i / 9))))
     _ = send("guide", sent.map(message => "SAY {message}").join("\n"))
     heard = receive("walker").lines().map(line => line.replace("HEARD ", ""))
-    rows = transcript_cells()
-    for i in 0..81 { expect rows[i][3..5] == [mark + sent[i], mark + heard[i]] }
+    rows = transcript(1)
+    for i in 0..81 {
+      expect rows[i].pick("sent,received") == "{mark}{sent[i]},{mark}{heard[i]}"
+    }
   })
 }
 
@@ -418,9 +403,8 @@ test "a stop or a crash isn't blamed on the volunteers" {
     _ = pair_up()
     if each(true, false) { power_loss() } else { send_sigterm() }
     start([])
-    cells = ask_lab("TRIALS")[0].split(',').map(cell => "{cell}")
-    expect cells[3] == "interrupted"
-    expect cells[5] == ""  // It has no duration.
+    expect outcome_of(1) == "interrupted"
+    expect trial_row(1).cell("duration_ms") == ""
   })
 }
 
@@ -433,13 +417,13 @@ test "whatever fails, what was confirmed or relayed is in the transcript" {
       () => tasks.all(() => send("guide", "SAY hello"), () => send("walker", "GO {building}"))
     )
 
-    transcript = ask_lab("TRANSCRIPT 1").map(row => without_time(row))
+    rows = untimed_transcript(1)
     if guides.contains("OK") or walkers.contains("HEARD") {
-      expect transcript.has("guide,say,hello,hello,")
+      expect rows.has("guide,say,hello,hello,")
     }
 
-    if walkers.contains("BLOCKED") { expect transcript.has("walker,bump,{building},,") }
-    expect Set.of(transcript).size == transcript.size
+    if walkers.contains("BLOCKED") { expect rows.has("walker,bump,{building},,") }
+    expect Set.of(rows).size == rows.size
   })
 }
 
@@ -467,28 +451,12 @@ const unclear_reply = `ERR unclear Reword it with phrases like "row 3", "this ro
   + `"row 3 to row 5", "correct" or "turn right".`
   + "\n"
 
-// The cells of a row of TRIALS, where the measures count as one, and so do those after them.
-data TrialCells { condition: Text, degrees: Int, outcome: Text, measures: Text, booking: Text }
-
-fn trial_cells(number: Int) -> TrialCells {
-  row = ask_lab("TRIALS")[number - 1]
-  cells = row.split(',').list()
-  degrees = cells[2].to_int() else panic("that's a number")
-  TrialCells {
-    condition: cells[1],
-    degrees,
-    outcome: cells[3],
-    measures: cells[6..14].join(","),
-    booking: cells[14..].join(","),
-  }
-}
-
 // Pairs up, and returns the guide's map and a model of the trial.
 fn begin_trial(number: Int) -> (Text, Model) {
   (guides, walkers) = pair_up()
   map = send("guide", "MAP")
-  cells = trial_cells(number)
-  model = Model(map, cells.condition, cells.degrees)
+  (condition, degrees) = turn_of(number)
+  model = Model(map, condition, degrees)
   expect map.size == model.walkers_map().size and model.distance() == 12
   expect guides == "START guide in trial {number}\n{guides_briefing}\n{shared_briefing}\n{map}"
   expect walkers
@@ -525,16 +493,13 @@ fn expect_bump(edit model: Model) {
   expect_go(edit model, building)
 }
 
-fn expect_records(model: Model, number: Int, outcome: Str, booking: Str = ",1,,,0") {
-  expect ask_lab("TRANSCRIPT {number}").map(row => without_time(row))
-    == model.transcript.map(line => copy line.row)
-  expect trial_cells(number) == TrialCells {
-    condition: model.condition,
-    degrees: model.degrees,
-    outcome,
-    measures: model.measures(),
-    booking,
-  }
+// `pair` is the cells of `pair_columns`, which by default are a walk-in pair's.
+fn expect_records(model: Model, trial: Int, outcome: Str, pair: Str = ",1,,,0") {
+  expect untimed_transcript(trial) == model.transcript.map(line => copy line.row)
+  row = trial_row(trial)
+  expect row.pick("condition,degrees,outcome") == "{model.condition},{model.degrees},{outcome}"
+  expect row.pick(measure_columns) == model.measures()
+  expect row.pick(pair_columns) == pair
 }
 
 type Way = Int where 0 <= it < 4
@@ -629,7 +594,7 @@ test "a walker who names a square that isn't a neighbor is refused, and charged 
     expect is_refused(send("walker", "GO J1"), "move")
     while model.distance() > 0 { expect_go(edit model, model.words_for(model.best_way())[2]) }
 
-    expect trial_cells(1).measures == "12,0,0,0,0,0,0,0" and transcript_cells().size == 12
+    expect trial_row(1).pick(measure_columns) == "12,0,0,0,0,0,0,0" and transcript(1).size == 12
   })
 }
 
@@ -637,7 +602,7 @@ test "a walker who names a neighboring building is charged a bump and a wrong tu
   with_server(() => {
     var model = begin_trial(1).1
     expect send("walker", "GO {walk_to_building(edit model)}") == "BLOCKED\n"
-    expect trial_cells(1).measures == "{model.transcript.size},0,1,1,0,0,0,0"
+    expect trial_row(1).pick(measure_columns) == "{model.transcript.size},0,1,1,0,0,0,0"
   })
 }
 
@@ -671,16 +636,16 @@ test "whatever fails, a confirmed step or arrival is kept, and the score fits th
     // The model does what the transcript says was done, which has to include all that was
     // confirmed.
     var replies = List<Text>()
-    for row in ask_lab("TRANSCRIPT 1")[model.transcript.size..] {
-      replies.push(match row.split(',').list() {
-        [_, "guide", "say", ..] => "HEARD {model.say("guide", "north")}"
-        [_, "walker", _, word, ..] => model.go(word).trim()
+    for row in transcript(1)[model.transcript.size..] {
+      replies.push(match row.pick("role,action")[..] {
+        "guide,say" => "HEARD {model.say("guide", "north")}"
+        "walker,step" | "walker,bump" => model.go(row.cell("sent")).trim()
         else => panic("nobody did that")
       })
     }
 
     expect Set.of(replies).size == replies.size
-    outcome = trial_cells(1).outcome
+    outcome = outcome_of(1)
     expect_records(model, 1, outcome)
     for line in walkers.lines() {
       if not (line.starts_with("ERR ") or line.starts_with("END ")) { expect replies.has(line) }
@@ -749,8 +714,7 @@ test "a right that may mean yes is refused" {
 fn begin_trial_in(condition: Str, degrees: Int) {
   for number in 1..=500 {
     _ = pair_up()
-    cells = trial_cells(number)
-    if cells.condition == condition and cells.degrees == degrees { return }
+    if turn_of(number) == (condition, degrees) { return }
     close("guide")
     close("walker")
   }
@@ -833,8 +797,8 @@ test "a refused message is no recovery message" {
     expect_say(edit model, "guide", "try again")
     expect_go(edit model, plain.compass[model.best_way()])
 
-    expect transcript_cells()[steps..].map(cells => copy cells[2]) == ["bump", "say", "step"]
-    expect trial_cells(1).measures == "{steps + 1},0,1,1,1,1,1,0"
+    expect transcript(1)[steps..].map(row => row.cell("action")) == ["bump", "say", "step"]
+    expect trial_row(1).pick(measure_columns) == "{steps + 1},0,1,1,1,1,1,0"
     expect_records(model, 1, "running")
   })
 }
@@ -848,7 +812,7 @@ test "a refused message doesn't use up a trial's last action" {
     _ = receive("walker")
 
     expect send("guide", "SAY all right") == unclear_reply
-    expect trial_cells(1).outcome == "running"
+    expect outcome_of(1) == "running"
     expect send("guide", "SAY yes") == "OK\nEND exhausted\n{closed}"
     expect receive("walker") == "HEARD yes\nEND exhausted\n{closed}"
   })
@@ -880,7 +844,7 @@ test "when both talk at once, each hears just what was accepted from the other" 
         == "OK\n{unclear_reply}".repeat(2)
     }
 
-    expect transcript_cells().size == 4
+    expect transcript(1).size == 4
   })
 }
 
@@ -903,7 +867,7 @@ test "a pair that arrives just as the relay stops is told that they arrived" {
     told = receive("guide")
     set_disk_fault(:ok)
     start([])
-    expect trial_cells(1).outcome == "arrived"
+    expect outcome_of(1) == "arrived"
     expect told == last_ending
   })
 }
@@ -921,10 +885,10 @@ test "whatever is being saved as the relay stops, the partner is told what the r
     set_disk_fault(:ok)
     start([])
 
-    messages = transcript_cells().filter(cells => cells[2] == "say")
+    messages = transcript(1).filter(row => row.cell("action") == "say")
     expect told
-      == messages.map(cells => "HEARD {cells[4]}\n").join("")
-        + "END {trial_cells(1).outcome}\n{closed}"
+      == messages.map(row => "HEARD {row.cell("received")}\n").join("")
+        + "END {outcome_of(1)}\n{closed}"
   })
 }
 
@@ -946,7 +910,7 @@ test "a panic in one connection isn't blamed on its volunteer" {
     reply = simulate(only: [:task_panic], () => send("guide", "SAY hello"))
     is_cut =
       is_cut_off(reply + receive("guide")) or is_cut_off(receive("walker") + receive("walker"))
-    expect trial_cells(1).outcome == if is_cut { "interrupted" } else { "running" }
+    expect outcome_of(1) == if is_cut { "interrupted" } else { "running" }
   })
 }
 
@@ -955,37 +919,20 @@ test "whatever fails as a pair joins, neither is recorded as leaving" {
     _ = send("guide", "JOIN")
     _ = simulate(except: [looks_like_hanging_up], () => send("walker", "JOIN"))
     wait(2s)
-    for row in ask_lab("TRIALS") {
-      expect row.split(',').get(3) is some("running" | "interrupted")
-    }
+    for row in ask_lab("TRIALS") { expect row.cell("outcome") is "running" | "interrupted" }
   })
 }
 
 // ## Booking
-
-const bookings_header = "booking,guide,walker,guide_code,walker_code,rounds,played,status"
-
-data Codes { guide: Text, walker: Text }
-
-fn Codes.of(self, role: Str) -> Text {
-  if role == "guide" { @guide } else { @walker }
-}
-
-fn cells_of(row: Str) -> List<Text> { row.replace(`"`, "").split(',').map(cell => "{cell}") }
-
-fn book(details: Str) -> Codes {
-  cells = cells_of(ask_lab("BOOK {details}")[0])
-  Codes { guide: cells[3], walker: cells[4] }
-}
 
 test "the lab books pairs, and each participant only once" {
   with_server(() => {
     expect send_as_lab("BOOKINGS") == "OK 1\n{bookings_header}\n"
 
     reply = send_as_lab("BOOK p01 p02 2")
-    first = reply.lines()[2]
-    expect reply
-      == "OK 2\n{bookings_header}\n1,p01,p02,{cells_of(first)[3..5].join(",")},2,0,booked\n"
+    first = ask_lab("BOOKINGS")[0]
+    expect first.text == "1,p01,p02,{first.pick("guide_code,walker_code")},2,0,booked"
+    expect reply == "OK 2\n{bookings_header}\n{first.text}\n"
     for details in ["P01 p03 2", "p03 P03 2", "p03 P01 2", "P02 p03 2"] {
       expect is_refused(send_as_lab("BOOK {details}"), "taken")
     }
@@ -995,11 +942,11 @@ test "the lab books pairs, and each participant only once" {
     }
 
     second = ask_lab("BOOK p03 p04 20")[0]
-    expect second.starts_with("2,p03,p04,") and second.ends_with(",20,0,booked")
-    expect send_as_lab("BOOKINGS") == "OK 3\n{bookings_header}\n{first}\n{second}\n"
-    expect ask_lab("REPORT").all(row => cells_of(row)[1] == "0")
+    expect second.text.starts_with("2,p03,p04,") and second.text.ends_with(",20,0,booked")
+    expect send_as_lab("BOOKINGS") == "OK 3\n{bookings_header}\n{first.text}\n{second.text}\n"
+    expect ask_lab("REPORT").all(row => row.cell("pairs") == "0")
 
-    codes = cells_of(first)[3..5] + cells_of(second)[3..5]
+    codes = [first, second].flat_map(row => [row.cell("guide_code"), row.cell("walker_code")])
     expect Set.of(codes).size == 4
     expect codes.all(code => code.size == 12 and code.bytes.all(byte => byte.is_letter()))
   })
@@ -1027,7 +974,7 @@ test "when researchers book one participant at once, just one of them does" {
 
 test "whatever fails, a booking that was confirmed is kept" {
   with_server(() => {
-    _ = send("ann", "LAB {token}")
+    sign_in("ann")
     reply = simulate(() => send("ann", "BOOK E1 true 2"))
     power_loss()
     start([])
@@ -1039,7 +986,7 @@ test "whatever fails, a booking that was confirmed is kept" {
     }
 
     if is_refused(reply, "down") { expect ask_lab("BOOKINGS").is_empty() }
-    for row in ask_lab("BOOKINGS") { expect row.starts_with("1,E1,true,") }
+    for row in ask_lab("BOOKINGS") { expect row.text.starts_with("1,E1,true,") }
   })
 }
 
@@ -1048,9 +995,6 @@ test "whatever fails, a booking that was confirmed is kept" {
 const waiting = "WAIT for a partner\n"
 const round_ending = "END arrived\nWAIT send NEXT when ready\n"
 const last_ending = "END arrived\n{closed}"
-
-// A booking's rounds played and its status.
-fn progress(booking: Int) -> Text { cells_of(ask_lab("BOOKINGS")[booking - 1])[6..].join(",") }
 
 fn expect_over(codes: Codes) {
   for code in [codes.guide, codes.walker] { expect_turned_away("JOIN {code}", "over") }
@@ -1066,8 +1010,8 @@ fn round_briefing(role: Str, trial: Int, round: Str, map: Str) -> Text {
 fn expect_round(walkers: Str, trial: Int, round: Str) -> (Text, Model) {
   guides = receive("guide")
   map = send("guide", "MAP")
-  cells = trial_cells(trial)
-  model = Model(map, cells.condition, cells.degrees)
+  (condition, degrees) = turn_of(trial)
+  model = Model(map, condition, degrees)
   expect guides == round_briefing("guide", trial, round, map)
   expect walkers == round_briefing("walker", trial, round, model.walkers_map())
   (map, model)
@@ -1114,11 +1058,6 @@ fn arrive(take model: Model, ending: Str) {
 fn hang_up_both() {
   close("guide")
   close("walker")
-}
-
-fn turn_of(trial: Int) -> (Text, Int) {
-  cells = trial_cells(trial)
-  (cells.condition, cells.degrees)
 }
 
 test "participants are paired as they were booked, and walk-ins with each other" {
@@ -1219,7 +1158,10 @@ test "the next round starts when both are ready, and the last one finishes the b
     arrive(second, last_ending)
 
     expect turn_of(2) == turn_of(1)
-    for round in 1..=2 { expect trial_cells(round).booking == "1,{round},p01,p02,0" }
+    for round in 1..=2 {
+      expect trial_row(round).pick(pair_columns) == "1,{round},p01,p02,0"
+    }
+
     expect progress(1) == "2,finished"
     expect_over(codes)
   })
@@ -1341,15 +1283,6 @@ test "no round's destination is on row 5, column E or a corner-to-corner diagona
 
 // ## Results by round
 
-// Each condition's numbers of pairs and of arrivals.
-fn tally(query: Str) -> Map<Text, (Int, Int)> {
-  Map.of(ask_lab(query), row => {
-    cells = cells_of(row)
-    numbers = cells[1..4].map(cell => cell.to_int() else panic("that's a number"))
-    (copy cells[0], (numbers[0], numbers[2]))
-  })
-}
-
 test "a pair counts once toward the balance, and in the report of each round that it played" {
   with_server(() => {
     var trial = 0
@@ -1389,8 +1322,9 @@ test "a round that a crash interrupts is repeated, and its pair still counts onc
     if each(true, false) { scenarios.kill() } else { power_loss() }
     hang_up_both()
     start([])
-    expect trial_cells(2).outcome == "interrupted"
-    expect ask_lab("BOOKINGS") == ["1,p01,p02,{codes.guide},{codes.walker},2,1,begun"]
+    expect outcome_of(2) == "interrupted"
+    expect ask_lab("BOOKINGS").map(row => copy row.text)
+      == ["1,p01,p02,{codes.guide},{codes.walker},2,1,begun"]
 
     arrive(join_round(codes, 3, "2 of 2").1, last_ending)
     expect turn_of(3) == turn_of(1)
@@ -1436,7 +1370,9 @@ test "taking a participant's place between rounds makes them ready, and is no re
     expect receive("guide") == replaced
     expect send("walker", "NEXT").starts_with("OK\nSTART walker in trial 2\n")
     expect receive("spare").starts_with("START guide in trial 2\n")
-    for round in 1..=2 { expect trial_cells(round).booking == "1,{round},p01,p02,0" }
+    for round in 1..=2 {
+      expect trial_row(round).pick(pair_columns) == "1,{round},p01,p02,0"
+    }
   })
 }
 
@@ -1463,7 +1399,7 @@ test "when each code is used on several connections at once, one of each stays" 
     wait(1s)
     stays = List.filled_by(6, i => not receive("caller-{i}").ends_with(replaced))
     expect stays.chunks(3).all(three => three.count(has_stayed => has_stayed) == 1)
-    expect ask_lab("TRIALS").size == 1 and trial_cells(1).outcome == "running"
+    expect ask_lab("TRIALS").size == 1 and outcome_of(1) == "running"
   })
 }
 
@@ -1502,7 +1438,7 @@ test "if both stay away, the round is put down to the one who went first" {
     wait(2m)
     close(second)
     wait(2m)
-    expect trial_cells(1).outcome == "running"
+    expect outcome_of(1) == "running"
     if is_saved_late {
       set_disk_fault(:full)
       wait(4m)
@@ -1510,7 +1446,7 @@ test "if both stay away, the round is put down to the one who went first" {
     }
 
     wait(2m)
-    expect trial_cells(1).outcome == "{first}_left"
+    expect outcome_of(1) == "{first}_left"
     expect progress(1) == "0,abandoned"
     expect_over(codes)
   })
@@ -1530,7 +1466,7 @@ test "a guide who is away when the walker arrives hasn't left" {
     // Nor does that absence end the next round.
     _ = next_round(2, "2 of 3")
     wait(6m)
-    expect trial_cells(2).outcome == "running"
+    expect outcome_of(2) == "running"
   })
 }
 
@@ -1575,7 +1511,7 @@ test "a stop while both are away interrupts their round, however long it lasts" 
     if each(true, false) { power_loss() } else { send_sigterm() }
     wait(10m)
     start([])
-    expect trial_cells(1).outcome == "interrupted"
+    expect outcome_of(1) == "interrupted"
     _ = join_round(codes, 2, "1 of 2")
   })
 }
@@ -1603,9 +1539,9 @@ test "a participant whose return can't be saved hasn't left, and their round is 
     wait(1s)
 
     expect receive(partner) == sent_away
-    expect (trial_cells(1).outcome, trial_cells(1).booking) == ("interrupted", "1,1,p01,p02,0")
+    expect outcome_of(1) == "interrupted" and trial_row(1).pick(pair_columns) == "1,1,p01,p02,0"
     expect (progress(1), progress(2)) == ("0,begun", "0,abandoned")
-    expect trial_cells(2).outcome == "walker_left"
+    expect outcome_of(2) == "walker_left"
 
     expect send(away, "JOIN {codes.of(away)}") == waiting
     expect send(partner, "JOIN {codes.of(partner)}")
@@ -1633,7 +1569,7 @@ test "a return that couldn't be saved can be tried again, and excuses no later a
     wait(1m)
     close("walker")
     wait(4m)
-    expect (trial_cells(1).outcome, trial_cells(1).booking) == ("running", "1,1,p01,p02,1")
+    expect outcome_of(1) == "running" and trial_row(1).pick(pair_columns) == "1,1,p01,p02,1"
     wait(1m)
     expect receive("guide") == "END walker_left\n{closed}"
   })
@@ -1683,7 +1619,7 @@ test "whatever fails as a participant comes back, one who is told so isn't recor
     reply = simulate(() => send("walker", "JOIN {codes.walker}"))
     wait(6m)
     if is_refused(reply, "down") or is_refused(reply, "unsure") {
-      expect trial_cells(1).outcome == "interrupted"
+      expect outcome_of(1) == "interrupted"
     }
   })
 }
@@ -1699,7 +1635,7 @@ test "of two who are away, one's failed return doesn't excuse the other" {
     wait(1m)
     fail_to_join(codes.of(returner))
     wait(6m)
-    expect trial_cells(1).outcome == outcome
+    expect outcome_of(1) == outcome
   })
 }
 
@@ -1719,8 +1655,7 @@ test "a JOIN that fails to replace a connection counts only if that turns out to
     if has_spoken { expect send("walker", "MAP").starts_with("MAP") }
     if is_lost { break_walkers_connection() } else { close("walker") }
     wait(6m)
-    expect trial_cells(1).outcome
-      == if is_lost and not has_spoken { "interrupted" } else { "walker_left" }
+    expect outcome_of(1) == if is_lost and not has_spoken { "interrupted" } else { "walker_left" }
   })
 }
 
@@ -1738,7 +1673,7 @@ test "a JOIN that fails slowly counts, whether the hang-up is read before or aft
     expect is_refused(reply, "down") or is_refused(reply, "unsure")
     set_disk_fault(:ok)
     wait(6m)
-    expect trial_cells(1).outcome == "interrupted"
+    expect outcome_of(1) == "interrupted"
   })
 }
 
@@ -1771,8 +1706,7 @@ fn expect_to_finish(codes: Codes, rounds: Int) {
   expect progress(1) == "{rounds},finished"
   for trial in 1..=last {
     expect turn_of(trial) == turn_of(1)
-    expect trial_cells(trial).outcome
-      == if rounds <= trial < last { "interrupted" } else { "arrived" }
+    expect outcome_of(trial) == if rounds <= trial < last { "interrupted" } else { "arrived" }
   }
 }
 
@@ -1832,15 +1766,12 @@ test "a panic in one participant's connection interrupts their round, which is r
       hang_up_both()
       _ = join_round(codes, 2, "1 of 2")
     } else {
-      expect trial_cells(1).outcome == "running"
+      expect outcome_of(1) == "running"
     }
   })
 }
 
 // ## Cancelling
-
-// Returns the rounds played and the status that the answer shows.
-fn cancel(booking: Int) -> Text { cells_of(ask_lab("CANCEL {booking}")[0])[6..].join(",") }
 
 test "cancelling frees a booking's IDs just once, and never its number or its codes" {
   with_server(() => {
@@ -1852,11 +1783,12 @@ test "cancelling frees a booking's IDs just once, and never its number or its co
     expect Set.of([slip.guide, slip.walker, codes.guide, codes.walker]).size == 4
     expect send_as_lab("cancel 1") == "OK 2\n{bookings_header}\n{row}\n"
     expect is_refused(send_as_lab("BOOK p01 p03 6"), "taken")
-    expect ask_lab("BOOKINGS") == [row, "2,P01,p02,{codes.guide},{codes.walker},6,0,booked"]
+    expect ask_lab("BOOKINGS").map(listed => copy listed.text)
+      == [row, "2,P01,p02,{codes.guide},{codes.walker},6,0,booked"]
 
     expect_over(slip)
     _ = join_round(codes, 1, "1 of 6")
-    expect trial_cells(1).booking == "2,1,P01,p02,0"
+    expect trial_row(1).pick(pair_columns) == "2,1,P01,p02,0"
   })
 }
 
@@ -1897,7 +1829,7 @@ test "a booking stays cancelled after a restart, and its IDs stay free" {
     start([])
     expect (progress(1), progress(2)) == ("0,cancelled", "0,booked")
     _ = join_round(second, 1, "1 of 1")
-    expect trial_cells(1).booking == "2,1,p02,p01,0"
+    expect trial_row(1).pick(pair_columns) == "2,1,p02,p01,0"
   })
 }
 
@@ -1916,7 +1848,7 @@ test "cancelling frees the IDs only of a booking that never had a trial" {
 
     expect send("p03", "JOIN {book("p03 p04 1").guide}") == waiting
     expect cancel(2) == "0,cancelled"
-    expect ask_lab("BOOK p04 p03 1").map(row => cells_of(row)[..3].join(",")) == ["3,p04,p03"]
+    expect ask_lab("BOOK p04 p03 1").map(row => row.pick("booking,guide,walker")) == ["3,p04,p03"]
   })
 }
 
@@ -1924,7 +1856,7 @@ test "cancelling frees the IDs only of a booking that never had a trial" {
 test "a booking's row is quoted if a cell begins with ID, and reads the same" {
   with_server(() => {
     codes = book("ID1 p02 1")
-    expect ask_lab("CANCEL 1")[0].starts_with(`"1","ID1","p02",`)
+    expect ask_lab("CANCEL 1")[0].text.starts_with(`"1","ID1","p02",`)
     expect progress(1) == "0,cancelled"
     expect_over(codes)
   })
@@ -1981,7 +1913,7 @@ test "cancelling between rounds sends both away, and changes no trial" {
     expect cancel(1) == "1,cancelled"
     for name in ["guide", "walker"] { expect receive(name) == sent_away }
 
-    expect ask_lab("TRIALS") == before and trial_cells(1).outcome == "arrived"
+    expect ask_lab("TRIALS") == before and outcome_of(1) == "arrived"
   })
 }
 
@@ -2009,7 +1941,8 @@ test "a pair that's cancelled in a round still counts, and cancelling it again s
     model = join_round(book("p03 p04 1"), 2, "1 of 1").1
     expect cancel(1) == "0,cancelled"
     arrive(model, last_ending)
-    expect (trial_cells(1).booking, trial_cells(2).booking) == ("1,1,p01,p02,0", "2,1,p03,p04,0")
+    expect trial_row(1).pick(pair_columns) == "1,1,p01,p02,0"
+    expect trial_row(2).pick(pair_columns) == "2,1,p03,p04,0"
     expect tally("REPORT").get(turn_of(1).0) == (1, 0)
     expect tally("REPORT").get(turn_of(2).0) == (1, 1)
   })
@@ -2030,7 +1963,7 @@ test "a line that comes while the cancelling is being saved plays nothing" {
   with_server(() => {
     codes = book("p01 p02 2")
     model = join_round(codes, 1, "1 of 2").1
-    _ = send("ann", "LAB {token}")
+    sign_in("ann")
     told = cross([("ann", "CANCEL 1"), ("walker", line), ("spare", "JOIN {codes.guide}")])
     over = "ERR over That trial or booking is over.\n"
     expect told[0].ends_with(",0,cancelled\n")
@@ -2044,7 +1977,7 @@ test "a NEXT that crosses with the cancelling leaves no round running" {
   with_server(() => {
     arrive(join_round(book("p01 p02 2"), 1, "1 of 2").1, round_ending)
     _ = send("guide", "NEXT")
-    _ = send("ann", "LAB {token}")
+    sign_in("ann")
     if each(true, false) {
       expect cross([("ann", "CANCEL 1"), ("walker", "NEXT")])[1] == "OK\n{sent_away}"
       expect receive("guide") == sent_away
@@ -2053,7 +1986,7 @@ test "a NEXT that crosses with the cancelling leaves no round running" {
       expect outline(cross([("walker", "NEXT"), ("ann", "CANCEL 1")])[0])
         == "OK\nSTART walker in trial 2\nINFO Round 2 of 2.\n{sent_away}"
       expect outline(receive("guide")) == "START guide in trial 2\nINFO Round 2 of 2.\n{sent_away}"
-      expect trial_cells(2).outcome == "interrupted"
+      expect outcome_of(2) == "interrupted"
     }
 
     expect progress(1) == "1,cancelled"
@@ -2063,7 +1996,7 @@ test "a NEXT that crosses with the cancelling leaves no round running" {
 test "a second researcher isn't told of a cancelling that could still be lost" {
   with_server(() => {
     _ = book("p01 p02 1")
-    for name in ["ann", "bob"] { _ = send(name, "LAB {token}") }
+    for name in ["ann", "bob"] { sign_in(name) }
 
     set_disk_fault(:slow(300ms))
     for name in ["ann", "bob"] { expect send(name, "CANCEL 1", 100ms) == "" }
@@ -2091,7 +2024,7 @@ test "whatever fails, a cancelling that was confirmed is kept, and a refused one
   with_server(() => {
     codes = book("p01 p02 1")
     _ = join_round(codes, 1, "1 of 1")
-    for name in ["ann", "bob"] { _ = send(name, "LAB {token}") }
+    for name in ["ann", "bob"] { sign_in(name) }
 
     replies = simulate(() => tasks.map(["ann", "bob"], name => send(name, "CANCEL 1")))
     power_loss()
@@ -2210,12 +2143,12 @@ fn expect_tables_to_match(lab: Lab) {
   for i, pair in lab.pairs { expect progress(i + 1) == "{pair.played},{pair.status}" }
 
   expect ask_lab("TRIALS").size == lab.trials.size
-  var turns = Map<Int, (Text, Int)>()
+  var turns = Map<Int, Text>()
   for i, trial in lab.trials {
-    (cells, pair) = (trial_cells(i + 1), trial.pair)
-    expect cells.outcome == trial.outcome
-    expect cells.booking == "{pair + 1},{trial.round},g{pair},w{pair},{trial.rejoins}"
-    turn = (cells.condition, cells.degrees)
+    (row, pair) = (trial_row(i + 1), trial.pair)
+    expect row.cell("outcome") == trial.outcome
+    expect row.pick(pair_columns) == "{pair + 1},{trial.round},g{pair},w{pair},{trial.rejoins}"
+    turn = row.pick("condition,degrees")
     expect turns.get_or_insert(pair, turn) == turn
   }
 

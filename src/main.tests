@@ -13,15 +13,14 @@ import ./scenes/researcher {
   Codes, ask_lab, book, bookings_header, cancel, measure_columns, outcome_of, pair_columns,
   progress, send_as_lab, sign_in, tally, transcript, trial_row, turn_of, untimed_transcript,
 }
+import ./scenes/pairs {
+  arrive, begin_trial, briefing, expect_bump, expect_go, expect_over, expect_records, expect_say,
+  expect_start, fail_to_join, guides_briefing, hang_up_both, idle_moves, in_each_condition,
+  join_round, last_ending, next_round, outline, pair_up, round_ending, route_of, sent_away,
+  step_closer, unclear_reply, waiting, walk_to_building, walk_to_end, walk_until, walkers_briefing,
+}
 
 with scenarios
-
-// Joins as "guide" and "walker", and returns their briefings.
-fn pair_up() -> (Text, Text) {
-  expect send("guide", "JOIN") == "WAIT for a partner\n"
-  walkers = send("walker", "JOIN")
-  (receive("guide"), walkers)
-}
 
 // ## Joining and leaving
 
@@ -198,9 +197,6 @@ test "a walker who is slow to read gets every message before the ending" {
   })
 }
 
-// These never arrive, since each is either blocked or undoes the one before.
-fn idle_moves(count: Int) -> Text { "GO back\n".repeat(count) }
-
 test "a guide can't count the walker's moves by how late a message comes" {
   with_server(() => {
     _ = pair_up()
@@ -336,7 +332,7 @@ test "conditions stay balanced when callers join at once, and through a restart"
 
 test "the lab can see a trial's maps and transcript, where no message is a formula" {
   with_server(() => {
-    var model = begin_trial(1).1
+    var model = begin_trial(1)
     building = walk_to_building(edit model)
     _ = send("guide", "SAY =1+1")
     expect send("walker", "GO {building}") == "HEARD =1+1\nBLOCKED\n"
@@ -356,7 +352,7 @@ test "the lab can see a trial's maps and transcript, where no message is a formu
 test "a move's square is recorded as it is, though a message that looks like a number is marked" {
   with_server(() => {
     var trial = 1
-    while begin_trial(trial).1.place is not (3, 0) | (5, 0) | (4, 1) {  // the neighbors of E1
+    while begin_trial(trial).place is not (3, 0) | (5, 0) | (4, 1) {  // the neighbors of E1
       hang_up_both()
       trial += 1
     }
@@ -411,7 +407,7 @@ test "a stop or a crash isn't blamed on the volunteers" {
 // This runs many times, with a crash, a power loss or a bad disk at each write in turn.
 test "whatever fails, what was confirmed or relayed is in the transcript" {
   with_server(() => {
-    var model = begin_trial(1).1
+    var model = begin_trial(1)
     building = walk_to_building(edit model)
     (guides, walkers) = simulate(
       () => tasks.all(() => send("guide", "SAY hello"), () => send("walker", "GO {building}"))
@@ -428,79 +424,6 @@ test "whatever fails, what was confirmed or relayed is in the transcript" {
 }
 
 // ## Whole trials
-// Every byte that a volunteer is sent is compared with what they should get, so nothing else can
-// slip in, such as their condition or their partner's place.
-
-const guides_briefing = """
-  INFO Talk your partner to the *, which they can't see. They start at the arrow.
-  INFO Send SAY and a message, MAP or QUIT.
-  """
-
-const walkers_briefing = """
-  INFO You are the arrow. Your partner knows where you have to go.
-  INFO Send GO and a direction for each step, SAY and a message, MAP or QUIT.
-  """
-
-const shared_briefing = """
-  INFO Write compass words in full, and squares like C4. Left and right are the walker's own.
-  INFO Use left and right only as directions. Name rows and columns one at a time, like row 3 or column C.
-  INFO North is up. Key: . street, # building, b bakery, c church, m museum, p park
-  """
-
-const unclear_reply = `ERR unclear Reword it with phrases like "row 3", "this row for 2 steps", `
-  + `"row 3 to row 5", "correct" or "turn right".`
-  + "\n"
-
-// Pairs up, and returns the guide's map and a model of the trial.
-fn begin_trial(number: Int) -> (Text, Model) {
-  (guides, walkers) = pair_up()
-  map = send("guide", "MAP")
-  (condition, degrees) = turn_of(number)
-  model = Model(map, condition, degrees)
-  expect map.size == model.walkers_map().size and model.distance() == 12
-  expect guides == "START guide in trial {number}\n{guides_briefing}\n{shared_briefing}\n{map}"
-  expect walkers
-    == "START walker in trial {number}\n{walkers_briefing}\n{shared_briefing}\n{model.walkers_map()}"
-  (map, model)
-}
-
-fn expect_say(edit model: Model, writer: Str, message: Str) {
-  reply = send(writer, "SAY {message}")
-  heard = receive(if writer == "guide" { "walker" } else { "guide" })
-  if plain.is_unclear(message) {
-    expect reply == unclear_reply and heard == ""
-  } else {
-    expect reply == "OK\n"
-    expect heard == "HEARD {model.say(writer, message)}\n"
-  }
-}
-
-fn expect_go(edit model: Model, word: Str) {
-  reply = model.go(word)
-  ending = if model.distance() == 0 { last_ending } else { "" }
-  expect send("walker", "GO {word}") == reply + ending
-  expect receive("guide") == ending
-}
-
-// Takes a step closer if no building is next to the walker, and returns the square of one that is.
-fn walk_to_building(edit model: Model) -> Text {
-  if model.neighboring_building() is none { expect_go(edit model, plain.compass[model.best_way()]) }
-  model.neighboring_building() else panic("a road runs past a block")
-}
-
-fn expect_bump(edit model: Model) {
-  building = walk_to_building(edit model)
-  expect_go(edit model, building)
-}
-
-// `pair` is the cells of `pair_columns`, which by default are a walk-in pair's.
-fn expect_records(model: Model, trial: Int, outcome: Str, pair: Str = ",1,,,0") {
-  expect untimed_transcript(trial) == model.transcript.map(line => copy line.row)
-  row = trial_row(trial)
-  expect row.pick("condition,degrees,outcome") == "{model.condition},{model.degrees},{outcome}"
-  expect row.pick(measure_columns) == model.measures()
-  expect row.pick(pair_columns) == pair
-}
 
 type Way = Int where 0 <= it < 4
 type Line = Int where 0 <= it < 9
@@ -521,44 +444,34 @@ type Deed =
 
 type Deeds = List<Deed> where it.size <= 24
 
-// Runs nine trials, so one in each condition. Each does the deeds, and then walks to the end.
+// Each trial does the deeds, and then walks to the end.
 fn expect_trials_to_match_model(deeds: [Deed]) {
-  with_server(() => {
-    var conditions = Set<Text>()
-    for number in 1..=9 {
-      (guides_map, begun) = begin_trial(number)
-      var model = begun
-      conditions.add(model.condition)
-      for deed in deeds {
-        if model.distance() == 1 { break }
-        match deed {
-          :say(is_guide, way, column, row) => expect_say(
-            edit model,
-            if is_guide { "guide" } else { "walker" },
-            "go {plain.compass[way]} then {plain.turns[way]} to {plain.name_of((column, row))}",
-          )
-          :remark(is_guide, remark) =>
-            expect_say(edit model, if is_guide { "guide" } else { "walker" }, remarks[remark])
-          :closer(wording) => expect_go(edit model, model.words_for(model.best_way())[wording])
-          :wander(way, is_turn) => expect_go(edit model, model.words_for(way)[Int(is_turn)])
-          :jump(column, row) => expect_go(edit model, plain.name_of((column, row)))
-          :bump => expect_bump(edit model)
-          :look => {
-            expect send("guide", "MAP") == guides_map
-            expect send("walker", "MAP") == model.walkers_map()
-          }
+  in_each_condition((model, number) => {
+    for deed in deeds {
+      if model.distance() == 1 { break }
+      match deed {
+        :say(is_guide, way, column, row) => expect_say(
+          edit model,
+          if is_guide { "guide" } else { "walker" },
+          "go {plain.compass[way]} then {plain.turns[way]} to {plain.name_of((column, row))}",
+        )
+        :remark(is_guide, remark) =>
+          expect_say(edit model, if is_guide { "guide" } else { "walker" }, remarks[remark])
+        :closer(wording) => expect_go(edit model, model.words_for(model.best_way())[wording])
+        :wander(way, is_turn) => expect_go(edit model, model.words_for(way)[Int(is_turn)])
+        :jump(column, row) => expect_go(edit model, plain.name_of((column, row)))
+        :bump => expect_bump(edit model)
+        :look => {
+          expect send("guide", "MAP") == model.guides_map
+          expect send("walker", "MAP") == model.walkers_map()
         }
       }
-
-      expect_records(model, number, "running")
-      while model.distance() > 0 { expect_go(edit model, plain.compass[model.best_way()]) }
-
-      expect_records(model, number, "arrived")
-      close("guide")
-      close("walker")
     }
 
-    expect conditions.size == 9
+    expect_records(model, number, "running")
+    walk_until(edit model, distance: 0)
+
+    expect_records(model, number, "arrived")
   })
 }
 
@@ -580,7 +493,7 @@ test "whatever a pair does, they're told and scored as the model says" (deeds: D
 
 test "a walker who names a square that isn't a neighbor is refused, and charged nothing" {
   with_server(() => {
-    var model = begin_trial(1).1, ahead = copy model
+    var model = begin_trial(1), ahead = copy model
     for _ in 0..2 { _ = ahead.go(plain.compass[ahead.best_way()]) }
 
     (column, row) = model.place
@@ -600,7 +513,7 @@ test "a walker who names a square that isn't a neighbor is refused, and charged 
 
 test "a walker who names a neighboring building is charged a bump and a wrong turn" {
   with_server(() => {
-    var model = begin_trial(1).1
+    var model = begin_trial(1)
     expect send("walker", "GO {walk_to_building(edit model)}") == "BLOCKED\n"
     expect trial_row(1).pick(measure_columns) == "{model.transcript.size},0,1,1,0,0,0,0"
   })
@@ -610,8 +523,8 @@ test "a walker who names a neighboring building is charged a bump and a wrong tu
 test "whatever fails, a confirmed step or arrival is kept, and the score fits the transcript" {
   set_time_limit(120s)
   with_server(() => {
-    var model = begin_trial(1).1
-    while model.distance() > 2 { expect_go(edit model, plain.compass[model.best_way()]) }
+    var model = begin_trial(1)
+    walk_until(edit model, distance: 2)
 
     // The message is a recovery message only if it's saved between the bump and the step.
     expect_bump(edit model)
@@ -664,25 +577,16 @@ test "whatever fails, a confirmed step or arrival is kept, and the score fits th
 
 // Whoever writes one, the reply is the same, the partner gets nothing and the records stay empty.
 fn expect_unclear_in_each_condition(messages: [Str]) {
-  with_server(() => {
-    var conditions = Set<Text>()
-    for number in 1..=9 {
-      model = begin_trial(number).1
-      conditions.add(model.condition)
-      for (writer, partner) in [("guide", "walker"), ("walker", "guide")] {
-        for message in messages {
-          reply = send(writer, "SAY {message}")
-          expect receive(partner) == ""
-          expect reply == unclear_reply
-        }
+  in_each_condition((model, number) => {
+    for (writer, partner) in [("guide", "walker"), ("walker", "guide")] {
+      for message in messages {
+        reply = send(writer, "SAY {message}")
+        expect receive(partner) == ""
+        expect reply == unclear_reply
       }
-
-      expect_records(model, number, "running")
-      close("guide")
-      close("walker")
     }
 
-    expect conditions.size == 9
+    expect_records(model, number, "running")
   })
 }
 
@@ -715,8 +619,7 @@ fn begin_trial_in(condition: Str, degrees: Int) {
   for number in 1..=500 {
     _ = pair_up()
     if turn_of(number) == (condition, degrees) { return }
-    close("guide")
-    close("walker")
+    hang_up_both()
   }
 
   panic("one of so many trials has them")
@@ -789,13 +692,13 @@ test "the rewordings that a refusal suggests are accepted" {
 
 test "a refused message is no recovery message" {
   with_server(() => {
-    var model = begin_trial(1).1
+    var model = begin_trial(1)
     building = walk_to_building(edit model)
     steps = model.transcript.size
     expect_go(edit model, building)
     expect send("guide", "SAY all right") == unclear_reply
     expect_say(edit model, "guide", "try again")
-    expect_go(edit model, plain.compass[model.best_way()])
+    step_closer(edit model)
 
     expect transcript(1)[steps..].map(row => row.cell("action")) == ["bump", "say", "step"]
     expect trial_row(1).pick(measure_columns) == "{steps + 1},0,1,1,1,1,1,0"
@@ -852,8 +755,8 @@ test "when both talk at once, each hears just what was accepted from the other" 
 
 // Begins the first trial, and returns the word for the one step that's left.
 fn walk_to_last_step() -> Text {
-  var model = begin_trial(1).1
-  while model.distance() > 1 { expect_go(edit model, plain.compass[model.best_way()]) }
+  var model = begin_trial(1)
+  walk_until(edit model, distance: 1)
 
   plain.compass[model.best_way()]
 }
@@ -992,74 +895,6 @@ test "whatever fails, a booking that was confirmed is kept" {
 
 // ## Rounds
 
-const waiting = "WAIT for a partner\n"
-const round_ending = "END arrived\nWAIT send NEXT when ready\n"
-const last_ending = "END arrived\n{closed}"
-
-fn expect_over(codes: Codes) {
-  for code in [codes.guide, codes.walker] { expect_turned_away("JOIN {code}", "over") }
-}
-
-// `round` is written like "1 of 3".
-fn round_briefing(role: Str, trial: Int, round: Str, map: Str) -> Text {
-  own = if role == "guide" { guides_briefing } else { walkers_briefing }
-  "START {role} in trial {trial}\nINFO Round {round}.\n{own}\n{shared_briefing}\n{map}"
-}
-
-// Takes what the walker was sent as a round began, and returns the guide's map and a model.
-fn expect_round(walkers: Str, trial: Int, round: Str) -> (Text, Model) {
-  guides = receive("guide")
-  map = send("guide", "MAP")
-  (condition, degrees) = turn_of(trial)
-  model = Model(map, condition, degrees)
-  expect guides == round_briefing("guide", trial, round, map)
-  expect walkers == round_briefing("walker", trial, round, model.walkers_map())
-  (map, model)
-}
-
-// Joins on new connections, as "guide" and "walker".
-fn join_round(codes: Codes, trial: Int, round: Str) -> (Text, Model) {
-  expect send("guide", "JOIN {codes.guide}") == waiting
-  expect_round(send("walker", "JOIN {codes.walker}"), trial, round)
-}
-
-fn next_round(trial: Int, round: Str) -> (Text, Model) {
-  expect send("guide", "NEXT") == "OK\n"
-  walkers = send("walker", "next")
-  expect walkers.starts_with("OK\n")
-  expect_round(walkers.trim_prefix("OK\n"), trial, round)
-}
-
-// Returns the GO lines of a shortest route, and their replies.
-fn shortest_walk(edit model: Model) -> (Text, Text) {
-  var lines = List<Text>(), replies = ""
-  while model.distance() > 0 {
-    word = plain.compass[model.best_way()]
-    lines.push("GO {word}")
-    replies.add(model.go(word))
-  }
-
-  (lines.join("\n"), replies)
-}
-
-// Returns what the walker is sent after their last step.
-fn walk_to_end(edit model: Model) -> Text {
-  (lines, replies) = shortest_walk(edit model)
-  told = send("walker", lines)
-  expect told.starts_with(replies)
-  told[replies.size..]
-}
-
-fn arrive(take model: Model, ending: Str) {
-  expect walk_to_end(edit model) == ending
-  expect receive("guide") == ending
-}
-
-fn hang_up_both() {
-  close("guide")
-  close("walker")
-}
-
 test "participants are paired as they were booked, and walk-ins with each other" {
   with_server(() => {
     (first, second) = (book("p01 p02 2"), book("p03 p04 1"))
@@ -1087,7 +922,7 @@ test "a code is refused unless its booking has a round left" {
       expect_turned_away("JOIN {code}", "code")
     }
 
-    model = join_round(codes, 1, "1 of 1").1
+    model = join_round(codes, 1, "1 of 1")
     if each(true, false) {
       arrive(model, last_ending)
       expect progress(1) == "1,finished"
@@ -1104,7 +939,7 @@ test "a code is refused unless its booking has a round left" {
 test "the refusals that trials and bookings share are worded to fit both" {
   with_server(() => {
     codes = book("p01 p02 1")
-    arrive(join_round(codes, 1, "1 of 1").1, last_ending)
+    arrive(join_round(codes, 1, "1 of 1"), last_ending)
     expect send("late", "JOIN {codes.guide}") == "ERR over That trial or booking is over.\n{closed}"
     expect send("walk-in", "JOIN\nMAP") == waiting + "ERR waiting Wait for your trial to start.\n"
     expect send_as_lab("MAPS 2") == "ERR missing Nothing has that number.\n"
@@ -1138,7 +973,7 @@ test "a round that a shutdown interrupts is repeated, with the same turn" {
 test "the next round starts when both are ready, and the last one finishes the booking" {
   with_server(() => {
     codes = book("p01 p02 2")
-    (first_map, first) = join_round(codes, 1, "1 of 2")
+    first = join_round(codes, 1, "1 of 2")
     arrive(first, round_ending)
     for line in ["GO north", "SAY hello", "MAP"] {
       expect is_refused(send("walker", line), "waiting")
@@ -1150,11 +985,8 @@ test "the next round starts when both are ready, and the last one finishes the b
 
     close("guide")
     guides = send("guide", "JOIN {codes.guide}")
-    map = send("guide", "MAP")
-    (condition, degrees) = turn_of(1)
-    second = Model(map, condition, degrees)
-    expect guides == round_briefing("guide", 2, "2 of 2", map) and map != first_map
-    expect receive("walker") == round_briefing("walker", 2, "2 of 2", second.walkers_map())
+    second = expect_start(guides, receive("walker"), 2, "2 of 2")
+    expect second.guides_map != first.guides_map
     arrive(second, last_ending)
 
     expect turn_of(2) == turn_of(1)
@@ -1173,7 +1005,8 @@ test "NEXT is only for a participant who isn't in a round" {
     _ = send("walk-in", "JOIN")
     expect is_refused(send("walk-in", "NEXT"), "unknown")
     expect send("guide", "JOIN {codes.guide}\nNEXT") == waiting + "OK\n"
-    model = expect_round(send("walker", "JOIN {codes.walker}"), 1, "1 of 2").1
+    walkers = send("walker", "JOIN {codes.walker}")
+    model = expect_start(receive("guide"), walkers, 1, "1 of 2")
     expect is_refused(send("guide", "NEXT"), "unknown")
 
     // Neither of the guide's counts for the second round.
@@ -1187,7 +1020,7 @@ test "NEXT is only for a participant who isn't in a round" {
 
 test "when both send NEXT at once, and again, one round starts" {
   with_server(() => {
-    arrive(join_round(book("p01 p02 3"), 1, "1 of 3").1, round_ending)
+    arrive(join_round(book("p01 p02 3"), 1, "1 of 3"), round_ending)
     replies = simulate(
       only: [],
       () => tasks.map(["guide", "walker"], name => send(name, "NEXT\nNEXT") + receive(name)),
@@ -1211,7 +1044,7 @@ test "an exhausted round is played, and the next has its own moves and messages"
     _ = receive("walker")
     expect progress(1) == "1,begun"
 
-    var model = next_round(2, "2 of 2").1
+    var model = next_round(2, "2 of 2")
     expect_say(edit model, "guide", "go north")
     expect_records(model, 2, "running", "1,2,p01,p02,0")
   })
@@ -1220,7 +1053,7 @@ test "an exhausted round is played, and the next has its own moves and messages"
 test "a participant has 30 minutes between rounds, however quiet they were in the last" {
   with_server(() => {
     codes = book("p01 p02 2")
-    model = join_round(codes, 1, "1 of 2").1
+    model = join_round(codes, 1, "1 of 2")
     wait(each(0m, 20m, 50m))
     arrive(model, round_ending)
     wait(29m)
@@ -1274,8 +1107,8 @@ test "no round's destination is on row 5, column E or a corner-to-corner diagona
     codes = book("p01 p02 20")
     for round in 1..=20 {
       name = "{round} of 20"
-      (map, model) = if round == 1 { join_round(codes, 1, name) } else { next_round(round, name) }
-      expect_fair_destination(map)
+      model = if round == 1 { join_round(codes, 1, name) } else { next_round(round, name) }
+      expect_fair_destination(model.guides_map)
       arrive(model, if round == 20 { last_ending } else { round_ending })
     }
   })
@@ -1291,9 +1124,9 @@ test "a pair counts once toward the balance, and in the report of each round tha
       for round in 1..=rounds {
         trial += 1
         name = "{round} of {rounds}"
-        begun = if round == 1 { join_round(codes, trial, name) } else { next_round(trial, name) }
+        model = if round == 1 { join_round(codes, trial, name) } else { next_round(trial, name) }
         expect turn_of(trial) == turn_of(trial - round + 1)
-        arrive(begun.1, if round == rounds { last_ending } else { round_ending })
+        arrive(model, if round == rounds { last_ending } else { round_ending })
       }
     }
 
@@ -1317,7 +1150,7 @@ test "a pair counts once toward the balance, and in the report of each round tha
 test "a round that a crash interrupts is repeated, and its pair still counts once" {
   with_server(() => {
     codes = book("p01 p02 2")
-    arrive(join_round(codes, 1, "1 of 2").1, round_ending)
+    arrive(join_round(codes, 1, "1 of 2"), round_ending)
     _ = next_round(2, "2 of 2")
     if each(true, false) { scenarios.kill() } else { power_loss() }
     hang_up_both()
@@ -1326,7 +1159,7 @@ test "a round that a crash interrupts is repeated, and its pair still counts onc
     expect ask_lab("BOOKINGS").map(row => copy row.text)
       == ["1,p01,p02,{codes.guide},{codes.walker},2,1,begun"]
 
-    arrive(join_round(codes, 3, "2 of 2").1, last_ending)
+    arrive(join_round(codes, 3, "2 of 2"), last_ending)
     expect turn_of(3) == turn_of(1)
     expect tally("REPORT").get(turn_of(1).0) == (1, 2)
     expect tally("REPORT 2").get(turn_of(1).0) == (1, 1)
@@ -1340,17 +1173,16 @@ const replaced = "ERR replaced Your code has been used on another connection.\n{
 test "a second connection takes a participant's place in a round, and their partner isn't told" {
   with_server(() => {
     codes = book("p01 p02 1")
-    var model = join_round(codes, 1, "1 of 1").1, heard = ""
+    var model = join_round(codes, 1, "1 of 1"), heard = ""
     for i in 0..20 {
       expect send("guide", "SAY north {i}") == "OK\n"
       heard.add("HEARD {model.say("guide", "north {i}")}\n")
     }
 
     expect receive("walker") == heard
-    expect_go(edit model, plain.compass[model.best_way()])
+    step_closer(edit model)
     for (new, earlier) in [("spare", "walker"), ("walker", "spare")] {
-      expect send(new, "JOIN {codes.walker}")
-        == round_briefing("walker", 1, "1 of 1", model.walkers_map()) + heard
+      expect send(new, "JOIN {codes.walker}") == briefing("walker", 1, "1 of 1", model) + heard
       expect receive(earlier) == replaced
     }
 
@@ -1363,7 +1195,7 @@ test "taking a participant's place between rounds makes them ready, and is no re
   with_server(() => {
     codes = book("p01 p02 2")
     expect send("spare", "JOIN {codes.guide}") == waiting
-    arrive(join_round(codes, 1, "1 of 2").1, round_ending)
+    arrive(join_round(codes, 1, "1 of 2"), round_ending)
     expect receive("spare") == replaced
 
     expect send("spare", "JOIN {codes.guide}") == waiting
@@ -1380,7 +1212,7 @@ test "a line from a connection that's being replaced does nothing" {
   line = each("SAY hello", "GO back", "QUIT")
   with_server(() => {
     codes = book("p01 p02 1")
-    model = join_round(codes, 1, "1 of 1").1
+    model = join_round(codes, 1, "1 of 1")
     set_disk_fault(:slow(300ms))
     _ = send("spare", "JOIN {codes.walker}", 10ms)
     told = send("walker", line, 5s) + receive("walker")
@@ -1406,20 +1238,19 @@ test "when each code is used on several connections at once, one of each stays" 
 test "a participant who hangs up can come back to their round, and their partner carries on" {
   with_server(() => {
     codes = book("p01 p02 1")
-    (guides_map, begun) = join_round(codes, 1, "1 of 1")
-    var model = begun
+    var model = join_round(codes, 1, "1 of 1")
     expect_say(edit model, "guide", "one")
     expect_say(edit model, "walker", "mine")
-    expect_go(edit model, plain.compass[model.best_way()])
+    step_closer(edit model)
     close("walker")
     expect send("guide", "SAY two") == "OK\n"
     _ = model.say("guide", "two")
     wait(4m)
     expect send("walker", "JOIN {codes.walker}")
-      == round_briefing("walker", 1, "1 of 1", model.walkers_map()) + "HEARD one\nHEARD two\n"
+      == briefing("walker", 1, "1 of 1", model) + "HEARD one\nHEARD two\n"
 
     expect send("spare", "JOIN {codes.guide}")
-      == round_briefing("guide", 1, "1 of 1", guides_map) + "HEARD mine\n"
+      == briefing("guide", 1, "1 of 1", model) + "HEARD mine\n"
     expect receive("guide") == replaced
     wait(6m)
     expect walk_to_end(edit model) == last_ending and receive("spare") == last_ending
@@ -1455,7 +1286,7 @@ test "if both stay away, the round is put down to the one who went first" {
 test "a guide who is away when the walker arrives hasn't left" {
   with_server(() => {
     codes = book("p01 p02 3")
-    var model = join_round(codes, 1, "1 of 3").1
+    var model = join_round(codes, 1, "1 of 3")
     close("guide")
     wait(1m)
     expect walk_to_end(edit model) == round_ending
@@ -1548,13 +1379,6 @@ test "a participant whose return can't be saved hasn't left, and their round is 
       .starts_with("START {partner} in trial 3\nINFO Round 1 of 3.\n")
     expect turn_of(3) == turn_of(1)
   })
-}
-
-fn fail_to_join(code: Str) {
-  set_disk_fault(:full)
-  expect is_refused(send("stranger", "JOIN {code}"), "down")
-  set_disk_fault(:ok)
-  close("stranger")
 }
 
 test "a return that couldn't be saved can be tried again, and excuses no later absence" {
@@ -1728,7 +1552,7 @@ test "whatever fails as a pair sends NEXT, no round is lost or played twice" {
   set_time_limit(120s)
   with_server(() => {
     codes = book("p01 p02 2")
-    arrive(join_round(codes, 1, "1 of 2").1, round_ending)
+    arrive(join_round(codes, 1, "1 of 2"), round_ending)
     _ = simulate(() => tasks.map(["guide", "walker"], name => send(name, "NEXT")))
     expect_to_finish(codes, 2)
   })
@@ -1794,7 +1618,7 @@ test "cancelling frees a booking's IDs just once, and never its number or its co
 
 test "only the lab can cancel, and only a booking that isn't over" {
   with_server(() => {
-    arrive(join_round(book("p01 p02 1"), 1, "1 of 1").1, last_ending)
+    arrive(join_round(book("p01 p02 1"), 1, "1 of 1"), last_ending)
     _ = join_round(book("p03 p04 1"), 2, "1 of 1")
     _ = send("guide", "QUIT")
     codes = book("p05 p06 1")
@@ -1862,16 +1686,14 @@ test "a booking's row is quoted if a cell begins with ID, and reads the same" {
   })
 }
 
-const sent_away = "END interrupted\n{closed}"
-
 test "cancelling interrupts a running round for good, even while a participant is away" {
   with_server(() => {
     codes = book("p01 p02 3")
-    arrive(join_round(codes, 1, "1 of 3").1, round_ending)
+    arrive(join_round(codes, 1, "1 of 3"), round_ending)
     first = ask_lab("TRIALS")[0]
-    var model = next_round(2, "2 of 3").1
+    var model = next_round(2, "2 of 3")
     expect_say(edit model, "guide", "one")
-    expect_go(edit model, plain.compass[model.best_way()])
+    step_closer(edit model)
     close("walker")
 
     expect cancel(1) == "1,cancelled"
@@ -1907,7 +1729,7 @@ test "cancelling sends away its own waiting participant, and nobody else" {
 
 test "cancelling between rounds sends both away, and changes no trial" {
   with_server(() => {
-    arrive(join_round(book("p01 p02 2"), 1, "1 of 2").1, round_ending)
+    arrive(join_round(book("p01 p02 2"), 1, "1 of 2"), round_ending)
     expect send("guide", "NEXT") == "OK\n"
     before = ask_lab("TRIALS")
     expect cancel(1) == "1,cancelled"
@@ -1920,7 +1742,7 @@ test "cancelling between rounds sends both away, and changes no trial" {
 test "a participant who is behind is sent all that they missed before the cancelling" {
   has_arrived = each(false, true)
   with_server(() => {
-    var model = join_round(book("p01 p02 2"), 1, "1 of 2").1
+    var model = join_round(book("p01 p02 2"), 1, "1 of 2")
     fall_behind("guide")
     _ = send("walker", idle_moves(16) + "SAY lost")
     if has_arrived { expect walk_to_end(edit model) == round_ending }
@@ -1938,7 +1760,7 @@ test "a pair that's cancelled in a round still counts, and cancelling it again s
     expect cancel(1) == "0,cancelled"
     for name in ["guide", "walker"] { expect receive(name) == sent_away }
 
-    model = join_round(book("p03 p04 1"), 2, "1 of 1").1
+    model = join_round(book("p03 p04 1"), 2, "1 of 1")
     expect cancel(1) == "0,cancelled"
     arrive(model, last_ending)
     expect trial_row(1).pick(pair_columns) == "1,1,p01,p02,0"
@@ -1962,7 +1784,7 @@ test "a line that comes while the cancelling is being saved plays nothing" {
   line = each("SAY hello", "GO back", "QUIT")
   with_server(() => {
     codes = book("p01 p02 2")
-    model = join_round(codes, 1, "1 of 2").1
+    model = join_round(codes, 1, "1 of 2")
     sign_in("ann")
     told = cross([("ann", "CANCEL 1"), ("walker", line), ("spare", "JOIN {codes.guide}")])
     over = "ERR over That trial or booking is over.\n"
@@ -1975,7 +1797,7 @@ test "a line that comes while the cancelling is being saved plays nothing" {
 
 test "a NEXT that crosses with the cancelling leaves no round running" {
   with_server(() => {
-    arrive(join_round(book("p01 p02 2"), 1, "1 of 2").1, round_ending)
+    arrive(join_round(book("p01 p02 2"), 1, "1 of 2"), round_ending)
     _ = send("guide", "NEXT")
     sign_in("ann")
     if each(true, false) {
@@ -2066,24 +1888,6 @@ const happenings: List<Happening> = [
   (:restart, 1),
   (:cancel, 1),
 ].flat_map(((happening, weight)) => List.filled(weight, happening))
-
-// Leaves out what the model of rounds doesn't know: maps, places and advice.
-fn outline(told: Str) -> Text {
-  told.split('\n')
-    .filter(line => line.cut(' ').0 is not "MAP" | "AT" | "INFO" or line.starts_with("INFO Round"))
-    .map(line => if line.starts_with("ERR ") {
-      line.words().list()[..2].join(" ")
-    } else {
-      "{line}"
-    })
-    .join("\n")
-}
-
-fn route_of(trial: Int) -> Text {
-  (condition, degrees) = turn_of(trial)
-  var model = Model(send_as_lab("MAPS {trial}").lines()[1..].join("\n"), condition, degrees)
-  shortest_walk(edit model).0
-}
 
 // Does this in the model, and returns what the person has to send the relay for it.
 fn act(edit lab: Lab, happening: Happening, person: Int, code: Str, step: Int) -> Text {

@@ -19,8 +19,9 @@ const places: List<Place> = List.filled_by(81, i => (i % 9, i / 9))
 // A message has no distance, and a bump has the same one as before.
 pub data Line { row: Text, distance: Int? = none }
 
-// Everything here is as it is on the walker's map.
+// Every place and facing here is as it is on the walker's map.
 pub data Model {
+  guides_map: Text,
   condition: Text,
   degrees: Int,
   symbols: Map<Place, u8> = Map(),
@@ -31,7 +32,7 @@ pub data Model {
 }
 
 pub fn Model.new(guides_map: Str, condition: Str, degrees: Int) -> Model {
-  var model = Model { condition, degrees }
+  var model = Model { guides_map, condition, degrees }
   for (x, y) in places {
     symbol = guides_map.lines()[y + 1][6 + 2 * x]
     place = model.walkers_place((x, y))

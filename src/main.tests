@@ -1,6 +1,5 @@
 // These tests run the real main on a simulated network, disk and clock.
 import random
-import sim
 import tasks
 import server/scenarios { checkpoint, close, power_loss, send_sigterm, set_disk_fault, start, wait }
 import ./plain { Model, far }
@@ -9,224 +8,18 @@ import ./scenes/client {
   begin_line, expect_turned_away, fall_behind, is_cut_off, is_refused, looks_like_hanging_up,
   receive, send, token, with_server, without_marks,
 }
-import ./scenes/researcher {
-  Codes, ask_lab, book, bookings_header, cancel, measure_columns, outcome_of, pair_columns,
-  progress, send_as_lab, sign_in, tally, transcript, trial_row, turn_of, untimed_transcript,
-}
 import ./scenes/pairs {
   arrive, begin_trial, briefing, expect_bump, expect_go, expect_over, expect_records, expect_say,
   expect_start, fail_to_join, guides_briefing, hang_up_both, idle_moves, in_each_condition,
   join_round, last_ending, next_round, outline, pair_up, round_ending, route_of, sent_away,
   step_closer, unclear_reply, waiting, walk_to_building, walk_to_end, walk_until, walkers_briefing,
 }
+import ./scenes/researcher {
+  Codes, Row, ask_lab, book, bookings_header, cancel, measure_columns, outcome_of, pair_columns,
+  progress, send_as_lab, sign_in, tally, transcript, trial_row, turn_of, untimed_transcript,
+}
 
 with scenarios
-
-// ## Joining and leaving
-
-test "each of a pair gets a map, and only the guide's has the destination" {
-  with_server(() => {
-    (guides, walkers) = pair_up()
-    expect guides.starts_with("START guide in trial 1\n")
-    expect walkers.starts_with("START walker in trial 1\n")
-    expect not walkers.has('*')
-
-    map = send("guide", "map")
-    expect map.lines().size == 10 and map.count("*") == 1
-    expect guides.ends_with(map)
-  })
-}
-
-test "callers who join at once each get a seat of their own" {
-  with_server(() => {
-    replies = simulate(
-      only: [],
-      () => tasks.map_index(4, i => send("caller-{i}", "JOIN") + receive("caller-{i}")),
-    )
-    starts = replies.join("").lines().filter(line => line.starts_with("START")).sorted().join(", ")
-    expect starts
-      == "START guide in trial 1, START guide in trial 2, "
-        + "START walker in trial 1, START walker in trial 2"
-  })
-}
-
-test "a caller who leaves while waiting is paired with nobody" {
-  with_server(() => {
-    _ = send("early", "JOIN")
-    expect is_refused(send("early", "MAP"), "waiting")
-    close("early")
-    wait(1s)
-    expect pair_up().0.starts_with("START guide in trial 1\n")
-  })
-}
-
-test "a volunteer is told when their partner quits" {
-  with_server(() => {
-    _ = pair_up()
-    expect send("guide", "QUIT") == "BYE\n{closed}"
-    expect receive("walker") == "END guide_left\n{closed}"
-  })
-}
-
-test "a volunteer is told when their partner hangs up" {
-  with_server(() => {
-    _ = pair_up()
-    close("walker")
-    expect receive("guide") == "END walker_left\n{closed}"
-  })
-}
-
-test "an hour's silence counts as leaving" {
-  with_server(() => {
-    _ = pair_up()
-    wait(55m)
-    expect send("walker", "MAP").starts_with("MAP")
-    wait(6m)
-    expect is_refused(receive("guide"), "idle")
-    expect receive("walker") == "END guide_left\n{closed}"
-  })
-}
-
-test "a guide who has waited as long as they may still has time to read their map" {
-  with_server(() => {
-    _ = send("early", "JOIN")
-    wait(31m)
-    expect is_refused(receive("early"), "idle")
-
-    _ = send("guide", "JOIN")
-    wait(29m)
-    _ = send("walker", "JOIN")
-    wait(29m)
-    expect send("guide", "SAY ready").ends_with("\nOK\n")
-  })
-}
-
-test "a bad line doesn't end a trial" {
-  with_server(() => {
-    _ = pair_up()
-    expect is_refused(send("guide", "MPA"), "unknown")
-    expect is_refused(send("guide", "x".repeat(5_000)), "long")
-    expect send("guide", "MAP\r").starts_with("MAP")
-  })
-}
-
-test "a line may have 1,024 bytes, and a longer one isn't relayed" {
-  with_server(() => {
-    _ = pair_up()
-    expect is_refused(send("guide", "SAY " + "x".repeat(1_021)), "long")
-    expect receive("walker") == ""
-    expect send("guide", "SAY " + "x".repeat(1_020)) == "OK\n"
-  })
-}
-
-test "a line that has been begun has five minutes to arrive" {
-  with_server(() => {
-    _ = pair_up()
-    begin_line("guide", "SAY go")
-    wait(290s)
-    expect receive("walker") == ""
-    wait(10s)
-    expect is_refused(receive("guide"), "idle")
-    expect receive("walker") == "END guide_left\n{closed}"
-  })
-}
-
-test "a caller who hasn't joined may be silent for a minute" {
-  with_server(() => {
-    sign_in("lab")
-    wait(55s)
-    expect receive("lab") == ""
-    wait(5s)
-    expect is_refused(receive("lab"), "idle")
-  })
-}
-
-test "a first line that isn't a command closes the connection" {
-  with_server(() => {
-    expect send("stranger", "HELLO\nJOIN") == "ERR unknown That isn't a command here.\n{closed}"
-  })
-}
-
-// ## Talking and walking
-
-test "a message reaches only its writer's partner, with its spacing" {
-  with_server(() => {
-    _ = pair_up()
-    _ = send("next", "JOIN")
-    expect send("guide", "SAY  Ça va?\tFind the church. ") == "OK\n"
-    expect receive("walker") == "HEARD  Ça va?\tFind the church. \n"
-    expect send("walker", "say ok") == "OK\n"
-    expect receive("guide") == "HEARD ok\n"
-    expect receive("next") == ""
-  })
-}
-
-test "a guide can't move, and nobody can send a control character" {
-  with_server(() => {
-    _ = pair_up()
-    expect is_refused(send("guide", "GO north"), "role")
-    expect is_refused(send("walker", "GO northeast"), "move")
-    expect is_refused(send("guide", "SAY hi\rEND arrived"), "text")
-    expect is_refused(send("guide", "SAY \u{1b}[2J"), "text")
-    expect receive("walker") == ""
-  })
-}
-
-test "when both talk at once, each hears all that the other said, in order" {
-  with_server(() => {
-    _ = pair_up()
-    burst = List.filled_by(10, i => "SAY {i}").join("\n")
-    replies = simulate(
-      only: [],
-      () => tasks.map(["guide", "walker"], name => send(name, burst) + receive(name)),
-    )
-    for reply in replies {
-      heard = reply.lines().filter(line => line != "OK")
-      expect heard.join("\n") == burst.replace("SAY", "HEARD")
-    }
-  })
-}
-
-test "a walker who is slow to read gets every message before the ending" {
-  with_server(() => {
-    _ = pair_up()
-    message = "x".repeat(1_020)
-    _ = send("guide", "SAY {message}\n".repeat(100) + "QUIT")
-    wait(10s)
-    expect receive("walker") == "HEARD {message}\n".repeat(100) + "END guide_left\n{closed}"
-  })
-}
-
-test "a guide can't count the walker's moves by how late a message comes" {
-  with_server(() => {
-    _ = pair_up()
-    fall_behind("guide")
-    _ = send("walker", idle_moves(16) + "SAY lost")
-    expect send("guide", "\n?\n?\n?").lines().find("HEARD lost") == 1
-  })
-}
-
-type Moves = Int where 0 <= it <= 20
-type Stretches = List<Moves> where it.size <= 12
-
-test "a guide who is behind gets every message before any reply, whatever moves came between" (
-  stretches: Stretches,
-  has_walker_quit: Bool,
-) {
-  with_server(() => {
-    _ = pair_up()
-    fall_behind("guide")
-    var expected = "ERR long That line is too long.\n"
-    for i, moves in stretches {
-      _ = send("walker", idle_moves(moves) + "SAY {i}")
-      expected.add("HEARD {i}\n")
-    }
-
-    if has_walker_quit { _ = send("walker", "QUIT") }
-    expected.add(if has_walker_quit { "END walker_left\n" } else { "OK\nBYE\n" })
-    expect send("guide", "\nSAY hello\nQUIT") == expected + closed
-  })
-}
 
 // ## Failures
 

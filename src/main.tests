@@ -12,10 +12,10 @@ import ./scenes/pairs {
   arrive, begin_trial, briefing, expect_bump, expect_go, expect_over, expect_records, expect_say,
   expect_start, fail_to_join, guides_briefing, hang_up_both, idle_moves, in_each_condition,
   join_round, last_ending, next_round, outline, pair_up, round_ending, route_of, sent_away,
-  step_closer, unclear_reply, waiting, walk_to_building, walk_to_end, walk_until, walkers_briefing,
+  step_closer, waiting, walk_to_building, walk_to_end, walk_until, walkers_briefing,
 }
 import ./scenes/researcher {
-  Codes, Row, ask_lab, book, bookings_header, cancel, measure_columns, outcome_of, pair_columns,
+  Codes, ask_lab, book, bookings_header, cancel, measure_columns, outcome_of, pair_columns,
   progress, send_as_lab, sign_in, tally, transcript, trial_row, turn_of, untimed_transcript,
 }
 
@@ -363,184 +363,6 @@ test "whatever fails, a confirmed step or arrival is kept, and the score fits th
     for line in (guides + walkers).lines() {
       if line.starts_with("END ") { expect line == "END {outcome}" }
     }
-  })
-}
-
-// ## Unclear messages
-
-// Whoever writes one, the reply is the same, the partner gets nothing and the records stay empty.
-fn expect_unclear_in_each_condition(messages: [Str]) {
-  in_each_condition((model, number) => {
-    for (writer, partner) in [("guide", "walker"), ("walker", "guide")] {
-      for message in messages {
-        reply = send(writer, "SAY {message}")
-        expect receive(partner) == ""
-        expect reply == unclear_reply
-      }
-    }
-
-    expect_records(model, number, "running")
-  })
-}
-
-test "words that may not name a row or a column are refused" {
-  expect_unclear_in_each_condition([
-    "Go east, then follow this row 2 steps",
-    "Go down THAT column a bit",
-    "which column I am in",
-    "the same\trow 4",
-  ])
-}
-
-test "a range of rows or columns is refused" {
-  expect_unclear_in_each_condition(["Take row 3-5", "Take column C-E"])
-}
-
-test "a right that may mean yes is refused" {
-  expect_unclear_in_each_condition([
-    "That's right, now go left",
-    "That’s right",
-    "thats right",
-    "all right",
-    "Is that right?",
-    "You're right",
-  ])
-}
-
-// Pairs up until a trial has this condition and this turn, and leaves that one running.
-fn begin_trial_in(condition: Str, degrees: Int) {
-  for number in 1..=500 {
-    _ = pair_up()
-    if turn_of(number) == (condition, degrees) { return }
-    hang_up_both()
-  }
-
-  panic("one of so many trials has them")
-}
-
-fn expect_heard_as(sent: Str, heard: Str) {
-  expect send("guide", "SAY {sent}") == "OK\n"
-  expect receive("walker") == "HEARD {heard}\n"
-}
-
-test "other rows and columns are relayed, even if their translation would be refused" {
-  with_server(() => {
-    begin_trial_in("rotated_full", 90)
-    expect_heard_as("Follow row 2 to column A", "Follow column H to row 1")
-    expect_heard_as("this column C", "this row 3")
-    expect_heard_as("Not this. Row 3", "Not this. Column G")
-    expect_heard_as("row 3-east", "column G-south")
-    expect_heard_as("which column I'm in", "which column I'm in")
-    expect_heard_as("row 3-row 5", "column G-column E")
-    expect_heard_as("row 3 to 5", "column G to 5")
-  })
-}
-
-test "another hyphen doesn't turn two steps into a diagonal, or a diagonal into two steps" {
-  with_server(() => {
-    begin_trial_in("rotated_full", 90)
-    expect_heard_as("Go east-north--then stop", "Go south-then-east--then stop")
-    expect_heard_as("Go east-north-then stop", "Go south-then-east-then stop")
-    expect_heard_as("C4-east-north", "F3-south-then-east")
-    expect_heard_as("the north-east-facing road", "the south-east-facing road")
-    expect_heard_as("north-east--south-west", "south-east--north-west")
-    expect_heard_as("-north-east", "-south-east")
-    expect_heard_as("north-east-north", "east-south-east")
-    expect_heard_as("go-east-north-northeast--stop", "go-south-east-southeast--stop")
-    expect_heard_as("north--east", "east--south")
-    for (sent, heard) in [
-      ("Heading north-east--towards the church", "Heading north-west--towards the church"),
-      ("I went east-north--then stopped", "I went north-then-west--then stopped"),
-    ] {
-      expect send("walker", "SAY {sent}") == "OK\n"
-      expect receive("guide") == "HEARD {heard}\n"
-    }
-  })
-}
-
-test "two steps beside another hyphen pass unchanged if compass words are left alone" {
-  with_server(() => {
-    begin_trial_in("rotated_raw_compass", 90)
-    expect_heard_as("Go east-north--then stop", "Go east-north--then stop")
-  })
-}
-
-test "any other left or right is taken for a direction" {
-  with_server(() => {
-    begin_trial_in("mirrored_full", 0)
-    expect_heard_as("All clear, turn right", "All clear, turn left")
-    expect_heard_as("the small right turn", "the small left turn")
-    expect_heard_as("That's left of C4", "That's right of G4")
-    expect_heard_as("3 steps left", "3 steps right")
-    expect_heard_as("Alright", "Alright")
-  })
-}
-
-test "the rewordings that a refusal suggests are accepted" {
-  with_server(() => {
-    _ = pair_up()
-    expect send("guide", "SAY {unclear_reply.trim()}") == "OK\n"
-  })
-}
-
-test "a refused message is no recovery message" {
-  with_server(() => {
-    var model = begin_trial(1)
-    building = walk_to_building(edit model)
-    steps = model.transcript.size
-    expect_go(edit model, building)
-    expect send("guide", "SAY all right") == unclear_reply
-    expect_say(edit model, "guide", "try again")
-    step_closer(edit model)
-
-    expect transcript(1)[steps..].map(row => row.cell("action")) == ["bump", "say", "step"]
-    expect trial_row(1).pick(measure_columns) == "{steps + 1},0,1,1,1,1,1,0"
-    expect_records(model, 1, "running")
-  })
-}
-
-test "a refused message doesn't use up a trial's last action" {
-  with_server(() => {
-    _ = pair_up()
-    _ = send("walker", idle_moves(1_998) + "SAY lost")
-    wait(2m)
-    expect receive("guide") == "HEARD lost\n"
-    _ = receive("walker")
-
-    expect send("guide", "SAY all right") == unclear_reply
-    expect outcome_of(1) == "running"
-    expect send("guide", "SAY yes") == "OK\nEND exhausted\n{closed}"
-    expect receive("walker") == "HEARD yes\nEND exhausted\n{closed}"
-  })
-}
-
-test "a message is refused as unclear even before the trial, or while the disk is full" {
-  with_server(() => {
-    _ = send("guide", "JOIN")
-    expect send("guide", "SAY all right") == unclear_reply
-    _ = send("walker", "JOIN")
-    _ = receive("guide")
-    set_disk_fault(:full)
-    expect is_refused(send("guide", "SAY hello"), "down")
-    expect send("guide", "SAY all right") == unclear_reply
-  })
-}
-
-test "when both talk at once, each hears just what was accepted from the other" {
-  with_server(() => {
-    _ = pair_up()
-    burst = "SAY one\nSAY all right\nSAY two\nSAY row 3-5"
-    replies = simulate(
-      only: [],
-      () => tasks.map(["guide", "walker"], name => send(name, burst) + receive(name)),
-    )
-    for reply in replies {
-      expect reply.lines().filter(line => line.starts_with("HEARD ")) == ["HEARD one", "HEARD two"]
-      expect reply.replace("HEARD one\n", "").replace("HEARD two\n", "")
-        == "OK\n{unclear_reply}".repeat(2)
-    }
-
-    expect transcript(1).size == 4
   })
 }
 

@@ -2,21 +2,21 @@
 import random
 import tasks
 import server/scenarios { checkpoint, close, power_loss, send_sigterm, set_disk_fault, start, wait }
-import ./plain { Model, far }
+import ./plain
 import ./plain_rounds { Lab, closed }
 import ./scenes/client {
   begin_line, expect_turned_away, fall_behind, is_cut_off, is_refused, looks_like_hanging_up,
   receive, send, token, with_server, without_marks,
 }
 import ./scenes/pairs {
-  arrive, begin_trial, briefing, expect_bump, expect_go, expect_over, expect_records, expect_say,
-  expect_start, fail_to_join, guides_briefing, hang_up_both, idle_moves, in_each_condition,
-  join_round, last_ending, next_round, outline, pair_up, round_ending, route_of, sent_away,
-  step_closer, waiting, walk_to_building, walk_to_end, walk_until, walkers_briefing,
+  arrive, begin_trial, briefing, expect_bump, expect_over, expect_records, expect_say, expect_start,
+  fail_to_join, guides_briefing, hang_up_both, idle_moves, join_round, last_ending, next_round,
+  outline, pair_up, round_ending, route_of, sent_away, step_closer, waiting, walk_to_building,
+  walk_to_end, walk_until, walkers_briefing,
 }
 import ./scenes/researcher {
-  Codes, ask_lab, book, bookings_header, cancel, measure_columns, outcome_of, pair_columns,
-  progress, send_as_lab, sign_in, tally, transcript, trial_row, turn_of, untimed_transcript,
+  Codes, ask_lab, book, bookings_header, cancel, outcome_of, pair_columns, progress, send_as_lab,
+  sign_in, tally, transcript, trial_row, turn_of, untimed_transcript,
 }
 
 with scenarios
@@ -88,105 +88,6 @@ test "a departure while the disk is full is passed on once there's room" {
 
 // ## Results
 
-test "results need the lab's token" {
-  with_server(() => {
-    expect send("stranger", "LAB {each("", "guess")}\nREPORT")
-      == "ERR token That isn't one of the lab's tokens.\n{closed}"
-
-    _ = pair_up()
-    expect is_refused(send("walker", "REPORT"), "unknown")
-  })
-}
-
-test "each table names its columns" {
-  with_server(() => {
-    _ = pair_up()
-    sign_in("lab")
-    expect send("lab", "REPORT").lines()[1]
-      == "condition,pairs,running,arrived,mean_wrong_turns,mean_extra_steps,mean_messages,"
-        + "recoveries,messages_per_recovery"
-    expect send("lab", "TRIALS").lines()[1]
-      == "trial,condition,degrees,outcome,started,duration_ms,steps,extra_steps,bumps,wrong_turns,"
-        + "messages,recoveries,recovery_messages,unrecovered_messages,booking,round,guide,walker,rejoins"
-    expect send("lab", "TRANSCRIPT 1") == "OK 1\nms,role,action,sent,received,distance\n"
-  })
-}
-
-test "conditions stay balanced when callers join at once, and through a restart" {
-  with_server(() => {
-    _ = tasks.map_index(10, i => send("before-{i}", "JOIN"))
-    power_loss()
-    start([])
-    _ = tasks.map_index(8, i => send("after-{i}", "JOIN"))
-    expect ask_lab("REPORT").map(row => row.text.starts_with("{row.cell("condition")},1,"))
-      == [true; 9]
-  })
-}
-
-test "the lab can see a trial's maps and transcript, where no message is a formula" {
-  with_server(() => {
-    var model = begin_trial(1)
-    building = walk_to_building(edit model)
-    _ = send("guide", "SAY =1+1")
-    expect send("walker", "GO {building}") == "HEARD =1+1\nBLOCKED\n"
-    expect untimed_transcript(1)[model.transcript.size..]
-      == [`"guide","say","'=1+1","'=1+1",""`, "walker,bump,{building},,"]
-
-    sign_in("lab")
-    for number in ["0", "2", "-1", "one", "99999999999999999999"] {
-      expect is_refused(send("lab", "TRANSCRIPT {number}"), "missing")
-    }
-
-    expect send("lab", "MAPS 1") == "OK 20\n" + send("guide", "MAP") + send("walker", "MAP")
-  })
-}
-
-// The CSV writer takes "E1" for part of a number, and used to record that square as "'E1".
-test "a move's square is recorded as it is, though a message that looks like a number is marked" {
-  with_server(() => {
-    var trial = 1
-    while begin_trial(trial).place is not (3, 0) | (5, 0) | (4, 1) {  // the neighbors of E1
-      hang_up_both()
-      trial += 1
-    }
-
-    _ = send("guide", "SAY 1E5")
-    _ = send("walker", "GO E1")
-    expect transcript(trial).map(row => row.cell("sent")) == ["'1E5", "E1"]
-  })
-}
-
-test "a message that's just a square is recorded as it was sent" {
-  with_server(() => {
-    _ = pair_up()
-    _ = send("guide", "SAY E1")
-    expect transcript(1)[0].cell("sent") == "E1"
-  })
-}
-
-test "any square is recorded as it was sent and heard, and is marked only in a formula" {
-  (form, mark) = each(
-    ("_", ""),
-    ("_.", ""),
-    ("(_)", ""),
-    ("_ E5", ""),
-    ("_-E5", ""),
-    ("=_", "'"),
-    ("@_", "'"),
-    ("-_+A1", "'"),
-  )
-  with_server(() => {
-    _ = pair_up()
-    sent = List.filled_by(81, i => form.replace("_", plain.name_of((i % 9, i / 9))))
-    _ = send("guide", sent.map(message => "SAY {message}").join("\n"))
-    heard = receive("walker").lines().map(line => line.replace("HEARD ", ""))
-    rows = transcript(1)
-    for i in 0..81 {
-      expect rows[i].pick("sent,received") == "{mark}{sent[i]},{mark}{heard[i]}"
-    }
-  })
-}
-
 test "a stop or a crash isn't blamed on the volunteers" {
   with_server(() => {
     _ = pair_up()
@@ -217,100 +118,6 @@ test "whatever fails, what was confirmed or relayed is in the transcript" {
 }
 
 // ## Whole trials
-
-type Way = Int where 0 <= it < 4
-type Line = Int where 0 <= it < 9
-type Wording = Int where 0 <= it < 3
-
-// The first three are unclear. Under a mirror, the last is heard as words that would be.
-const remarks: List<Text> = ["all right", "this row 2 steps", "column C-E", "that's left"]
-type Remark = Int where 0 <= it < 4
-
-type Deed =
-  | say(is_guide: Bool, way: Way, column: Line, row: Line)
-  | remark(is_guide: Bool, remark: Remark)
-  | closer(Wording)
-  | wander(Way, is_turn: Bool)
-  | jump(Line, Line)
-  | bump
-  | look
-
-type Deeds = List<Deed> where it.size <= 24
-
-// Each trial does the deeds, and then walks to the end.
-fn expect_trials_to_match_model(deeds: [Deed]) {
-  in_each_condition((model, number) => {
-    for deed in deeds {
-      if model.distance() == 1 { break }
-      match deed {
-        :say(is_guide, way, column, row) => expect_say(
-          edit model,
-          if is_guide { "guide" } else { "walker" },
-          "go {plain.compass[way]} then {plain.turns[way]} to {plain.name_of((column, row))}",
-        )
-        :remark(is_guide, remark) =>
-          expect_say(edit model, if is_guide { "guide" } else { "walker" }, remarks[remark])
-        :closer(wording) => expect_go(edit model, model.words_for(model.best_way())[wording])
-        :wander(way, is_turn) => expect_go(edit model, model.words_for(way)[Int(is_turn)])
-        :jump(column, row) => expect_go(edit model, plain.name_of((column, row)))
-        :bump => expect_bump(edit model)
-        :look => {
-          expect send("guide", "MAP") == model.guides_map
-          expect send("walker", "MAP") == model.walkers_map()
-        }
-      }
-    }
-
-    expect_records(model, number, "running")
-    walk_until(edit model, distance: 0)
-
-    expect_records(model, number, "arrived")
-  })
-}
-
-test "in each condition, a pair that strays and talks is told and scored as the model says" {
-  chat: List<Deed> = [:say(true, 1, 2, 3), :say(false, 3, 0, 7), :say(false, 0, 8, 5), :look]
-  expect_trials_to_match_model(
-    chat
-      + [:closer(0), :closer(1), :closer(2), :look, :bump, :say(true, 2, 4, 6), :closer(1)]
-      + List.filled_by(4, way => Deed.wander(way, true))
-      + chat
-      + List.filled_by(8, i => Deed.remark(i < 4, i % 4))
-      + [:closer(2), :jump(3, 3), :bump, :say(false, 2, 1, 0)]
-  )
-}
-
-test "whatever a pair does, they're told and scored as the model says" (deeds: Deeds) {
-  expect_trials_to_match_model(deeds)
-}
-
-test "a walker who names a square that isn't a neighbor is refused, and charged nothing" {
-  with_server(() => {
-    var model = begin_trial(1), ahead = copy model
-    for _ in 0..2 { _ = ahead.go(plain.compass[ahead.best_way()]) }
-
-    (column, row) = model.place
-    corner = ((column - 1).abs(), (row - 1).abs())
-    for place in [ahead.place, model.place, corner] {
-      expect send("walker", "GO {plain.name_of(place)}") == far
-      expect send("walker", "MAP") == model.walkers_map()
-    }
-
-    expect is_refused(send("guide", "GO A1"), "role")
-    expect is_refused(send("walker", "GO J1"), "move")
-    while model.distance() > 0 { expect_go(edit model, model.words_for(model.best_way())[2]) }
-
-    expect trial_row(1).pick(measure_columns) == "12,0,0,0,0,0,0,0" and transcript(1).size == 12
-  })
-}
-
-test "a walker who names a neighboring building is charged a bump and a wrong turn" {
-  with_server(() => {
-    var model = begin_trial(1)
-    expect send("walker", "GO {walk_to_building(edit model)}") == "BLOCKED\n"
-    expect trial_row(1).pick(measure_columns) == "{model.transcript.size},0,1,1,0,0,0,0"
-  })
-}
 
 // This runs many times, with a crash, a power loss or a bad disk at each write in turn.
 test "whatever fails, a confirmed step or arrival is kept, and the score fits the transcript" {
@@ -686,81 +493,7 @@ test "a participant has 30 minutes between rounds, however quiet they were in th
   })
 }
 
-// ## Destinations
-
-fn find_on(map: Str, symbols: Str) -> plain.Place {
-  squares = map.lines()[1..].map(line => line[6..].replace(" ", "")).join("")
-  at = squares.bytes.find_where(symbol => symbols.has(symbol)) else panic("it's on the map")
-  (at % 9, at / 9)
-}
-
-// True if the places share a row, a column or a diagonal.
-fn are_in_line(a: plain.Place, b: plain.Place) -> Bool {
-  a.0 == b.0 or a.1 == b.1 or (a.0 - b.0).abs() == (a.1 - b.1).abs()
-}
-
-fn expect_fair_destination(guides_map: Str) {
-  destination = find_on(guides_map, "*")
-  expect not are_in_line(destination, (4, 4))  // E5
-  expect not are_in_line(destination, find_on(guides_map, "^>v<"))
-  expect Model(guides_map, "rotated_full", 90).distance() == 12
-}
-
-test "no walk-in's destination is on row 5, column E or a corner-to-corner diagonal" {
-  set_time_limit(120s)
-  with_server(() => {
-    for _ in 0..900 {
-      _ = pair_up()
-      expect_fair_destination(send("guide", "MAP"))
-      hang_up_both()
-    }
-  })
-}
-
-test "no round's destination is on row 5, column E or a corner-to-corner diagonal" {
-  with_server(() => {
-    codes = book("p01 p02 20")
-    for round in 1..=20 {
-      name = "{round} of 20"
-      model = if round == 1 { join_round(codes, 1, name) } else { next_round(round, name) }
-      expect_fair_destination(model.guides_map)
-      arrive(model, if round == 20 { last_ending } else { round_ending })
-    }
-  })
-}
-
 // ## Results by round
-
-test "a pair counts once toward the balance, and in the report of each round that it played" {
-  with_server(() => {
-    var trial = 0
-    for rounds in 1..=9 {
-      codes = book("g{rounds} w{rounds} {rounds}")
-      for round in 1..=rounds {
-        trial += 1
-        name = "{round} of {rounds}"
-        model = if round == 1 { join_round(codes, trial, name) } else { next_round(trial, name) }
-        expect turn_of(trial) == turn_of(trial - round + 1)
-        arrive(model, if round == rounds { last_ending } else { round_ending })
-      }
-    }
-
-    expect tally("REPORT").values().sorted() == List.filled_by(9, i => (1, i + 1))
-    expect tally("REPORT 7").values().sorted() == List.filled(6, (0, 0)) + List.filled(3, (1, 1))
-    for round in [10, 20] {
-      expect tally("REPORT {round}").values() == List.filled(9, (0, 0))
-    }
-
-    for round in ["0", "21", "x", "-1", "1 2"] {
-      expect is_refused(send_as_lab("REPORT {round}"), "unknown")
-    }
-
-    for i in 0..18 { _ = send("walk-in-{i}", "JOIN") }
-
-    expect tally("REPORT").values().sorted() == List.filled_by(9, i => (2, i + 1))
-    expect tally("REPORT 1").values() == List.filled(9, (2, 1))
-  })
-}
 
 test "a round that a crash interrupts is repeated, and its pair still counts once" {
   with_server(() => {

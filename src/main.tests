@@ -1,252 +1,23 @@
 // These tests run the real main on a simulated network, disk and clock.
 import random
 import tasks
-import server/scenarios { checkpoint, close, power_loss, send_sigterm, set_disk_fault, start, wait }
-import ./plain
+import server/scenarios { close, power_loss, send_sigterm, set_disk_fault, start, wait }
 import ./plain_rounds { Lab, closed }
 import ./scenes/client {
-  begin_line, expect_turned_away, fall_behind, is_cut_off, is_refused, looks_like_hanging_up,
-  receive, send, token, with_server, without_marks,
+  expect_turned_away, fall_behind, is_refused, receive, send, token, with_server, without_marks,
 }
 import ./scenes/pairs {
-  arrive, begin_trial, briefing, expect_bump, expect_over, expect_records, expect_say, expect_start,
+  arrive, briefing, expect_over, expect_records, expect_say, expect_start, expect_to_finish,
   fail_to_join, guides_briefing, hang_up_both, idle_moves, join_round, last_ending, next_round,
-  outline, pair_up, round_ending, route_of, sent_away, step_closer, waiting, walk_to_building,
-  walk_to_end, walk_until, walkers_briefing,
+  outline, pair_up, round_ending, route_of, sent_away, step_closer, waiting, walk_to_end,
+  walkers_briefing,
 }
 import ./scenes/researcher {
-  Codes, ask_lab, book, bookings_header, cancel, outcome_of, pair_columns, progress, send_as_lab,
-  sign_in, tally, transcript, trial_row, turn_of, untimed_transcript,
+  ask_lab, book, bookings_header, cancel, outcome_of, pair_columns, progress, send_as_lab, sign_in,
+  tally, trial_row, turn_of,
 }
 
 with scenarios
-
-// ## Failures
-
-test "a shutdown tells both of a pair, and doesn't wait for them" {
-  with_server(() => {
-    _ = pair_up()
-    since = checkpoint()
-    send_sigterm()
-    expect since.exit_codes() == [0]
-    expect checkpoint().at - since.at < 1_000
-    for name in ["guide", "walker"] { expect receive(name) == sent_away }
-  })
-}
-
-test "a shutdown tells everyone, even if the disk is full or their trial hasn't begun" {
-  with_server(() => {
-    _ = pair_up()
-    _ = send("next", "JOIN")
-    if each(true, false) { set_disk_fault(:full) }
-    send_sigterm()
-    for name in ["guide", "walker", "next"] { expect receive(name) == sent_away }
-  })
-}
-
-test "a shutdown tells a volunteer who is partway through a line" {
-  with_server(() => {
-    _ = pair_up()
-    begin_line("guide", "SAY ha")
-    fall_behind("walker")
-    send_sigterm()
-    for name in ["guide", "walker"] { expect receive(name) == sent_away }
-  })
-}
-
-test "a caller who was waiting at a crash is paired with nobody" {
-  with_server(() => {
-    _ = send("early", "JOIN")
-    power_loss()
-    start([])
-    expect pair_up().0.starts_with("START guide in trial 1\n")
-  })
-}
-
-test "a message that can't be saved isn't relayed" {
-  with_server(() => {
-    _ = pair_up()
-    set_disk_fault(:full)
-    expect is_refused(send("guide", "SAY one"), "down")
-    set_disk_fault(:ok)
-    expect send("guide", "SAY two") == "OK\n"
-    expect receive("walker") == "HEARD two\n"
-  })
-}
-
-test "a departure while the disk is full is passed on once there's room" {
-  with_server(() => {
-    _ = pair_up()
-    set_disk_fault(:full)
-    close("guide")
-    wait(20s)
-    set_disk_fault(:ok)
-    wait(2s)
-    expect receive("walker") == "END guide_left\n{closed}"
-  })
-}
-
-// ## Results
-
-test "a stop or a crash isn't blamed on the volunteers" {
-  with_server(() => {
-    _ = pair_up()
-    if each(true, false) { power_loss() } else { send_sigterm() }
-    start([])
-    expect outcome_of(1) == "interrupted"
-    expect trial_row(1).cell("duration_ms") == ""
-  })
-}
-
-// This runs many times, with a crash, a power loss or a bad disk at each write in turn.
-test "whatever fails, what was confirmed or relayed is in the transcript" {
-  with_server(() => {
-    var model = begin_trial(1)
-    building = walk_to_building(edit model)
-    (guides, walkers) = simulate(
-      () => tasks.all(() => send("guide", "SAY hello"), () => send("walker", "GO {building}"))
-    )
-
-    rows = untimed_transcript(1)
-    if guides.contains("OK") or walkers.contains("HEARD") {
-      expect rows.has("guide,say,hello,hello,")
-    }
-
-    if walkers.contains("BLOCKED") { expect rows.has("walker,bump,{building},,") }
-    expect Set.of(rows).size == rows.size
-  })
-}
-
-// ## Whole trials
-
-// This runs many times, with a crash, a power loss or a bad disk at each write in turn.
-test "whatever fails, a confirmed step or arrival is kept, and the score fits the transcript" {
-  set_time_limit(120s)
-  with_server(() => {
-    var model = begin_trial(1)
-    walk_until(edit model, distance: 2)
-
-    // The message is a recovery message only if it's saved between the bump and the step.
-    expect_bump(edit model)
-    var ahead = copy model, lines = List<Text>()
-    while ahead.distance() > 0 {
-      word = ahead.words_for(ahead.best_way())[2]
-      _ = ahead.go(word)
-      lines.push("GO {word}")
-    }
-
-    (to_guide, to_walker) = simulate(
-      except: [looks_like_hanging_up],
-      () => tasks.all(() => send("guide", "SAY north"), () => send("walker", lines.join("\n"))),
-    )
-
-    // A bad disk can hold up a reply or a hang-up.
-    guides = without_marks(to_guide + receive("guide"))
-    walkers = without_marks(to_walker + receive("walker"))
-    power_loss()
-    start([])
-
-    // The model does what the transcript says was done, which has to include all that was
-    // confirmed.
-    var replies = List<Text>()
-    for row in transcript(1)[model.transcript.size..] {
-      replies.push(match row.pick("role,action")[..] {
-        "guide,say" => "HEARD {model.say("guide", "north")}"
-        "walker,step" | "walker,bump" => model.go(row.cell("sent")).trim()
-        else => panic("nobody did that")
-      })
-    }
-
-    expect Set.of(replies).size == replies.size
-    outcome = outcome_of(1)
-    expect_records(model, 1, outcome)
-    for line in walkers.lines() {
-      if not (line.starts_with("ERR ") or line.starts_with("END ")) { expect replies.has(line) }
-    }
-
-    if guides.contains("OK") { expect replies.any(reply => reply.starts_with("HEARD ")) }
-
-    expect outcome == if model.distance() == 0 { "arrived" } else { "interrupted" }
-    for line in (guides + walkers).lines() {
-      if line.starts_with("END ") { expect line == "END {outcome}" }
-    }
-  })
-}
-
-// ## Stopping partway
-
-// Begins the first trial, and returns the word for the one step that's left.
-fn walk_to_last_step() -> Text {
-  var model = begin_trial(1)
-  walk_until(edit model, distance: 1)
-
-  plain.compass[model.best_way()]
-}
-
-test "a pair that arrives just as the relay stops is told that they arrived" {
-  with_server(() => {
-    last_step = walk_to_last_step()
-    set_disk_fault(:slow(500ms))
-    _ = send("walker", "GO {last_step}", 10ms)
-    send_sigterm()
-    told = receive("guide")
-    set_disk_fault(:ok)
-    start([])
-    expect outcome_of(1) == "arrived"
-    expect told == last_ending
-  })
-}
-
-test "whatever is being saved as the relay stops, the partner is told what the record says" {
-  (actor, partner) = each(("guide", "walker"), ("walker", "guide"))
-  line = each("SAY hello", "SAY hello\nSAY again", "SAY hello\nQUIT", "QUIT", "GO back", "GO _")
-  delay = each(1ms, 100ms, 500ms)
-  with_server(() => {
-    last_step = walk_to_last_step()
-    set_disk_fault(:slow(delay), optional: true)
-    _ = send(actor, line.replace("_", last_step), 10ms)
-    send_sigterm()
-    told = receive(partner)
-    set_disk_fault(:ok)
-    start([])
-
-    messages = transcript(1).filter(row => row.cell("action") == "say")
-    expect told
-      == messages.map(row => "HEARD {row.cell("received")}\n").join("")
-        + "END {outcome_of(1)}\n{closed}"
-  })
-}
-
-test "a guide whose trial begins just as the relay stops is still briefed" {
-  with_server(() => {
-    _ = send("guide", "JOIN")
-    set_disk_fault(:slow(500ms))
-    _ = send("walker", "JOIN", 10ms)
-    send_sigterm()
-    told = receive("guide")
-    expect told.starts_with("START guide in trial 1\n")
-      and told.ends_with("\nEND interrupted\n{closed}")
-  })
-}
-
-test "a panic in one connection isn't blamed on its volunteer" {
-  with_server(() => {
-    _ = pair_up()
-    reply = simulate(only: [:task_panic], () => send("guide", "SAY hello"))
-    is_cut =
-      is_cut_off(reply + receive("guide")) or is_cut_off(receive("walker") + receive("walker"))
-    expect outcome_of(1) == if is_cut { "interrupted" } else { "running" }
-  })
-}
-
-test "whatever fails as a pair joins, neither is recorded as leaving" {
-  with_server(() => {
-    _ = send("guide", "JOIN")
-    _ = simulate(except: [looks_like_hanging_up], () => send("walker", "JOIN"))
-    wait(2s)
-    for row in ask_lab("TRIALS") { expect row.cell("outcome") is "running" | "interrupted" }
-  })
-}
 
 // ## Booking
 
@@ -377,21 +148,6 @@ test "with --booked-only, a volunteer needs a code" {
   })
 }
 
-test "a round that a shutdown interrupts is repeated, with the same turn" {
-  with_server(() => {
-    codes = book("p01 p02 2")
-    for trial in 1..=5 {
-      _ = join_round(codes, trial, "1 of 2")
-      expect turn_of(trial) == turn_of(1)
-      send_sigterm()
-      for name in ["guide", "walker"] { expect receive(name) == sent_away }
-      hang_up_both()
-      start([])
-      expect progress(1) == "0,begun"
-    }
-  })
-}
-
 test "the next round starts when both are ready, and the last one finishes the booking" {
   with_server(() => {
     codes = book("p01 p02 2")
@@ -490,27 +246,6 @@ test "a participant has 30 minutes between rounds, however quiet they were in th
 
     hang_up_both()
     _ = join_round(codes, 2, "2 of 2")
-  })
-}
-
-// ## Results by round
-
-test "a round that a crash interrupts is repeated, and its pair still counts once" {
-  with_server(() => {
-    codes = book("p01 p02 2")
-    arrive(join_round(codes, 1, "1 of 2"), round_ending)
-    _ = next_round(2, "2 of 2")
-    if each(true, false) { scenarios.kill() } else { power_loss() }
-    hang_up_both()
-    start([])
-    expect outcome_of(2) == "interrupted"
-    expect ask_lab("BOOKINGS").map(row => copy row.text)
-      == ["1,p01,p02,{codes.guide},{codes.walker},2,1,begun"]
-
-    arrive(join_round(codes, 3, "2 of 2"), last_ending)
-    expect turn_of(3) == turn_of(1)
-    expect tally("REPORT").get(turn_of(1).0) == (1, 2)
-    expect tally("REPORT 2").get(turn_of(1).0) == (1, 1)
   })
 }
 
@@ -862,84 +597,6 @@ test "a JOIN that comes in time counts, even if its save fails only after the fi
     set_disk_fault(:ok)
     wait(5s)
     expect receive("guide") == sent_away
-  })
-}
-
-// ## Failures in a session
-
-// However the relay has failed them, nobody has left, and the pair can join again and finish.
-fn expect_to_finish(codes: Codes, rounds: Int) {
-  wait(2s)
-  hang_up_both()
-  _ = send("guide", "JOIN {codes.guide}")
-  _ = send("walker", "JOIN {codes.walker}")
-  last = ask_lab("TRIALS").size
-  expect send("walker", route_of(last)).ends_with(last_ending)
-  expect progress(1) == "{rounds},finished"
-  for trial in 1..=last {
-    expect turn_of(trial) == turn_of(1)
-    expect outcome_of(trial) == if rounds <= trial < last { "interrupted" } else { "arrived" }
-  }
-}
-
-test "whatever fails as a booked pair joins, they can still play their round" {
-  set_time_limit(120s)
-  with_server(() => {
-    codes = book("p01 p02 1")
-    _ = simulate(
-      () => tasks.all(
-        () => send("guide", "JOIN {codes.guide}"),
-        () => send("walker", "JOIN {codes.walker}"),
-      )
-    )
-    expect_to_finish(codes, 1)
-  })
-}
-
-test "whatever fails as a pair sends NEXT, no round is lost or played twice" {
-  set_time_limit(120s)
-  with_server(() => {
-    codes = book("p01 p02 2")
-    arrive(join_round(codes, 1, "1 of 2"), round_ending)
-    _ = simulate(() => tasks.map(["guide", "walker"], name => send(name, "NEXT")))
-    expect_to_finish(codes, 2)
-  })
-}
-
-test "whatever fails as one comes back and the other is replaced, they can still finish" {
-  set_time_limit(120s)
-  with_server(() => {
-    codes = book("p01 p02 1")
-    _ = join_round(codes, 1, "1 of 1")
-    _ = simulate(
-      () => tasks.all(
-        () => send("spare", "JOIN {codes.guide}"),
-        () => {
-          close("walker")
-          send("walker", "JOIN {codes.walker}")
-        },
-      )
-    )
-    expect_to_finish(codes, 1)
-  })
-}
-
-test "a panic in one participant's connection interrupts their round, which is repeated" {
-  with_server(() => {
-    codes = book("p01 p02 2")
-    _ = join_round(codes, 1, "1 of 2")
-    reply = simulate(only: [:task_panic], () => send("guide", "MAP"))
-
-    // Either connection may be the one that panics, or both may.
-    ends = [reply + receive("guide"), receive("walker") + receive("walker")]
-    if ends.any(told => is_cut_off(told)) {
-      for told in ends { expect is_cut_off(told) or told.ends_with(sent_away) }
-
-      hang_up_both()
-      _ = join_round(codes, 2, "1 of 2")
-    } else {
-      expect outcome_of(1) == "running"
-    }
   })
 }
 

@@ -1,11 +1,12 @@
 // Plays a pair, on the connections "guide" and "walker". Every byte that they're sent is compared
 // with the model, so nothing else can slip in, such as their condition or their partner's place.
-import server/scenarios { close, set_disk_fault }
+import server/scenarios { close, set_disk_fault, wait }
 import ../plain { Model }
 import ../plain_rounds { closed }
 import ./client { expect_turned_away, is_refused, receive, send, with_server }
 import ./researcher {
-  Codes, measure_columns, pair_columns, send_as_lab, trial_row, turn_of, untimed_transcript,
+  Codes, ask_lab, measure_columns, outcome_of, pair_columns, progress, send_as_lab, trial_row,
+  turn_of, untimed_transcript,
 }
 
 // ## What they're told
@@ -198,6 +199,21 @@ pub fn walk_to_end(edit model: Model) -> Text {
 pub fn arrive(take model: Model, ending: Str) {
   expect walk_to_end(edit model) == ending
   expect receive("guide") == ending
+}
+
+// However the relay has failed them, nobody has left, and the pair can join again and finish.
+pub fn expect_to_finish(codes: Codes, rounds: Int) {
+  wait(2s)
+  hang_up_both()
+  _ = send("guide", "JOIN {codes.guide}")
+  _ = send("walker", "JOIN {codes.walker}")
+  last = ask_lab("TRIALS").size
+  expect send("walker", route_of(last)).ends_with(last_ending)
+  expect progress(1) == "{rounds},finished"
+  for trial in 1..=last {
+    expect turn_of(trial) == turn_of(1)
+    expect outcome_of(trial) == if rounds <= trial < last { "interrupted" } else { "arrived" }
+  }
 }
 
 // ## The records

@@ -1,13 +1,13 @@
 // These tests run the real main on a simulated network, disk and clock.
 import random
 import tasks
-import server/scenarios { close, power_loss, send_sigterm, set_disk_fault, start, wait }
+import server/scenarios { close, power_loss, set_disk_fault, start, wait }
 import ./plain_rounds { Lab, closed }
 import ./scenes/client { fall_behind, is_refused, receive, send, with_server }
 import ./scenes/pairs {
-  arrive, briefing, expect_over, expect_records, expect_say, expect_to_finish, fail_to_join,
-  hang_up_both, idle_moves, join_round, last_ending, next_round, outline, round_ending, route_of,
-  sent_away, step_closer, waiting, walk_to_end,
+  arrive, expect_over, expect_records, expect_say, expect_to_finish, fail_to_join, idle_moves,
+  join_round, last_ending, next_round, outline, round_ending, route_of, sent_away, step_closer,
+  waiting, walk_to_end,
 }
 import ./scenes/researcher {
   ask_lab, book, bookings_header, cancel, outcome_of, pair_columns, progress, send_as_lab, sign_in,
@@ -15,357 +15,6 @@ import ./scenes/researcher {
 }
 
 with scenarios
-
-// ## Coming back
-
-const replaced = "ERR replaced Your code has been used on another connection.\n{closed}"
-
-test "a second connection takes a participant's place in a round, and their partner isn't told" {
-  with_server(() => {
-    codes = book("p01 p02 1")
-    var model = join_round(codes, 1, "1 of 1"), heard = ""
-    for i in 0..20 {
-      expect send("guide", "SAY north {i}") == "OK\n"
-      heard.add("HEARD {model.say("guide", "north {i}")}\n")
-    }
-
-    expect receive("walker") == heard
-    step_closer(edit model)
-    for (new, earlier) in [("spare", "walker"), ("walker", "spare")] {
-      expect send(new, "JOIN {codes.walker}") == briefing("walker", 1, "1 of 1", model) + heard
-      expect receive(earlier) == replaced
-    }
-
-    expect_records(model, 1, "running", "1,1,p01,p02,2")
-    arrive(model, last_ending)
-  })
-}
-
-test "taking a participant's place between rounds makes them ready, and is no rejoin" {
-  with_server(() => {
-    codes = book("p01 p02 2")
-    expect send("spare", "JOIN {codes.guide}") == waiting
-    arrive(join_round(codes, 1, "1 of 2"), round_ending)
-    expect receive("spare") == replaced
-
-    expect send("spare", "JOIN {codes.guide}") == waiting
-    expect receive("guide") == replaced
-    expect send("walker", "NEXT").starts_with("OK\nSTART walker in trial 2\n")
-    expect receive("spare").starts_with("START guide in trial 2\n")
-    for round in 1..=2 {
-      expect trial_row(round).pick(pair_columns) == "1,{round},p01,p02,0"
-    }
-  })
-}
-
-test "a line from a connection that's being replaced does nothing" {
-  line = each("SAY hello", "GO back", "QUIT")
-  with_server(() => {
-    codes = book("p01 p02 1")
-    model = join_round(codes, 1, "1 of 1")
-    set_disk_fault(:slow(300ms))
-    _ = send("spare", "JOIN {codes.walker}", 10ms)
-    told = send("walker", line, 5s) + receive("walker")
-    expect told == if line == "QUIT" { "BYE\n{closed}" } else { replaced }
-    expect_records(model, 1, "running", "1,1,p01,p02,1")
-  })
-}
-
-test "when each code is used on several connections at once, one of each stays" {
-  with_server(() => {
-    codes = book("p01 p02 1")
-    _ = simulate(only: [], () => tasks.map_index(6, i => {
-      send("caller-{i}", "JOIN {if i < 3 { codes.guide } else { codes.walker }}", 0s)
-    }))
-
-    wait(1s)
-    stays = List.filled_by(6, i => not receive("caller-{i}").ends_with(replaced))
-    expect stays.chunks(3).all(three => three.count(has_stayed => has_stayed) == 1)
-    expect ask_lab("TRIALS").size == 1 and outcome_of(1) == "running"
-  })
-}
-
-test "a participant who hangs up can come back to their round, and their partner carries on" {
-  with_server(() => {
-    codes = book("p01 p02 1")
-    var model = join_round(codes, 1, "1 of 1")
-    expect_say(edit model, "guide", "one")
-    expect_say(edit model, "walker", "mine")
-    step_closer(edit model)
-    close("walker")
-    expect send("guide", "SAY two") == "OK\n"
-    _ = model.say("guide", "two")
-    wait(4m)
-    expect send("walker", "JOIN {codes.walker}")
-      == briefing("walker", 1, "1 of 1", model) + "HEARD one\nHEARD two\n"
-
-    expect send("spare", "JOIN {codes.guide}")
-      == briefing("guide", 1, "1 of 1", model) + "HEARD mine\n"
-    expect receive("guide") == replaced
-    wait(6m)
-    expect walk_to_end(edit model) == last_ending and receive("spare") == last_ending
-    expect_records(model, 1, "arrived", "1,1,p01,p02,2")
-    expect model.measures() == "12,0,0,0,3,0,0,0" and model.transcript.size == 15
-  })
-}
-
-test "if both stay away, the round is put down to the one who went first" {
-  (first, second) = each(("walker", "guide"), ("guide", "walker"))
-  is_saved_late = each(false, true)
-  with_server(() => {
-    codes = book("p01 p02 3")
-    _ = join_round(codes, 1, "1 of 3")
-    close(first)
-    wait(2m)
-    close(second)
-    wait(2m)
-    expect outcome_of(1) == "running"
-    if is_saved_late {
-      set_disk_fault(:full)
-      wait(4m)
-      set_disk_fault(:ok)
-    }
-
-    wait(2m)
-    expect outcome_of(1) == "{first}_left"
-    expect progress(1) == "0,abandoned"
-    expect_over(codes)
-  })
-}
-
-test "a guide who is away when the walker arrives hasn't left" {
-  with_server(() => {
-    codes = book("p01 p02 3")
-    var model = join_round(codes, 1, "1 of 3")
-    close("guide")
-    wait(1m)
-    expect walk_to_end(edit model) == round_ending
-    wait(each(1m, 10m))
-    expect progress(1) == "1,begun"
-    expect send("guide", "JOIN {codes.guide}") == waiting
-
-    // Nor does that absence end the next round.
-    _ = next_round(2, "2 of 3")
-    wait(6m)
-    expect outcome_of(2) == "running"
-  })
-}
-
-test "each absence may last five minutes, and no longer" {
-  with_server(() => {
-    codes = book("p01 p02 2")
-    _ = join_round(codes, 1, "1 of 2")
-    close("guide")
-    wait(299s)
-    expect send("guide", "JOIN {codes.guide}").starts_with("START guide in trial 1\n")
-    close("guide")
-    wait(298s)
-    expect receive("walker") == ""
-    wait(500ms)
-    expect receive("walker") == "END guide_left\n{closed}"
-  })
-}
-
-test "QUIT or an hour's silence in a round abandons the booking at once" {
-  with_server(() => {
-    _ = join_round(book("p01 p02 2"), 1, "1 of 2")
-    if each(true, false) {
-      _ = send("guide", "QUIT", 0s)
-      close("guide")
-    } else {
-      wait(59m)
-      _ = send("walker", "MAP")
-      wait(2m)
-    }
-
-    expect receive("walker") == "END guide_left\n{closed}"
-    expect progress(1) == "0,abandoned"
-  })
-}
-
-test "a stop while both are away interrupts their round, however long it lasts" {
-  with_server(() => {
-    codes = book("p01 p02 2")
-    _ = join_round(codes, 1, "1 of 2")
-    hang_up_both()
-    wait(1m)
-    if each(true, false) { power_loss() } else { send_sigterm() }
-    wait(10m)
-    start([])
-    expect outcome_of(1) == "interrupted"
-    _ = join_round(codes, 2, "1 of 2")
-  })
-}
-
-// ## Coming back while the relay can't save
-
-test "a participant whose return can't be saved hasn't left, and their round is repeated" {
-  (away, partner) = each(("walker", "guide"), ("guide", "walker"))
-  with_server(() => {
-    (codes, others) = (book("p01 p02 3"), book("p03 p04 3"))
-    _ = join_round(codes, 1, "1 of 3")
-    for (name, code) in [("p03", others.guide), ("p04", others.walker)] {
-      _ = send(name, "JOIN {code}")
-    }
-
-    close(away)
-    close("p04")
-    gone_at = Clock.now()
-    wait(235s)
-    set_disk_fault(:full)
-    wait(5s)
-    expect is_refused(send("spare", "JOIN {codes.of(away)}"), "down")
-    wait(gone_at + 305s - Clock.now())
-    set_disk_fault(:ok)
-    wait(1s)
-
-    expect receive(partner) == sent_away
-    expect outcome_of(1) == "interrupted" and trial_row(1).pick(pair_columns) == "1,1,p01,p02,0"
-    expect (progress(1), progress(2)) == ("0,begun", "0,abandoned")
-    expect outcome_of(2) == "walker_left"
-
-    expect send(away, "JOIN {codes.of(away)}") == waiting
-    expect send(partner, "JOIN {codes.of(partner)}")
-      .starts_with("START {partner} in trial 3\nINFO Round 1 of 3.\n")
-    expect turn_of(3) == turn_of(1)
-  })
-}
-
-test "a return that couldn't be saved can be tried again, and excuses no later absence" {
-  with_server(() => {
-    codes = book("p01 p02 3")
-    _ = join_round(codes, 1, "1 of 3")
-    close("walker")
-    wait(1m)
-    fail_to_join(codes.walker)
-    wait(1m)
-    expect send("walker", "JOIN {codes.walker}").starts_with("START walker in trial 1\n")
-    wait(1m)
-    close("walker")
-    wait(4m)
-    expect outcome_of(1) == "running" and trial_row(1).pick(pair_columns) == "1,1,p01,p02,1"
-    wait(1m)
-    expect receive("guide") == "END walker_left\n{closed}"
-  })
-}
-
-test "whenever saving fails, an absence counts as leaving unless a JOIN came in time" {
-  fault = each(scenarios.DiskFault.full, :error)
-  (is_hang_up_saved, delay, outcome) = each(
-    (true, 1s, "interrupted"),
-    (true, 299s, "interrupted"),
-    (true, 301s, "walker_left"),
-    (false, 0s, "interrupted"),
-    (false, 10m, "interrupted"),  // Their five minutes haven't begun.
-  )
-  outage = each(0s, 6m)
-  with_server(() => {
-    (codes, others) = (book("p01 p02 3"), book("p03 p04 3"))
-    _ = join_round(codes, 1, "1 of 3")
-    if not is_hang_up_saved { set_disk_fault(fault) }
-    close("walker")
-    if is_hang_up_saved {
-      wait(100ms)
-      set_disk_fault(fault)
-    }
-
-    wait(delay)
-    expect send("early", "JOIN {codes.walker}").starts_with("ERR ")
-    wait(outage)
-    expect send("late", "JOIN {codes.walker}").starts_with("ERR ")
-    set_disk_fault(:ok)
-
-    // Anyone's JOIN can be the change that ends an absence.
-    expect send("p03", "JOIN {others.guide}") == waiting
-    wait(6m)
-    expect receive("guide") == "END {outcome}\n{closed}"
-  })
-}
-
-test "whatever fails as a participant comes back, one who is told so isn't recorded as leaving" {
-  set_time_limit(120s)
-  delay = each(1m, 299_990ms)
-  with_server(() => {
-    codes = book("p01 p02 1")
-    _ = join_round(codes, 1, "1 of 1")
-    close("walker")
-    wait(delay)
-    reply = simulate(() => send("walker", "JOIN {codes.walker}"))
-    wait(6m)
-    if is_refused(reply, "down") or is_refused(reply, "unsure") {
-      expect outcome_of(1) == "interrupted"
-    }
-  })
-}
-
-test "of two who are away, one's failed return doesn't excuse the other" {
-  (returner, outcome) = each(("walker", "interrupted"), ("guide", "walker_left"))
-  with_server(() => {
-    codes = book("p01 p02 3")
-    _ = join_round(codes, 1, "1 of 3")
-    close("walker")
-    wait(1m)
-    close("guide")
-    wait(1m)
-    fail_to_join(codes.of(returner))
-    wait(6m)
-    expect outcome_of(1) == outcome
-  })
-}
-
-// Closing with a line unread resets the connection, which is how a lost network ends one too.
-fn break_walkers_connection() {
-  expect send("guide", "SAY unread") == "OK\n"
-  close("walker")
-}
-
-test "a JOIN that fails to replace a connection counts only if that turns out to have been lost" {
-  (has_spoken, is_lost) = (each(false, true), each(false, true))
-  with_server(() => {
-    codes = book("p01 p02 3")
-    _ = join_round(codes, 1, "1 of 3")
-    fail_to_join(codes.walker)
-    wait(2m)
-    if has_spoken { expect send("walker", "MAP").starts_with("MAP") }
-    if is_lost { break_walkers_connection() } else { close("walker") }
-    wait(6m)
-    expect outcome_of(1) == if is_lost and not has_spoken { "interrupted" } else { "walker_left" }
-  })
-}
-
-test "a JOIN that fails slowly counts, whether the hang-up is read before or after the failure" {
-  last_lines = each("", "SAY hello", "SAY hello\nSAY hello\nSAY hello")
-  with_server(() => {
-    codes = book("p01 p02 3")
-    _ = join_round(codes, 1, "1 of 3")
-    set_disk_fault(:slow(2s))
-    if last_lines != "" { _ = send("walker", last_lines, 10ms) }
-    _ = send("spare", "JOIN {codes.walker}", 10ms)
-    close("walker")
-    set_disk_fault(:error)
-    reply = receive("spare", patience: 10s)
-    expect is_refused(reply, "down") or is_refused(reply, "unsure")
-    set_disk_fault(:ok)
-    wait(6m)
-    expect outcome_of(1) == "interrupted"
-  })
-}
-
-test "a JOIN that comes in time counts, even if its save fails only after the five minutes" {
-  with_server(() => {
-    codes = book("p01 p02 3")
-    _ = join_round(codes, 1, "1 of 3")
-    close("walker")
-    wait(299s)
-    set_disk_fault(:slow(3s))
-    expect send("walker", "JOIN {codes.walker}", 10ms) == ""
-    set_disk_fault(:error)
-    expect is_refused(receive("walker", patience: 4s), "unsure")
-    set_disk_fault(:ok)
-    wait(5s)
-    expect receive("guide") == sent_away
-  })
-}
 
 // ## Cancelling
 

@@ -1,22 +1,20 @@
-// These tests run the real main on a simulated network, disk and clock.
-import random
+// Cancelling a booking.
 import tasks
 import server/scenarios { close, power_loss, set_disk_fault, start, wait }
-import ./plain_rounds { Lab, closed }
-import ./scenes/client { fall_behind, is_refused, receive, send, with_server }
-import ./scenes/pairs {
-  arrive, expect_over, expect_records, expect_say, expect_to_finish, fail_to_join, idle_moves,
-  join_round, last_ending, next_round, outline, round_ending, route_of, sent_away, step_closer,
-  waiting, walk_to_end,
+import ../plain_rounds { closed }
+import ./client { fall_behind, is_refused, receive, send, with_server }
+import ./pairs {
+  arrive, expect_over, expect_records, expect_say, expect_to_finish, idle_moves, join_round,
+  last_ending, next_round, outline, round_ending, sent_away, step_closer, waiting, walk_to_end,
 }
-import ./scenes/researcher {
+import ./researcher {
   ask_lab, book, bookings_header, cancel, outcome_of, pair_columns, progress, send_as_lab, sign_in,
   tally, trial_row, turn_of,
 }
 
 with scenarios
 
-// ## Cancelling
+// ## The booking, its IDs and its codes
 
 test "cancelling frees a booking's IDs just once, and never its number or its codes" {
   with_server(() => {
@@ -107,6 +105,8 @@ test "a booking's row is quoted if a cell begins with ID, and reads the same" {
   })
 }
 
+// ## Its participants
+
 test "cancelling interrupts a running round for good, even while a participant is away" {
   with_server(() => {
     codes = book("p01 p02 3")
@@ -190,6 +190,8 @@ test "a pair that's cancelled in a round still counts, and cancelling it again s
     expect tally("REPORT").get(turn_of(2).0) == (1, 1)
   })
 }
+
+// ## Races and faults
 
 // Sends each line a moment after the last, and before the disk has saved any of them. Returns all
 // that each connection is then told.
@@ -278,145 +280,5 @@ test "whatever fails, a cancelling that was confirmed is kept, and a refused one
     if replies.all(reply => is_refused(reply, "down")) { expect not is_cancelled }
     expect send_as_lab("BOOK p01 p02 1") == taken
     if is_cancelled { expect_over(codes) } else { expect_to_finish(codes, 1) }
-  })
-}
-
-// ## Whole sessions
-
-type Happening =
-  | join
-  | fail_to_join
-  | next
-  | say
-  | arrive
-  | hang_up
-  | quit
-  | pause(minutes: Int)
-  | restart
-  | cancel
-
-// Those that end a booking are rare, so that most pairs get through some rounds.
-const happenings: List<Happening> = [
-  (Happening.join, 12),
-  (:fail_to_join, 6),
-  (:next, 10),
-  (:say, 6),
-  (:arrive, 10),
-  (:hang_up, 5),
-  (:quit, 1),
-  (:pause(3), 2),
-  (:pause(6), 1),
-  (:restart, 1),
-  (:cancel, 1),
-].flat_map(((happening, weight)) => List.filled(weight, happening))
-
-// Does this in the model, and returns what the person has to send the relay for it.
-fn act(edit lab: Lab, happening: Happening, person: Int, code: Str, step: Int) -> Text {
-  match (happening, lab.people[person].connection) {
-    (:join, _) => {
-      lab.join(person, "connection-{step}")
-      return "JOIN {code}"
-    }
-    (:fail_to_join, _) => if not lab.is_over(person / 2) {
-      lab.fail_to_join(person)
-      fail_to_join(code)
-    }
-    (:pause(minutes), _) => {
-      lab.wait(minutes)
-      wait(1m * minutes)
-    }
-    (:restart, _) => {
-      lab.shut_down()
-      start([])
-    }
-    (:cancel, _) => {
-      pair = person / 2
-      if lab.cancel(pair) {
-        expect cancel(pair + 1) == "{lab.pairs[pair].played},cancelled"
-      } else {
-        expect is_refused(send_as_lab("CANCEL {pair + 1}"), "over")
-      }
-    }
-    (_, none) => {}
-    (:hang_up, some(connection)) => {
-      lab.hang_up(person)
-      close(connection)
-      wait(50ms)
-    }
-    (:next, _) => {
-      lab.next(person)
-      return "NEXT"
-    }
-    (:say, _) => {
-      lab.say(person, "{step}")
-      return "SAY {step}"
-    }
-    (:quit, _) => {
-      lab.quit(person)
-      return "QUIT"
-    }
-    (:arrive, _) => if person % 2 == 1 and lab.pairs[person / 2].trial is some(trial) {
-      lab.end_round(person / 2, "arrived")
-      return route_of(trial + 1)
-    }
-  }
-
-  ""
-}
-
-fn expect_tables_to_match(lab: Lab) {
-  for i, pair in lab.pairs { expect progress(i + 1) == "{pair.played},{pair.status}" }
-
-  expect ask_lab("TRIALS").size == lab.trials.size
-  var turns = Map<Int, Text>()
-  for i, trial in lab.trials {
-    (row, pair) = (trial_row(i + 1), trial.pair)
-    expect row.cell("outcome") == trial.outcome
-    expect row.pick(pair_columns) == "{pair + 1},{trial.round},g{pair},w{pair},{trial.rejoins}"
-    turn = row.pick("condition,degrees")
-    expect turns.get_or_insert(pair, turn) == turn
-  }
-
-  expect tally("REPORT").count((_, counts) => counts.0 == 1) == turns.size
-}
-
-test "however participants come and go, they're told and recorded as the model says" (seed: u64) {
-  set_time_limit(120s)
-  with_server(() => {
-    var rng = random.new(seed), lab = Lab {}, codes = List<Text>(), paused = 0
-    for pair, rounds in [2, 4] {
-      lab.book(rounds)
-      booked = book("g{pair} w{pair} {rounds}")
-      codes += [booked.guide, booked.walker]
-    }
-
-    for step in 0..120 {
-      (happening, person) = (happenings[rng.below(happenings.size)], rng.below(codes.size))
-
-      // The model leaves out half an hour's silence, which has tests of its own.
-      if happening is :pause(minutes) { paused += minutes }
-      if paused >= 30 { break }
-
-      actor = if happening is :join {
-        some("connection-{step}")
-      } else {
-        lab.people[person].connection
-      }
-
-      lines = act(edit lab, happening, person, codes[person], step)
-      var listeners = Set.of(lab.sent.keys() + lab.people.filter_map(each => each.connection))
-      if actor is some(name) and lines != "" {
-        expect outline(send(name, lines)) == lab.sent.get(name)
-        listeners.swap_remove(name)
-      }
-
-      for name in listeners {
-        expect outline(receive(name, patience: 10ms)) == (lab.sent.get(name) else "")
-      }
-
-      lab.sent.clear()
-    }
-
-    expect_tables_to_match(lab)
   })
 }

@@ -39,6 +39,16 @@ test "the lab books pairs, and each participant only once" {
   })
 }
 
+test "the codes of 200 bookings are all different, and use every capital" {
+  with_server(() => {
+    codes = List
+      .filled_by(200, i => book("g{i} w{i} 1"))
+      .flat_map(pair => [copy pair.guide, copy pair.walker])
+    expect Set.of(codes).size == 400 and codes.all(code => code.size == 12)
+    expect Set.of(codes.join("").bytes) == Set.of("ABCDEFGHIJKLMNOPQRSTUVWXYZ".bytes)
+  })
+}
+
 test "a volunteer can neither book nor see the codes" {
   line = each("BOOK p01 p02 2", "BOOKINGS")
   with_server(() => {

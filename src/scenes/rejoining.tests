@@ -2,12 +2,12 @@
 import tasks
 import server/scenarios { close, power_loss, send_sigterm, set_disk_fault, start, wait }
 import ../plain_rounds { closed }
-import ./client { receive, send, with_server }
+import ./client { is_refused, receive, send, with_server }
 import ./pairs {
   arrive, briefing, expect_over, expect_records, expect_say, hang_up_both, join_round, last_ending,
   next_round, round_ending, step_closer, waiting, walk_to_end,
 }
-import ./researcher { ask_lab, book, outcome_of, pair_columns, progress, trial_row }
+import ./researcher { ask_lab, book, outcome_of, pair_columns, progress, send_as_lab, trial_row }
 
 with scenarios
 
@@ -177,6 +177,19 @@ test "QUIT or an hour's silence in a round abandons the booking at once" {
 
     expect receive("walker") == "END guide_left\n{closed}"
     expect progress(1) == "0,abandoned"
+  })
+}
+
+test "one who quits while their partner is away is the one who left" {
+  with_server(() => {
+    codes = book("p01 p02 2")
+    _ = join_round(codes, 1, "1 of 2")
+    close("walker")
+    wait(2m)
+    expect send("guide", "QUIT") == "BYE\n{closed}"
+    expect outcome_of(1) == "guide_left" and progress(1) == "0,abandoned"
+    expect_over(codes)
+    expect is_refused(send_as_lab("CANCEL 1"), "over")
   })
 }
 

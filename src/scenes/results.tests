@@ -24,6 +24,13 @@ test "results need the lab's token" {
   })
 }
 
+test "a researcher can quit" {
+  with_server(() => {
+    sign_in("lab")
+    expect send("lab", "QUIT") == "BYE\n{closed}"
+  })
+}
+
 test "each table names its columns" {
   with_server(() => {
     _ = pair_up()

@@ -35,6 +35,15 @@ test "other rows and columns are relayed, even if their translation would be ref
   })
 }
 
+test "a wording that isn't listed as unclear is relayed, even if it's misread" {
+  with_server(() => {
+    begin_trial_in("rotated_full", 90)
+    expect_heard_as("go down the column a bit", "go down the row 1 bit")
+    expect_heard_as("row 3 - 5", "column G - 5")
+    expect_heard_as("go N 2 then up", "go N 2 then up")
+  })
+}
+
 test "another hyphen doesn't turn two steps into a diagonal, or a diagonal into two steps" {
   with_server(() => {
     begin_trial_in("rotated_full", 90)
@@ -71,6 +80,7 @@ test "any other left or right is taken for a direction" {
     expect_heard_as("the small right turn", "the small left turn")
     expect_heard_as("That's left of C4", "That's right of G4")
     expect_heard_as("3 steps left", "3 steps right")
+    expect_heard_as("Right, now go north", "Left, now go north")
     expect_heard_as("Alright", "Alright")
   })
 }

@@ -159,6 +159,24 @@ test "a JOIN that fails slowly counts, whether the hang-up is read before or aft
   })
 }
 
+// The line is answered before the JOIN has failed, so this needs the JOIN noted before it's saved.
+test "a JOIN that crosses with the old connection's line counts, even if that then closes cleanly" {
+  with_server(() => {
+    codes = book("p01 p02 3")
+    _ = join_round(codes, 1, "1 of 3")
+    set_disk_fault(:slow(2s))
+    expect send("walker", "SAY hello", 10ms) == ""
+    expect send("spare", "JOIN {codes.walker}", 10ms) == ""
+    set_disk_fault(:error)
+    for name in ["walker", "spare"] { expect is_refused(receive(name, patience: 10s), "unsure") }
+
+    set_disk_fault(:ok)
+    close("walker")
+    wait(6m)
+    expect outcome_of(1) == "interrupted"
+  })
+}
+
 test "a JOIN that comes in time counts, even if its save fails only after the five minutes" {
   with_server(() => {
     codes = book("p01 p02 3")

@@ -9,7 +9,7 @@ import server/auth_throttle
 import server/config
 import server/listener
 import server/saved_state
-import ./attempts { AttemptLog, Attempts }
+import ./failed_joins { FailedJoins, JoinLog }
 import ./lab
 import ./privacy
 import ./state { database }
@@ -46,7 +46,7 @@ fn main() {
   options = cli.read<Options>("relay")
   tokens = config.tokens_from_env("LAB_TOKENS")
   with saved_state.Store = database.open_in(options.data.path(), saved_state.Options {}),
-      Attempts = AttemptLog() {
+      JoinLog = FailedJoins() {
     volunteer.clear_seats()
     database.upkeep().run(() => serve(options.listen, tokens, options.booked_only))
   }

@@ -224,54 +224,46 @@ pub fn State.next_deadline(self) -> Moment? {
   (try @seats.all_by(it => it.held_until).limit(1).values().first()).held_until
 }
 
-// When each caller's code was first used again, of all the JOINs that had come by `as_of`. One that
-// was saved took their seat, so if that's still held, the relay has failed them.
-pub data Joins { tried_at: Map<CallerId, Moment>, as_of: Moment }
-
-// Gives up the seats whose time had run out by `joins.as_of`, since a JOIN may have come after
-// that. The earliest goes first, so that if both partners are away, theirs is the absence that ends
-// the round.
-pub fn State.end_absences(edit self, joins: Joins, now: Moment) {
+// Gives up the seats whose time had run out by `as_of`. That's when `failed` was read, and a JOIN
+// may have come since. The earliest goes first, so that if both partners are away, theirs is the
+// absence that ends the round.
+pub fn State.end_absences(edit self, failed: FailedJoins, as_of: Moment, now: Moment) {
   claim @has_counts_of(old self)
   claim if (old self).keeps_bookings() { @keeps_bookings() }
 
   // **Time to return.** A trial goes on unless one of its own seats has run out of time.
   claim every number: Int {
-    if (old self).is_in_time(number, joins.as_of) {
-      @trials.row(number) == (old @trials).row(number)
-    }
+    if (old self).is_in_time(number, as_of) { @trials.row(number) == (old @trials).row(number) }
   }
 
   // **Failed returns.** Nobody who tried to come back in time is recorded as leaving.
-  claim @blames_no_returner(old self, joins)
+  claim @blames_no_returner(old self, failed)
 
-  for (caller, seat) in @seats.all_by(it => it.held_until).through(joins.as_of).to_list() {
+  for (caller, seat) in @seats.all_by(it => it.held_until).through(as_of).to_list() {
     invariant every number: Int {
-      if (old self).is_in_time(number, joins.as_of) {
-        @trials.row(number) == (old @trials).row(number)
-      }
+      if (old self).is_in_time(number, as_of) { @trials.row(number) == (old @trials).row(number) }
     }
 
-    invariant @blames_no_returner(old self, joins)
+    invariant @blames_no_returner(old self, failed)
 
     deadline = seat.held_until else panic("the index has only seats that are held")
     prove (old @seats).row(caller) == seat
-    prove deadline <= joins.as_of
-    has_tried = joins.tried_at.get(caller) is some(at) and at < deadline
+    prove deadline <= as_of
+    is_excused = failed.excuses(caller, deadline)
     @seats.remove(caller)
-    @stop_trial(seat.trial, if has_tried { :interrupted } else { seat.role.leaving() }, now)
+    @stop_trial(seat.trial, if is_excused { :interrupted } else { seat.role.leaving() }, now)
   }
 }
 
-spec fn State.blames_no_returner(self, before: State, joins: Joins) -> Bool {
+spec fn State.blames_no_returner(self, before: State, failed: FailedJoins) -> Bool {
   every caller: CallerId {
     if before.keeps_bookings()
         and before.seats.row(caller) is some(seat)
         and before.is_running(seat)
         and seat.booking is not none
         and seat.held_until is some(deadline)
-        and joins.tried_at.get(caller) is some(at)
-        and at < deadline {
+        and failed.attempts.get(caller) is some(attempt)
+        and attempt.at < deadline {
       @trials.row(seat.trial)?.ending?.outcome != seat.role.leaving()
     }
   }

@@ -8,6 +8,7 @@ import server/store
 import ./booking { Booking, played_after }
 import ./clarity
 import ./condition { Condition }
+import ./failed_joins { FailedJoins }
 import ./grid { Move, Pose }
 import ./rejection { Rejection }
 import ./routes

@@ -5,11 +5,11 @@ import tasks
 import uuid
 import server/listener
 import server/rules
-import ./attempts { Attempts }
+import ./failed_joins { JoinLog }
 import ./feed { Feed }
 import ./protocol { max_line_size }
 import ./rejection { Rejection }
-import ./state { CallerId, Departure, Joins, Seat, database }
+import ./state { CallerId, Departure, Seat, database }
 
 // Silence counts from a caller's last line, so the first of these has to be well under the second,
 // or a guide who had waited long could be dropped just as their trial began.
@@ -42,31 +42,33 @@ pub fn take_part(edit connection: listener.Connection, code: Text?) {
 fn new_seed() -> u64 { Random.bytes(8).load_le64(0) }
 
 fn join(id: CallerId, code: Text?) -> Seat {
-  (seed, now) = (new_seed(), Clock.now())
-
-  // This is noted first, since the time to come back may run out before the save has failed.
-  note_attempt(code, now)
-  joins = Attempts.so_far(now)
-  database.change(rules.no_caller(), (state, tx) => {
-    given = code else return state.join(id, seed, tx.now)
-    state.end_absences(joins, tx.now)
-    trial_count = state.trials.size()
-    seat = state.join_booking(id, given, seed, tx.now)
-
-    // A full relay begins no round, but mustn't keep a participant out until they count as leaving.
-    if state.trials.size() == trial_count { tx.allow_when_full() }
-    seat
-  }) catch error.Error(failure) {
-    note_attempt(code, now)  // They may have hung up their earlier connection meanwhile.
+  {
+    if code is some(given) { join_booking(id, given) } else { join_as_walk_in(id) }
+  } catch error.Error(failure) {
     fail rejection.of_store_failure(failure)
   }
 }
 
-// The earlier connection may seem to be open, since a lost network takes minutes to notice.
-fn note_attempt(code: Text?, at: Moment) {
-  if code is some(given) and database.state().last_caller(given) is some(earlier) {
-    Attempts.note(earlier, at)
-  }
+fn join_as_walk_in(id: CallerId) -> Seat {
+  seed = new_seed()
+  database.change(rules.no_caller(), (state, tx) => state.join(id, seed, tx.now))
+}
+
+fn join_booking(id: CallerId, code: Str) -> Seat {
+  seed = new_seed()
+  failed_joins.while_saving(code, came_at => {
+    failed = JoinLog.so_far()
+    database.change(rules.no_caller(), (state, tx) => {
+      state.end_absences(failed, as_of: came_at, now: tx.now)
+      trial_count = state.trials.size()
+      seat = state.join_booking(id, code, seed, tx.now)
+
+      // A full relay begins no round, but mustn't keep a participant out until they count as
+      // leaving.
+      if state.trials.size() == trial_count { tx.allow_when_full() }
+      seat
+    })
+  })
 }
 
 // The partner's last line may still be on its way to disk, and could be the step that arrives. So
@@ -98,10 +100,6 @@ fn follow_trial(edit connection: listener.Connection, edit shown: Feed) {
 
   // The silence that a round ends with isn't held against the wait for the next.
   var last_line_at = Clock.monotonic(), excused = 0s
-
-  // A line or a clean close shows that they weren't away when a JOIN failed to replace them. But if
-  // that JOIN came while a line was being answered, what's read next may have been sent before it.
-  var may_have_been_away = false
   loop {
     last_trial = shown.last_trial
     catch_up(edit connection, edit shown)
@@ -116,7 +114,7 @@ fn follow_trial(edit connection: listener.Connection, edit shown: Feed) {
     // A typing mistake mustn't cost the lab a trial, so a refusal leaves the connection open.
     reply = {
       line = read_line_or_news(edit connection, shown) else continue
-      if not may_have_been_away { Attempts.forget(shown.caller) }
+      JoinLog.heard_from(shown.caller)
       respond(shown, line)
     } catch e {
       match e {
@@ -124,7 +122,7 @@ fn follow_trial(edit connection: listener.Connection, edit shown: Feed) {
         Rejection(reason) => reason.reply()
         error.Error(failure) => rejection.of_store_failure(failure).reply()
         listener.EndReason(reason) => {
-          if reason is :closed and not may_have_been_away { Attempts.forget(shown.caller) }
+          if reason is :closed { JoinLog.heard_from(shown.caller) }
           fail reason
         }
       }
@@ -132,7 +130,7 @@ fn follow_trial(edit connection: listener.Connection, edit shown: Feed) {
 
     last_line_at = Clock.monotonic()
     excused = 0s
-    may_have_been_away = Attempts.has(shown.caller)
+    JoinLog.answered(shown.caller)
     connection.send(reply else break)
   }
 
@@ -201,26 +199,24 @@ pub fn clear_seats() {
 // Ends each round that a participant has been away from for too long, until it's canceled.
 pub fn watch_absences() {
   loop {
-    joins = Attempts.so_far(Clock.now())
-    for caller, _ in joins.tried_at {
-      if database.state().seat_of(caller) is none { Attempts.forget(caller) }
-    }
+    JoinLog.forget_unseated(database.state())
 
     // It looks at least this often, which covers a new absence, a failed save and a changed clock.
     var pause = 1s
     if database.state().next_deadline() is some(deadline) {
-      time_left = deadline - joins.as_of
-      if time_left > 0s { pause = min(pause, time_left) } else { end_absences(joins) }
+      time_left = deadline - Clock.now()
+      if time_left > 0s { pause = min(pause, time_left) } else { end_absences() }
     }
 
     if tasks.sleep(pause) is not :woke { return }
   }
 }
 
-fn end_absences(joins: Joins) {
+fn end_absences() {
+  (as_of, failed) = (Clock.now(), JoinLog.so_far())
   database.change(rules.no_caller(), (state, tx) => {
     tx.allow_when_full()
-    state.end_absences(joins, tx.now)
+    state.end_absences(failed, as_of, tx.now)
   }) catch e {
     Log.line("can't save that a participant stayed away: {e}")
   }

@@ -9,12 +9,8 @@ import ./failed_joins { JoinLog }
 import ./feed { Feed }
 import ./protocol { max_line_size }
 import ./rejection { Rejection }
+import ./silence { Silence }
 import ./state { CallerId, Departure, Seat, database }
-
-// Silence counts from a caller's last line, so the first of these has to be well under the second,
-// or a guide who had waited long could be dropped just as their trial began.
-const max_silence_waiting = 30m
-const max_silence_in_trial = 1h
 
 // However the connection ends, even in a panic, dropping this gives up the caller's seat. That's
 // put down to the relay, unless the volunteer has already been seen to leave or hang up.
@@ -95,46 +91,55 @@ fn catch_up(edit connection: listener.Connection, edit shown: Feed) {
   }
 }
 
+// What comes of waiting for a volunteer's next line.
+type Turn =
+  | news  // There may be something to tell them first.
+  | reply(Text)
+  | quit
+
 fn follow_trial(edit connection: listener.Connection, edit shown: Feed) {
   if shown.seat.is_waiting() { connection.send("WAIT for a partner\n") }
-
-  // The silence that a round ends with isn't held against the wait for the next.
-  var last_line_at = Clock.monotonic(), excused = 0s
+  var quiet = Silence()
   loop {
     last_trial = shown.last_trial
     catch_up(edit connection, edit shown)
     if shown.is_over { return }
-    if shown.last_trial != last_trial { excused = Clock.monotonic() - last_line_at }
-    connection.idle_timeout = if shown.is_briefed {
-      max_silence_in_trial
-    } else {
-      max_silence_waiting + excused
-    }
+    if shown.last_trial != last_trial { quiet.end_round() }
+    connection.idle_timeout = quiet.limit(is_in_trial: shown.is_briefed)
 
-    // A typing mistake mustn't cost the lab a trial, so a refusal leaves the connection open.
-    reply = {
-      line = read_line_or_news(edit connection, shown) else continue
-      JoinLog.heard_from(shown.caller)
-      respond(shown, line)
-    } catch e {
-      match e {
-        Rejection(:replaced) => continue  // The feed says so, and closes the connection.
-        Rejection(reason) => reason.reply()
-        error.Error(failure) => rejection.of_store_failure(failure).reply()
-        listener.EndReason(reason) => {
-          if reason is :closed { JoinLog.heard_from(shown.caller) }
-          fail reason
-        }
+    match next_turn(edit connection, shown) {
+      :news => {}
+      :reply(text) => {
+        quiet = Silence()
+        JoinLog.answered(shown.caller)
+        connection.send(text)
+      }
+      :quit => return say_goodbye(edit connection)
+    }
+  }
+}
+
+// A typing mistake mustn't cost the lab a trial, so a refusal leaves the connection open.
+fn next_turn(edit connection: listener.Connection, shown: Feed) -> Turn {
+  {
+    line = read_line_or_news(edit connection, shown) else return :news
+    JoinLog.heard_from(shown.caller)
+    respond(shown, line)
+  } catch e {
+    match e {
+      Rejection(:replaced) => :news  // The feed says so, and closes the connection.
+      Rejection(reason) => :reply(reason.reply())
+      error.Error(failure) => :reply(rejection.of_store_failure(failure).reply())
+      listener.EndReason(reason) => {
+        if reason is :closed { JoinLog.heard_from(shown.caller) }
+        fail reason
       }
     }
-
-    last_line_at = Clock.monotonic()
-    excused = 0s
-    JoinLog.answered(shown.caller)
-    connection.send(reply else break)
   }
+}
 
-  // QUIT counts even if its writer has already hung up.
+// QUIT counts even if its writer has already hung up.
+fn say_goodbye(edit connection: listener.Connection) {
   connection.send("BYE\n") catch reason {
     if reason is not :closed | :aborted or tasks.is_canceled() { fail reason }
   }
@@ -153,8 +158,7 @@ fn read_line_or_news(edit connection: listener.Connection, shown: Feed) -> List<
   }
 }
 
-// Returns none if the volunteer has asked to leave.
-fn respond(shown: Feed, line: [u8]) -> Text? {
+fn respond(shown: Feed, line: [u8]) -> Turn {
   (caller, seat) = (shown.caller, shown.seat)
   match protocol.parse_command(line) {
     :say(message) => {
@@ -163,7 +167,7 @@ fn respond(shown: Feed, line: [u8]) -> Text? {
         state.say(seat, message, tx.now)
       })
 
-      "OK\n"
+      :reply("OK\n")
     }
     :go(move) => {
       reached = database.change(rules.no_caller(), (state, tx) => {
@@ -171,10 +175,10 @@ fn respond(shown: Feed, line: [u8]) -> Text? {
         state.go(seat, move, tx.now)
       })
 
-      pose = reached else return "BLOCKED\n"
-      "AT {pose.square.name()} facing {pose.facing.name}\n"
+      pose = reached else return :reply("BLOCKED\n")
+      :reply("AT {pose.square.name()} facing {pose.facing.name}\n")
     }
-    :map => feed.map_of(database.state().trial_of(seat), seat.role)
+    :map => :reply(feed.map_of(database.state().trial_of(seat), seat.role))
     :next => {
       if seat.booking is none or not seat.is_waiting() { fail Rejection.unknown }
       seed = new_seed()
@@ -182,9 +186,9 @@ fn respond(shown: Feed, line: [u8]) -> Text? {
         rules.no_caller(),
         (state, tx) => state.get_ready(caller, shown.last_trial, seed, tx.now),
       )
-      "OK\n"
+      :reply("OK\n")
     }
-    :quit => none
+    :quit => :quit
   }
 }
 

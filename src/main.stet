@@ -10,12 +10,12 @@ import server/config
 import server/listener
 import server/saved_state
 import ./failed_joins { FailedJoins, JoinLog }
+import ./heard_routes
 import ./lab
 import ./privacy
 import ./state { database }
 import ./talk
 import ./volunteer
-import ./wording
 
 // **Results.** A query is answered only on a connection that has given one of the lab's tokens.
 claim before lab.answer(_, _, _) inside talk.handle_connection {

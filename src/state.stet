@@ -1,5 +1,5 @@
 // The experiment's saved records, and the rules that every change to them has to follow.
-part rounds, sessions
+part state/booking_rules, state/rounds
 
 import random
 import uuid

@@ -33,7 +33,7 @@ const max_rounds = 20
 
 pub type RoundNumber = Int where 1 <= it <= max_rounds
 
-// Where a trial stands in a booked pair's session. Round 1 may be repeated, so its number doesn't
+// Where a trial stands in its pair's booking. Round 1 may be repeated, so its number doesn't
 // say whether the trial is the pair's first.
 pub data Round { booking: Int, number: RoundNumber, last: RoundNumber, is_first_trial: Bool }
 

@@ -1,5 +1,5 @@
 // The experiment's saved records, and the rules that every change to them has to follow.
-part state/booking_rules, state/rounds
+part state/balance, state/booking_rules, state/rounds, state/transcript_rules
 
 import random
 import uuid
@@ -129,99 +129,6 @@ pub State is saved_state.Stored {
   }
 }
 
-// ## Records
-
-spec fn State.follows_from(self, before: State) -> Bool {
-  every number: Int {
-    @trial_follows_from(before, number) and every at: Int {
-      if @entries.row((number, at)) != before.entries.row((number, at)) {
-        @trials.row(number) is some(trial)
-          and before.trials.row(number) is some(was)
-          and at == trial.length() == was.length() + 1
-      }
-    }
-  }
-}
-
-// A trial begins with nothing counted, and is never removed or set up again. After that, a change
-// either leaves its score and its walker alone, or counts its transcript's new last line.
-spec fn State.trial_follows_from(self, before: State, number: Int) -> Bool {
-  trial = @trials.row(number) else return before.trials.row(number) is none
-  was = before.trials.row(number)
-    else return trial.score == Score(town.route_length) and trial.walker == trial.town.start
-  if not trial.has_setup_of(was) { return false }
-  if trial.score == was.score { return trial.walker == was.walker }
-  entry = @last_entry(number) else return false
-  if entry.action is :bumped(move) and not meets_wall(was, move) { return false }
-  was.score.after(entry.action.event()) == trial.score
-    and trial.walker_on_own_map()
-      == if entry.action is :stepped(_, reached, _) { reached } else { was.walker_on_own_map() }
-}
-
-// **Fair bumps.** A walker is charged one only for trying a single step, with no street that way.
-spec fn meets_wall(trial: Trial, move: Move) -> Bool {
-  from = trial.walker_on_own_map()
-  routes.step_on_map(trial.town.streets, trial.view_of(:walker), from, move) is none
-    and from.is_one_step(move)
-}
-
-spec fn Action.event(self) -> Event {
-  match self {
-    :said(_, _, _) => :message
-    :stepped(_, _, distance) => :step(distance)
-    :bumped(_) => :bump
-  }
-}
-
-// ## Balance
-
-// An index counts no further than this, which is far more trials than fit in memory.
-const max_count = 1 << 50
-
-fn State.pair_counts(self) -> condition.Counts {
-  claim every each: Condition { result[Int(each)] == min(@pairs_in(each).size(), max_count) }
-
-  Condition.all.map(each => @pair_count(each))
-}
-
-fn State.pair_count(self, condition: Condition) -> Int {
-  claim result == min(@pairs_in(condition).size(), max_count)
-
-  @trials.count_by(it => it.pairs, Int(condition))
-}
-
-// These are picked by each trial's own condition, so that the proof doesn't trust the index.
-spec fn State.pairs_in(self, condition: Condition) -> SpecMap<Int, Trial> {
-  @trials.contents().filter((_, trial) => trial.is_pairs_first() and trial.condition == condition)
-}
-
-spec fn State.is_balanced(self) -> Bool {
-  every first: Condition {
-    every second: Condition { @pairs_in(first).size() - @pairs_in(second).size() <= 1 }
-  }
-}
-
-spec fn State.has_counts_of(self, other: State) -> Bool {
-  every each: Condition { @pairs_in(each).size() == other.pairs_in(each).size() }
-}
-
-pub proof fn begins_balanced() { claim State {}.is_balanced() }
-
-spec fn State.has_pair_at(self, number: Int, condition: Condition) -> Bool {
-  @trials.row(number) is some(trial) and trial.is_pairs_first() and trial.condition == condition
-}
-
-// Changing one trial moves only that trial from one count to another.
-proof fn counts_follow(before: State, after: State, number: Int) {
-  require after.trials.differs_only_at(before.trials, number)
-  claim every each: Condition {
-    after.pairs_in(each).size() - Int(after.has_pair_at(number, each))
-      == before.pairs_in(each).size() - Int(before.has_pair_at(number, each))
-  } by {
-    prove after.pairs_in(each).without(number) == before.pairs_in(each).without(number)
-  }
-}
-
 // ## Seats
 
 // The first of each two walk-ins waits as the guide, and the second begins the trial as its walker.
@@ -331,11 +238,6 @@ pub fn State.trial_of(self, seat: Seat) -> Trial {
 
 spec fn State.is_running(self, seat: Seat) -> Bool {
   @trials.row(seat.trial) is some(trial) and trial.is_running()
-}
-
-// The last line of this trial's transcript.
-spec fn State.last_entry(self, number: Int) -> Entry? {
-  @entries.row((number, (try @trials.row(number)).length()))
 }
 
 pub fn State.say(edit self, seat: Seat, message: Str, now: Moment) {

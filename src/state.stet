@@ -1,5 +1,10 @@
 // The experiment's saved records, and the rules that every change to them has to follow.
-part state/actions, state/balance, state/booking_rules, state/rounds, state/transcript_rules
+part state/actions
+part state/balance
+part state/booking_rules
+part state/departures
+part state/rounds
+part state/transcript_rules
 part state/trials
 
 import random
@@ -147,60 +152,3 @@ pub fn State.join(edit self, caller: CallerId, seed: u64, now: Moment) -> Seat {
 }
 
 pub fn State.seat_of(self, caller: CallerId) -> Seat? { @seats.get(caller) }
-
-pub type Departure =
-  | left     // They quit, or were silent for too long.
-  | hung_up  // Their connection closed or broke.
-  | cut_off  // The relay ended their connection for a fault of its own.
-
-// Gives up the caller's seat if they still have one, which ends their trial if it has begun. But
-// a booked participant who hangs up in a round has their seat held for them.
-pub fn State.leave(edit self, caller: CallerId, departure: Departure, now: Moment) {
-  claim if (old self).keeps_bookings() { @keeps_bookings() }
-  claim @has_counts_of(old self)
-
-  // **Blame.** This ends the caller's own trial and no other, and names them only if they left.
-  claim if (old @seats).row(caller) is some(seat)
-      and seat.held_until is none
-      and (departure is not :hung_up or seat.booking is none) {
-    @trials.differs_only_at(old @trials, seat.trial)
-      and if (old self).is_running(seat) {
-        @trials.row(seat.trial)?.ending is some(ending) and match ending.outcome {
-          :guide_left => departure is not :cut_off and seat.role is :guide
-          :walker_left => departure is not :cut_off and seat.role is :walker
-          :interrupted => departure is :cut_off
-          :arrived | :exhausted => false
-        }
-      }
-  } else {
-    identical(@trials, old @trials)
-  }
-
-  seat = @seats.get(caller) else return
-  if seat.held_until is not none { return }
-  if departure is :hung_up and seat.booking is not none and @has_running_trial(seat.trial) {
-    @seats.put(caller, Seat { ..seat, held_until: now + max_absence })
-    return
-  }
-
-  @seats.remove(caller)
-  outcome: Outcome = if departure is :cut_off { :interrupted } else { seat.role.leaving() }
-  @stop_trial(seat.trial, outcome, now)
-}
-
-// Ends every trial, and sends away those who are waiting. The others keep their seats, by which
-// they find what they have yet to be told.
-pub fn State.interrupt(edit self, now: Moment) {
-  claim if (old self).keeps_bookings() { @keeps_bookings() }
-  claim @has_counts_of(old self)
-
-  for caller in @seats.all_by(it => it.waiting).keys() { @seats.remove(caller) }
-
-  for number in @trials.all_by(it => it.running).keys() { @stop_trial(number, :interrupted, now) }
-}
-
-// No connection outlives the relay, so a restart frees every seat too.
-pub fn State.restart(edit self, now: Moment) {
-  @interrupt(now)
-  @seats.clear()
-}

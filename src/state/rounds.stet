@@ -214,67 +214,3 @@ fn State.ready_caller(self, booking: Int, role: Role) -> CallerId? {
   caller = try @booking(booking).caller(role)
   if @seats.get(caller) == Seat { trial: no_trial, role, booking } { caller } else { none }
 }
-
-// ## Absences
-
-const max_absence = 5m
-
-// When the first of the seats that are being held has to be given up.
-pub fn State.next_deadline(self) -> Moment? {
-  (try @seats.all_by(it => it.held_until).limit(1).values().first()).held_until
-}
-
-// Gives up the seats whose time had run out by `as_of`. That's when `failed` was read, and a JOIN
-// may have come since. The earliest goes first, so that if both partners are away, theirs is the
-// absence that ends the round.
-pub fn State.end_absences(edit self, failed: FailedJoins, as_of: Moment, now: Moment) {
-  claim @has_counts_of(old self)
-  claim if (old self).keeps_bookings() { @keeps_bookings() }
-
-  // **Time to return.** A trial goes on unless one of its own seats has run out of time.
-  claim every number: Int {
-    if (old self).is_in_time(number, as_of) { @trials.row(number) == (old @trials).row(number) }
-  }
-
-  // **Failed returns.** Nobody who tried to come back in time is recorded as leaving.
-  claim @blames_no_returner(old self, failed)
-
-  for (caller, seat) in @seats.all_by(it => it.held_until).through(as_of).to_list() {
-    invariant every number: Int {
-      if (old self).is_in_time(number, as_of) { @trials.row(number) == (old @trials).row(number) }
-    }
-
-    invariant @blames_no_returner(old self, failed)
-
-    deadline = seat.held_until else panic("the index has only seats that are held")
-    prove (old @seats).row(caller) == seat
-    prove deadline <= as_of
-    is_excused = failed.excuses(caller, deadline)
-    @seats.remove(caller)
-    @stop_trial(seat.trial, if is_excused { :interrupted } else { seat.role.leaving() }, now)
-  }
-}
-
-spec fn State.blames_no_returner(self, before: State, failed: FailedJoins) -> Bool {
-  every caller: CallerId {
-    if before.keeps_bookings()
-        and before.seats.row(caller) is some(seat)
-        and before.is_running(seat)
-        and seat.booking is not none
-        and seat.held_until is some(deadline)
-        and failed.attempts.get(caller) is some(attempt)
-        and attempt.at < deadline {
-      @trials.row(seat.trial)?.ending?.outcome != seat.role.leaving()
-    }
-  }
-}
-
-spec fn State.is_in_time(self, trial: Int, now: Moment) -> Bool {
-  every caller: CallerId {
-    if @seats.row(caller) is some(seat)
-        and seat.trial == trial
-        and seat.held_until is some(deadline) {
-      now < deadline
-    }
-  }
-}

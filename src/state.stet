@@ -1,11 +1,7 @@
-// The experiment's saved records, and the rules that every change to them has to follow.
-part state/actions
-part state/balance
-part state/booking_rules
-part state/departures
-part state/rounds
-part state/transcript_rules
-part state/trials
+// The experiment's saved records, and the rules that every change to them has to follow. The
+// changes themselves are in the parts on the first line, and what the rules need on the second.
+part state/actions, state/bookings, state/departures, state/rounds, state/seats, state/trials
+part state/balance, state/booking_rules, state/transcript_rules
 
 import random
 import uuid
@@ -75,6 +71,23 @@ pub TrialIndexes is store.Indexes<Int, Trial> {
   }
 }
 
+// Both keys are in capitals, so that neither depends on case.
+pub data BookingIndexes { id: store.Index<Text>, code: store.Index<Text> }
+
+pub BookingIndexes is store.Indexes<Int, Booking> {
+  fn add_keys(edit self, _number: Int, booking: Booking) {
+    // Cancelling before any trial frees the IDs, but not the codes. The IDs aren't unique keys,
+    // since older records may have one in two bookings.
+    if not booking.is_cancelled or booking.latest_trial is not none {
+      @id.add(booking.guide.id.upper_ascii())
+      @id.add(booking.walker.id.upper_ascii())
+    }
+
+    @code.add_unique(booking.guide.code)
+    @code.add_unique(booking.walker.code)
+  }
+}
+
 pub type State {
   seats: store.Table<CallerId, Seat, store.InMemory, SeatIndexes> = store.Table(),
   pub readonly trials: store.Table<Int, Trial, store.InMemory, TrialIndexes> = store.Table(),
@@ -131,24 +144,3 @@ pub State is saved_state.Stored {
     }
   }
 }
-
-// ## Seats
-
-// The first of each two walk-ins waits as the guide, and the second begins the trial as its walker.
-pub fn State.join(edit self, caller: CallerId, seed: u64, now: Moment) -> Seat {
-  claim if (old self).keeps_bookings() { @keeps_bookings() }
-  claim if (old self).is_balanced() { @is_balanced() }
-
-  var seat = Seat { trial: no_trial, role: :guide }
-  if @seats.all_with_key(it => it.waiting, walk_ins).keys().first() is some(guide) {
-    number = @trials.size() + 1
-    @begin_first_trial(number, none, seed, now)
-    @seats.put(guide, Seat { trial: number, role: :guide })
-    seat = Seat { trial: number, role: :walker }
-  }
-
-  @seats.insert(caller, seat)
-  seat
-}
-
-pub fn State.seat_of(self, caller: CallerId) -> Seat? { @seats.get(caller) }

@@ -1,150 +1,5 @@
-// The saved bookings, and how their participants are seated for each round.
+// Begins a booked pair's next round, once both are ready.
 part of state
-
-// Both keys are in capitals, so that neither depends on case.
-pub data BookingIndexes { id: store.Index<Text>, code: store.Index<Text> }
-
-pub BookingIndexes is store.Indexes<Int, Booking> {
-  fn add_keys(edit self, _number: Int, booking: Booking) {
-    // Cancelling before any trial frees the IDs, but not the codes. The IDs aren't unique keys,
-    // since older records may have one in two bookings.
-    if not booking.is_cancelled or booking.latest_trial is not none {
-      @id.add(booking.guide.id.upper_ascii())
-      @id.add(booking.walker.id.upper_ascii())
-    }
-
-    @code.add_unique(booking.guide.code)
-    @code.add_unique(booking.walker.code)
-  }
-}
-
-// Returns the booking's number, which counts from 1.
-pub fn State.book(edit self, take booking: Booking) -> Int {
-  require booking.latest_trial is none
-
-  (guide, walker) = (booking.guide.id.upper_ascii(), booking.walker.id.upper_ascii())
-  if guide == walker or [guide, walker].any(id => @bookings.count_by(it => it.id, id) > 0) {
-    fail Rejection.taken
-  }
-
-  number = @bookings.size() + 1
-  @bookings.insert(number, booking)
-  number
-}
-
-// The pair keep their seats, by which they find what they have yet to be told.
-pub fn State.cancel(edit self, number: Int, now: Moment) {
-  claim if (old self).keeps_bookings() { @keeps_bookings() }
-  claim @has_counts_of(old self)
-
-  // **Cancelling.** Any booking that isn't over can be cancelled. A refusal changes nothing, and
-  // nor does cancelling again.
-  claim if (old @bookings).row(number) is some(was) {
-    if was.status_after((old self).latest_trial(was)) is :finished | :abandoned {
-      fails :over
-    } else {
-      succeeds and @is_cancelled(number)
-    }
-  } else {
-    fails :missing
-  }
-
-  claim if fails or (old self).is_cancelled(number) { identical(self, old self) }
-
-  // **Bystanders.** This changes no other booking, no seat and no transcript, and no trial but its
-  // own running one, which it only interrupts.
-  claim @bookings.differs_only_at(old @bookings, number)
-  claim identical(@seats, old @seats) and identical(@entries, old @entries)
-  claim every each: Int {
-    if (old self).keeps_bookings() and @trials.row(each) != (old @trials).row(each) {
-      (old @trials).row(each) is some(was)
-        and was.is_running()
-        and was.round?.booking == number
-        and @trials.row(each) is some(row)
-        and row.ending?.outcome == :interrupted
-        and row.score == was.score
-    }
-  }
-
-  booking = @bookings.get(number) else fail Rejection.missing
-  match booking.status_after(@latest_trial(booking)) {
-    :booked | :begun => {
-      if booking.latest_trial is some(trial) { @stop_trial(trial, :interrupted, now) }
-      _ = @bookings.update(number, row => row.cancel())
-    }
-    :cancelled => {}
-    :finished | :abandoned => fail Rejection.over
-  }
-}
-
-pub fn State.booking(self, number: Int) -> Booking {
-  @bookings.get(number) else panic("bookings are numbered without gaps, and never removed")
-}
-
-pub fn State.latest_trial(self, booking: Booking) -> Trial? {
-  @trials.get(try booking.latest_trial) else panic("a trial is never removed")
-}
-
-// Seats the participant who has this code, which is given in capitals. The caller takes the place
-// of any connection that they had before.
-pub fn State.join_booking(edit self, caller: CallerId, code: Str, seed: u64, now: Moment) -> Seat {
-  claim if (old self).keeps_bookings() { @keeps_bookings() }
-  claim if (old self).is_balanced() { @is_balanced() }
-
-  // **Codes.** A code gives a seat only in its own booking and role, and none once that's
-  // cancelled.
-  claim if succeeds {
-    @seats.row(caller) == result
-      and result.booking is some(booked)
-      and (old @bookings).row(booked) is some(row)
-      and not row.is_cancelled
-      and code == if result.role is :guide { row.guide.code } else { row.walker.code }
-  }
-
-  // **Rejoining.** This changes no transcript, and nothing of a trial but its count of rejoins.
-  claim identical(@entries, old @entries)
-  claim every each: Int {
-    if (old @trials).row(each) is some(was) {
-      @trials.row(each) is some(row)
-        and row.has_setup_of(was)
-        and row.score == was.score
-        and row.walker == was.walker
-        and row.ending == was.ending
-    }
-  }
-
-  (number, booking) = @bookings.find(it => it.code, code) else fail Rejection.code
-  if booking.status_after(@latest_trial(booking)) is not :booked | :begun { fail Rejection.over }
-
-  role = booking.role_of(code)
-  if booking.caller(role) is some(earlier) { @seats.remove(earlier) }
-  _ = @bookings.update(number, row => row.set_caller(role, caller))
-  if booking.latest_trial is some(trial) and @has_running_trial(trial) {
-    _ = @trials.update(trial, row => row.count_rejoin())
-    proof counts_follow(old self, self, trial)
-    @seats.insert(caller, Seat { trial, role, booking: number })
-  } else {
-    @seats.insert(caller, Seat { trial: no_trial, role, booking: number })
-    @begin_round_if_ready(number, seed, now)
-  }
-
-  @seats.get(caller) else panic("the caller has just been seated")
-}
-
-// The last connection that joined with this code, which is given in capitals.
-pub fn State.last_caller(self, code: Str) -> CallerId? {
-  (_, booking) = try @bookings.find(it => it.code, code)
-  booking.caller(booking.role_of(code))
-}
-
-// True if the code that gave the caller this seat has since been used on another connection.
-pub fn State.has_replaced(self, caller: CallerId, seat: Seat) -> Bool {
-  seat.booking is some(number) and @booking(number).caller(seat.role) != caller
-}
-
-pub fn State.has_cancelled(self, seat: Seat) -> Bool {
-  seat.booking is some(number) and @booking(number).is_cancelled
-}
 
 // Makes a participant ready for the round after the trial that they last saw. If they have already
 // moved on from that one, this does nothing.

@@ -18,7 +18,7 @@ import ./talk
 import ./volunteer
 
 // **Results.** A query is answered only on a connection that has given one of the lab's tokens.
-claim before lab.answer(_, _, _) inside talk.handle_connection {
+claim before lab.answer(_, _) inside talk.handle_connection {
   auth_throttle.verify_token_text returned :valid(_)
 }
 

@@ -2,7 +2,7 @@
 // It's given only what was sent, so its answer can't depend on a condition or a map.
 import unicode
 import ./grid
-import ./translation { is_one_of, punctuated_words }
+import ./phrases { is_one_of, punctuated_words }
 import ./vocabulary
 
 // After one of these, "row 2" may be the middle of "this row 2 steps". Of the columns, only A and I
@@ -15,13 +15,13 @@ const agreeing_words: List<Text> = ["that", "that's", "thats", "all", "you're"]
 pub fn is_unclear(message: Str) -> Bool {
   // **Plain directions.** Only a row, a column or the word "right" can make a message unclear.
   claim if result {
-    translation.phrases(message)
+    phrases.cut(message)
       .any(phrase => vocabulary.parse(phrase) is some(:row(_) | :column(_) | :side(:right, "")))
   }
 
-  phrases = translation.phrases(message)
-  for at, phrase in phrases {
-    (earlier, later) = (phrases[..at], phrases[at + 1..])
+  found = phrases.cut(message)
+  for at, phrase in found {
+    (earlier, later) = (found[..at], found[at + 1..])
     is_doubtful = match vocabulary.parse(phrase) else continue {
       :row(_) => is_in_range(earlier, later) or is_straight_after(pointing_words, earlier)
       :column(column) => is_in_range(earlier, later)

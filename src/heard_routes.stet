@@ -1,5 +1,6 @@
 // Carries the proof about routes from moves to the words of a message. Nothing calls this code.
 import ./grid { Move, Pose }
+import ./phrases
 import ./protocol { parse_move }
 import ./routes { is_correct }
 import ./translation { Translation }
@@ -23,7 +24,7 @@ pub fn heard_route_is_correct(
   spec writers = trial.view_of(writer)
   spec readers = trial.view_of(writer.partner())
   translator = trial.translation_from(writer)
-  written = translation.phrases(message)
+  written = phrases.cut(message)
   heard = written.map(phrase => translator.phrase(phrase))
   spec written_route = written.flat_map(phrase => moves_in(phrase))
   spec heard_route = heard.flat_map(phrase => moves_in(phrase))

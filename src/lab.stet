@@ -11,11 +11,11 @@ import ./booking { Booking, Participant }
 import ./condition { Condition }
 import ./feed
 import ./grid
+import ./phrases
 import ./protocol { Query }
 import ./rejection { Rejection }
 import ./report { EntryRow }
 import ./state { State, database }
-import ./translation
 import ./trial { RoundNumber, Trial }
 
 const batch_size = 16 << 10
@@ -120,7 +120,7 @@ fn find_trial(state: State, number: Int) -> Trial {
 }
 
 fn names_square(text: Str) -> Bool {
-  translation.phrases(text).any(phrase => grid.parse_square(phrase) is not none)
+  phrases.cut(text).any(phrase => grid.parse_square(phrase) is not none)
 }
 
 // ## Tables

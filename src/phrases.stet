@@ -46,7 +46,8 @@ spec fn is_word_byte(message: Str, at: Int) -> Bool {
   is_in_word(c)
 }
 
-// `earlier` is the phrases that come before `start`.
+// A phrase is one run, or the three that make a direction of two words. `earlier` is the phrases
+// that come before `start`.
 fn phrase_end(message: Str, start: Int, earlier: [Str]) -> Int {
   claim if 0 <= start < message.size {
     start < result <= message.size
@@ -59,16 +60,19 @@ fn phrase_end(message: Str, start: Int, earlier: [Str]) -> Int {
   second_start = run_end(message, word_end)
   pair_end = run_end(message, second_start)
   pair = message[start..pair_end]
-  if vocabulary.parse(pair) is none or begins_punctuated_word(message, second_start) {
-    return word_end
-  }
+  is_one_direction = vocabulary.parse(pair) is not none
+    and not begins_punctuated_word(message, second_start)
+    and not (is_compass(pair) and is_in_chain(message, earlier, pair_end))
+  if is_one_direction { pair_end } else { word_end }
+}
 
-  // "north-east-north" is three steps, and reading a diagonal there could change their order.
+// True if a single hyphen joins a third compass word to a pair of them, before it or after it.
+// "north-east-north" is three steps, and reading a diagonal there could change their order.
+fn is_in_chain(message: Str, earlier: [Str], pair_end: Int) -> Bool {
   third_start = run_end(message, pair_end)
   third = message[third_start..run_end(message, third_start)]
-  is_in_chain = (earlier is [.., word, "-"] and is_compass(word))
+  (earlier is [.., word, "-"] and is_compass(word))
     or (message[pair_end..third_start] == "-" and is_compass(third))
-  if is_compass(pair) and is_in_chain { word_end } else { pair_end }
 }
 
 fn is_compass(phrase: Str) -> Bool { vocabulary.parse(phrase)?.kind() == :compass }
@@ -78,9 +82,12 @@ pub const punctuated_words: List<Text> = [
   "i'm", "i'll", "i've", "i'd", "i.e", "e.g", "c'mon", "d'you",
 ]
 
+// Its apostrophe or its dot is a gap, so such a word is three runs, as in "I", "'" and "m".
 fn begins_punctuated_word(message: Str, start: Int) -> Bool {
-  end = run_end(message, run_end(message, run_end(message, start)))
-  is_one_of(punctuated_words, message[start..end])
+  letter_end = run_end(message, start)
+  mark_end = run_end(message, letter_end)
+  word_end = run_end(message, mark_end)
+  is_one_of(punctuated_words, message[start..word_end])
 }
 
 // The text may be in any case, and its apostrophe may be straight or curly.
@@ -88,7 +95,7 @@ pub fn is_one_of(words: [Text], text: Str) -> Bool {
   words.has(text.lower_ascii().replace("’", "'"))
 }
 
-// Returns where the word or the gap that begins at `start` ends.
+// A run is a word, or the gap between two. Returns where the one that begins at `start` ends.
 fn run_end(message: Str, start: Int) -> Int {
   require 0 <= start <= message.size and message.is_boundary(start)
   claim start <= result <= message.size and (start < result or start == message.size)

@@ -61,7 +61,7 @@ fn answer(edit connection: listener.Connection, query: Query) {
 }
 
 // Saves a change that returns a booking's number, and sends that booking as the change left it.
-inline fn change_booking(
+fn change_booking(
   edit connection: listener.Connection,
   change: fn(edit State, edit saved_state.Tx) -> Int fails Rejection,
 ) {

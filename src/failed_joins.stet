@@ -1,5 +1,6 @@
 // Decides when a JOIN that the relay couldn't save counts as coming back. If one counts, and that
 // absence then runs out, the round is interrupted and its participant isn't recorded as leaving.
+// It excuses nothing else, such as QUIT or an hour's silence.
 //
 // A JOIN is listed under the earlier connection, whose seat it would have taken. It counts if all
 // of these are true:
@@ -8,6 +9,7 @@
 //    network takes minutes to notice.
 // 3. That connection didn't then send a line or close cleanly, which shows that they weren't away.
 //    But if it came while a line was being answered, whatever is read next may be older than it.
+//    A line that's too long is answered without being read, and so has the same effect.
 //
 // This is kept in memory, since it matters just when the relay can't save. A restart needs none of
 // it, as that interrupts every round.

@@ -141,6 +141,19 @@ test "a JOIN that fails to replace a connection counts only if that turns out to
   })
 }
 
+test "a failed JOIN still counts if the old connection's next line is too long to read" {
+  with_server(() => {
+    codes = book("p01 p02 3")
+    _ = join_round(codes, 1, "1 of 3")
+    fail_to_join(codes.walker)
+    expect is_refused(send("walker", "x".repeat(2_000)), "long")
+    expect send("walker", "MAP").starts_with("MAP")
+    close("walker")
+    wait(6m)
+    expect outcome_of(1) == "interrupted"
+  })
+}
+
 test "a JOIN that fails slowly counts, whether the hang-up is read before or after the failure" {
   last_lines = each("", "SAY hello", "SAY hello\nSAY hello\nSAY hello")
   with_server(() => {

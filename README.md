@@ -1,13 +1,73 @@
 # Directions through a turned map
 
-An experiment relay for a navigation lab. It pairs callers as guide and walker, makes up a grid town, and shows each of them a differently turned or mirrored copy. It rewrites the directions in their messages, except for the kinds that the trial leaves alone, and records how the pair goes wrong and recovers.
+This is a relay for a navigation lab that studies how people give each other directions. It pairs callers as guide and walker, makes up a grid town, and shows each of them a differently turned or mirrored copy. The guide talks the walker to a destination. The relay rewrites the directions in their messages to fit the other's map, except for the kinds that the trial leaves alone. It records how each pair goes wrong and recovers, so that the lab can compare those conditions.
 
-    stet build
-    LAB_TOKENS=ann:put-a-long-random-token-here tmp/main --listen 127.0.0.1:7000 --data data
+## A first trial
+Callers send lines of UTF-8 over TCP, and each would normally use a client such as netcat. This example plays a researcher, a guide and a walker from one bash shell. Run it in the project's folder.
 
-Callers send lines of UTF-8 over TCP, with a client such as netcat. Nothing is encrypted, not even a participant's code, so keep the relay on the lab's own network. Unless it's started with `--booked-only`, anyone who reaches the port may join, and such a caller can add trials to the results and fill the relay's memory, at about 5 MB a trial. Every pair's moves and messages are then refused until the relay gets more, though the lab can still read its records.
+```bash
+# Start the relay, with a new folder for its records.
+stet build
+token=put-a-long-random-token-here
+LAB_TOKENS=ann:$token tmp/main --listen 127.0.0.1:7000 --data "$(mktemp -d)" &
+sleep 1
 
-The records are saved in the `--data` folder. Use a new one for each experiment.
+# A connection has a number. hear prints what arrives on one, and send first sends it a line.
+hear() { while IFS= read -r -t 1 line <&"$1"; do echo "$line"; done; }
+send() { echo "$2" >&"$1"; hear "$1"; }
+
+# The researcher, on 3, books p01 as p02's guide for one round, and gets their codes.
+exec 3<>/dev/tcp/127.0.0.1/7000
+send 3 "LAB $token"
+booking=$(send 3 "BOOK p01 p02 1" | tail -n 1 | tr -d '"')
+echo "$booking"
+
+# The guide, on 4, and the walker, on 5, join with those codes. Each gets a briefing and a map.
+exec 4<>/dev/tcp/127.0.0.1/7000 5<>/dev/tcp/127.0.0.1/7000
+send 4 "JOIN $(echo "$booking" | cut -d, -f4)"
+send 5 "JOIN $(echo "$booking" | cut -d, -f5)"
+hear 4
+
+# The guide sends a message. The walker hears it, and takes a step.
+send 4 "SAY Go north to C3."
+hear 5
+send 5 "GO forward"
+
+# The researcher reads the results, and stops the relay.
+send 3 "TRANSCRIPT 1"
+send 3 "TRIALS"
+kill $!
+```
+
+One run printed this, apart from the build's and the relay's own messages, the `INFO` lines and the maps:
+
+    OK
+    1,p01,p02,GOGHBFYJHVWN,CSMCIFADTDOM,1,0,booked
+    WAIT for a partner
+    START walker in trial 1
+    START guide in trial 1
+    OK
+    HEARD Go south to C7.
+    AT C6 facing south
+    OK 3
+    ms,role,action,sent,received,distance
+    2006,guide,say,Go north to C3.,Go south to C7.,
+    4010,walker,step,forward,C6,13
+    OK 2
+    trial,condition,degrees,outcome,started,duration_ms,steps,extra_steps,bumps,wrong_turns,messages,recoveries,recovery_messages,unrecovered_messages,booking,round,guide,walker,rejoins
+    1,mirrored_full,180,running,2027-01-08T07:19:20.335Z,,1,2,0,1,1,0,0,0,1,1,p01,p02,0
+
+Your run will differ, since the relay draws these at random: the two codes, the town with its start and destination, the way round that each map is held, and the pair's condition. The condition is one of those that have the fewest pairs so far. So the walker may hear another direction and square, or the message unchanged, and their step gets `BLOCKED` if there's no street ahead. The times will differ too.
+
+## Running an experiment
+The records are saved in the `--data` folder. Use a new one for each experiment, and a token of your own.
+
+Nothing is encrypted, not even a participant's code, so keep the relay on the lab's own network. Unless it's started with `--booked-only`, anyone who reaches the port may join, and such a caller can add trials to the results and fill the relay's memory, at about 5 MB a trial. Every pair's moves and messages are then refused until the relay gets more, though the lab can still read its records.
+
+These limits can affect the results:
+- A network that goes dead without closing the connection is slow to be noticed. When that was tried, a booked round ended after 8 minutes if the partner kept quiet, and after 21 if they kept talking.
+- One who sends QUIT while their partner is away is recorded as the one who left.
+- An everyday "Right, ..." or "top left" is taken for a direction. It's swapped only in the mirrored conditions that translate sides, which can bias a comparison with the others.
 
 ## Volunteers
 A volunteer is either a walk-in or one of a [booked pair](#booked-pairs). A walk-in's first line is `JOIN`, which gets `ERR code` under `--booked-only`. The first of each two walk-ins gets `WAIT` and will be the guide. When the second joins, both get `START`, some `INFO` lines and a map. This is a guide's:
@@ -36,7 +96,7 @@ Dots are streets, `#` is a building, and the letters are landmarks. The guide se
 A refused line gets `ERR`, a word and a sentence. A trial closes with `END` and its outcome: `arrived`, `guide_left`, `walker_left`, `exhausted` (after 2,000 moves and messages) or `interrupted` (the relay stopped or had a fault, or the booking was cancelled).
 
 ## Booked pairs
-A researcher sends `BOOK p01 p02 3` to book p01 as p02's guide for 3 rounds, and gets a code of 12 letters for each of them. There may be 1 to 20 rounds, and an ID is 1 to 20 ASCII letters or digits, beginning with a letter. Anything else gets `ERR booking`. An ID that's given twice or is in another booking, in any case, gets `ERR taken`, unless that booking was cancelled before it had any trial. Older records may have an ID in two bookings. They still open, and those bookings can be played.
+A researcher sends `BOOK p01 p02 3` to book p01 as p02's guide for 3 rounds, and gets a code of 12 capitals for each of them. There may be 1 to 20 rounds, and an ID is 1 to 20 ASCII letters or digits, beginning with a letter. Anything else gets `ERR booking`. An ID that's given twice or is in another booking, in any case, gets `ERR taken`, unless that booking was cancelled before it had any trial. Older records may have an ID in two bookings. They still open, and those bookings can be played.
 
 A participant's first line is `JOIN` and their code, in any case. An unknown code gets `ERR code`, and that of a finished, abandoned or cancelled booking gets `ERR over`.
 
@@ -98,46 +158,49 @@ A researcher's first line is `LAB` and one of the tokens in LAB_TOKENS, which li
 - **Rejoins** are both partners' returns and replacements while the trial ran. A walk-in trial has none, and is round 1 of no booking.
 
 ## What's proved
-The proofs are about the relay's rules, once a line has been read as a command. The code that reads a connection's lines, acts for the right volunteer and sends the answers is only tested. So is saving, and even a line that the rules accept gets `ERR down` if it can't be saved, or `ERR unsure` if it may or may not have been. The proofs take the store's word for how its tables behave, and say nothing of a call that panics.
+`stet prove` proves everything in this section, for every input. The proofs are about the relay's rules, once a line has been read as a command. They take the store's word for how its tables behave, and say nothing of a call that panics.
 
 **Directions**
-- A message is cut into phrases with nothing lost. Each is a whole word, the gap between two words, or a direction such as "row 3". Which characters make up a word, and that a direction of two words is kept in one piece, are only tested.
-- A direction that's being translated comes out as the turned direction, and any other phrase passes unchanged. A turned row or column runs through the same places, and a turned diagonal points the same way. Which words are directions, which kind each is, which kinds a `raw_` condition leaves alone, and keeping capitals are only tested.
-- With full translation, a route is correct on the partner's map exactly when it was correct on the writer's, whichever of them wrote it. A route here is a message's phrases that GO accepts, and its pairs of steps such as "east-north". The proof assumes that the partner cuts the message into the same phrases as the relay did. That they can is only tested.
+- A message is cut into phrases with nothing lost. Each is a whole word, the gap between two words, or a direction such as "row 3".
+- A direction that's being translated comes out as the turned direction, and any other phrase passes unchanged. A turned row or column runs through the same places, and a turned diagonal points the same way.
+- With full translation, a route is correct on the partner's map exactly when it was correct on the writer's, if the partner cuts the message into the same phrases as the relay did. A route here is the phrases that GO accepts, and pairs of steps such as "east-north".
+- Whether a message is unclear depends on its text alone. It can be unclear only if the relay finds a row, a column or the word "right" in it.
 
 **Towns and maps**
-- The walker is always on a street, and the destination can be reached from every street. The distances that are used for scoring are the shortest. No start is on the destination's row, column or diagonals.
-- A new town's destination is off row 5, column E and both corner-to-corner diagonals, and a new trial's never has the same name on both maps.
-- Partners never hold the town the same way round. Each map shows the town's streets the way round that its volunteer holds it, and one arrow: at the start for the guide, and where the walker is now for the walker. Only the guide's has the `*`. Landmarks, and the letters and numbers around a map, are only tested.
-- A step goes where the walker's own map says, and gives the square and facing that they then have on it. Which way each of GO's words leads, such as `back` or `C4`, and the wording of the `AT` line are only tested.
+- The walker is always on a street, every street leads to the destination, and scores use the shortest distances.
+- A new town's destination is off row 5, column E and both corner-to-corner diagonals, and its start is off the destination's row, column and diagonals. A new trial's destination has a different name on each map.
+- Partners never hold the town the same way round. Each map shows the streets the way round that its volunteer holds them, with one arrow in the right place. Only the guide's has the `*`.
+- A step goes where the walker's own map says, and gives their new square and facing on it.
 
-**What a volunteer may know**
-- The relay tells neither volunteer the condition, the score or that their partner is away. It doesn't tell the guide where the walker is, or the walker the destination. That goes for one who rejoins too. They may still work something out from what their partner says.
-- That's proved of the briefing, the map, the `HEARD` and `END` lines, and the result of a SAY or a GO. These depend only on:
-  - the volunteer's own map, and which way round they hold it
-  - their partner's messages, as translated
-  - the trial's number, round and outcome
-  - whether their own connection has been replaced, or their own booking cancelled
-  - how many moves and messages there have been, and in what order. That the guide still can't count the walker's moves is only tested, and timing isn't covered.
-- Whether a message is refused as unclear depends on its text alone, whoever writes it and in whatever trial.
-- The lab's queries, including BOOK, BOOKINGS and CANCEL, are answered only on a connection that has given a valid token.
+**Who may know what**
+- Neither volunteer is told the condition, the score or that their partner is away, even on rejoining. The guide isn't told where the walker is, or the walker the destination. That covers the briefing, the map, the `HEARD` and `END` lines, and the result of a SAY or a GO. It doesn't cover timing, how many moves there have been, or what a partner's messages give away.
+- The lab's queries are answered only on a connection that has given a valid token.
 
 **Records**
-- No condition ever has two more pairs than another, a finished trial never changes, and no transcript's entry is altered or removed. Those three are also checked on every change, which isn't saved if it breaks one.
-- In a running trial, the rules accept any single step that the walker tries, and any message that isn't unclear. The transcript gets the message as it was sent and as it was translated, or the move with the square that it reached and that square's distance.
-- A new bump is always a single step with no street that way. GO to a square that doesn't share a side with the walker's is refused, and changes no record.
-- A message that's refused as unclear changes no record, so there's nothing of it to send to the partner. A message can be unclear only if the relay finds a row, a column or the word "right" in it. That just the wordings listed above are unclear is only tested.
-- A trial keeps its condition, its round, its town and the way round that each partner holds it.
-- A volunteer who leaves ends their own trial and no other. It's put down to them, unless it was the relay that cut them off. A booked participant's hanging up changes no trial. Telling which of those happened is only tested.
-- A trial's steps, bumps, wrong turns, recoveries, recovery messages and unrecovered messages are exactly those of its transcript, as they're defined above. A walker has no wrong turns exactly when they've had no bump and kept to a shortest route, and then they have no recovery messages. The number of extra steps is only tested.
+- No condition ever has two more pairs than another, a finished trial never changes, and no transcript's entry is altered or removed. A trial keeps its condition, round, town and maps.
+- In a running trial, the rules accept any single step by the walker and any message that isn't unclear, and put it in the transcript. An unclear message, or GO to a square that isn't a neighbor, is refused and changes no record.
+- A new bump is always a single step with no street that way.
+- A trial's steps, bumps, wrong turns, recoveries, recovery messages and unrecovered messages are exactly those of its transcript. A walker has no wrong turns exactly when they've had no bump and kept to a shortest route, and then they have no recovery messages.
+- A volunteer who leaves ends their own trial and no other. It's put down to them, unless the relay cut them off.
 
 **Booked pairs**
-- In all the trials that show one ID, in any case, it has the same role, partner and condition, whatever is cancelled. That leaves out an ID that older records already have in two bookings.
-- A booking keeps its participants, their codes and its number of rounds. A code seats a caller only in its own booking and role. A round's seats are only for the last connection to join with each of its codes, and no participant has a seat in a walk-in trial.
+- In all the trials that show one ID, it has the same role, partner and condition, unless older records already have it in two bookings.
+- A booking keeps its participants, their codes and its number of rounds. A code seats a caller only in its own booking and role, and only the last connection to use it has that seat. No participant sits in a walk-in trial.
 - All of a pair's trials have one condition and one turn between the maps, and just the first counts toward the balance.
-- A pair has one trial at a time, and none after either has left one. Each is the round after those that have been played, and is never beyond those booked. So a round comes again only if it was interrupted. That a round starts just when both are ready is only tested.
-- Joining with a code changes no transcript, and no trial's measures, walker or outcome. Being away doesn't end a round until the time to come back has run out. Running out of time isn't recorded as leaving for one whom the relay has noted as trying to come back in time. Noting their JOIN is only tested. So are the five minutes, that the round then ends, whom else it's put down to and the count of rejoins.
-- A cancelled booking stays cancelled, and its codes seat nobody. It has no running trial and gets no new one, and none of its trials changes again. That it's on disk before the researcher is told, that its participants are sent away and that its IDs are freed if it never had a trial are only tested.
-- Any booking that BOOKINGS wouldn't show as `finished` or `abandoned` can be cancelled. That changes no other booking and no transcript, and no trial but its own running one, which ends as `interrupted` with its measures as they were. A CANCEL changes nothing if it gets `ERR over` or `ERR missing`, or if the booking is already cancelled.
+- A pair has one trial at a time, and none after either has left one. Rounds come in order, never beyond those booked, and again only if they were interrupted.
+- A participant's hanging up changes no trial, and their joining changes no transcript, measure or outcome. Being away doesn't end a round until the time to come back has run out. That isn't recorded as leaving if the relay has a note of a JOIN that came in time.
+- Any booking that isn't `finished` or `abandoned` can be cancelled. That changes no other booking and no transcript, and no trial but its own running one, which is interrupted with its measures as they were. A CANCEL changes nothing if it's repeated, or gets `ERR over` or `ERR missing`.
+- A cancelled booking stays cancelled. Its codes seat nobody, it has no running trial and gets no new one, and none of its trials changes again.
 
-The rest is only tested. That includes pairing, drawing conditions at random, delivering each message, the limits, the lab's tables and means, and that what was confirmed survives a crash or a bad disk. One test runs whole trials in all nine conditions, and compares every byte that the volunteers get, the transcript and the measures with a plain model. The same model says which messages are unclear, and is compared with the relay on thousands of wordings. Three other tests fail each write in turn, for joining, a message, a bump, a step and an arrival. Six more do so for booking, joining with a code, NEXT, rejoining, staying away after a failed rejoin and cancelling. A second model is compared with the relay as booked participants come and go, fail to rejoin and are cancelled, at random.
+## What's only tested
+Nothing else is proved. `stet test --thorough --scripts` tests these:
+
+- **Connections:** reading lines, acting for the right volunteer, sending the answers, delivering each message, and the limits on lines, silence and a trial's length.
+- **Saving:** that what was confirmed, including a CANCEL, survives a crash or a bad disk, and that older records still open. Even a line that the rules accept gets `ERR down` if it can't be saved, or `ERR unsure` if it may or may not have been.
+- **Directions:** which characters make up a word, which words are directions and of which kind, and which kinds a `raw_` condition leaves alone. The tests also check that capitals are kept, that a direction of two words stays in one piece, that a partner can find the same phrases, and that just the listed wordings are unclear.
+- **Maps and steps:** the landmarks, the letters and numbers around a map, which way each of GO's words leads, the wording of `AT`, and that the guide can't count the walker's moves.
+- **Results:** pairing walk-ins, drawing conditions and codes, the counts of extra steps and rejoins, and the lab's tables and means.
+- **Leaving:** telling whether a volunteer left, hung up or was cut off. The tests also check the five minutes away, that the round then ends, whom it's put down to, and noting a JOIN that couldn't be saved.
+- **Booked pairs:** that a round starts just when both are ready, and that a CANCEL sends its participants away and frees the IDs of a booking that never had a trial.
+
+Most of the tests run the whole relay on a simulated network, disk and clock. Some compare it with plain models, on random walks, wordings, and comings and goings, and some fail each write to disk in turn. The scripts in test/ run the built relay, with many pairs, the largest sizes, full memory and older records.
